@@ -1,0 +1,100 @@
+// Works out when each appointment on a route will start and finish. A projection is never saved,
+// so it can't fall behind the plan and the taps that it comes from.
+import ./appointment { Appointment, TravelMinutes }
+
+// What the crew has tapped, and when.
+pub type Progress = waiting | started(Moment) | finished(Moment, Moment)
+
+// An appointment on a route. `travel_minutes` is from the stop before it.
+pub data Stop {
+  appointment: Appointment,
+  travel_minutes: TravelMinutes = 0,
+  progress: Progress = :waiting,
+}
+
+// A stop's projected times.
+pub data Slot { start: Moment, finish: Moment, is_flagged: Bool }
+
+// Returns a slot for each stop, in the same order.
+pub fn project(stops: [Stop], now: Moment) -> List<Slot> {
+  claim result.size == stops.size
+
+  // The travel time is kept, and no two appointments overlap.
+  claim every i in 1..stops.size {
+    result[i].start >= result[i - 1].finish + stops[i].travel_minutes * 1m
+  }
+
+  claim every j in 0..stops.size {
+    every i in 0..j { result[i].finish <= result[j].start }
+  }
+
+  // Nothing starts before its planned start.
+  claim every i in 0..stops.size { result[i].start >= stops[i].appointment.planned_start }
+
+  // A stop is flagged exactly when it starts after its window closes.
+  claim every i in 0..stops.size {
+    result[i].is_flagged == (result[i].start > stops[i].appointment.window.closes)
+  }
+
+  // Nothing is pushed further than it has to be.
+  claim every i in 0..stops.size {
+    result[i].start == stops[i].appointment.planned_start
+      or result[i].start == tapped_start_or(stops[i], now)
+      or (i > 0 and result[i].start == result[i - 1].finish + stops[i].travel_minutes * 1m)
+  }
+
+  claim every i in 0..stops.size { follows_taps(stops[i], result[i], now) }
+
+  // A customer whom the dispatcher isn't warned about can still be reached inside their window.
+  claim every i in 0..stops.size {
+    if stops[i].progress is :waiting and not result[i].is_flagged {
+      max(stops[i].appointment.window.opens, now)
+        <= result[i].start
+        <= stops[i].appointment.window.closes
+    }
+  }
+
+  var slots = List<Slot>()
+  for stop in stops { slots.push(next_slot(slots.last()?.finish, stop, now)) }
+
+  slots
+}
+
+fn next_slot(previous_finish: Moment?, stop: Stop, now: Moment) -> Slot {
+  Appointment { planned_start, duration_minutes, window, .. } = stop.appointment
+  earliest = match previous_finish {
+    some(left_at) => max(planned_start, left_at + stop.travel_minutes * 1m)
+    none => planned_start
+  }
+
+  // A tap that comes before `earliest` counts from then, so that the route's rules still hold.
+  start = match stop.progress {
+    :waiting => max(earliest, now)
+    :started(tapped) | :finished(tapped, _) => max(earliest, tapped)
+  }
+
+  finish = match stop.progress {
+    :waiting | :started(_) => max(start + duration_minutes * 1m, now)
+    :finished(_, tapped) => max(start, tapped)
+  }
+
+  Slot { start, finish, is_flagged: start > window.closes }
+}
+
+spec fn tapped_start_or(stop: Stop, now: Moment) -> Moment {
+  match stop.progress {
+    :waiting => now
+    :started(tapped) | :finished(tapped, _) => tapped
+  }
+}
+
+// A job takes its expected time, unless it's still going after that or has been finished.
+spec fn follows_taps(stop: Stop, slot: Slot, now: Moment) -> Bool {
+  expected_finish = slot.start + stop.appointment.duration_minutes * 1m
+  match stop.progress {
+    :waiting => slot.start >= now and slot.finish == expected_finish
+    :started(started) => slot.start >= started and slot.finish == max(expected_finish, now)
+    :finished(started, finished) =>
+      slot.start >= started and slot.finish == max(slot.start, finished)
+  }
+}

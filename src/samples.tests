@@ -1,0 +1,21 @@
+// Times and appointments for the tests.
+import time
+import ./appointment { Appointment, Window }
+
+// A time such as "09:30" on the Monday on which every scene begins.
+pub fn at(clock: Str) -> Moment {
+  time.parse("2027-03-01T{clock}:00Z") else panic("that isn't a time")
+}
+
+// An hour's job, whose window lasts for half an hour from its planned start.
+pub fn hour_at(id: Str, clock: Str) -> Appointment {
+  Appointment {
+    id,
+    customer: "Ann",
+    email: "ann@example.com",
+    address: "1 High Street",
+    planned_start: at(clock),
+    duration_minutes: 60,
+    window: Window { opens: at(clock), closes: at(clock) + 30m },
+  }
+}
