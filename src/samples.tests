@@ -1,6 +1,7 @@
 // Times and appointments for the tests.
 import time
 import ./appointment { Appointment, Window }
+import ./route { Day, Route }
 
 // A time such as "09:30" on the Monday on which every scene begins.
 pub fn at(clock: Str) -> Moment {
@@ -19,3 +20,5 @@ pub fn hour_at(id: Str, clock: Str) -> Appointment {
     window: Window { opens: at(clock), closes: at(clock) + 30m },
   }
 }
+
+pub fn empty_monday() -> Route { Route(Day { begins: at("00:00"), ends: at("00:00") + 24h }) }

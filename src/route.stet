@@ -1,0 +1,116 @@
+// One crew's appointments on one day, and the ways in which they can change.
+import server/store
+import ./appointment { Appointment, TravelMinutes }
+import ./projection { Slot, Stop }
+
+pub const max_stops = 50
+
+// From one local midnight to the next.
+pub data Day { begins: Moment, ends: Moment }
+
+pub type Refusal =
+  | not_on_route
+  | route_full
+  | outside_day
+  | already_started
+  | day_not_begun
+  | earlier_job_unfinished
+  | not_started
+
+pub type Route { pub readonly day: Day, pub readonly stops: List<Stop> }
+  // The crew does one job at a time, in the route's order.
+  claim every i in 1..@stops.size {
+    @stops[i].progress is :waiting or @stops[i - 1].progress is :finished(_, _)
+  }
+
+pub Route is store.Row, Equal
+
+pub fn Route.new(day: Day) -> Route { Route { day, stops: [] } }
+
+pub fn Route.appointments(self) -> List<Appointment> { @stops.map(stop => stop.appointment) }
+
+pub fn Route.position(self, id: Str) -> Size {
+  @stops.find_where(stop => stop.appointment.id == id) else fail Refusal.not_on_route
+}
+
+// Adds an appointment among the waiting ones, in order of planned start. Ties go by id, which is
+// the order of booking.
+pub fn Route.add(edit self, take new: Appointment) {
+  // The others are kept, in the same order.
+  claim if succeeds {
+    any at in 0..=(old @stops).size {
+      @stops == (old @stops)[..at] + [Stop { appointment: old new }] + (old @stops)[at..]
+    }
+  }
+
+  if @stops.size >= max_stops { fail Refusal.route_full }
+  if not @day.holds(new) { fail Refusal.outside_day }
+  at = @stops.find_where(stop => stop.progress is :waiting and goes_before(new, stop.appointment))
+    else @stops.size
+  @stops.insert(at, Stop { appointment: new })
+}
+
+fn goes_before(first: Appointment, second: Appointment) -> Bool {
+  first.planned_start < second.planned_start
+    or (first.planned_start == second.planned_start and first.id < second.id)
+}
+
+fn Day.holds(self, job: Appointment) -> Bool {
+  @begins <= job.window.opens
+    and job.window.closes < @ends
+    and job.planned_start + job.duration_minutes * 1m <= @ends
+}
+
+// Takes out an appointment that hasn't been started.
+pub fn Route.remove(edit self, id: Str) -> Appointment {
+  // The others are kept, in the same order.
+  claim if succeeds {
+    result.id == id and any at in 0..(old @stops).size {
+      (old @stops)[at].appointment == result
+        and (old @stops)[at].progress is :waiting
+        and @stops == (old @stops)[..at] + (old @stops)[at + 1..]
+    }
+  }
+
+  at = @position(id)
+  if @stops[at].progress is not :waiting { fail Refusal.already_started }
+  @stops.remove(at).appointment
+}
+
+pub fn Route.set_travel(edit self, at: Size, minutes: TravelMinutes) {
+  require at < @stops.size
+  claim same_order(old @stops, @stops)
+
+  @stops[at].travel_minutes = minutes
+}
+
+// A second tap changes nothing, since a phone may send one again.
+pub fn Route.start(edit self, id: Str, now: Moment) {
+  claim same_order(old @stops, @stops)
+
+  at = @position(id)
+  if @stops[at].progress is not :waiting { return }
+  if now < @day.begins { fail Refusal.day_not_begun }
+  if at > 0 and @stops[at - 1].progress is not :finished(_, _) {
+    fail Refusal.earlier_job_unfinished
+  }
+
+  @stops[at].progress = :started(now)
+}
+
+// A second tap changes nothing here either.
+pub fn Route.finish(edit self, id: Str, now: Moment) {
+  claim same_order(old @stops, @stops)
+
+  at = @position(id)
+  match @stops[at].progress {
+    :waiting => fail Refusal.not_started
+    :started(started) => @stops[at].progress = :finished(started, now)
+    :finished(_, _) => {}
+  }
+}
+
+spec fn same_order(before: [Stop], after: [Stop]) -> Bool {
+  after.size == before.size
+    and every i in 0..before.size { after[i].appointment == before[i].appointment }
+}
