@@ -2,6 +2,8 @@
 // rules that must always hold, and README.md says what checks each of them.
 
 import cores
+import error
+import json
 import settings
 import system
 import server/auth
@@ -10,15 +12,28 @@ import server/http
 import server/members
 import server/saved_state
 import ./accounts
+import ./board
+import ./calendar
+import ./planning
 import ./state { database, dispatcher_role }
 
 fn add_routes(edit router: http.Router<Text>) {
   accounts.add_routes(edit router)
+  planning.add_routes(edit router)
+  board.add_routes(edit router)
   router.health("/healthz", () => true)
 }
 
 fn sign_in(request: http.SignInRequest) -> auth.SignIn<Text> {
   members.identify_caller(request, database.members())
+}
+
+// The library's errors, along with any values that are for the client and not for the log.
+fn error_response(request: http.Request, failure: error.Error) -> http.Response {
+  (message, values) = failure.sentence() else return http.coded_errors(request, failure)
+  var body = json.object().put("error", failure.client_code()).put("message", message)
+  for (name, value) in values { body = body.put(name, value) }
+  http.json(failure.status, body.finish())
 }
 
 fn main() {
@@ -29,7 +44,8 @@ fn main() {
 
   // Check the settings first, since opening the data may upgrade it, and that can't be undone.
   http_config.validate(host)
-  with saved_state.Store = database.open() {
+  local_zone = calendar.zone_from_settings()
+  with saved_state.Store = database.open(), settings.Given = settings.give(local_zone) {
     members.add_admin_from_env("DISPATCHER_NAME", "DISPATCHER_PASSWORD", database, dispatcher_role)
     cores.each(config.core_count(port), _ => {
       http.serve(
@@ -37,7 +53,7 @@ fn main() {
         port,
         http_config,
         sign_in,
-        http.coded_errors,
+        error_response,
         add_routes,
         store: database.upkeep(),
       )

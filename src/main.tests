@@ -2,6 +2,8 @@
 // 2027-03-01, just after 09:00 UTC.
 import json
 import server/scenarios { Reply, TestClient, anonymous, as_user, kill, start }
+import ./samples { at }
+import ./views { RouteView }
 
 with scenarios
 
@@ -52,5 +54,116 @@ test "a new password signs a crew out" {
     expect red.phone.post("/logout", "").status() == 401
     expect anonymous().post("/login", `{"name":"red","password":"another password"}`).status()
       == 200
+  })
+}
+
+fn set_travel(dispatcher: TestClient, from: Str, to: Str, minutes: Int) {
+  body = json.object().put("from", from).put("to", to).put("minutes", minutes).finish()
+  expect dispatcher.put("/travel", body).status() == 204
+}
+
+// An hour's job at the customer's house, whose window lasts for half an hour from its start.
+fn booking(crew: Str, customer: Str, start: Moment) -> Text {
+  json.object()
+    .put("crew", crew)
+    .put("customer", customer)
+    .put("email", "{customer}@example.com")
+    .put("address", "{customer}'s house")
+    .put("planned_start", start)
+    .put("duration_minutes", 60)
+    .object("window", json.object().put("opens", start).put("closes", start + 30m))
+    .finish()
+}
+
+fn book(dispatcher: TestClient, crew: TestCrew, customer: Str, start: Moment) -> Text {
+  booked = dispatcher.post("/appointments", booking(crew.id, customer, start))
+  expect booked.status() == 201
+  booked.text_at("id")
+}
+
+// Red has three appointments, whose ids are here under their customers' names. Blue has none.
+type Monday { dana: TestClient, red: TestCrew, blue: TestCrew, ann: Text, bo: Text, cy: Text }
+
+const as_planned: Str = "ann 09:00, bo 10:15, cy 12:00"
+
+fn plan_monday() -> Monday {
+  dana = log_in("dana")
+  (red, blue) = (add_crew(dana, "red"), add_crew(dana, "blue"))
+  set_travel(dana, "ann's house", "bo's house", 15)
+  set_travel(dana, "cy's house", "bo's house", 15)
+  ann = book(dana, red, "ann", at("09:00"))
+  bo = book(dana, red, "bo", at("10:15"))
+  cy = book(dana, red, "cy", at("12:00"))
+  Monday { dana, red, blue, ann, bo, cy }
+}
+
+// Each customer and their projected start, with a ! if it's flagged.
+fn summary(route: RouteView) -> Text {
+  route.appointments
+    .map(stop => {
+      "{stop.customer} {stop.projected_start.text()[11..16]}{if stop.flagged { "!" } else { "" }}"
+    })
+    .join(", ")
+}
+
+// The crew's route as the dispatcher sees it.
+fn Monday.board(self, crew: TestCrew, date: Str = "2027-03-01") -> Text {
+  routes = json.decode<List<RouteView>>(@dana.get("/days/{date}").json_at("routes"))
+  summary(routes.first_where(route => route.crew == crew.id) else return "")
+}
+
+fn is_refused(reply: Reply, status: Int, code: Str) -> Bool {
+  reply.status() == status and reply.text_at("error") == code
+}
+
+test "a booking that leaves too little time pushes the later ones" {
+  with_server(() => {
+    monday = plan_monday()
+    expect monday.board(monday.red) == as_planned
+
+    // A second job at one address needs no travel time.
+    _ = book(monday.dana, monday.red, "ann", at("09:45"))
+    expect monday.board(monday.red) == "ann 09:00, ann 10:00, bo 11:15!, cy 12:30"
+    expect monday.board(monday.blue) == "" and monday.board(monday.red, "2027-03-02") == ""
+  })
+}
+
+test "a booking is refused until its travel times are known" {
+  with_server(() => {
+    monday = plan_monday()
+    refusal = monday.dana.post("/appointments", booking(monday.red.id, "di", at("14:00")))
+    expect is_refused(refusal, 409, "unknown_travel")
+    expect refusal.text_at("from") == "cy's house" and refusal.text_at("to") == "di's house"
+    expect monday.board(monday.red) == as_planned
+  })
+}
+
+test "a booking that makes no sense is refused" {
+  with_server(() => {
+    monday = plan_monday()
+    good = booking(monday.blue.id, "di", at("14:00"))
+    for (body, status, code) in [
+      (booking("nobody", "di", at("14:00")), 400, "unknown_crew"),
+      (booking(monday.blue.id, "di", at("08:00")), 409, "window_closed"),
+      (booking(monday.blue.id, "di", at("23:01")), 400, "outside_day"),
+      (booking(monday.blue.id, "di", at("14:00") + 1s), 400, "not_whole_minutes"),
+      (good.replace("2027-03-01", "9999-12-31"), 400, "outside_day"),
+      (good.replace("14:30", "13:30"), 400, "outside_window"),
+      (good.replace("di@example.com", "di"), 400, "bad_email"),
+    ] {
+      expect is_refused(monday.dana.post("/appointments", body), status, code)
+    }
+
+    expect monday.board(monday.blue) == ""
+  })
+}
+
+test "a day goes by the company's time zone" {
+  with_server(() => {
+    kill()
+    start(["TIME_ZONE=Asia/Tokyo"])
+    monday = plan_monday()
+    _ = book(monday.dana, monday.blue, "di", at("23:30"))
+    expect monday.board(monday.blue, "2027-03-02") == "di 23:30"
   })
 }

@@ -1,14 +1,44 @@
 // The stored data, and the rules that every change to it has to pass.
+import time { Date }
 import server/saved_state { Tx }
 import server/store
+import ./appointment { Appointment, TravelMinutes }
+import ./projection { Slot, project }
+import ./route { Route }
 
 // A crew's account has role 0.
 pub const dispatcher_role = 1
 
 pub data Crew { name: Text }
 
+// A date, and a crew's id.
+pub type DayKey = (Date, Text)
+
+// `as_of` is the minute that the route is projected from.
+pub data CrewDay { route: Route, as_of: Moment }
+
+pub fn CrewDay.slots(self) -> List<Slot> { project(@route.stops, @as_of) }
+
+pub data DayIndexes { appointment: store.Index<Text> }
+
+pub DayIndexes is store.Indexes<DayKey, CrewDay> {
+  fn add_keys(edit self, _key: DayKey, day: CrewDay) {
+    // So the store refuses a change that would leave an appointment on two routes.
+    for stop in day.route.stops { @appointment.add_unique(stop.appointment.id) }
+  }
+}
+
+// Two addresses, in sorted order, since the travel takes as long in either direction.
+pub type Leg = (Text, Text)
+
+pub fn leg_between(from: Str, to: Str) -> Leg {
+  if from <= to { (from, to) } else { (to, from) }
+}
+
 pub type State {
   pub crews: store.Table<Text, Crew> = store.Table(),  // by the id of the crew's account
+  pub travel: store.Table<Leg, TravelMinutes> = store.Table(),
+  pub days: store.Table<DayKey, CrewDay, store.InMemory, DayIndexes> = store.Table(),
 }
 
 pub State is store.Tables
@@ -21,10 +51,20 @@ pub State is saved_state.Stored {
   // This runs after every change, whichever route or job made it. If a rule is broken, nothing is
   // saved.
   fn rules(before: State, after: State, edit tx: Tx) {
-    State { crews } = after  // A new table won't compile until it's listed here.
+    State { crews, travel, days } = after  // A new table won't compile until it's listed here.
     is_dispatcher = tx.role >= dispatcher_role
 
     crews_kept = crews.all_changes(before.crews, (_, _, _) => is_dispatcher)
     tx.guard_rule("only a dispatcher changes the crews", crews_kept)
+
+    travel_kept = travel.all_changes(before.travel, (_, _, _) => is_dispatcher)
+    tx.guard_rule("only a dispatcher changes the travel times", travel_kept)
+
+    // Pushes come from taps and from the clock, so this is why none can reorder a route.
+    plan_kept =
+      days.all_changes(before.days, (_, was, now) => is_dispatcher or plan(was) == plan(now))
+    tx.guard_rule("only a dispatcher changes a route's appointments or their order", plan_kept)
   }
 }
+
+fn plan(day: CrewDay?) -> List<Appointment> { day?.route.appointments() else [] }

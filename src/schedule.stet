@@ -1,0 +1,50 @@
+// Finds and saves the crews' days. Every change to a route is saved by `save`.
+import error
+import server/saved_state { Tx }
+import ./appointment { TravelMinutes }
+import ./calendar
+import ./route { Refusal, Route }
+import ./state { CrewDay, DayKey, State, leg_between }
+
+// Returns the crew's route on that date, which is empty if nothing has been booked.
+pub fn route_on(state: State, key: DayKey) -> Route {
+  if state.days.get(key) is some(saved) { return saved.route }
+  Route(calendar.day_of(key.0) else fail refused(:outside_day))
+}
+
+// Saves the route, with the travel times that its order now calls for.
+pub fn save(edit state: State, edit tx: Tx, key: DayKey, take route: Route) -> CrewDay {
+  for at in 0..route.stops.size {
+    if route.stops[at].progress is :waiting { route.set_travel(at, travel_to(state, route, at)) }
+  }
+
+  saved = CrewDay { route, as_of: calendar.minute_of(tx.now) }
+  state.days.put(key, saved)
+  saved
+}
+
+fn travel_to(state: State, route: Route, at: Size) -> TravelMinutes {
+  if at == 0 { return 0 }
+  (from, to) = (route.stops[at - 1].appointment.address, route.stops[at].appointment.address)
+  if state.travel.get(leg_between(from, to)) is some(minutes) { return minutes }
+  if from == to { return 0 }
+  fail error.with_sentence(
+    error.conflict(code: "unknown_travel"),
+    "set the travel time between these addresses first",
+    [("from", from), ("to", to)],
+  )
+}
+
+pub fn refused(refusal: Refusal) -> error.Error {
+  match refusal {
+    :not_on_route => error.not_found()
+    :route_full => error.conflict("that crew's day is full", code: "route_full")
+    :outside_day =>
+      error.bad_request("the job and its window have to be within one day", code: "outside_day")
+    :already_started => error.conflict("that job has been started", code: "already_started")
+    :day_not_begun => error.conflict("that job is on a later day", code: "day_not_begun")
+    :earlier_job_unfinished =>
+      error.conflict("finish the earlier jobs first", code: "earlier_job_unfinished")
+    :not_started => error.conflict("that job hasn't been started", code: "not_started")
+  }
+}

@@ -1,0 +1,75 @@
+// What clients are sent about a crew's day.
+import json { Json }
+import time { Date }
+import ./appointment { Window }
+import ./projection { Slot, Stop }
+import ./state { CrewDay, DayKey }
+
+pub type Status = waiting | started | finished
+
+pub data StopView {
+  id: Text,
+  customer: Text,
+  email: Text,
+  address: Text,
+  planned_start: Moment,
+  duration_minutes: Int,
+  window: Window,
+  travel_minutes: Int,
+  status: Status,
+  started_at: Moment?,
+  finished_at: Moment?,
+  projected_start: Moment,
+  projected_finish: Moment,
+  flagged: Bool,
+}
+
+pub StopView is Json { writes_null = true }
+
+pub data RouteView is Json { date: Date, crew: Text, appointments: List<StopView> }
+
+pub fn route_view(key: DayKey, day: CrewDay) -> RouteView {
+  // These are the projection's main claims again, about what's sent.
+  spec shown = result.appointments
+  claim shown.size == day.route.stops.size
+  claim every i in 0..shown.size { shown[i].id == day.route.stops[i].appointment.id }
+  claim every i in 1..shown.size {
+    shown[i].projected_start >= shown[i - 1].projected_finish + shown[i].travel_minutes * 1m
+  }
+
+  claim every stop in shown {
+    stop.planned_start <= stop.projected_start <= stop.projected_finish
+  }
+
+  claim every stop in shown { stop.flagged == (stop.projected_start > stop.window.closes) }
+
+  slots = day.slots()
+  appointments = List.filled_by(slots.size, at => stop_view(day.route.stops[at], slots[at]))
+  RouteView { date: key.0, crew: key.1, appointments }
+}
+
+fn stop_view(stop: Stop, slot: Slot) -> StopView {
+  job = stop.appointment
+  (status, started_at, finished_at): (Status, Moment?, Moment?) = match stop.progress {
+    :waiting => (:waiting, none, none)
+    :started(started) => (:started, started, none)
+    :finished(started, finished) => (:finished, started, finished)
+  }
+
+  StopView {
+    id: job.id,
+    customer: job.customer,
+    email: job.email,
+    address: job.address,
+    planned_start: job.planned_start,
+    duration_minutes: job.duration_minutes,
+    window: job.window,
+    travel_minutes: stop.travel_minutes,
+    status,
+    started_at,
+    finished_at,
+    projected_start: slot.start,
+    projected_finish: slot.finish,
+    flagged: slot.is_flagged,
+  }
+}
