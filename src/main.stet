@@ -16,10 +16,12 @@ import ./board
 import ./calendar
 import ./planning
 import ./state { database, dispatcher_role }
+import ./taps
 
 fn add_routes(edit router: http.Router<Text>) {
   accounts.add_routes(edit router)
   planning.add_routes(edit router)
+  taps.add_routes(edit router)
   board.add_routes(edit router)
   router.health("/healthz", () => true)
 }

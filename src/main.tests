@@ -1,7 +1,7 @@
 // These tests run the real server on a simulated network, disk and clock. Each begins on Monday
 // 2027-03-01, just after 09:00 UTC.
 import json
-import server/scenarios { Reply, TestClient, anonymous, as_user, kill, start }
+import server/scenarios { Reply, TestClient, anonymous, as_user, checkpoint, kill, start, wait }
 import ./samples { at }
 import ./views { RouteView }
 
@@ -165,5 +165,64 @@ test "a day goes by the company's time zone" {
     monday = plan_monday()
     _ = book(monday.dana, monday.blue, "di", at("23:30"))
     expect monday.board(monday.blue, "2027-03-02") == "di 23:30"
+  })
+}
+
+// Waits until a few seconds into that minute.
+fn wait_until(clock: Str) { wait(at(clock) + 5s - Moment.from_ms(checkpoint().at)) }
+
+fn TestCrew.tap(self, action: Str, id: Str) -> Reply {
+  @phone.post("/appointments/{id}/{action}", "")
+}
+
+fn TestCrew.tap_at(self, clock: Str, action: Str, id: Str) {
+  wait_until(clock)
+  expect @tap(action, id).status() == 200
+}
+
+test "a late finish pushes the rest of the day, and flags what misses its window" {
+  with_server(() => {
+    monday = plan_monday()
+    red = monday.red
+    red.tap_at("09:00", "start", monday.ann)
+    red.tap_at("10:40", "finish", monday.ann)
+    expect monday.board(red) == "ann 09:00, bo 10:55!, cy 12:10"
+
+    own = red.phone.get("/my/days/2027-03-01")
+    expect summary(json.decode<RouteView>(own.body)) == monday.board(red)
+    expect own.text_at("appointments.0.finished_at") == "2027-03-01T10:40:00.000Z"
+
+    // A quick job wins the time back, but only as far as the plan.
+    red.tap_at("10:55", "start", monday.bo)
+    red.tap_at("11:10", "finish", monday.bo)
+    expect monday.board(red) == "ann 09:00, bo 10:55!, cy 12:00"
+  })
+}
+
+test "a crew taps only its own jobs, in order, on their day" {
+  with_server(() => {
+    monday = plan_monday()
+    red = monday.red
+    expect monday.blue.tap("start", monday.ann).status() == 404
+    expect monday.blue.phone.get("/my/days/2027-03-01").int_at("appointments.size") == 0
+    expect is_refused(red.tap("start", monday.bo), 409, "earlier_job_unfinished")
+    expect is_refused(red.tap("finish", monday.ann), 409, "not_started")
+
+    tomorrow = book(monday.dana, red, "di", at("09:00") + 24h)
+    expect is_refused(red.tap("start", tomorrow), 409, "day_not_begun")
+  })
+}
+
+test "a crew finishes yesterday's job before it starts today's" {
+  with_server(() => {
+    monday = plan_monday()
+    red = monday.red
+    tomorrow = book(monday.dana, red, "di", at("09:00") + 24h)
+    red.tap_at("09:00", "start", monday.ann)
+
+    wait(24h)
+    expect is_refused(red.tap("start", tomorrow), 409, "earlier_job_unfinished")
+    expect red.tap("finish", monday.ann).status() == 200
+    expect red.tap("start", tomorrow).status() == 200
   })
 }

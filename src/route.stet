@@ -29,6 +29,8 @@ pub fn Route.new(day: Day) -> Route { Route { day, stops: [] } }
 
 pub fn Route.appointments(self) -> List<Appointment> { @stops.map(stop => stop.appointment) }
 
+pub fn Route.is_mid_job(self) -> Bool { @stops.any(stop => stop.progress is :started(_)) }
+
 pub fn Route.position(self, id: Str) -> Size {
   @stops.find_where(stop => stop.appointment.id == id) else fail Refusal.not_on_route
 }

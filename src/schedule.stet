@@ -6,6 +6,11 @@ import ./calendar
 import ./route { Refusal, Route }
 import ./state { CrewDay, DayKey, State, leg_between }
 
+// Finds the day that an appointment is on.
+pub fn key_of(state: State, id: Str) -> DayKey {
+  error.found(state.days.find(it => it.appointment, id)).0
+}
+
 // Returns the crew's route on that date, which is empty if nothing has been booked.
 pub fn route_on(state: State, key: DayKey) -> Route {
   if state.days.get(key) is some(saved) { return saved.route }

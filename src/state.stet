@@ -3,7 +3,7 @@ import time { Date }
 import server/saved_state { Tx }
 import server/store
 import ./appointment { Appointment, TravelMinutes }
-import ./projection { Slot, project }
+import ./projection { Slot, Stop, project }
 import ./route { Route }
 
 // A crew's account has role 0.
@@ -19,12 +19,15 @@ pub data CrewDay { route: Route, as_of: Moment }
 
 pub fn CrewDay.slots(self) -> List<Slot> { project(@route.stops, @as_of) }
 
-pub data DayIndexes { appointment: store.Index<Text> }
+pub data DayIndexes { appointment: store.Index<Text>, mid_job: store.Index<Text> }
 
 pub DayIndexes is store.Indexes<DayKey, CrewDay> {
-  fn add_keys(edit self, _key: DayKey, day: CrewDay) {
+  fn add_keys(edit self, key: DayKey, day: CrewDay) {
     // So the store refuses a change that would leave an appointment on two routes.
     for stop in day.route.stops { @appointment.add_unique(stop.appointment.id) }
+
+    // It also refuses one that would leave a crew in the middle of jobs on two days.
+    if day.route.is_mid_job() { @mid_job.add_unique(key.1) }
   }
 }
 
@@ -64,7 +67,17 @@ pub State is saved_state.Stored {
     plan_kept =
       days.all_changes(before.days, (_, was, now) => is_dispatcher or plan(was) == plan(now))
     tx.guard_rule("only a dispatcher changes a route's appointments or their order", plan_kept)
+
+    taps_kept = days.all_changes(
+      before.days,
+      ((_, crew), was, now) => crew == tx.user_id or taps(was) == taps(now),
+    )
+    tx.guard_rule("only its own crew starts or finishes a job", taps_kept)
   }
 }
 
 fn plan(day: CrewDay?) -> List<Appointment> { day?.route.appointments() else [] }
+
+fn taps(day: CrewDay?) -> List<Stop> {
+  day?.route.stops.filter(stop => stop.progress is not :waiting) else []
+}

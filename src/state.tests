@@ -35,3 +35,9 @@ test "only a dispatcher changes the crews, the travel times or a route's appoint
   expect is_allowed(user, state => edit_route(edit state, route => { _ = route.remove("a") }))
     == may
 }
+
+test "only its own crew starts a job" {
+  user = each("red", "blue", "dana", "")
+  expect is_allowed(user, state => edit_route(edit state, route => route.start("a", at("09:00"))))
+    == (user == "red")
+}
