@@ -14,6 +14,7 @@ import server/saved_state
 import ./accounts
 import ./board
 import ./calendar
+import ./overruns
 import ./planning
 import ./state { database, dispatcher_role }
 import ./taps
@@ -23,6 +24,7 @@ fn add_routes(edit router: http.Router<Text>) {
   planning.add_routes(edit router)
   taps.add_routes(edit router)
   board.add_routes(edit router)
+  overruns.watch(edit router)
   router.health("/healthz", () => true)
 }
 

@@ -226,3 +226,35 @@ test "a crew finishes yesterday's job before it starts today's" {
     expect red.tap("start", tomorrow).status() == 200
   })
 }
+
+test "a job that overruns pushes the day before anyone taps, even across a restart" {
+  with_server(() => {
+    monday = plan_monday()
+    monday.red.tap_at("09:00", "start", monday.ann)
+    wait_until("10:00")
+    expect monday.board(monday.red) == as_planned
+    wait_until("10:01")
+    expect monday.board(monday.red) == "ann 09:00, bo 10:16, cy 12:00"
+
+    kill()
+    wait_until("10:30")
+    start([])
+    wait(5s)
+    expect monday.board(monday.red) == "ann 09:00, bo 10:45, cy 12:00"
+    wait_until("10:31")
+    expect monday.board(monday.red) == "ann 09:00, bo 10:46!, cy 12:01"
+  })
+}
+
+test "a crew that never starts is flagged, and its day stops moving at midnight" {
+  with_server(() => {
+    monday = plan_monday()
+    _ = book(monday.dana, monday.blue, "di", at("23:00"))
+    wait_until("09:31")
+    expect monday.board(monday.red) == "ann 09:31!, bo 10:46!, cy 12:01"
+
+    wait_until("23:55")
+    wait(10m)
+    expect monday.board(monday.blue) == "di 00:00!"
+  })
+}

@@ -81,6 +81,14 @@ fn next_slot(previous_finish: Moment?, stop: Stop, now: Moment) -> Slot {
   Slot { start, finish, is_flagged: start > window.closes }
 }
 
+// Returns the last time at which the projection is still what it is now, if nobody taps. Returns
+// none if every job is finished.
+pub fn holds_until(stops: [Stop], now: Moment) -> Moment? {
+  current = try stops.find_where(stop => stop.progress is not :finished(_, _))
+  slot = project(stops, now)[current]
+  if stops[current].progress is :waiting { slot.start } else { slot.finish }
+}
+
 spec fn tapped_start_or(stop: Stop, now: Moment) -> Moment {
   match stop.progress {
     :waiting => now

@@ -51,3 +51,11 @@ test "a crew that beats the travel time is counted from when it was due" {
   stops = morning(:finished(at("09:00"), at("10:20")), :started(at("10:25")))
   expect shown(stops, "10:25") == "09:00-10:20 10:35-11:35 12:00-13:00"
 }
+
+test "a projection holds until the current job is late, and no longer" {
+  progress: Progress = each(:waiting, :started(at("09:05")), :finished(at("09:05"), at("10:20")))
+  (stops, now) = (morning(progress), at(each("09:05", "10:20", "13:00")))
+  until = holds_until(stops, now) else panic("a job is unfinished")
+  expect until >= now and project(stops, until) == project(stops, now)
+  expect project(stops, until + 1m) != project(stops, now)
+}

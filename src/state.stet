@@ -3,7 +3,7 @@ import time { Date }
 import server/saved_state { Tx }
 import server/store
 import ./appointment { Appointment, TravelMinutes }
-import ./projection { Slot, Stop, project }
+import ./projection { Slot, Stop, holds_until, project }
 import ./route { Route }
 
 // A crew's account has role 0.
@@ -19,7 +19,21 @@ pub data CrewDay { route: Route, as_of: Moment }
 
 pub fn CrewDay.slots(self) -> List<Slot> { project(@route.stops, @as_of) }
 
-pub data DayIndexes { appointment: store.Index<Text>, mid_job: store.Index<Text> }
+// By then every window has closed, so whatever hasn't been started is flagged.
+pub fn CrewDay.is_over(self) -> Bool { @as_of >= @route.day.ends }
+
+// When the clock will next move something. A day that's over is left alone, or a forgotten tap
+// would keep it moving for ever.
+fn CrewDay.next_push(self) -> Moment? {
+  if @is_over() { return none }
+  (try holds_until(@route.stops, @as_of)) + 1m
+}
+
+pub data DayIndexes {
+  appointment: store.Index<Text>,
+  mid_job: store.Index<Text>,
+  next_push: store.Due,
+}
 
 pub DayIndexes is store.Indexes<DayKey, CrewDay> {
   fn add_keys(edit self, key: DayKey, day: CrewDay) {
@@ -28,6 +42,8 @@ pub DayIndexes is store.Indexes<DayKey, CrewDay> {
 
     // It also refuses one that would leave a crew in the middle of jobs on two days.
     if day.route.is_mid_job() { @mid_job.add_unique(key.1) }
+
+    @next_push.add(day.next_push())
   }
 }
 
