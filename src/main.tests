@@ -1,6 +1,7 @@
 // These tests run the real server on a simulated network, disk and clock. Each begins on Monday
 // 2027-03-01, just after 09:00 UTC.
 import json
+import tasks
 import server/scenarios { Reply, TestClient, anonymous, as_user, checkpoint, kill, start, wait }
 import ./samples { at }
 import ./views { RouteView }
@@ -256,5 +257,82 @@ test "a crew that never starts is flagged, and its day stops moving at midnight"
     wait_until("23:55")
     wait(10m)
     expect monday.board(monday.blue) == "di 00:00!"
+  })
+}
+
+fn Monday.swap(self, id: Str, to: TestCrew) -> Reply {
+  @dana.patch("/appointments/{id}", json.object().put("crew", to.id).finish())
+}
+
+// Ann's job runs 40 minutes over, which flags Bo's.
+fn Monday.overrun(self) {
+  @red.tap_at("09:00", "start", @ann)
+  @red.tap_at("10:40", "finish", @ann)
+}
+
+test "a flagged appointment is swapped to another crew" {
+  with_server(() => {
+    monday = plan_monday()
+    monday.overrun()
+
+    // Red would now go from Ann straight to Cy.
+    expect is_refused(monday.swap(monday.bo, monday.blue), 409, "unknown_travel")
+    expect monday.board(monday.blue) == ""
+    set_travel(monday.dana, "ann's house", "cy's house", 85)
+    expect monday.swap(monday.bo, monday.blue).status() == 200
+    expect monday.board(monday.red) == "ann 09:00, cy 12:05"
+    expect monday.board(monday.blue) == "bo 10:40"
+
+    expect monday.red.tap("start", monday.bo).status() == 404
+    expect monday.blue.tap("start", monday.bo).status() == 200
+    expect is_refused(monday.swap(monday.bo, monday.red), 409, "already_started")
+  })
+}
+
+test "a customer who is called may agree to a later window or another day, or cancel" {
+  with_server(() => {
+    monday = plan_monday()
+    monday.overrun()
+    (dana, bo) = (monday.dana, "/appointments/{monday.bo}")
+
+    closed = `{"window":{"opens":"2027-03-01T10:15:00Z","closes":"2027-03-01T10:39:00Z"}}`
+    expect is_refused(dana.patch(bo, closed), 409, "window_closed")
+    expect dana.patch(bo, closed.replace("10:39", "11:00")).status() == 200
+    expect monday.board(monday.red) == "ann 09:00, bo 10:55, cy 12:10"
+
+    tuesday = booking(monday.red.id, "cy", at("09:00") + 24h)
+    expect dana.patch("/appointments/{monday.cy}", tuesday).status() == 200
+    expect monday.board(monday.red, "2027-03-02") == "cy 09:00"
+
+    expect dana.delete(bo).status() == 204 and dana.delete(bo).status() == 404
+    expect is_refused(dana.delete("/appointments/{monday.ann}"), 409, "already_started")
+    expect monday.board(monday.red) == "ann 09:00"
+  })
+}
+
+test "an edit keeps the order of appointments that are planned for the same time" {
+  with_server(() => {
+    dana = log_in("dana")
+    red = add_crew(dana, "red")
+    ids = [book(dana, red, "ann", at("10:00")), book(dana, red, "ann", at("10:00"))]
+    edited = dana.patch("/appointments/{ids[0]}", `{"duration_minutes":20}`)
+    expect edited.text_at("route.appointments.0.id") == ids[0]
+  })
+}
+
+test "if a job is swapped as its crew starts it, only one of those happens" {
+  with_server(() => {
+    monday = plan_monday()
+    (started, swapped) = simulate(only: [], () => {
+      tasks.all(
+        () => monday.red.tap("start", monday.ann),
+        () => monday.swap(monday.ann, monday.blue),
+      )
+    })
+
+    outcome =
+      (started.status(), swapped.status(), monday.board(monday.red), monday.board(monday.blue))
+    expect outcome == (200, 409, as_planned, "")
+      or outcome == (404, 200, "bo 10:15, cy 12:00", "ann 09:00")
   })
 }

@@ -7,6 +7,7 @@ import server/saved_state { Tx }
 import server/verbs { Verbs }
 import ./appointment { Address, Appointment, Email, JobMinutes, Name, TravelMinutes, Window }
 import ./calendar
+import ./route { Route }
 import ./schedule
 import ./state { DayKey, State, database, leg_between }
 import ./views { RouteView, route_view }
@@ -14,6 +15,8 @@ import ./views { RouteView, route_view }
 pub fn add_routes(edit router: http.Router<Text>) {
   router.write("PUT /travel", set_travel)
   router.write("POST /appointments", book)
+  router.write("PATCH /appointments/:id", change)
+  router.write("DELETE /appointments/:id", cancel)
 }
 
 data Travel is Json { from: Address, to: Address, minutes: TravelMinutes }
@@ -34,6 +37,12 @@ data Booking is Json {
   planned_start: Moment,
   duration_minutes: JobMinutes,
   window: Window,
+}
+
+fn Booking.of(crew: Str, appointment: Appointment) -> Booking {
+  Appointment { customer, email, address, planned_start, duration_minutes, window, id: _ } =
+    appointment
+  Booking { crew, customer, email, address, planned_start, duration_minutes, window }
 }
 
 fn Booking.to_appointment(self, id: Str) -> Appointment {
@@ -64,7 +73,38 @@ fn book(dispatcher: Staff<Text>, request: Request, booking: Booking) -> Response
   database.write(request, dispatcher, (state, tx) => {
     appointment = booking.to_appointment(tx.new_id())
     check_still_open(appointment.window, tx.now)
-    Created(place(edit state, edit tx, booking.crew, appointment)).respond()
+    key = key_for(state, booking)
+    Created(place(edit state, edit tx, key, schedule.route_on(state, key), appointment)).respond()
+  })
+}
+
+// A new crew is a swap, and a new window is what comes of calling the customer.
+fn change(
+  dispatcher: Staff<Text>,
+  request: Request,
+  id: Str,
+  patch: http.Patch<Booking>,
+) -> Response {
+  database.write(request, dispatcher, (state, tx) => {
+    old_key = schedule.key_of(state, id)
+    (was, rest) = take_out(state, old_key, id)
+    booking = patch.applied_to(Booking.of(old_key.1, was))
+    appointment = booking.to_appointment(id)
+    if appointment.window != was.window { check_still_open(appointment.window, tx.now) }
+
+    key = key_for(state, booking)
+    if key != old_key { _ = schedule.save(edit state, edit tx, old_key, rest) }
+    route = if key == old_key { rest } else { schedule.route_on(state, key) }
+    http.json_of(200, place(edit state, edit tx, key, route, appointment))
+  })
+}
+
+fn cancel(dispatcher: Staff<Text>, request: Request, id: Str) -> Response {
+  database.write(request, dispatcher, (state, tx) => {
+    key = schedule.key_of(state, id)
+    (_, rest) = take_out(state, key, id)
+    _ = schedule.save(edit state, edit tx, key, rest)
+    http.empty(204)
   })
 }
 
@@ -75,13 +115,26 @@ fn check_still_open(window: Window, now: Moment) {
   }
 }
 
-fn place(edit state: State, edit tx: Tx, crew: Str, appointment: Appointment) -> Placed {
-  error.check(state.crews.has(crew), "there's no such crew", code: "unknown_crew")
-  key: DayKey = (calendar.date_of(appointment.planned_start), crew)
+fn key_for(state: State, booking: Booking) -> DayKey {
+  error.check(state.crews.has(booking.crew), "there's no such crew", code: "unknown_crew")
+  (calendar.date_of(booking.planned_start), booking.crew)
+}
+
+// Returns the appointment and the rest of its route, and saves nothing.
+fn take_out(state: State, key: DayKey, id: Str) -> (Appointment, Route) {
   var route = schedule.route_on(state, key)
+  appointment = route.remove(id) catch refusal { fail schedule.refused(refusal) }
+  (appointment, route)
+}
+
+fn place(
+  edit state: State,
+  edit tx: Tx,
+  key: DayKey,
+  take route: Route,
+  appointment: Appointment,
+) -> Placed {
   route.add(appointment) catch refusal { fail schedule.refused(refusal) }
-  Placed {
-    id: appointment.id,
-    route: route_view(key, schedule.save(edit state, edit tx, key, route)),
-  }
+  saved = schedule.save(edit state, edit tx, key, route)
+  Placed { id: appointment.id, route: route_view(key, saved) }
 }
