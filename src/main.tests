@@ -336,3 +336,17 @@ test "if a job is swapped as its crew starts it, only one of those happens" {
       or outcome == (404, 200, "bo 10:15, cy 12:00", "ann 09:00")
   })
 }
+
+test "a new travel time moves the jobs that are still ahead" {
+  with_server(() => {
+    monday = plan_monday()
+    set_travel(monday.dana, "bo's house", "ann's house", 50)
+    expect monday.board(monday.red) == "ann 09:00, bo 10:50!, cy 12:05"
+
+    monday.overrun()
+    monday.red.tap_at("11:30", "start", monday.bo)
+    set_travel(monday.dana, "bo's house", "ann's house", 90)
+    set_travel(monday.dana, "bo's house", "cy's house", 5)
+    expect monday.board(monday.red) == "ann 09:00, bo 11:30!, cy 12:35!"
+  })
+}

@@ -22,8 +22,13 @@ pub fn add_routes(edit router: http.Router<Text>) {
 data Travel is Json { from: Address, to: Address, minutes: TravelMinutes }
 
 fn set_travel(dispatcher: Staff<Text>, request: Request, travel: Travel) -> Response {
-  database.write(request, dispatcher, (state, _) => {
-    state.travel.put(leg_between(travel.from, travel.to), travel.minutes)
+  database.write(request, dispatcher, (state, tx) => {
+    leg = leg_between(travel.from, travel.to)
+    state.travel.put(leg, travel.minutes)
+    for key in state.days.all_with_key(it => it.legs_ahead, leg).keys() {
+      _ = schedule.save(edit state, edit tx, key, schedule.route_on(state, key))
+    }
+
     http.empty(204)
   })
 }

@@ -29,10 +29,25 @@ fn CrewDay.next_push(self) -> Moment? {
   (try holds_until(@route.stops, @as_of)) + 1m
 }
 
+// The journeys that the crew has yet to make.
+fn CrewDay.legs_ahead(self) -> Set<Leg> {
+  var legs = Set<Leg>()
+  if @is_over() { return legs }
+  stops = @route.stops
+  for at in 1..stops.size {
+    if stops[at].progress is :waiting {
+      legs.add(leg_between(stops[at - 1].appointment.address, stops[at].appointment.address))
+    }
+  }
+
+  legs
+}
+
 pub data DayIndexes {
   appointment: store.Index<Text>,
   mid_job: store.Index<Text>,
   next_push: store.Due,
+  legs_ahead: store.Index<Leg>,
 }
 
 pub DayIndexes is store.Indexes<DayKey, CrewDay> {
@@ -44,6 +59,7 @@ pub DayIndexes is store.Indexes<DayKey, CrewDay> {
     if day.route.is_mid_job() { @mid_job.add_unique(key.1) }
 
     @next_push.add(day.next_push())
+    for leg in day.legs_ahead() { @legs_ahead.add(leg) }
   }
 }
 
