@@ -2,7 +2,9 @@
 // 2027-03-01, just after 09:00 UTC.
 import json
 import tasks
-import server/scenarios { Reply, TestClient, anonymous, as_user, checkpoint, kill, start, wait }
+import server/scenarios {
+  OpenStream, Reply, send_sigterm, TestClient, anonymous, as_user, checkpoint, kill, start, wait,
+}
 import ./samples { at }
 import ./views { RouteView }
 
@@ -348,5 +350,68 @@ test "a new travel time moves the jobs that are still ahead" {
     set_travel(monday.dana, "bo's house", "ann's house", 90)
     set_travel(monday.dana, "bo's house", "cy's house", 5)
     expect monday.board(monday.red) == "ann 09:00, bo 11:30!, cy 12:35!"
+  })
+}
+
+fn Monday.watch(self) -> OpenStream { @dana.stream("/days/2027-03-01/events") }
+
+// The routes that have arrived since the last look.
+fn news(screen: OpenStream) -> List<Text> {
+  screen.read_for(2s).map(event => summary(json.decode<RouteView>(event.body)))
+}
+
+test "the screen is sent each route, and then each change to that day" {
+  with_server(() => {
+    monday = plan_monday()
+    screen = monday.watch()
+    expect news(screen) == [as_planned]
+
+    _ = book(monday.dana, monday.blue, "di", at("09:00") + 24h)
+    expect news(screen) == []
+    monday.red.tap_at("09:00", "start", monday.ann)
+    expect news(screen) == [as_planned]
+
+    wait_until("09:59")
+    wait_until("10:02")
+    expect news(screen) == ["ann 09:00, bo 10:16, cy 12:00", "ann 09:00, bo 10:17, cy 12:00"]
+
+    expect monday.swap(monday.cy, monday.blue).status() == 200
+    expect news(screen) == ["ann 09:00, bo 10:17", "cy 12:00"]
+    expect monday.dana.delete("/appointments/{monday.cy}").status() == 204
+    expect news(screen) == [""]
+  })
+}
+
+test "a screen that reconnects after a shutdown is sent every crew's day" {
+  with_server(() => {
+    dana = log_in("dana")
+    screen = dana.stream("/days/2027-03-01/events")
+    send_sigterm()
+    expect screen.wait_for_close(1s) == 1000
+
+    start([])
+    for number in 0..12 {
+      _ = book(dana, add_crew(dana, "crew{number}"), "c{number}", at("12:00"))
+    }
+
+    expect news(dana.stream("/days/2027-03-01/events"))
+      == List.filled_by(12, number => "c{number} 12:00")
+  })
+}
+
+test "when crews tap at the same time, the screen ends up with every tap" {
+  with_server(() => {
+    monday = plan_monday()
+    di = book(monday.dana, monday.blue, "di", at("09:00"))
+    screen = monday.watch()
+    _ = simulate(only: [], () => {
+      tasks.all(() => monday.red.tap("start", monday.ann), () => monday.blue.tap("start", di))
+    })
+
+    events = screen.read_for(2s)
+    for crew in [monday.red.id, monday.blue.id] {
+      latest = events.last_where(event => event.text_at("crew") == crew)
+      expect latest?.text_at("appointments.0.status") == "started"
+    }
   })
 }

@@ -1,5 +1,6 @@
 // Finds and saves the crews' days. Every change to a route is saved by `save`.
 import error
+import time { Date }
 import server/saved_state { Tx }
 import ./appointment { TravelMinutes }
 import ./calendar
@@ -23,9 +24,20 @@ pub fn save(edit state: State, edit tx: Tx, key: DayKey, take route: Route) -> C
     if route.stops[at].progress is :waiting { route.set_travel(at, travel_to(state, route, at)) }
   }
 
-  saved = CrewDay { route, as_of: calendar.minute_of(tx.now) }
+  saved = CrewDay {
+    route,
+    as_of: calendar.minute_of(tx.now),
+    revision: last_revision(state, key.0) + 1,
+  }
+
   state.days.put(key, saved)
   saved
+}
+
+// A day's row is never removed, even when it's empty, so this never goes back.
+fn last_revision(state: State, date: Date) -> Int {
+  state.days.all_by(it => it.revision).under(date).reversed().limit(1).values().first()?.revision
+    else 0
 }
 
 fn travel_to(state: State, route: Route, at: Size) -> TravelMinutes {

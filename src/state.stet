@@ -14,8 +14,9 @@ pub data Crew { name: Text }
 // A date, and a crew's id.
 pub type DayKey = (Date, Text)
 
-// `as_of` is the minute that the route is projected from.
-pub data CrewDay { route: Route, as_of: Moment }
+// `as_of` is the minute that the route is projected from. `revision` counts the saves of all the
+// routes on its date, so a stream can find those that it hasn't sent.
+pub data CrewDay { route: Route, as_of: Moment, revision: Int }
 
 pub fn CrewDay.slots(self) -> List<Slot> { project(@route.stops, @as_of) }
 
@@ -48,6 +49,7 @@ pub data DayIndexes {
   mid_job: store.Index<Text>,
   next_push: store.Due,
   legs_ahead: store.Index<Leg>,
+  revision: store.Index<(Date, Int)>,
 }
 
 pub DayIndexes is store.Indexes<DayKey, CrewDay> {
@@ -58,6 +60,7 @@ pub DayIndexes is store.Indexes<DayKey, CrewDay> {
     // It also refuses one that would leave a crew in the middle of jobs on two days.
     if day.route.is_mid_job() { @mid_job.add_unique(key.1) }
 
+    @revision.add_unique((key.0, day.revision))
     @next_push.add(day.next_push())
     for leg in day.legs_ahead() { @legs_ahead.add(leg) }
   }
