@@ -9,11 +9,13 @@ import system
 import server/auth
 import server/config
 import server/http
+import server/mail
 import server/members
 import server/saved_state
 import ./accounts
 import ./board
 import ./calendar
+import ./mailer
 import ./overruns
 import ./planning
 import ./state { database, dispatcher_role }
@@ -25,6 +27,7 @@ fn add_routes(edit router: http.Router<Text>) {
   taps.add_routes(edit router)
   board.add_routes(edit router)
   overruns.watch(edit router)
+  mailer.send_notes(edit router)
   router.health("/healthz", () => true)
 }
 
@@ -49,18 +52,23 @@ fn main() {
   // Check the settings first, since opening the data may upgrade it, and that can't be undone.
   http_config.validate(host)
   local_zone = calendar.zone_from_settings()
-  with saved_state.Store = database.open(), settings.Given = settings.give(local_zone) {
+  sender = mailer.sender_from_settings()
+  with saved_state.Store = database.open(),
+      settings.Given = settings.give(local_zone),
+      settings.Given = settings.give(sender) {
     members.add_admin_from_env("DISPATCHER_NAME", "DISPATCHER_PASSWORD", database, dispatcher_role)
     cores.each(config.core_count(port), _ => {
-      http.serve(
-        host,
-        port,
-        http_config,
-        sign_in,
-        error_response,
-        add_routes,
-        store: database.upkeep(),
-      )
+      with mail.Transport = mailer.relay_from_settings() {
+        http.serve(
+          host,
+          port,
+          http_config,
+          sign_in,
+          error_response,
+          add_routes,
+          store: database.upkeep(),
+        )
+      }
     })
   }
 }

@@ -3,7 +3,8 @@
 import json
 import tasks
 import server/scenarios {
-  OpenStream, Reply, send_sigterm, TestClient, anonymous, as_user, checkpoint, kill, start, wait,
+  Checkpoint, OpenStream, mail_relay_address, set_peer, last_as_reply, Reply, send_sigterm,
+  TestClient, anonymous, as_user, checkpoint, kill, start, wait,
 }
 import ./samples { at }
 import ./views { RouteView }
@@ -13,7 +14,12 @@ with scenarios
 fn with_server(scene: fn()) {
   scenarios.run(
     main,
-    settings: ["DISPATCHER_NAME=dana", "DISPATCHER_PASSWORD=dana password"],
+    settings: [
+      "DISPATCHER_NAME=dana",
+      "DISPATCHER_PASSWORD=dana password",
+      "SMTP={mail_relay_address("smtp")}",
+      "MAIL_FROM=office@example.com",
+    ],
     scene,
   )
 }
@@ -413,5 +419,104 @@ test "when crews tap at the same time, the screen ends up with every tap" {
       latest = events.last_where(event => event.text_at("crew") == crew)
       expect latest?.text_at("appointments.0.status") == "started"
     }
+  })
+}
+
+// The time in each note that the customer has been sent.
+fn notes_to(since: Checkpoint, customer: Str) -> List<Text> {
+  wait(5s)
+  since.outgoing_calls("MAIL {customer}@example.com").map(note => {
+    Text(note.header("subject").trim_prefix("Your cleaning is now expected at ").first_bytes(5))
+  })
+}
+
+test "only the customers whose start moves are mailed, each with their own estimate" {
+  with_server(() => {
+    since = checkpoint()
+    monday = plan_monday()
+    monday.red.tap_at("09:00", "start", monday.ann)
+    monday.red.tap_at("10:03", "finish", monday.ann)
+    expect notes_to(since, "bo") == ["10:18"] and since.outgoing_calls("MAIL").size == 1
+    expect last_as_reply(since.outgoing_calls("MAIL"))
+      .contains("at bo's house at about 10:18 on Monday 1 March.")
+
+    // A start that moves back to the plan is news too.
+    expect monday.swap(monday.cy, monday.blue).status() == 200
+    expect monday.swap(monday.bo, monday.blue).status() == 200
+    expect notes_to(since, "bo") == ["10:18", "10:15"] and since.outgoing_calls("MAIL").size == 2
+    expect since.places_reached("bo's house") == [:mail("bo@example.com")]
+  })
+}
+
+test "an overrun is mailed every 15 minutes, as it leaves the window, and at the finish" {
+  with_server(() => {
+    since = checkpoint()
+    monday = plan_monday()
+    monday.red.tap_at("09:00", "start", monday.ann)
+    wait_until("10:00")
+    for _ in 0..50 { wait(1m) }
+    expect monday.red.tap("finish", monday.ann).status() == 200
+    expect notes_to(since, "bo") == ["10:30", "10:45", "10:46", "11:05"]
+    expect notes_to(since, "cy") == ["12:15", "12:20"]
+    expect last_as_reply(since.outgoing_calls("MAIL bo@example.com")).contains("sorry")
+    expect not last_as_reply(since.outgoing_calls("MAIL cy@example.com")).contains("sorry")
+  })
+}
+
+test "after an outage, a customer is sent only the latest estimate, and only if it's still of use" {
+  with_server(() => {
+    monday = plan_monday()
+    set_peer("smtp", :down)
+    for minutes in [70, 80, 90] {
+      set_travel(monday.dana, "ann's house", "bo's house", minutes)
+    }
+
+    expect monday.dana.delete("/appointments/{monday.cy}").status() == 204
+
+    wait(2m)
+    since = checkpoint()
+    set_peer("smtp", :ok)
+    wait(2m)
+    expect notes_to(since, "bo") == ["11:30"] and notes_to(since, "cy") == []
+  })
+}
+
+test "a start that moves while its note is being sent gets another" {
+  with_server(() => {
+    since = checkpoint()
+    monday = plan_monday()
+    set_peer("smtp", :slow(3s))
+    set_travel(monday.dana, "ann's house", "bo's house", 20)
+    wait(1s)
+    set_travel(monday.dana, "ann's house", "bo's house", 25)
+    wait(1m)
+    expect notes_to(since, "bo") == ["10:20", "10:25"]
+  })
+}
+
+test "a corrected email address is sent the estimate that it missed" {
+  with_server(() => {
+    since = checkpoint()
+    monday = plan_monday()
+    set_travel(monday.dana, "ann's house", "bo's house", 20)
+    expect notes_to(since, "bo") == ["10:20"]
+    expect monday.dana.patch("/appointments/{monday.bo}", `{"email":"bob@example.com"}`).status()
+      == 200
+    expect notes_to(since, "bob") == ["10:20"]
+  })
+}
+
+test "nobody is mailed about a day that's over" {
+  with_server(() => {
+    monday = plan_monday()
+    monday.red.tap_at("09:00", "start", monday.ann)
+    set_peer("smtp", :down)
+    wait(24h)
+
+    since = checkpoint()
+    set_peer("smtp", :ok)
+    expect monday.red.tap("finish", monday.ann).status() == 200
+    wait(5m)
+    expect since.outgoing_calls("MAIL").is_empty()
   })
 }

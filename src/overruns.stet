@@ -13,5 +13,5 @@ pub fn watch(edit router: http.Router<Text>) {
 
 // Saving a route projects it from the present minute.
 fn push(edit state: State, edit tx: Tx, key: DayKey) {
-  _ = schedule.save(edit state, edit tx, key, schedule.route_on(state, key))
+  _ = schedule.save(edit state, edit tx, key, schedule.route_on(state, key), :clock)
 }

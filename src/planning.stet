@@ -109,6 +109,7 @@ fn cancel(dispatcher: Staff<Text>, request: Request, id: Str) -> Response {
     key = schedule.key_of(state, id)
     (_, rest) = take_out(state, key, id)
     _ = schedule.save(edit state, edit tx, key, rest)
+    state.estimates.remove(id)
     http.empty(204)
   })
 }

@@ -4,6 +4,7 @@ import time { Date }
 import server/saved_state { Tx }
 import ./appointment { TravelMinutes }
 import ./calendar
+import ./estimates { Cause }
 import ./route { Refusal, Route }
 import ./state { CrewDay, DayKey, State, leg_between }
 
@@ -18,8 +19,15 @@ pub fn route_on(state: State, key: DayKey) -> Route {
   Route(calendar.day_of(key.0) else fail refused(:outside_day))
 }
 
-// Saves the route, with the travel times that its order now calls for.
-pub fn save(edit state: State, edit tx: Tx, key: DayKey, take route: Route) -> CrewDay {
+// Saves the route, with the travel times that its order now calls for, and queues a note for each
+// customer who needs one.
+pub fn save(
+  edit state: State,
+  edit tx: Tx,
+  key: DayKey,
+  take route: Route,
+  cause: Cause = :tap_or_edit,
+) -> CrewDay {
   for at in 0..route.stops.size {
     if route.stops[at].progress is :waiting { route.set_travel(at, travel_to(state, route, at)) }
   }
@@ -31,6 +39,7 @@ pub fn save(edit state: State, edit tx: Tx, key: DayKey, take route: Route) -> C
   }
 
   state.days.put(key, saved)
+  estimates.update(edit state, edit tx, saved, cause)
   saved
 }
 

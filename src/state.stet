@@ -73,10 +73,14 @@ pub fn leg_between(from: Str, to: Str) -> Leg {
   if from <= to { (from, to) } else { (to, from) }
 }
 
+// The start that a customer has been told, or is about to be.
+pub data Estimate { start: Moment, email: Text }
+
 pub type State {
   pub crews: store.Table<Text, Crew> = store.Table(),  // by the id of the crew's account
   pub travel: store.Table<Leg, TravelMinutes> = store.Table(),
   pub days: store.Table<DayKey, CrewDay, store.InMemory, DayIndexes> = store.Table(),
+  pub estimates: store.Table<Text, Estimate> = store.Table(),  // by waiting appointment
 }
 
 pub State is store.Tables
@@ -85,11 +89,13 @@ pub const database = saved_state.Database<State>.new()
 
 pub State is saved_state.Stored {
   keeps_members = true
+  keeps_jobs = true
 
   // This runs after every change, whichever route or job made it. If a rule is broken, nothing is
   // saved.
   fn rules(before: State, after: State, edit tx: Tx) {
-    State { crews, travel, days } = after  // A new table won't compile until it's listed here.
+    // A new table won't compile until it's listed here.
+    State { crews, travel, days, estimates: _ } = after
     is_dispatcher = tx.role >= dispatcher_role
 
     crews_kept = crews.all_changes(before.crews, (_, _, _) => is_dispatcher)

@@ -1,0 +1,76 @@
+// Mails customers the estimates that estimates.stet has queued.
+import settings
+import smtp
+import server/http
+import server/jobs { Queue }
+import server/mail
+import server/saved_state { Tx }
+import ./appointment { Appointment }
+import ./calendar
+import ./estimates { Notes, queue_note }
+import ./state { Estimate, State, database }
+
+pub fn relay_from_settings() -> mail.Relay {
+  relay = mail.relay("SMTP")
+  if settings.has("SMTP_LOGIN") { relay.with_login_from_env("SMTP_LOGIN") } else { relay }
+}
+
+pub fn sender_from_settings() -> smtp.Mailbox {
+  address = settings.parsed("MAIL_FROM", text => smtp.Address.parse(text), "an email address")
+    else fail settings.invalid("MAIL_FROM", "it isn't set")
+  smtp.Mailbox { name: "", address }
+}
+
+pub fn send_notes(edit router: http.Router<Text>) {
+  // An estimate is soon out of date, so the tries stay close together.
+  router.background(() => {
+    Notes {}.run(database, :one_peer, send, follow_up, jobs.Options {
+      waits: jobs.doubling(1s, 1m),
+    })
+  })
+}
+
+// Returns the estimate that it has dealt with, or none if the job has been started or canceled.
+fn send(job: jobs.Job<Text>) -> Estimate? {
+  (estimate, appointment, day_ends) = try look_up(database.state(), job.value)
+  if Clock.now() < day_ends {
+    // There's no key, since a later try may have a later estimate, which a mailbox mustn't hide.
+    jobs.require_sent(mail.try_send("", note(appointment, estimate)))
+  }
+
+  estimate
+}
+
+fn look_up(state: State, id: Str) -> (Estimate, Appointment, Moment)? {
+  estimate = try state.estimates.get(id)
+  (_, day) = state.days.find(it => it.appointment, id) else panic("an estimate has an appointment")
+  stop = day.route.stops.first_where(stop => stop.appointment.id == id) else panic("it was indexed")
+  (estimate, stop.appointment, day.route.day.ends)
+}
+
+// The start may have moved again while the note was being sent.
+fn follow_up(edit state: State, edit tx: Tx, id: Str, sent: Estimate?) {
+  if state.estimates.get(id) is some(latest) and sent != latest { queue_note(edit tx, id) }
+}
+
+fn note(appointment: Appointment, estimate: Estimate) -> smtp.Mail {
+  address = smtp.Address.parse_international(estimate.email) else panic("it was checked at booking")
+  start = calendar.in_words(estimate.start)
+  apology: Str = if estimate.start > appointment.window.closes {
+    "\nWe're sorry that this is later than the time you agreed to.\n"
+  } else {
+    ""
+  }
+
+  smtp.Mail {
+    sender: settings.Given<smtp.Mailbox>.get(),
+    to: [smtp.Mailbox { name: appointment.customer, address }],
+    subject: "Your cleaning is now expected at {start}",
+    text: """
+      Dear {appointment.customer},
+
+      We now expect to start cleaning at {appointment.address} at about {start}.
+      {apology}
+      """,
+  }
+}
