@@ -2,9 +2,11 @@
 // 2027-03-01, just after 09:00 UTC.
 import json
 import tasks
+import server/access_test { Customer }
+import server/request_search
 import server/scenarios {
-  Checkpoint, OpenStream, mail_relay_address, set_peer, last_as_reply, Reply, send_sigterm,
-  TestClient, anonymous, as_user, checkpoint, kill, start, wait,
+  Checkpoint, OpenStream, becomes_true, mail_relay_address, set_peer, last_as_reply, Reply,
+  send_sigterm, TestClient, anonymous, as_user, checkpoint, kill, start, wait,
 }
 import ./samples { at }
 import ./views { RouteView }
@@ -519,4 +521,168 @@ test "nobody is mailed about a day that's over" {
     wait(5m)
     expect since.outgoing_calls("MAIL").is_empty()
   })
+}
+
+// Crews are what this server keeps apart.
+fn set_up_crew(name: Str) -> Customer {
+  dana = log_in("dana")
+  crew = add_crew(dana, name)
+  set_travel(dana, "{name}'s house", "{name}2's house", 10)
+  first = book(dana, crew, name, at("09:00"))
+  second = book(dana, crew, "{name}2", at("10:00"))
+  third = book(dana, crew, "{name}2", at("12:00"))
+  expect dana.patch("/appointments/{third}", `{"duration_minutes":30}`).status() == 200
+  for (action, id) in [("start", first), ("finish", first), ("start", second)] {
+    expect crew.tap(action, id).status() == 200
+  }
+
+  expect crew.phone.get("/my/days/2027-03-01").status() == 200
+  spare = log_in(name)
+  Customer {
+    people: [crew.phone],
+    staff: [dana],
+    staff_only: [
+      "/crews/*",
+      "/travel",
+      "/days/*",
+      "POST /appointments",
+      "PATCH DELETE /appointments/:id",
+    ],
+    leavers: [(spare, spare.new_request("POST", "/logout", ""))],
+  }
+}
+
+test "each route keeps crews apart, and keeps them out of the planning" {
+  set_time_limit(5m)
+  access_test.run(with_server, set_up_crew)
+}
+
+test "no sequence of requests breaks a rule" (seed: request_search.Seed) {
+  set_time_limit(5m)
+  request_search.run(with_server, seed, set_up_crew)
+}
+
+test "whatever fails, an acknowledged tap is kept and the customer hears of the push" {
+  set_time_limit(5m)
+  with_server(() => {
+    since = checkpoint()
+    monday = plan_monday()
+    set_travel(monday.dana, "ann's house", "bo's house", 80)
+    expect notes_to(since, "bo") == ["11:20"]
+    monday.red.tap_at("09:01", "start", monday.ann)
+    expect notes_to(since, "bo") == ["11:20", "11:21"]
+
+    finished = simulate(() => {
+      reply = monday.red.tap("finish", monday.ann)
+      wait(1s)  // The note is sent in this time.
+      reply
+    })
+
+    if finished.end is :status(200) {
+      expect monday.red.phone.get("/my/days/2027-03-01").text_at("appointments.0.status")
+        == "finished"
+    }
+
+    // A crew that got no answer taps again.
+    retried = monday.red.tap("finish", monday.ann)
+    route = json.decode<RouteView>(retried.body)
+    expected = (route.appointments[0].finished_at else panic("it was tapped")) + 80m
+    expect route.appointments[1].projected_start == expected
+    expect becomes_true(20m, () => notes_to(since, "bo").last() == expected.text()[11..16])
+  })
+}
+
+type Customers = Int where 0 <= it <= 2
+type Minutes = Int where 0 <= it <= 90
+
+// The Bools choose red or blue.
+type Step =
+  | pass(Minutes)
+  | tap(Bool)
+  | swap(Customers, Bool)
+  | replan(Customers, Minutes)
+  | set_travel(Customers, Minutes)
+
+// This checks the spec's own sentences from outside, with the test's own record of travel times.
+test "whatever happens in a day, the screen and the mail follow the rules" (steps: [Step; 8]) {
+  set_time_limit(5m)
+  with_server(() => {
+    since = checkpoint()
+    monday = plan_monday()
+    (names, ids) = (["ann", "bo", "cy"], [monday.ann, monday.bo, monday.cy])
+    set_travel(monday.dana, "ann's house", "cy's house", 15)
+
+    // The time between two of the houses is kept under the third's position.
+    var travel = [15, 15, 15]
+    screen = monday.watch()
+    var shown = Map<Text, RouteView>()
+    for step in steps {
+      match step {
+        :pass(minutes) => wait(minutes * 1m, jumps: 2)
+        :tap(is_red) => monday.crew(is_red).tap_next()
+        :swap(who, to_red) =>
+          expect monday.swap(ids[who], monday.crew(to_red)).status() is 200 | 409
+        :replan(who, minutes) => {
+          start = Moment.from_ms(checkpoint().at).round_down(1m) + minutes * 1m
+          body = booking(monday.red.id, names[who], start)
+          expect monday.dana.patch("/appointments/{ids[who]}", body).status() is 200 | 409
+        }
+        :set_travel(third, minutes) => {
+          (from, to) = (names[(third + 1) % 3], names[(third + 2) % 3])
+          set_travel(monday.dana, "{from}'s house", "{to}'s house", minutes)
+          travel[third] = minutes
+        }
+      }
+
+      for event in screen.read_for(3s) {
+        shown[event.text_at("crew")] = json.decode<RouteView>(event.body)
+      }
+
+      expect shown.values().flat_map(route => route.appointments.map(stop => stop.id)).sorted()
+        == ids.sorted()
+      for _, route in shown {
+        for place, stop in route.appointments {
+          expect stop.projected_start >= stop.planned_start
+          expect stop.flagged == (stop.projected_start > stop.window.closes)
+          if stop.status is :waiting and place > 0 {
+            previous = route.appointments[place - 1]
+            third = names.find_where(name => name != stop.customer and name != previous.customer)
+              else panic("there are three")
+            expect stop.projected_start >= previous.projected_finish + travel[third] * 1m
+          }
+        }
+      }
+    }
+
+    // A last edit of each waiting job sends whatever the clock's notes had held back.
+    wait(1m - checkpoint().at % 60_000 * 1ms + 2s)
+    for id in ids { _ = monday.dana.patch("/appointments/{id}", "\{}") }
+    for event in screen.read_for(3s) {
+      shown[event.text_at("crew")] = json.decode<RouteView>(event.body)
+    }
+
+    for route in json.decode<List<RouteView>>(
+      monday.dana.get("/days/2027-03-01").json_at("routes")
+    ) {
+      expect shown.get(route.crew) == route
+      for stop in route.appointments {
+        if stop.status is not :waiting { continue }
+        first_planned =
+          as_planned.cut_text("{stop.customer} ").1?.first_bytes(5) else panic("it was booked")
+        expect (notes_to(since, stop.customer).last() else first_planned)
+          == stop.projected_start.text()[11..16]
+      }
+    }
+  })
+}
+
+fn Monday.crew(self, is_red: Bool) -> TestCrew {
+  if is_red { @red } else { @blue }
+}
+
+// Finishes the crew's job, or starts its next one if it has any.
+fn TestCrew.tap_next(self) {
+  route = json.decode<RouteView>(@phone.get("/my/days/2027-03-01").body)
+  stop = route.appointments.first_where(stop => stop.status is not :finished) else return
+  expect @tap(if stop.status is :waiting { "start" } else { "finish" }, stop.id).status() == 200
 }
