@@ -10,7 +10,8 @@ import ./state { State, database }
 import ./views { RouteView, route_view }
 
 pub fn add_routes(edit router: http.Router<Text>) {
-  router.read("GET /days/:date", show_day)
+  // The largest day is over 10 MB of JSON.
+  router.with(http.Options { cpu: 5s }, group => group.read("GET /days/:date", show_day))
   router.stream("GET /days/:date/events", watch_day)
 }
 

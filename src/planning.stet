@@ -13,7 +13,8 @@ import ./state { DayKey, State, database, leg_between }
 import ./views { RouteView, route_view }
 
 pub fn add_routes(edit router: http.Router<Text>) {
-  router.write("PUT /travel", set_travel)
+  // A travel time may be on every crew's route, and each of those is saved again.
+  router.with(http.Options { cpu: 5s }, group => group.write("PUT /travel", set_travel))
   router.write("POST /appointments", book)
   router.write("PATCH /appointments/:id", change)
   router.write("DELETE /appointments/:id", cancel)

@@ -4,7 +4,6 @@ import fake_net
 import json
 import system { FakeDisk, FakeEnv }
 import tasks
-import time
 import server/fakes { FakeSignal }
 import ./main
 import ./views { RouteView }

@@ -1,0 +1,137 @@
+#!/usr/bin/env python3
+# Runs the largest day that the limits allow through the built server: 200 crews with 50 appointments
+# each, and the longest names and addresses. The program's path is in PROGRAM, and a free port in PORT.
+import http.client
+import json
+import os
+import subprocess
+import time
+from concurrent.futures import ThreadPoolExecutor
+from datetime import datetime, timedelta, timezone
+
+CREWS, STOPS = 200, 50
+PASSWORD = "a long password"
+HOUSES = ["a" * 300, "b" * 300]
+
+# The server's zone is chosen so that it's about noon there, whenever this runs.
+NOW = datetime.now(timezone.utc).replace(second=0, microsecond=0)
+HOURS_EAST = 12 - NOW.hour
+DAY = f"/days/{(NOW + timedelta(hours=HOURS_EAST)).date()}"
+SETTINGS = {
+    "DISPATCHER_NAME": "dana",
+    "DISPATCHER_PASSWORD": PASSWORD,
+    "SMTP": "log",
+    "MAIL_FROM": "office@example.com",
+    "TIME_ZONE": f"Etc/GMT{-HOURS_EAST:+}",
+}
+
+
+def start():
+    with open("server.log", "a") as log:
+        server = subprocess.Popen(
+            [os.environ["PROGRAM"]], env={**os.environ, **SETTINGS}, stdout=subprocess.PIPE, stderr=log
+        )
+    assert server.stdout.readline(), open("server.log").read()
+    return server
+
+
+def send(method, path, token, body=None):
+    connection = http.client.HTTPConnection("127.0.0.1", int(os.environ["PORT"]), timeout=60)
+    headers = {"Content-Type": "application/json", "Authorization": f"Bearer {token}"}
+    connection.request(method, path, body and json.dumps(body), headers)
+    return connection.getresponse()
+
+
+def call(method, path, token, body=None, status=200):
+    response = send(method, path, token, body)
+    text = response.read()
+    assert response.status == status, (method, path, response.status, text[:300])
+    return text and json.loads(text)
+
+
+def log_in(name):
+    return call("POST", "/login", "", {"name": name, "password": PASSWORD})["token"]
+
+
+def set_travel(minutes):
+    call("PUT", "/travel", dana, {"from": HOUSES[0], "to": HOUSES[1], "minutes": minutes}, 204)
+
+
+def book(crew, number, status=201):
+    planned = (NOW + timedelta(hours=1, minutes=10 * number)).isoformat()
+    booking = {
+        "crew": crew,
+        "customer": "c" * 200,
+        "email": f"{'e' * 64}@{'d' * 60}.{'d' * 60}.{'d' * 59}.example",
+        "address": HOUSES[number % 2],
+        "planned_start": planned,
+        "duration_minutes": 5,
+        "window": {"opens": planned, "closes": planned},
+    }
+    return call("POST", "/appointments", dana, booking, status)
+
+
+def add_crew(number, status=201):
+    return call("POST", "/crews", dana, {"name": f"crew{number}", "password": PASSWORD}, status)
+
+
+def flags(routes):
+    return sum(stop["flagged"] for route in routes for stop in route["appointments"])
+
+
+def read_routes(stream, count):
+    routes = []
+    while len(routes) < count:
+        line = stream.readline()
+        assert line, "the stream ended"
+        if line.startswith(b"data:"):
+            routes.append(json.loads(line[5:]))
+    return routes
+
+
+def timed(name, action):
+    began = time.monotonic()
+    result = action()
+    print(f"{name}: {time.monotonic() - began:.2f} s")
+    return result
+
+
+server = start()
+try:
+    dana = log_in("dana")
+    crews = timed("crews", lambda: [add_crew(number)["id"] for number in range(CREWS)])
+    assert add_crew(CREWS, 409)["error"] == "too_many_crews"
+
+    set_travel(5)
+    with ThreadPoolExecutor(8) as pool:
+        plan = lambda crew: [book(crew, number)["id"] for number in range(STOPS)]
+        ids = timed("bookings", lambda: list(pool.map(plan, crews)))
+    assert book(crews[0], STOPS, 409)["error"] == "route_full"
+
+    screen = send("GET", f"{DAY}/events", dana)
+    assert flags(timed("stream", lambda: read_routes(screen, CREWS))) == 0
+
+    # One more minute of travel makes every job late but each crew's first.
+    timed("push", lambda: set_travel(6))
+    assert flags(read_routes(screen, CREWS)) == CREWS * (STOPS - 1)
+
+    phone = log_in("crew0")
+    timed("tap", lambda: call("POST", f"/appointments/{ids[0][0]}/start", phone))
+    assert read_routes(screen, 1)[0]["appointments"][0]["status"] == "started"
+    board = timed("board", lambda: call("GET", DAY, dana))
+
+    server.kill()
+    server.wait()
+    server = timed("restart", start)
+    assert call("GET", DAY, dana) == board
+
+    # SMTP=log prints each note.
+    deadline = time.monotonic() + 120
+    while open("server.log").read().count("Your cleaning is now expected") < CREWS * (STOPS - 1):
+        assert time.monotonic() < deadline, "some notes weren't sent"
+        time.sleep(0.5)
+
+    server.terminate()
+    assert server.wait(30) == 0
+finally:
+    server.kill()
