@@ -22,6 +22,31 @@
 2. A push never moves an appointment earlier than its planned start.
 3. A push never reorders a crew's route, and nothing loses an appointment or gives it to two crews.
 4. An appointment is flagged exactly when its projected start is after its window closes.
-5. A customer whose start moves is told, and the last note that they get has the latest estimate.
+5. A customer whose start moves is told, apart from the slips by the clock that are held back as
+   above, and an older estimate never arrives after a newer one.
 6. The dispatcher's screen ends up showing every change to the day.
 7. A crew sees and taps only its own appointments, and only a dispatcher plans them.
+
+## Other rules
+- Times are whole minutes. A tap counts as the minute that it's in, and a booking with seconds is
+  refused.
+- A planned start has to be inside its window, and the window and the planned job inside one local
+  day. A new or changed window can't have closed already.
+- A route goes in order of planned start, and ties in order of booking. Nothing is put ahead of a job
+  that has begun.
+- An early finish brings the later jobs forward again, as far as their planned starts.
+- A job that started after its window stays flagged. A swap that leaves a job late is allowed.
+- A job that has begun can't be changed, swapped or canceled, and a tap can't be undone. A repeated
+  tap keeps the first one's time.
+- A crew can't start a job before that job's day, or while it has an unfinished one on another day.
+- Each day is projected by itself, so work that runs past midnight doesn't push the next day's.
+  At midnight the clock stops pushing a day, and no more of its notes are sent.
+- Addresses match only if they're spelled the same. Two jobs at one address need no travel time, and
+  a day's first job has none.
+- A changed travel time applies to the jobs that haven't begun, on every day that isn't over.
+- A booking isn't mailed unless it's pushed, since the customer knows the planned start. A corrected
+  email address is sent the estimate that it missed.
+- A note that's held up is sent with the latest estimate, or dropped if its job has begun or been
+  canceled. After a crash, a note may arrive twice. One that the relay rejects is only logged.
+- There can be 200 crews, each with 50 appointments a day. A customer's name may have 200 bytes, an
+  email address 254, and an address 300.
