@@ -2,7 +2,7 @@
 
 An HTTP service for a cleaning company's dispatcher. Crews tap as they start and finish each job.
 When one runs late, the rest of that crew's day moves back, any appointment that would miss its
-window is flagged, the dispatcher's screen is sent the new day, and customers are mailed a new
+window is flagged, the dispatcher's screen is told at once, and customers are mailed a new
 estimate. NOTES.md has the finer rules.
 
 ## Running it
@@ -42,7 +42,7 @@ crew's `id`.
 | | `PATCH /appointments/:id` | Changes any field of a booking. A new `crew` swaps it |
 | | `DELETE /appointments/:id` | Cancels it |
 | | `GET /days/:date` | Returns that day's `routes` |
-| | `GET /days/:date/events` | Streams a `route` event for each route, and again whenever one changes |
+| | `GET /days/:date/events` | Streams a `changed` event at once and after each change, when the screen reads the day again |
 | Crew | `GET /my/days/:date` | Returns its own route |
 | | `POST /appointments/:id/start`, `…/finish` | Taps, and returns its route |
 

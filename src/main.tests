@@ -361,49 +361,59 @@ test "a new travel time moves the jobs that are still ahead" {
   })
 }
 
-fn Monday.watch(self) -> OpenStream { @dana.stream("/days/2027-03-01/events") }
+// The dispatcher's screen, which reads Monday again whenever it's told of a change.
+type Screen { dispatcher: TestClient, events: OpenStream, routes: List<RouteView> = [] }
 
-// The routes that have arrived since the last look.
-fn news(screen: OpenStream) -> List<Text> {
-  screen.read_for(2s).map(event => summary(json.decode<RouteView>(event.body)))
+fn Screen.new(dispatcher: TestClient) -> Screen {
+  Screen { dispatcher, events: dispatcher.stream("/days/2027-03-01/events") }
 }
 
-test "the screen is sent each route, and then each change to that day" {
+// Returns how many events have arrived since the last look.
+fn Screen.look(edit self) -> ignorable Int {
+  count = @events.read_for(2s).size
+  if count > 0 { @routes = read_monday(@dispatcher) }
+  count
+}
+
+fn Screen.shown(self) -> List<Text> { @routes.map(route => summary(route)) }
+
+fn read_monday(dispatcher: TestClient) -> List<RouteView> {
+  json.decode<List<RouteView>>(dispatcher.get("/days/2027-03-01").json_at("routes"))
+}
+
+test "the screen is told of each change to its day, and of no other" {
   with_server(() => {
     monday = plan_monday()
-    screen = monday.watch()
-    expect news(screen) == [as_planned]
+    var screen = Screen(monday.dana)
+    expect screen.look() == 1 and screen.shown() == [as_planned]
 
     _ = book(monday.dana, monday.blue, "di", at("09:00") + 24h)
-    expect news(screen) == []
+    expect screen.look() == 0
     monday.red.tap_at("09:00", "start", monday.ann)
-    expect news(screen) == [as_planned]
+    expect screen.look() == 1 and screen.routes[0].appointments[0].status is :started
 
     wait_until("09:59")
     wait_until("10:02")
-    expect news(screen) == ["ann 09:00, bo 10:16, cy 12:00", "ann 09:00, bo 10:17, cy 12:00"]
+    expect screen.look() == 2 and screen.shown() == ["ann 09:00, bo 10:17, cy 12:00"]
 
     expect monday.swap(monday.cy, monday.blue).status() == 200
-    expect news(screen) == ["ann 09:00, bo 10:17", "cy 12:00"]
+    expect screen.look() == 1 and screen.shown() == ["ann 09:00, bo 10:17", "cy 12:00"]
     expect monday.dana.delete("/appointments/{monday.cy}").status() == 204
-    expect news(screen) == [""]
+    expect screen.look() == 1 and screen.shown() == ["ann 09:00, bo 10:17", ""]
   })
 }
 
-test "a screen that reconnects after a shutdown is sent every crew's day" {
+test "a screen that reconnects after a shutdown catches up" {
   with_server(() => {
-    dana = log_in("dana")
-    screen = dana.stream("/days/2027-03-01/events")
+    monday = plan_monday()
+    events = Screen(monday.dana).events
     send_sigterm()
-    expect screen.wait_for_close(1s) == 1000
+    expect events.wait_for_close(1s) == 1000
 
     start([])
-    for number in 0..12 {
-      _ = book(dana, add_crew(dana, "crew{number}"), "c{number}", at("12:00"))
-    }
-
-    expect news(dana.stream("/days/2027-03-01/events"))
-      == List.filled_by(12, number => "c{number} 12:00")
+    _ = book(monday.dana, monday.blue, "di", at("12:00"))
+    var screen = Screen(monday.dana)
+    expect screen.look() == 1 and screen.shown() == [as_planned, "di 12:00"]
   })
 }
 
@@ -411,16 +421,14 @@ test "when crews tap at the same time, the screen ends up with every tap" {
   with_server(() => {
     monday = plan_monday()
     di = book(monday.dana, monday.blue, "di", at("09:00"))
-    screen = monday.watch()
+    var screen = Screen(monday.dana)
+    screen.look()
     _ = simulate(only: [], () => {
       tasks.all(() => monday.red.tap("start", monday.ann), () => monday.blue.tap("start", di))
     })
 
-    events = screen.read_for(2s)
-    for crew in [monday.red.id, monday.blue.id] {
-      latest = events.last_where(event => event.text_at("crew") == crew)
-      expect latest?.text_at("appointments.0.status") == "started"
-    }
+    screen.look()
+    expect screen.routes.map(route => route.appointments[0].status) == [:started, :started]
   })
 }
 
@@ -614,8 +622,7 @@ test "whatever happens in a day, the screen and the mail follow the rules" (step
 
     // The time between two of the houses is kept under the third's position.
     var travel = [15, 15, 15]
-    screen = monday.watch()
-    var shown = Map<Text, RouteView>()
+    var screen = Screen(monday.dana)
     for step in steps {
       match step {
         :pass(minutes) => wait(minutes * 1m, jumps: 2)
@@ -634,13 +641,11 @@ test "whatever happens in a day, the screen and the mail follow the rules" (step
         }
       }
 
-      for event in screen.read_for(3s) {
-        shown[event.text_at("crew")] = json.decode<RouteView>(event.body)
-      }
+      screen.look()
 
-      expect shown.values().flat_map(route => route.appointments.map(stop => stop.id)).sorted()
+      expect screen.routes.flat_map(route => route.appointments.map(stop => stop.id)).sorted()
         == ids.sorted()
-      for _, route in shown {
+      for route in screen.routes {
         for place, stop in route.appointments {
           expect stop.projected_start >= stop.planned_start
           expect stop.flagged == (stop.projected_start > stop.window.closes)
@@ -657,14 +662,10 @@ test "whatever happens in a day, the screen and the mail follow the rules" (step
     // A last edit of each waiting job sends whatever the clock's notes had held back.
     wait(1m - checkpoint().at % 60_000 * 1ms + 2s)
     for id in ids { _ = monday.dana.patch("/appointments/{id}", "\{}") }
-    for event in screen.read_for(3s) {
-      shown[event.text_at("crew")] = json.decode<RouteView>(event.body)
-    }
+    screen.look()
 
-    for route in json.decode<List<RouteView>>(
-      monday.dana.get("/days/2027-03-01").json_at("routes")
-    ) {
-      expect shown.get(route.crew) == route
+    expect screen.routes == read_monday(monday.dana)
+    for route in screen.routes {
       for stop in route.appointments {
         if stop.status is not :waiting { continue }
         first_planned =

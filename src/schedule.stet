@@ -1,6 +1,5 @@
 // Finds and saves the crews' days. Every change to a route is saved by `save`.
 import error
-import time { Date }
 import server/saved_state { Tx }
 import ./appointment { TravelMinutes }
 import ./calendar
@@ -32,21 +31,12 @@ pub fn save(
     if route.stops[at].progress is :waiting { route.set_travel(at, travel_to(state, route, at)) }
   }
 
-  saved = CrewDay {
-    route,
-    as_of: calendar.minute_of(tx.now),
-    revision: last_revision(state, key.0) + 1,
-  }
+  saved = CrewDay { route, as_of: calendar.minute_of(tx.now) }
 
   state.days.put(key, saved)
+  state.revisions.put(key.0, state.revision(key.0) + 1)
   estimates.update(edit state, edit tx, saved, cause)
   saved
-}
-
-// A day's row is never removed, even when it's empty, so this never goes back.
-fn last_revision(state: State, date: Date) -> Int {
-  state.days.all_by(it => it.revision).under(date).reversed().limit(1).values().first()?.revision
-    else 0
 }
 
 fn travel_to(state: State, route: Route, at: Size) -> TravelMinutes {

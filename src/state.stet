@@ -14,9 +14,8 @@ pub data Crew { name: Text }
 // A date, and a crew's id.
 pub type DayKey = (Date, Text)
 
-// `as_of` is the minute that the route is projected from. `revision` counts the saves of all the
-// routes on its date, so a stream can find those that it hasn't sent.
-pub data CrewDay { route: Route, as_of: Moment, revision: Int }
+// `as_of` is the minute that the route is projected from.
+pub data CrewDay { route: Route, as_of: Moment }
 
 pub fn CrewDay.slots(self) -> List<Slot> { project(@route.stops, @as_of) }
 
@@ -49,7 +48,6 @@ pub data DayIndexes {
   mid_job: store.Index<Text>,
   next_push: store.Due,
   legs_ahead: store.Index<Leg>,
-  revision: store.Index<(Date, Int)>,
 }
 
 pub DayIndexes is store.Indexes<DayKey, CrewDay> {
@@ -60,7 +58,6 @@ pub DayIndexes is store.Indexes<DayKey, CrewDay> {
     // It also refuses one that would leave a crew in the middle of jobs on two days.
     if day.route.is_mid_job() { @mid_job.add_unique(key.1) }
 
-    @revision.add_unique((key.0, day.revision))
     @next_push.add(day.next_push())
     for leg in day.legs_ahead() { @legs_ahead.add(leg) }
   }
@@ -80,10 +77,13 @@ pub type State {
   pub crews: store.Table<Text, Crew> = store.Table(),  // by the id of the crew's account
   pub travel: store.Table<Leg, TravelMinutes> = store.Table(),
   pub days: store.Table<DayKey, CrewDay, store.InMemory, DayIndexes> = store.Table(),
+  pub revisions: store.Table<Date, Int> = store.Table(),  // how often each date's routes were saved
   pub estimates: store.Table<Text, Estimate> = store.Table(),  // by waiting appointment
 }
 
 pub State is store.Tables
+
+pub fn State.revision(self, date: Date) -> Int { @revisions.get(date) else 0 }
 
 pub const database = saved_state.Database<State>.new()
 
@@ -95,7 +95,7 @@ pub State is saved_state.Stored {
   // saved.
   fn rules(before: State, after: State, edit tx: Tx) {
     // A new table won't compile until it's listed here.
-    State { crews, travel, days, estimates: _ } = after
+    State { crews, travel, days, revisions: _, estimates: _ } = after
     is_dispatcher = tx.role >= dispatcher_role
 
     crews_kept = crews.all_changes(before.crews, (_, _, _) => is_dispatcher)

@@ -6,7 +6,7 @@ import ./samples { at, empty_monday, hour_at }
 // Returns whether the rules let this user make the edit, when red has two jobs waiting.
 fn is_allowed(user_id: Str, make_edit: fn(edit State)) -> Bool {
   var before = State {}
-  before.days.put(reds_monday(), CrewDay { route: empty_monday(), as_of: at("08:00"), revision: 1 })
+  before.days.put(reds_monday(), CrewDay { route: empty_monday(), as_of: at("08:00") })
   edit_route(edit before, route => route.add(hour_at("a", "09:00")))
   edit_route(edit before, route => route.add(hour_at("b", "11:00")))
 

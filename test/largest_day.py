@@ -79,14 +79,11 @@ def flags(routes):
     return sum(stop["flagged"] for route in routes for stop in route["appointments"])
 
 
-def read_routes(stream, count):
-    routes = []
-    while len(routes) < count:
-        line = stream.readline()
+def next_routes(stream):
+    """Waits for an event, and reads the day as a screen would."""
+    while (line := stream.readline()).strip() != b"event: changed":
         assert line, "the stream ended"
-        if line.startswith(b"data:"):
-            routes.append(json.loads(line[5:]))
-    return routes
+    return call("GET", DAY, dana)["routes"]
 
 
 def timed(name, action):
@@ -109,15 +106,15 @@ try:
     assert book(crews[0], STOPS, 409)["error"] == "route_full"
 
     screen = send("GET", f"{DAY}/events", dana)
-    assert flags(timed("stream", lambda: read_routes(screen, CREWS))) == 0
+    assert flags(timed("stream", lambda: next_routes(screen))) == 0
 
     # One more minute of travel makes every job late but each crew's first.
     timed("push", lambda: set_travel(6))
-    assert flags(read_routes(screen, CREWS)) == CREWS * (STOPS - 1)
+    assert flags(next_routes(screen)) == CREWS * (STOPS - 1)
 
     phone = log_in("crew0")
     timed("tap", lambda: call("POST", f"/appointments/{ids[0][0]}/start", phone))
-    assert read_routes(screen, 1)[0]["appointments"][0]["status"] == "started"
+    assert [route["crew"] for route in next_routes(screen) if route["appointments"][0]["started_at"]] == crews[:1]
     board = timed("board", lambda: call("GET", DAY, dana))
 
     server.kill()
