@@ -531,6 +531,45 @@ test "nobody is mailed about a day that's over" {
   })
 }
 
+// Both crews start at 09:00, Red at Ann's and Blue at Di's, whose id is returned too.
+fn begin_with_di() -> (Monday, Text) {
+  monday = plan_monday()
+  set_travel(monday.dana, "ann's house", "cy's house", 15)
+  set_travel(monday.dana, "di's house", "bo's house", 40)
+  set_travel(monday.dana, "di's house", "cy's house", 30)
+  di = book(monday.dana, monday.blue, "di", at("09:00"))
+  monday.red.tap_at("09:00", "start", monday.ann)
+  monday.blue.tap_at("09:00", "start", di)
+  (monday, di)
+}
+
+// Blue finishes its only job at 09:45, and Red is still at Ann's.
+fn free_blue() -> Monday {
+  (monday, di) = begin_with_di()
+  monday.blue.tap_at("09:45", "finish", di)
+  monday
+}
+
+fn Monday.swap_at(self, clock: Str, id: Str, to: TestCrew) {
+  wait_until(clock)
+  expect @swap(id, to).status() == 200
+}
+
+test "a job that's swapped to a free crew leaves it time to get there" {
+  with_server(() => {
+    since = checkpoint()
+    monday = free_blue()
+    for _ in 0..49 { wait(1m) }
+    monday.swap_at("10:35", monday.bo, monday.blue)
+    expect monday.board(monday.blue) == "di 09:00, bo 11:15!"
+    expect monday.blue.phone.get("/my/days/2027-03-01").text_at("appointments.1.projected_finish")
+      == "2027-03-01T12:15:00.000Z"
+
+    // The first three are from Red's overrun.
+    expect notes_to(since, "bo") == ["10:30", "10:45", "10:46", "11:15"]
+  })
+}
+
 // Crews are what this server keeps apart.
 fn set_up_crew(name: Str) -> Customer {
   dana = log_in("dana")
