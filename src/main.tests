@@ -726,3 +726,132 @@ fn TestCrew.tap_next(self) {
   stop = route.appointments.first_where(stop => stop.status is not :finished) else return
   expect @tap(if stop.status is :waiting { "start" } else { "finish" }, stop.id).status() == 200
 }
+
+// These are positions: in `houses`, and among the jobs that are waiting.
+type House = Int where 0 <= it <= 3
+type Job = Int where 0 <= it <= 3
+
+const houses: List<Text> = ["ann", "bo", "cy", "di"]
+
+// Everything that can happen to a day. The Bools choose red or blue.
+type Event =
+  | nothing
+  | restart
+  | tap(Bool)
+  | book(Bool, House, Minutes)
+  | swap(Job, Bool)
+  | cancel(Job)
+  | replan(Job, Minutes)
+  | postpone(Job)
+  | readdress(Job, House)
+  | rename(Job)
+  | set_travel(House, House, Minutes)
+
+// Where each crew that's between jobs has to go next, by its id.
+fn next_addresses(routes: [RouteView]) -> Map<Text, Text> {
+  var next = Map<Text, Text>()
+  for route in routes {
+    stops = route.appointments
+    if stops.any(stop => stop.status is :finished)
+        and not stops.any(stop => stop.status is :started)
+        and stops.first_where(stop => stop.status is :waiting) is some(stop) {
+      next[route.crew] = stop.address
+    }
+  }
+
+  next
+}
+
+// The test's own record of the travel times, in both directions.
+type Roads { minutes: Map<(Text, Text), Int> = Map() }
+
+fn Roads.set(edit self, dispatcher: TestClient, from: House, to: House, minutes: Int) {
+  (here, there) = ("{houses[from]}'s house", "{houses[to]}'s house")
+  set_travel(dispatcher, here, there, minutes)
+  @minutes[(here, there)] = minutes
+  @minutes[(there, here)] = minutes
+}
+
+fn Monday.carry_out(self, event: Event, now: Moment, edit roads: Roads) {
+  match event {
+    :nothing => {}
+    :restart => start([])
+    :tap(is_red) => @crew(is_red).tap_next()
+    :book(is_red, house, minutes) =>
+      _ = book(@dana, @crew(is_red), houses[house], now + minutes * 1m)
+    :swap(job, to_red) => @edit_job(job, json.object().put("crew", @crew(to_red).id).finish())
+    :cancel(job) => if @waiting_job(job) is some(path) { expect @dana.delete(path).status() == 204 }
+    :replan(job, minutes) => @edit_job(job, new_times(now + minutes * 1m))
+    :postpone(job) => @edit_job(job, new_times(now + 24h))
+    :readdress(job, house) =>
+      @edit_job(job, json.object().put("address", "{houses[house]}'s house").finish())
+    :rename(job) => @edit_job(job, `{"customer":"Someone else"}`)
+    :set_travel(from, to, minutes) => roads.set(@dana, from, to, minutes)
+  }
+}
+
+fn Monday.waiting_job(self, job: Job) -> Text? {
+  stops = read_monday(@dana).flat_map(route => route.appointments)
+  waiting = stops.filter(stop => stop.status is :waiting)
+  if waiting.is_empty() { none } else { "/appointments/{waiting[job % waiting.size].id}" }
+}
+
+fn Monday.edit_job(self, job: Job, patch: Str) {
+  if @waiting_job(job) is some(path) { expect @dana.patch(path, patch).status() == 200 }
+}
+
+fn new_times(start: Moment) -> Text {
+  json.object()
+    .put("planned_start", start)
+    .object("window", json.object().put("opens", start).put("closes", start + 30m))
+    .finish()
+}
+
+type Pause = Int where 1 <= it <= 45
+
+// The test notes for itself when each crew was sent, from what the dispatcher sees before and after
+// each change. It expects exact starts, so a journey that begins again for no reason fails too.
+test "a crew has just the time that it needs to get where it's sent" (day: [(Pause, Event); 12]) {
+  set_time_limit(5m)
+  with_server(() => {
+    monday = free_blue()
+    var roads = Roads {}
+    for from in 0..4 {
+      for to in 0..=from { roads.set(monday.dana, from, to, (from - to) * 20) }
+    }
+
+    var now = at("09:45"), sent = Map<Text, Moment>()
+    for (pause, event) in day {
+      before = next_addresses(read_monday(monday.dana))
+      now += pause * 1m
+      wait(now + 5s - Moment.from_ms(checkpoint().at), jumps: 2)
+      monday.carry_out(event, now, edit roads)
+      wait(5s)
+
+      routes = read_monday(monday.dana)
+      after = next_addresses(routes)
+      sent.retain((crew, _) => after.has(crew))
+      for crew, address in after {
+        if event is not :tap(_) and before.get(crew) != address { sent[crew] = now }
+      }
+
+      for route in routes {
+        for place, stop in route.appointments {
+          expect stop.flagged == (stop.projected_start > stop.window.closes)
+          if stop.status is not :waiting { continue }
+          var expected = max(stop.planned_start, now)
+          if place > 0 {
+            previous = route.appointments[place - 1]
+            travel = roads.minutes[(previous.address, stop.address)] * 1m
+            expected = max(expected, previous.projected_finish + travel)
+            if previous.status is :finished and sent.get(route.crew) is some(sent_at) {
+              expected = max(expected, sent_at + travel)
+            }
+          }
+
+          expect stop.projected_start == expected
+        }
+      }
+    }
+  })
+}
