@@ -26,6 +26,8 @@
    above, and an older estimate never arrives after a newer one.
 6. The dispatcher's screen ends up showing every change to the day.
 7. A crew sees and taps only its own appointments, and only a dispatcher plans them.
+8. A crew between jobs is never expected at its next address sooner than it could travel there after
+   being sent.
 
 ## Other rules
 - Times are whole minutes. A tap counts as the minute that it's in, and a booking with seconds is
@@ -35,6 +37,14 @@
 - A route goes in order of planned start, and ties in order of booking. Nothing is put ahead of a job
   that has begun.
 - An early finish brings the later jobs forward again, as far as their planned starts.
+- A crew is between jobs when it has finished a job on that route, and has none in progress there.
+  It's sent when a booking, a swap, a cancellation, a rescheduling or a changed address then gives
+  it a different address to go to next, or one where it had none. While that job is waiting, it
+  starts no earlier than that change's minute plus its travel time. Once the crew taps start, the
+  time of the sending no longer counts.
+- The clock, a restart and a change that leaves the next address alone don't begin the journey
+  again, even if another job is now next at that address. A changed travel time counts from the same
+  minute. A route that was saved with no time of sending keeps its times until the crew is next sent.
 - A job that started after its window stays flagged. A swap that leaves a job late is allowed.
 - A job that has begun can't be changed, swapped or canceled, and a tap can't be undone. A repeated
   tap keeps the first one's time.

@@ -15,8 +15,9 @@ pub data Stop {
 // A stop's projected times.
 pub data Slot { start: Moment, finish: Moment, is_flagged: Bool }
 
-// Returns a slot for each stop, in the same order.
-pub fn project(stops: [Stop], now: Moment) -> List<Slot> {
+// Returns a slot for each stop, in the same order. A crew that's between jobs sets off no earlier
+// than `sent_at`.
+pub fn project(stops: [Stop], sent_at: Moment?, now: Moment) -> List<Slot> {
   claim result.size == stops.size
 
   // The travel time is kept, and no two appointments overlap.
@@ -26,6 +27,13 @@ pub fn project(stops: [Stop], now: Moment) -> List<Slot> {
 
   claim every j in 0..stops.size {
     every i in 0..j { result[i].finish <= result[j].start }
+  }
+
+  // The crew has time to get there after it's sent.
+  claim every i in 0..stops.size {
+    if stops[i].progress is :waiting and sent_at is some(sent) {
+      result[i].start >= sent + stops[i].travel_minutes * 1m
+    }
   }
 
   // Nothing starts before its planned start.
@@ -41,6 +49,9 @@ pub fn project(stops: [Stop], now: Moment) -> List<Slot> {
     result[i].start == stops[i].appointment.planned_start
       or result[i].start == tapped_start_or(stops[i], now)
       or (i > 0 and result[i].start == result[i - 1].finish + stops[i].travel_minutes * 1m)
+      or (stops[i].progress is :waiting
+        and sent_at is some(sent)
+        and result[i].start == sent + stops[i].travel_minutes * 1m)
   }
 
   claim every i in 0..stops.size { follows_taps(stops[i], result[i], now) }
@@ -55,20 +66,24 @@ pub fn project(stops: [Stop], now: Moment) -> List<Slot> {
   }
 
   var slots = List<Slot>()
-  for stop in stops { slots.push(next_slot(slots.last()?.finish, stop, now)) }
+  for stop in stops {
+    slots.push(next_slot(slots.last()?.finish, stop, sent_at, now))
+  }
 
   slots
 }
 
-fn next_slot(previous_finish: Moment?, stop: Stop, now: Moment) -> Slot {
+fn next_slot(previous_finish: Moment?, stop: Stop, sent_at: Moment?, now: Moment) -> Slot {
   Appointment { planned_start, duration_minutes, window, .. } = stop.appointment
+  travel = stop.travel_minutes * 1m
   earliest = match previous_finish {
-    some(left_at) => max(planned_start, left_at + stop.travel_minutes * 1m)
+    some(left_at) => max(planned_start, left_at + travel)
     none => planned_start
   }
 
   // A tap that comes before `earliest` counts from then, so that the route's rules still hold.
   start = match stop.progress {
+    :waiting if sent_at is some(sent) => max(max(earliest, now), sent + travel)
     :waiting => max(earliest, now)
     :started(tapped) | :finished(tapped, _) => max(earliest, tapped)
   }
@@ -83,9 +98,9 @@ fn next_slot(previous_finish: Moment?, stop: Stop, now: Moment) -> Slot {
 
 // Returns the last time at which the projection is still what it is now, if nobody taps. Returns
 // none if every job is finished.
-pub fn holds_until(stops: [Stop], now: Moment) -> Moment? {
+pub fn holds_until(stops: [Stop], sent_at: Moment?, now: Moment) -> Moment? {
   current = try stops.find_where(stop => stop.progress is not :finished(_, _))
-  slot = project(stops, now)[current]
+  slot = project(stops, sent_at, now)[current]
   if stops[current].progress is :waiting { slot.start } else { slot.finish }
 }
 

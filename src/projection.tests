@@ -11,7 +11,7 @@ fn morning(first: Progress, second: Progress = :waiting) -> List<Stop> {
 
 // Each slot's times, with a ! if it's flagged.
 fn shown(stops: [Stop], now: Str) -> Text {
-  project(stops, at(now))
+  project(stops, none, at(now))
     .map(slot => {
       (start, finish) = (slot.start.text()[11..16], slot.finish.text()[11..16])
       "{start}-{finish}{if slot.is_flagged { "!" } else { "" }}"
@@ -55,7 +55,8 @@ test "a crew that beats the travel time is counted from when it was due" {
 test "a projection holds until the current job is late, and no longer" {
   progress: Progress = each(:waiting, :started(at("09:05")), :finished(at("09:05"), at("10:20")))
   (stops, now) = (morning(progress), at(each("09:05", "10:20", "13:00")))
-  until = holds_until(stops, now) else panic("a job is unfinished")
-  expect until >= now and project(stops, until) == project(stops, now)
-  expect project(stops, until + 1m) != project(stops, now)
+  sent_at: Moment? = each(none, some(now))
+  until = holds_until(stops, sent_at, now) else panic("a job is unfinished")
+  expect until >= now and project(stops, sent_at, until) == project(stops, sent_at, now)
+  expect project(stops, sent_at, until + 1m) != project(stops, sent_at, now)
 }

@@ -1,6 +1,6 @@
 // One crew's appointments on one day, and the ways in which they can change.
 import server/store
-import ./appointment { Appointment, TravelMinutes }
+import ./appointment { Address, Appointment, TravelMinutes }
 import ./projection { Slot, Stop }
 
 pub const max_stops = 50
@@ -30,6 +30,12 @@ pub fn Route.new(day: Day) -> Route { Route { day, stops: [] } }
 pub fn Route.appointments(self) -> List<Appointment> { @stops.map(stop => stop.appointment) }
 
 pub fn Route.is_mid_job(self) -> Bool { @stops.any(stop => stop.progress is :started(_)) }
+
+// Where the crew goes next, if it's between jobs: it has finished one, and has none in progress.
+pub fn Route.next_address(self) -> Address? {
+  at = try @stops.find_where(stop => stop.progress is not :finished(_, _))
+  if at > 0 and @stops[at].progress is :waiting { @stops[at].appointment.address } else { none }
+}
 
 pub fn Route.position(self, id: Str) -> Size {
   @stops.find_where(stop => stop.appointment.id == id) else fail Refusal.not_on_route

@@ -31,7 +31,7 @@ pub fn save(
     if route.stops[at].progress is :waiting { route.set_travel(at, travel_to(state, route, at)) }
   }
 
-  saved = CrewDay { route, as_of: calendar.minute_of(tx.now) }
+  saved = CrewDay.following(state.days.get(key), route, calendar.minute_of(tx.now))
 
   state.days.put(key, saved)
   state.revisions.put(key.0, state.revision(key.0) + 1)

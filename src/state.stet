@@ -14,10 +14,59 @@ pub data Crew { name: Text }
 // A date, and a crew's id.
 pub type DayKey = (Date, Text)
 
-// `as_of` is the minute that the route is projected from.
-pub data CrewDay { route: Route, as_of: Moment }
+pub data CrewDay {
+  route: Route,
+  as_of: Moment,  // the minute that the route is projected from
+  // The minute at which the route's `next_address` became what it is. It's none if there's no such
+  // address, or if an older release saved it.
+  sent_at: Moment? = none,
+}
 
-pub fn CrewDay.slots(self) -> List<Slot> { project(@route.stops, @as_of) }
+// Returns the day that follows `before` when its route is saved at the minute `now`. The journey
+// goes with the address and not the appointment, so it outlasts a change of job at the same house.
+pub fn CrewDay.following(before: CrewDay?, take route: Route, now: Moment) -> CrewDay {
+  spec stops = result.route.stops
+  claim result.route == old route and result.as_of == now
+
+  // A crew that's given a new address to go to has time to get there from now.
+  claim every at in 0..stops.size {
+    if is_next(stops, at) and not was_bound_for(before, stops[at].appointment.address) {
+      result.sent_at == now and result.slots()[at].start >= now + stops[at].travel_minutes * 1m
+    }
+  }
+
+  // A journey that's under way is neither forgotten nor begun again.
+  claim every at in 0..stops.size {
+    if is_next(stops, at) and was_bound_for(before, stops[at].appointment.address) {
+      before is some(day) and result.sent_at == day.sent_at
+    }
+  }
+
+  claim result.sent_at is none or any at in 0..stops.size { is_next(stops, at) }
+
+  sent_at: Moment? = match route.next_address() {
+    none => none
+    some(address) if before is some(day) and day.route.next_address() == address => day.sent_at
+    some(_) => now
+  }
+
+  CrewDay { route, as_of: now, sent_at }
+}
+
+// Whether the crew is between jobs, with this stop to go to.
+spec fn is_next(stops: [Stop], at: Size) -> Bool {
+  0 < at < stops.size
+    and stops[at].progress is :waiting
+    and every earlier in 0..at { stops[earlier].progress is :finished(_, _) }
+}
+
+spec fn was_bound_for(before: CrewDay?, address: Str) -> Bool {
+  before is some(day) and any at in 0..day.route.stops.size {
+    is_next(day.route.stops, at) and day.route.stops[at].appointment.address == address
+  }
+}
+
+pub fn CrewDay.slots(self) -> List<Slot> { project(@route.stops, @sent_at, @as_of) }
 
 // By then every window has closed, so whatever hasn't been started is flagged.
 pub fn CrewDay.is_over(self) -> Bool { @as_of >= @route.day.ends }
@@ -26,7 +75,7 @@ pub fn CrewDay.is_over(self) -> Bool { @as_of >= @route.day.ends }
 // would keep it moving for ever.
 fn CrewDay.next_push(self) -> Moment? {
   if @is_over() { return none }
-  (try holds_until(@route.stops, @as_of)) + 1m
+  (try holds_until(@route.stops, @sent_at, @as_of)) + 1m
 }
 
 // The journeys that the crew has yet to make.

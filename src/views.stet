@@ -38,6 +38,12 @@ pub fn route_view(key: DayKey, day: CrewDay) -> RouteView {
   }
 
   claim every stop in shown {
+    if stop.status is :waiting and day.sent_at is some(sent) {
+      stop.projected_start >= sent + stop.travel_minutes * 1m
+    }
+  }
+
+  claim every stop in shown {
     stop.planned_start <= stop.projected_start <= stop.projected_finish
   }
 
