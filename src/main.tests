@@ -570,6 +570,97 @@ test "a job that's swapped to a free crew leaves it time to get there" {
   })
 }
 
+// Blue is sent from Di's to Bo's at 10:35, and is due there at 11:15.
+fn send_blue_to_bo() -> Monday {
+  monday = free_blue()
+  monday.swap_at("10:35", monday.bo, monday.blue)
+  monday
+}
+
+test "a corrected name, a restart and the clock don't begin a journey again" {
+  with_server(() => {
+    monday = send_blue_to_bo()
+    wait_until("10:50")
+    since = checkpoint()
+    expect monday.dana.patch("/appointments/{monday.bo}", `{"customer":"beau"}`).status() == 200
+    kill()
+    start([])
+    expect monday.board(monday.blue) == "di 09:00, beau 11:15!"
+    wait_until("11:15")
+    expect monday.board(monday.blue) == "di 09:00, beau 11:15!" and notes_to(since, "bo") == []
+    wait_until("11:16")
+    expect monday.board(monday.blue) == "di 09:00, beau 11:16!"
+  })
+}
+
+test "a new travel time counts from when the crew was sent" {
+  with_server(() => {
+    monday = send_blue_to_bo()
+    wait_until("10:50")
+    since = checkpoint()
+    set_travel(monday.dana, "di's house", "bo's house", 20)
+    expect monday.board(monday.blue) == "di 09:00, bo 10:55!" and notes_to(since, "bo") == ["10:55"]
+  })
+}
+
+test "a crew that happens to be close is counted from its tap" {
+  with_server(() => {
+    monday = send_blue_to_bo()
+    monday.blue.tap_at("10:44", "start", monday.bo)
+    expect monday.board(monday.blue) == "di 09:00, bo 10:44"
+    expect monday.blue.phone.get("/my/days/2027-03-01").text_at("appointments.1.projected_finish")
+      == "2027-03-01T11:44:00.000Z"
+  })
+}
+
+test "a swap is flagged if the journey ends after the window closes, and not as it closes" {
+  (clock, shown) = each(("10:05", "di 09:00, bo 10:45"), ("10:06", "di 09:00, bo 10:46!"))
+  with_server(() => {
+    monday = free_blue()
+    monday.swap_at(clock, monday.bo, monday.blue)
+    expect monday.board(monday.blue) == shown
+  })
+}
+
+test "a crew that's told during a job sets off at its finish, and again when that's canceled" {
+  with_server(() => {
+    (monday, di) = begin_with_di()
+    monday.swap_at("09:30", monday.bo, monday.blue)
+    monday.blue.tap_at("09:45", "finish", di)
+    expect monday.board(monday.blue) == "di 09:00, bo 10:25"
+    monday.swap_at("10:10", monday.cy, monday.blue)
+    expect monday.board(monday.blue) == "di 09:00, bo 10:25, cy 12:00"
+
+    wait_until("11:40")
+    expect monday.dana.delete("/appointments/{monday.bo}").status() == 204
+    expect monday.board(monday.blue) == "di 09:00, cy 12:10"
+  })
+}
+
+test "a job that's swapped to be a crew's first has no travel" {
+  with_server(() => {
+    monday = free_blue()
+    green = add_crew(monday.dana, "green")
+    monday.swap_at("10:35", monday.bo, green)
+    expect monday.board(green) == "bo 10:35"
+  })
+}
+
+test "a journey goes with the next address, whichever job is there" {
+  with_server(() => {
+    monday = send_blue_to_bo()
+    (dana, blue) = (monday.dana, monday.blue)
+    second = book(dana, blue, "bo", at("10:50"))
+    expect monday.board(blue) == "di 09:00, bo 11:15!, bo 12:15!"
+
+    wait_until("10:55")
+    expect dana.delete("/appointments/{monday.bo}").status() == 204
+    expect monday.board(blue) == "di 09:00, bo 11:15"
+    expect dana.patch("/appointments/{second}", `{"address":"cy's house"}`).status() == 200
+    expect monday.board(blue) == "di 09:00, bo 11:25!"
+  })
+}
+
 // Crews are what this server keeps apart.
 fn set_up_crew(name: Str) -> Customer {
   dana = log_in("dana")

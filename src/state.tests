@@ -41,3 +41,16 @@ test "only its own crew starts a job" {
   expect is_allowed(user, state => edit_route(edit state, route => route.start("a", at("09:00"))))
     == (user == "red")
 }
+
+test "a day that was saved with no time of sending keeps its times" {
+  var route = empty_monday()
+  route.add(hour_at("a", "09:00"))
+  route.add(hour_at("b", "10:15"))
+  route.set_travel(1, 40)
+  route.start("a", at("09:00"))
+  route.finish("a", at("09:45"))
+
+  before = CrewDay { route, as_of: at("10:10") }
+  expect before.slots()[1].start == at("10:25")
+  expect CrewDay.following(before, route, at("10:20")).slots() == before.slots()
+}
