@@ -5,6 +5,10 @@ When one runs late, the rest of that crew's day moves back, any appointment that
 window is flagged, the dispatcher's screen is told at once, and customers are mailed a new
 estimate. NOTES.md has the finer rules.
 
+A crew that's between jobs and is given a new address to go to gets its travel time from the minute
+of that change. The service can't know where a crew is, so travel is counted from the last finished
+job's address, wherever the crew really is.
+
 ## Running it
 
     stet build
@@ -55,8 +59,11 @@ the `from` and `to` that need a time.
 For one crew's route on one day, with any taps, at any time:
 - Its appointments never overlap, and each starts no earlier than the previous one's projected
   finish plus its travel time. That the right travel time is looked up is only tested.
-- None starts before its planned start, and none is pushed further than the taps, the travel and the
-  clock require.
+- A crew between jobs that's given a new address is never expected there sooner than that minute
+  plus the travel time, and it keeps that minute for as long as the address stays next. That each
+  kind of change is saved this way, with the right minute, is only tested.
+- None starts before its planned start, and none is pushed further than the taps, the clock and the
+  travel, from the last job or from being sent, require.
 - An appointment is flagged exactly when its projected start is after its window closes. One that's
   waiting and isn't flagged can still start inside its window.
 - Pushes and taps leave the route's order alone, and adding or removing an appointment leaves the
