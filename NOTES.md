@@ -1,20 +1,7 @@
 # Notes
 
 ## Open questions about the spec
-- **Does a job push the day before its finish is tapped?** Decided: yes. A job that's still going
-  after its expected finish pushes the rest each minute, and so does a crew that hasn't started a
-  job that's due. Otherwise a flag would come too late for a swap.
-- **Is every move mailed?** Decided: a move by a tap or by the dispatcher is mailed at once, however
-  small. A start that slips by the minute is mailed each time it has slipped 15 minutes, and when it
-  leaves the window. After that the customer is the dispatcher's to call, and gets the next note at
-  the next tap or edit. Otherwise an overrun would send a mail a minute.
-- **What if a crew starts early?** The spec lets no appointment start before the last one's finish
-  plus the travel. Decided: the tap is accepted and shown as it was, but the schedule counts the job
-  from the earliest time that the rules allow.
-- **Where do travel times come from?** Decided: the dispatcher enters one for each pair of
-  addresses, and it's the same both ways. An edit that needs one that's missing is refused.
-- **Does a crew accept a swap?** Decided: the offer is made by phone, and the dispatcher then moves
-  the appointment.
+None.
 
 ## Rules that must always hold
 1. A crew is never expected in two places: its appointments don't overlap, and each starts no
@@ -23,7 +10,7 @@
 3. A push never reorders a crew's route, and nothing loses an appointment or gives it to two crews.
 4. An appointment is flagged exactly when its projected start is after its window closes.
 5. A customer whose start moves is told, apart from the slips by the clock that are held back as
-   above, and an older estimate never arrives after a newer one.
+   below, and an older estimate never arrives after a newer one.
 6. The dispatcher's screen ends up showing every change to the day.
 7. A crew sees and taps only its own appointments, and only a dispatcher plans them.
 8. A crew between jobs is never expected at its next address sooner than it could travel there after
@@ -36,6 +23,10 @@
   day. A new or changed window can't have closed already.
 - A route goes in order of planned start, and ties in order of booking. Nothing is put ahead of a job
   that has begun.
+- A job that's still going after its expected finish pushes the rest each minute, and so does a crew
+  that hasn't started a job that's due.
+- An early start is accepted and shown as it was tapped, but the schedule counts the job from no
+  earlier than its planned start, or the last job's finish plus the travel.
 - An early finish brings the later jobs forward again, as far as their planned starts.
 - A crew is between jobs when it has finished a job on that route, and has none in progress there.
   It's sent when a booking, a swap, a cancellation, a rescheduling or a changed address then gives
@@ -44,16 +35,23 @@
   time of the sending no longer counts.
 - The clock, a restart and a change that leaves the next address alone don't begin the journey
   again, even if another job is now next at that address. A changed travel time counts from the same
-  minute. A route that was saved with no time of sending keeps its times until the crew is next sent.
+  minute. A route that was saved with no time of sending keeps its times until its crew is sent.
+- A crew doesn't accept a swap in the service. The offer is made by phone, and the dispatcher then
+  moves the appointment.
 - A job that started after its window stays flagged. A swap that leaves a job late is allowed.
 - A job that has begun can't be changed, swapped or canceled, and a tap can't be undone. A repeated
   tap keeps the first one's time.
 - A crew can't start a job before that job's day, or while it has an unfinished one on another day.
 - Each day is projected by itself, so work that runs past midnight doesn't push the next day's.
   At midnight the clock stops pushing a day, and no more of its notes are sent.
+- The dispatcher enters a travel time for each pair of addresses, and it's the same both ways. An
+  edit that needs one that's missing is refused.
 - Addresses match only if they're spelled the same. Two jobs at one address need no travel time, and
   a day's first job has none.
 - A changed travel time applies to the jobs that haven't begun, on every day that isn't over.
+- A move by a tap or by the dispatcher is mailed at once, however small. A start that slips by the
+  minute is mailed each time it has slipped 15 minutes, and when it leaves the window. After that
+  the customer is the dispatcher's to call, and gets the next note at the next tap or edit.
 - A booking isn't mailed unless it's pushed, since the customer knows the planned start. A corrected
   email address is sent the estimate that it missed.
 - A note that's held up is sent with the latest estimate, or dropped if its job has begun or been
