@@ -4,8 +4,8 @@ import time { Date }
 import server/http { Request, Staff }
 import server/updates
 import server/verbs { Verbs }
-import ./state { database }
-import ./views { RouteView, route_view }
+import ./state { State, database }
+import ./views { RouteView, route_view, shows_day }
 
 pub fn add_routes(edit router: http.Router<Text>) {
   // The largest day is over 10 MB of JSON.
@@ -16,11 +16,31 @@ pub fn add_routes(edit router: http.Router<Text>) {
 data Board is Json { routes: List<RouteView> }
 
 fn show_day(_: Staff<Text>, request: Request, date: Date) -> Board {
-  database.read(request, state => {
-    Board {
-      routes: state.days.all().under(date).to_list().map(((key, day)) => route_view(key, day)),
+  database.read(request, state => Board { routes: routes_on(state, date) })
+}
+
+fn routes_on(state: State, date: Date) -> List<RouteView> {
+  // No crew's route is left off the screen.
+  claim every crew: Text {
+    if state.days.row((date, crew)) is some(day) {
+      any route in result { shows_day(route, (date, crew), day) }
     }
-  })
+  }
+
+  // Nothing else is on it.
+  claim every route in result {
+    state.days.row((date, route.crew)) is some(day) and shows_day(route, (date, route.crew), day)
+  }
+
+  rows = state.days.all().under(date).to_list()
+  routes = rows.map(((key, day)) => route_view(key, day))
+  prove every i in 0..rows.size {
+    rows[i].0.0 == date and state.days.row(rows[i].0) == rows[i].1
+  }
+
+  prove every i in 0..rows.size { shows_day(routes[i], rows[i].0, rows[i].1) }
+  prove every i in 0..rows.size { rows[i].0 == (date, routes[i].crew) }
+  routes
 }
 
 // Sends a `changed` event at once, and again after any of that date's routes is saved. The screen

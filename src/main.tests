@@ -210,6 +210,37 @@ test "a late finish pushes the rest of the day, and flags what misses its window
   })
 }
 
+// The other tests read replies into the server's own types, so they'd miss a renamed field.
+test "a route is sent with the fields that the README lists" {
+  with_server(() => {
+    monday = plan_monday()
+    monday.red.tap_at("09:00", "start", monday.ann)
+    monday.red.tap_at("10:40", "finish", monday.ann)
+    monday.red.tap_at("10:50", "start", monday.bo)
+
+    board = monday.dana.get("/days/2027-03-01")
+    expect board.text_at("routes.0.date") == "2027-03-01"
+    expect board.text_at("routes.0.crew") == monday.red.id
+    expect board.json_at("routes.0.appointments.1")
+      == json.object()
+        .put("id", monday.bo)
+        .put("customer", "bo")
+        .put("email", "bo@example.com")
+        .put("address", "bo's house")
+        .put("planned_start", at("10:15"))
+        .put("duration_minutes", 60)
+        .object("window", json.object().put("opens", at("10:15")).put("closes", at("10:45")))
+        .put("travel_minutes", 15)
+        .put("status", "started")
+        .put("started_at", at("10:50"))
+        .opt_text("finished_at", none)
+        .put("projected_start", at("10:55"))
+        .put("projected_finish", at("11:55"))
+        .put("flagged", true)
+        .finish()
+  })
+}
+
 test "a crew taps only its own jobs, in order, on their day" {
   with_server(() => {
     monday = plan_monday()

@@ -1,8 +1,8 @@
 // What clients are sent about a crew's day.
 import json { Json }
 import time { Date }
-import ./appointment { Window }
-import ./projection { Slot, Stop }
+import ./appointment { Appointment, Window }
+import ./projection { Progress, Slot, Stop, project }
 import ./state { CrewDay, DayKey }
 
 pub type Status = waiting | started | finished
@@ -29,10 +29,10 @@ pub StopView is Json { writes_null = true }
 pub data RouteView is Json { date: Date, crew: Text, appointments: List<StopView> }
 
 pub fn route_view(key: DayKey, day: CrewDay) -> RouteView {
-  // These are the projection's main claims again, about what's sent.
   spec shown = result.appointments
-  claim shown.size == day.route.stops.size
-  claim every i in 0..shown.size { shown[i].id == day.route.stops[i].appointment.id }
+  claim shows_day(result, key, day)
+
+  // These are the projection's main claims again, about what's sent.
   claim every i in 1..shown.size {
     shown[i].projected_start >= shown[i - 1].projected_finish + shown[i].travel_minutes * 1m
   }
@@ -77,5 +77,41 @@ fn stop_view(stop: Stop, slot: Slot) -> StopView {
     projected_start: slot.start,
     projected_finish: slot.finish,
     flagged: slot.is_flagged,
+  }
+}
+
+// Every field that's sent is what was saved, or the projection of that.
+pub spec fn shows_day(view: RouteView, key: DayKey, day: CrewDay) -> Bool {
+  stops = day.route.stops
+  slots = project(stops, day.sent_at, day.as_of)
+  (view.date, view.crew) == key
+    and view.appointments.size == stops.size
+    and every i in 0..stops.size {
+      shown = view.appointments[i]
+      shows_booking(shown, stops[i].appointment)
+        and shown.travel_minutes == stops[i].travel_minutes
+        and shows_taps(shown, stops[i].progress)
+        and shown.projected_start == slots[i].start
+        and shown.projected_finish == slots[i].finish
+        and shown.flagged == slots[i].is_flagged
+    }
+}
+
+spec fn shows_booking(shown: StopView, job: Appointment) -> Bool {
+  shown.id == job.id
+    and shown.customer == job.customer
+    and shown.email == job.email
+    and shown.address == job.address
+    and shown.planned_start == job.planned_start
+    and shown.duration_minutes == job.duration_minutes
+    and shown.window == job.window
+}
+
+spec fn shows_taps(shown: StopView, progress: Progress) -> Bool {
+  match (shown.status, shown.started_at, shown.finished_at) {
+    (:waiting, none, none) => progress is :waiting
+    (:started, some(started), none) => progress == :started(started)
+    (:finished, some(started), some(finished)) => progress == :finished(started, finished)
+    else => false
   }
 }
