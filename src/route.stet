@@ -23,6 +23,24 @@ pub type Route { pub readonly day: Day, pub readonly stops: List<Stop> }
     @stops[i].progress is :waiting or @stops[i - 1].progress is :finished(_, _)
   }
 
+  // The jobs that are waiting go in order of planned start, and ties in order of id.
+  claim every i in 1..@stops.size {
+    (earlier, later) = (@stops[i - 1].appointment, @stops[i].appointment)
+    if @stops[i - 1].progress is :waiting {
+      (earlier.planned_start, earlier.id[..]) < (later.planned_start, later.id[..])
+    }
+  }
+
+  // No appointment is on it twice. The store's index only rules out one that's on two routes.
+  // allow(slow-guard): a route has at most 50 stops.
+  claim every later in 0..@stops.size {
+    every earlier in 0..later {
+      @stops[earlier].appointment.id != @stops[later].appointment.id
+    }
+  }
+
+  claim every method { @day == old @day and keeps_begun_jobs(old @stops, @stops) }
+
 pub Route is store.Row, Equal
 
 pub fn Route.new(day: Day) -> Route { Route { day, stops: [] } }
@@ -44,6 +62,9 @@ pub fn Route.position(self, id: Str) -> Size {
 // Adds an appointment among the waiting ones, in order of planned start. Ties go by id, which is
 // the order of booking.
 pub fn Route.add(edit self, take new: Appointment) {
+  require @stops.all(stop => stop.appointment.id != new.id)
+  claim succeeds == ((old @stops).size < 50 and is_within(old new, @day))
+
   // The others are kept, in the same order.
   claim if succeeds {
     any at in 0..=(old @stops).size {
@@ -71,6 +92,9 @@ fn Day.holds(self, job: Appointment) -> Bool {
 
 // Takes out an appointment that hasn't been started.
 pub fn Route.remove(edit self, id: Str) -> Appointment {
+  claim succeeds
+    == any stop in old @stops { stop.appointment.id == id and stop.progress is :waiting }
+
   // The others are kept, in the same order.
   claim if succeeds {
     result.id == id and any at in 0..(old @stops).size {
@@ -86,15 +110,33 @@ pub fn Route.remove(edit self, id: Str) -> Appointment {
 }
 
 pub fn Route.set_travel(edit self, at: Size, minutes: TravelMinutes) {
-  require at < @stops.size
-  claim same_order(old @stops, @stops)
+  require at < @stops.size and @stops[at].progress is :waiting
+  claim @stops
+    == (old @stops).with_item_at(at, Stop { ..(old @stops)[at], travel_minutes: minutes })
 
   @stops[at].travel_minutes = minutes
 }
 
 // A second tap changes nothing, since a phone may send one again.
 pub fn Route.start(edit self, id: Str, now: Moment) {
-  claim same_order(old @stops, @stops)
+  spec before = old @stops
+  claim same_but_for_taps(before, @stops)
+
+  // A waiting job can be started once its day has begun and those before it are finished.
+  claim succeeds == any at in 0..before.size {
+    before[at].appointment.id == id
+      and (before[at].progress is not :waiting
+        or (now >= @day.begins
+          and every earlier in 0..at { before[earlier].progress is :finished(_, _) }))
+  }
+
+  claim every at in 0..before.size {
+    if succeeds and before[at].appointment.id == id and before[at].progress is :waiting {
+      @stops[at].progress == :started(now)
+    } else {
+      @stops[at].progress == before[at].progress
+    }
+  }
 
   at = @position(id)
   if @stops[at].progress is not :waiting { return }
@@ -108,7 +150,17 @@ pub fn Route.start(edit self, id: Str, now: Moment) {
 
 // A second tap changes nothing here either.
 pub fn Route.finish(edit self, id: Str, now: Moment) {
-  claim same_order(old @stops, @stops)
+  spec before = old @stops
+  claim same_but_for_taps(before, @stops)
+  claim succeeds
+    == any stop in before { stop.appointment.id == id and stop.progress is not :waiting }
+  claim every at in 0..before.size {
+    if before[at].appointment.id == id and before[at].progress is :started(started) {
+      @stops[at].progress == :finished(started, now)
+    } else {
+      @stops[at].progress == before[at].progress
+    }
+  }
 
   at = @position(id)
   match @stops[at].progress {
@@ -118,7 +170,29 @@ pub fn Route.finish(edit self, id: Str, now: Moment) {
   }
 }
 
-spec fn same_order(before: [Stop], after: [Stop]) -> Bool {
-  after.size == before.size
-    and every i in 0..before.size { after[i].appointment == before[i].appointment }
+spec fn same_but_for_taps(before: [Stop], after: [Stop]) -> Bool {
+  after.size == before.size and every i in 0..before.size {
+    after[i].appointment == before[i].appointment
+      and after[i].travel_minutes == before[i].travel_minutes
+  }
+}
+
+// A job that has begun stays where it is and as it was booked, and no tap is undone or retimed.
+pub spec fn keeps_begun_jobs(before: [Stop], after: [Stop]) -> Bool {
+  every at in 0..before.size {
+    if before[at].progress is not :waiting {
+      at < after.size
+        and after[at].appointment == before[at].appointment
+        and after[at].travel_minutes == before[at].travel_minutes
+        and match (before[at].progress, after[at].progress) {
+          (:started(started), :finished(kept, _)) => kept == started
+          (was, now) => was == now
+        }
+    }
+  }
+}
+
+spec fn is_within(job: Appointment, day: Day) -> Bool {
+  day.begins <= job.window.opens <= job.window.closes < day.ends
+    and job.planned_start + job.duration_minutes * 1m <= day.ends
 }
