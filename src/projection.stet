@@ -99,9 +99,42 @@ fn next_slot(previous_finish: Moment?, stop: Stop, sent_at: Moment?, now: Moment
 // Returns the last time at which the projection is still what it is now, if nobody taps. Returns
 // none if every job is finished.
 pub fn holds_until(stops: [Stop], sent_at: Moment?, now: Moment) -> Moment? {
+  claim (result is none) == every stop in stops { stop.progress is :finished(_, _) }
+  claim if result is some(until) { until >= now }
+
+  // Something moves as soon as that time has passed, so no push is for nothing.
+  claim every later: Moment {
+    if result is some(until) and later > until {
+      any i in 0..stops.size {
+        project(stops, sent_at, later)[i] != project(stops, sent_at, now)[i]
+      }
+    }
+  }
+
   current = try stops.find_where(stop => stop.progress is not :finished(_, _))
   slot = project(stops, sent_at, now)[current]
   if stops[current].progress is :waiting { slot.start } else { slot.finish }
+}
+
+// The clock alone moves nothing until `holds_until` has passed.
+pub proof fn nothing_moves_sooner(
+  stops: [Stop],
+  sent_at: Moment?,
+  now: Moment,
+  later: Moment,
+  count: Size,
+) {
+  require count <= stops.size
+  require every i in 1..stops.size {
+    stops[i].progress is :waiting or stops[i - 1].progress is :finished(_, _)
+  }
+
+  require now <= later <= (holds_until(stops, sent_at, now) else later)
+  claim every i in 0..count {
+    project(stops, sent_at, later)[i] == project(stops, sent_at, now)[i]
+  }
+
+  if count > 0 { nothing_moves_sooner(stops, sent_at, now, later, count - 1) }
 }
 
 spec fn tapped_start_or(stop: Stop, now: Moment) -> Moment {

@@ -3,7 +3,7 @@ import time { Date }
 import server/saved_state { Tx }
 import server/store
 import ./appointment { Appointment, TravelMinutes }
-import ./projection { Slot, Stop, holds_until, project }
+import ./projection { Slot, Stop, holds_until, nothing_moves_sooner, project }
 import ./route { Route }
 
 // A crew's account has role 0.
@@ -74,6 +74,19 @@ pub fn CrewDay.is_over(self) -> Bool { @as_of >= @route.day.ends }
 // When the clock will next move something. A day that's over is left alone, or a forgotten tap
 // would keep it moving for ever.
 fn CrewDay.next_push(self) -> Moment? {
+  claim if @as_of >= @route.day.ends { result is none }
+  claim if result is some(due) { due > @as_of }
+
+  // Until the next push, the saved day is what a fresh projection would give.
+  claim every minute: Moment {
+    if @as_of <= minute < @route.day.ends
+        and (if result is some(due) { due - minute >= 1m } else { true }) {
+      project(@route.stops, @sent_at, minute) == project(@route.stops, @sent_at, @as_of)
+    }
+  } by {
+    nothing_moves_sooner(@route.stops, @sent_at, @as_of, minute, @route.stops.size)
+  }
+
   if @is_over() { return none }
   (try holds_until(@route.stops, @sent_at, @as_of)) + 1m
 }
@@ -101,6 +114,8 @@ pub data DayIndexes {
 
 pub DayIndexes is store.Indexes<DayKey, CrewDay> {
   fn add_keys(edit self, key: DayKey, day: CrewDay) {
+    claim if day.next_push() is some(due) { @next_push.index.has(due) }
+
     // So the store refuses a change that would leave an appointment on two routes.
     for stop in day.route.stops { @appointment.add_unique(stop.appointment.id) }
 
