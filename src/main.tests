@@ -301,6 +301,22 @@ test "a crew that never starts is flagged, and its day stops moving at midnight"
   })
 }
 
+test "a day is over at midnight, even if its crew isn't due anywhere until later" {
+  with_server(() => {
+    monday = plan_monday()
+    late = book(monday.dana, monday.blue, "ann", at("22:00"))
+    _ = book(monday.dana, monday.blue, "bo", at("23:00"))
+    monday.blue.tap_at("23:30", "start", late)
+    expect monday.board(monday.blue) == "ann 23:30!, bo 00:45!"
+
+    wait(45m)
+    set_travel(monday.dana, "ann's house", "bo's house", 20)
+    expect monday.board(monday.blue) == "ann 23:30!, bo 00:45!"
+    wait(1h)
+    expect monday.board(monday.blue) == "ann 23:30!, bo 00:45!"
+  })
+}
+
 fn Monday.swap(self, id: Str, to: TestCrew) -> Reply {
   @dana.patch("/appointments/{id}", json.object().put("crew", to.id).finish())
 }

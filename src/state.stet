@@ -71,11 +71,11 @@ pub fn CrewDay.slots(self) -> List<Slot> { project(@route.stops, @sent_at, @as_o
 // By then every window has closed, so whatever hasn't been started is flagged.
 pub fn CrewDay.is_over(self) -> Bool { @as_of >= @route.day.ends }
 
-// When the clock will next move something. A day that's over is left alone, or a forgotten tap
-// would keep it moving for ever.
+// When the clock will next move something, or end the day. A day that's over is left alone, or a
+// forgotten tap would keep it moving for ever.
 fn CrewDay.next_push(self) -> Moment? {
   claim if @as_of >= @route.day.ends { result is none }
-  claim if result is some(due) { due > @as_of }
+  claim if result is some(due) { @as_of < due <= @route.day.ends }
 
   // Until the next push, the saved day is what a fresh projection would give.
   claim every minute: Moment {
@@ -88,7 +88,7 @@ fn CrewDay.next_push(self) -> Moment? {
   }
 
   if @is_over() { return none }
-  (try holds_until(@route.stops, @sent_at, @as_of)) + 1m
+  min((try holds_until(@route.stops, @sent_at, @as_of)) + 1m, @route.day.ends)
 }
 
 // The journeys that the crew has yet to make.
