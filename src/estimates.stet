@@ -37,29 +37,36 @@ fn needs_note(told: Moment, start: Moment, window_closes: Moment, cause: Cause) 
 pub fn update(edit state: State, edit tx: Tx, day: CrewDay, cause: Cause) {
   slots = day.slots()
   for at, stop in day.route.stops {
-    job = stop.appointment
     if stop.progress is not :waiting {
-      state.estimates.remove(job.id)
-      continue
+      state.estimates.remove(stop.appointment.id)
+    } else {
+      revise(edit state, edit tx, stop.appointment, slots[at].start, cause, day.is_over())
     }
-
-    var start = start_told(state, job)
-    if not day.is_over() and needs_note(start, slots[at].start, job.window.closes, cause) {
-      start = slots[at].start
-      if Notes {}.count_for(tx, job.id) == 0 { queue_note(edit tx, job.id) }
-    }
-
-    estimate = Estimate { start, email: job.email }
-    if state.estimates.get(job.id) != estimate { state.estimates.put(job.id, estimate) }
   }
 }
 
-// A customer starts out knowing the planned start. If their address has been corrected, the notes
-// to the old one don't count.
-fn start_told(state: State, job: Appointment) -> Moment {
-  if state.estimates.get(job.id) is some(told) and told.email == job.email {
-    told.start
-  } else {
-    job.planned_start
+fn revise(
+  edit state: State,
+  edit tx: Tx,
+  job: Appointment,
+  start: Moment,
+  cause: Cause,
+  is_day_over: Bool,
+) {
+  saved = state.estimates.get(job.id)
+
+  // A customer starts out knowing the planned start.
+  told = saved else Estimate { start: job.planned_start, email: job.email, is_as_booked: true }
+
+  // If their address has been corrected, the notes to the old one don't count.
+  has_missed_one = told.email != job.email and not told.is_as_booked
+
+  var estimate = Estimate { ..told, email: job.email }
+  if not is_day_over
+      and (has_missed_one or needs_note(told.start, start, job.window.closes, cause)) {
+    estimate = Estimate { start, email: job.email, is_as_booked: false }
+    if Notes {}.count_for(tx, job.id) == 0 { queue_note(edit tx, job.id) }
   }
+
+  if saved != estimate { state.estimates.put(job.id, estimate) }
 }

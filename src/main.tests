@@ -563,6 +563,34 @@ test "a corrected email address is sent the estimate that it missed" {
   })
 }
 
+test "a corrected email address hears of a new planned start, set earlier or in the same edit" {
+  is_one_edit = each(false, true)
+  with_server(() => {
+    since = checkpoint()
+    monday = plan_monday()
+    cy = "/appointments/{monday.cy}"
+    moved = booking(monday.red.id, "cy", at("14:00"))
+    if not is_one_edit {
+      expect monday.dana.patch(cy, moved).status() == 200 and notes_to(since, "cy") == ["14:00"]
+    }
+
+    expect monday.dana.patch(cy, moved.replace("cy@", "cyrus@")).status() == 200
+    expect notes_to(since, "cyrus") == ["14:00"]
+  })
+}
+
+test "a corrected email address that has missed nothing isn't mailed" {
+  with_server(() => {
+    since = checkpoint()
+    monday = plan_monday()
+    expect monday.dana.patch("/appointments/{monday.bo}", `{"email":"bob@example.com"}`).status()
+      == 200
+    expect notes_to(since, "bob") == []
+    set_travel(monday.dana, "ann's house", "bo's house", 20)
+    expect notes_to(since, "bob") == ["10:20"] and notes_to(since, "bo") == []
+  })
+}
+
 test "nobody is mailed about a day that's over" {
   with_server(() => {
     monday = plan_monday()

@@ -135,7 +135,12 @@ pub fn leg_between(from: Str, to: Str) -> Leg {
 }
 
 // The start that a customer has been told, or is about to be.
-pub data Estimate { start: Moment, email: Text }
+pub data Estimate {
+  start: Moment,
+  email: Text,
+  // True until the first note. It's false if an older release saved it, since nobody knows.
+  is_as_booked: Bool = false,
+}
 
 pub type State {
   pub crews: store.Table<Text, Crew> = store.Table(),  // by the id of the crew's account
