@@ -22,10 +22,12 @@ pub fn sender_from_settings() -> smtp.Mailbox {
 }
 
 pub fn send_notes(edit router: http.Router<Text>) {
-  // An estimate is soon out of date, so the tries stay close together.
+  // An estimate is soon out of date, so the tries stay close together. They need no limit, since
+  // `send` drops a note once its day is over.
   router.background(() => {
     Notes {}.run(database, :one_peer, send, follow_up, jobs.Options {
       waits: jobs.doubling(1s, 1m),
+      give_up: :not_ever,
     })
   })
 }
@@ -35,7 +37,11 @@ fn send(job: jobs.Job<Text>) -> Estimate? {
   (estimate, appointment, day_ends) = try look_up(database.state(), job.value)
   if Clock.now() < day_ends {
     // There's no key, since a later try may have a later estimate, which a mailbox mustn't hide.
-    jobs.require_sent(mail.try_send("", note(appointment, estimate)))
+    match mail.try_send("", note(appointment, estimate)) {
+      // Giving up the job would skip `follow_up`, and the address may just have been corrected.
+      :give_up(reason, _) => Log.line("the relay rejected the note for {job.value}: {reason}")
+      verdict => jobs.require_sent(verdict)
+    }
   }
 
   estimate

@@ -6,7 +6,7 @@ import server/access_test { Customer }
 import server/request_search
 import server/scenarios {
   Checkpoint, OpenStream, becomes_true, mail_relay_address, set_peer, last_as_reply, Reply,
-  send_sigterm, TestClient, anonymous, as_user, checkpoint, kill, start, wait,
+  send_sigterm, TestClient, anonymous, as_user, checkpoint, kill, set_peer_behavior, start, wait,
 }
 import ./samples { at }
 import ./views { RouteView }
@@ -538,6 +538,22 @@ test "after an outage, a customer is sent only the latest estimate, and only if 
   })
 }
 
+test "a note outlasts an outage of several days" {
+  with_server(() => {
+    monday = plan_monday()
+    next_week = at("09:00") + 7 * 24h
+    _ = book(monday.dana, monday.blue, "ann", next_week)
+    set_peer("smtp", :down)
+    _ = book(monday.dana, monday.blue, "bo", next_week + 1h)
+    wait(4 * 24h)
+
+    since = checkpoint()
+    set_peer("smtp", :ok)
+    wait(5m)
+    expect notes_to(since, "bo") == ["10:15"]
+  })
+}
+
 test "a start that moves while its note is being sent gets another" {
   with_server(() => {
     since = checkpoint()
@@ -576,6 +592,36 @@ test "a corrected email address hears of a new planned start, set earlier or in 
 
     expect monday.dana.patch(cy, moved.replace("cy@", "cyrus@")).status() == 200
     expect notes_to(since, "cyrus") == ["14:00"]
+  })
+}
+
+test "an address that's corrected while the relay is rejecting the old one is still mailed" {
+  with_server(() => {
+    monday = plan_monday()
+    since = checkpoint()
+    set_peer_behavior("smtp", scenarios.Behavior { response: :status(550), path: "bo@example.com" })
+    corrected = simulate(only: [], () => {
+      set_travel(monday.dana, "ann's house", "bo's house", 20)
+      monday.dana.patch("/appointments/{monday.bo}", `{"email":"bob@example.com"}`)
+    })
+
+    expect corrected.status() == 200 and notes_to(since, "bob") == ["10:20"]
+  })
+}
+
+test "a note that the relay rejects is logged, and isn't tried again" {
+  with_server(() => {
+    monday = plan_monday()
+    since = checkpoint()
+    set_peer("smtp", :status(550))
+    set_travel(monday.dana, "ann's house", "bo's house", 20)
+    wait(5s)
+    expect since.was_logged("the relay rejected the note for")
+
+    later = checkpoint()
+    set_peer("smtp", :ok, optional: true)
+    wait(10m)
+    expect notes_to(later, "bo") == []
   })
 }
 
