@@ -1,7 +1,9 @@
 // Decides which customers are to be sent a new estimate, and queues their notes.
 import server/jobs
 import server/saved_state { Tx }
+import server/store
 import ./appointment { Appointment }
+import ./projection { project }
 import ./state { CrewDay, Estimate, State }
 
 // Why a route is being saved.
@@ -12,7 +14,22 @@ pub type Cause = tap_or_edit | clock
 pub data Notes {}
 pub Notes is jobs.Queue { name = "notes" }
 
-pub fn queue_note(edit tx: Tx, id: Str) { Notes {}.add(edit tx, id, id) }
+pub fn queue_note(edit tx: Tx, id: Str) {
+  claim jobs.Queue.add(owner: id) called
+
+  Notes {}.add(edit tx, id, id)
+}
+
+// A job that's already there will send the latest estimate, or be followed by one that does.
+fn ensure_note(edit tx: Tx, id: Str) {
+  claim if Notes {}.count_for(old tx, id) == 0 {
+    queue_note(_, id) called
+  } else {
+    queue_note never called
+  }
+
+  if Notes {}.count_for(tx, id) == 0 { queue_note(edit tx, id) }
+}
 
 // The clock moves a late route every minute, and nobody wants that many notes.
 const slip_between_notes = 15m
@@ -35,6 +52,26 @@ fn needs_note(told: Moment, start: Moment, window_closes: Moment, cause: Cause) 
 
 // Call this in the change that saves the day, so that a crash can't lose a note.
 pub fn update(edit state: State, edit tx: Tx, day: CrewDay, cause: Cause) {
+  spec stops = day.route.stops
+  claim are_up_to_date(state.estimates, day, cause)
+
+  // A customer whose estimate changes is sent a note.
+  claim every stop in stops {
+    job = stop.appointment
+    if not day.is_over()
+        and state.estimates.row(job.id) is some(now)
+        and is_news((old state).estimates.row(job.id), now, job) {
+      ensure_note(id: job.id) called
+    }
+  }
+
+  // Nobody on another route is touched.
+  claim every id: Text {
+    if every stop in stops { stop.appointment.id != id } {
+      state.estimates.row(id) == (old state).estimates.row(id)
+    }
+  }
+
   slots = day.slots()
   for at, stop in day.route.stops {
     if stop.progress is not :waiting {
@@ -53,6 +90,21 @@ fn revise(
   cause: Cause,
   is_day_over: Bool,
 ) {
+  spec was = (old state).estimates.row(job.id)
+  claim state.estimates.differs_only_at((old state).estimates, job.id)
+  claim state.estimates.row(job.id) is some(estimate)
+    and estimate.email == job.email
+    and (is_day_over or is_good_enough(estimate.start, start, job, cause))
+
+  // An estimate changes with a note, and only with one, so it's what the customer has heard or
+  // soon will.
+  claim state.estimates.row(job.id) is some(now)
+    and if not is_day_over and is_news(was, now, job) {
+      ensure_note(id: job.id) called and now.start == start and not now.is_as_booked
+    } else {
+      ensure_note never called and now.is_as_booked == (was?.is_as_booked else true)
+    }
+
   saved = state.estimates.get(job.id)
 
   // A customer starts out knowing the planned start.
@@ -65,8 +117,44 @@ fn revise(
   if not is_day_over
       and (has_missed_one or needs_note(told.start, start, job.window.closes, cause)) {
     estimate = Estimate { start, email: job.email, is_as_booked: false }
-    if Notes {}.count_for(tx, job.id) == 0 { queue_note(edit tx, job.id) }
+    ensure_note(edit tx, job.id)
   }
 
   if saved != estimate { state.estimates.put(job.id, estimate) }
+}
+
+// Each waiting job has an estimate that's good enough, and a job that has begun has none.
+pub spec fn are_up_to_date(
+  estimates: store.Table<Text, Estimate>,
+  day: CrewDay,
+  cause: Cause,
+) -> Bool {
+  stops = day.route.stops
+  slots = project(stops, day.sent_at, day.as_of)
+  every at in 0..stops.size {
+    job = stops[at].appointment
+    match estimates.row(job.id) {
+      none => stops[at].progress is not :waiting
+      some(estimate) => stops[at].progress is :waiting
+        and estimate.email == job.email
+        and (day.as_of >= day.route.day.ends
+          or is_good_enough(estimate.start, slots[at].start, job, cause))
+    }
+  }
+}
+
+// Only the clock may leave an estimate behind: by less than 15 minutes inside the window, or once
+// the customer has been told that it will be missed.
+spec fn is_good_enough(told: Moment, start: Moment, job: Appointment, cause: Cause) -> Bool {
+  told == start
+    or (cause is :clock
+      and (told > job.window.closes or (start <= job.window.closes and (start - told).abs() < 15m)))
+}
+
+// Whether this differs from what's been sent to that address, or else from the booking.
+spec fn is_news(was: Estimate?, now: Estimate, job: Appointment) -> Bool {
+  match was {
+    none => now.start != job.planned_start
+    some(told) => now.start != told.start or (now.email != told.email and not told.is_as_booked)
+  }
 }
