@@ -23,5 +23,7 @@ pub fn day_of(date: Date) -> Day? {
 // The schedule is kept to the minute, so that a few seconds never push a job or send a mail.
 pub fn minute_of(moment: Moment) -> Moment { moment.round_down(1m) }
 
+pub spec fn is_minute_of(minute: Moment, moment: Moment) -> Bool { minute == moment.round_down(1m) }
+
 // As in "10:35 on Monday 1 March".
 pub fn in_words(moment: Moment) -> Text { local_zone().format("%H:%M on %A %-d %B", moment) }

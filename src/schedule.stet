@@ -2,10 +2,13 @@
 import error
 import server/saved_state { Tx }
 import ./appointment { TravelMinutes }
-import ./calendar
+import ./calendar { is_minute_of }
 import ./estimates { Cause }
+import ./projection { Stop }
 import ./route { Refusal, Route }
-import ./state { CrewDay, DayKey, State, leg_between }
+import ./state {
+  CrewDay, DayKey, State, has_travel_times, keeps_journey, leg_between, travel_before,
+}
 
 // Finds the day that an appointment is on.
 pub fn key_of(state: State, id: Str) -> DayKey {
@@ -27,7 +30,35 @@ pub fn save(
   take route: Route,
   cause: Cause = :tap_or_edit,
 ) -> CrewDay {
+  spec given = (old route).stops
+
+  // It's only refused for a travel time that nobody has entered.
+  claim succeeds == every at in 0..given.size {
+    if given[at].progress is :waiting { travel_before(state.travel, given, at) is not none }
+  }
+
+  claim if succeeds {
+    state.days.row(key) == result and state.days.differs_only_at((old state).days, key)
+  }
+
+  claim if succeeds {
+    result.route.day == (old route).day and same_but_for_travel(given, result.route.stops)
+  }
+
+  claim if succeeds { has_travel_times(state.travel, result.route.stops) }
+  claim if succeeds { is_minute_of(result.as_of, tx.now) }
+  claim if succeeds { keeps_journey((old state).days.row(key), result) }
+  claim if succeeds { estimates.are_up_to_date(state.estimates, result, cause) }
+  claim if succeeds { state.revision(key.0) > (old state).revision(key.0) }
+
   for at in 0..route.stops.size {
+    invariant route.day == (old route).day and same_but_for_travel(given, route.stops)
+    invariant every done in 0..at {
+      if given[done].progress is :waiting {
+        travel_before(state.travel, given, done) == route.stops[done].travel_minutes
+      }
+    }
+
     if route.stops[at].progress is :waiting { route.set_travel(at, travel_to(state, route, at)) }
   }
 
@@ -62,5 +93,14 @@ pub fn refused(refusal: Refusal) -> error.Error {
     :earlier_job_unfinished =>
       error.conflict("finish the earlier jobs first", code: "earlier_job_unfinished")
     :not_started => error.conflict("that job hasn't been started", code: "not_started")
+  }
+}
+
+// Only the travel to a job that's waiting may differ.
+spec fn same_but_for_travel(before: [Stop], after: [Stop]) -> Bool {
+  after.size == before.size and every at in 0..before.size {
+    after[at].appointment == before[at].appointment
+      and after[at].progress == before[at].progress
+      and (before[at].progress is :waiting or after[at].travel_minutes == before[at].travel_minutes)
   }
 }

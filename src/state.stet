@@ -31,18 +31,11 @@ pub fn CrewDay.following(before: CrewDay?, take route: Route, now: Moment) -> Cr
   // A crew that's given a new address to go to has time to get there from now.
   claim every at in 0..stops.size {
     if is_next(stops, at) and not was_bound_for(before, stops[at].appointment.address) {
-      result.sent_at == now and result.slots()[at].start >= now + stops[at].travel_minutes * 1m
+      result.slots()[at].start >= now + stops[at].travel_minutes * 1m
     }
   }
 
-  // A journey that's under way is neither forgotten nor begun again.
-  claim every at in 0..stops.size {
-    if is_next(stops, at) and was_bound_for(before, stops[at].appointment.address) {
-      before is some(day) and result.sent_at == day.sent_at
-    }
-  }
-
-  claim result.sent_at is none or any at in 0..stops.size { is_next(stops, at) }
+  claim keeps_journey(before, result)
 
   sent_at: Moment? = match route.next_address() {
     none => none
@@ -51,6 +44,22 @@ pub fn CrewDay.following(before: CrewDay?, take route: Route, now: Moment) -> Cr
   }
 
   CrewDay { route, as_of: now, sent_at }
+}
+
+// A crew that's given a new address is sent at that minute, and a journey that's under way is
+// neither forgotten nor begun again.
+pub spec fn keeps_journey(before: CrewDay?, after: CrewDay) -> Bool {
+  stops = after.route.stops
+  (after.sent_at is none or any at in 0..stops.size { is_next(stops, at) })
+    and every at in 0..stops.size {
+      if is_next(stops, at) {
+        if was_bound_for(before, stops[at].appointment.address) {
+          before is some(day) and after.sent_at == day.sent_at
+        } else {
+          after.sent_at == after.as_of
+        }
+      }
+    }
 }
 
 // Whether the crew is between jobs, with this stop to go to.
@@ -131,7 +140,26 @@ pub DayIndexes is store.Indexes<DayKey, CrewDay> {
 pub type Leg = (Text, Text)
 
 pub fn leg_between(from: Str, to: Str) -> Leg {
+  claim result.0 <= result.1 and (result == (from, to) or result == (to, from))
+
   if from <= to { (from, to) } else { (to, from) }
+}
+
+pub type TravelTable = store.Table<Leg, TravelMinutes>
+
+// What the table says of the journey to a stop. It's none if that has yet to be entered.
+pub spec fn travel_before(travel: TravelTable, stops: [Stop], at: Size) -> TravelMinutes? {
+  if at == 0 or at >= stops.size { return 0 }
+  (from, to) = (stops[at - 1].appointment.address, stops[at].appointment.address)
+  travel.row(leg_between(from, to)) else if from == to { some(0) } else { none }
+}
+
+pub spec fn has_travel_times(travel: TravelTable, stops: [Stop]) -> Bool {
+  every at in 0..stops.size {
+    if stops[at].progress is :waiting {
+      travel_before(travel, stops, at) == stops[at].travel_minutes
+    }
+  }
 }
 
 // The start that a customer has been told, or is about to be.
