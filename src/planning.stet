@@ -2,14 +2,16 @@
 import error
 import json { Json }
 import smtp
+import time { Date }
 import server/http { Created, Reply, Request, Response, Staff }
 import server/saved_state { Tx }
 import server/verbs { Verbs }
 import ./appointment { Address, Appointment, Email, JobMinutes, Name, TravelMinutes, Window }
 import ./calendar
+import ./invariants { is_fair_save, travel_is_current }
 import ./route { Route }
 import ./schedule
-import ./state { DayKey, State, database, leg_between }
+import ./state { DayKey, State, database, has_travel_times, leg_between }
 import ./views { RouteView, route_view }
 
 pub fn add_routes(edit router: http.Router<Text>) {
@@ -24,14 +26,47 @@ data Travel is Json { from: Address, to: Address, minutes: TravelMinutes }
 
 fn set_travel(dispatcher: Staff<Text>, request: Request, travel: Travel) -> Response {
   database.write(request, dispatcher, (state, tx) => {
-    leg = leg_between(travel.from, travel.to)
-    state.travel.put(leg, travel.minutes)
-    for key in state.days.all_with_key(it => it.legs_ahead, leg).keys() {
-      _ = schedule.save(edit state, edit tx, key, schedule.route_on(state, key))
-    }
-
+    apply_travel(edit state, edit tx, travel)
     http.empty(204)
   })
+}
+
+fn apply_travel(edit state: State, edit tx: Tx, travel: Travel) {
+  claim if succeeds {
+    state.travel.row(leg_between(travel.from, travel.to)) == travel.minutes
+  }
+
+  claim if succeeds {
+    state.travel.differs_only_at((old state).travel, leg_between(travel.from, travel.to))
+  }
+
+  claim if succeeds {
+    every key: DayKey { is_fair_save(old state, state, key, tx.now) }
+  }
+
+  claim if succeeds and travel_is_current(old state) { travel_is_current(state) }
+
+  leg = leg_between(travel.from, travel.to)
+  state.travel.put(leg, travel.minutes)
+  keys = state.days.all_with_key(it => it.legs_ahead, leg).keys()
+  prove every key: DayKey {
+    if state.days.row(key) is some(day) and day.has_leg_ahead(leg) { keys.has(key) }
+  }
+
+  for done, key in keys {
+    invariant tx.now == (old tx).now
+    invariant every date: Date { state.revision(date) >= (old state).revision(date) }
+    invariant every other: DayKey {
+      if not keys[..done].has(other) { state.days.row(other) == (old state).days.row(other) }
+    }
+
+    invariant every other: DayKey { is_fair_save(old state, state, other, tx.now) }
+    invariant every i in 0..done {
+      state.days.row(keys[i]) is some(day) and has_travel_times(state.travel, day.route.stops)
+    }
+
+    _ = schedule.save(edit state, edit tx, key, schedule.route_on(state, key))
+  }
 }
 
 // What a dispatcher says about an appointment.

@@ -49,7 +49,10 @@ pub fn save(
   claim if succeeds { is_minute_of(result.as_of, tx.now) }
   claim if succeeds { keeps_journey((old state).days.row(key), result) }
   claim if succeeds { estimates.are_up_to_date(state.estimates, result, cause) }
-  claim if succeeds { state.revision(key.0) > (old state).revision(key.0) }
+  claim if succeeds {
+    state.revision(key.0) > (old state).revision(key.0)
+      and state.revisions.differs_only_at((old state).revisions, key.0)
+  }
 
   for at in 0..route.stops.size {
     invariant route.day == (old route).day and same_but_for_travel(given, route.stops)

@@ -3,6 +3,7 @@ import time { Date }
 import server/saved_state { Tx }
 import server/store
 import ./appointment { Appointment, TravelMinutes }
+import ./invariants
 import ./projection { Slot, Stop, holds_until, nothing_moves_sooner, project }
 import ./route { Route }
 
@@ -102,6 +103,8 @@ fn CrewDay.next_push(self) -> Moment? {
 
 // The journeys that the crew has yet to make.
 fn CrewDay.legs_ahead(self) -> Set<Leg> {
+  claim every leg: Leg { result.has(leg) == @has_leg_ahead(leg) }
+
   var legs = Set<Leg>()
   if @is_over() { return legs }
   stops = @route.stops
@@ -114,6 +117,14 @@ fn CrewDay.legs_ahead(self) -> Set<Leg> {
   legs
 }
 
+pub spec fn CrewDay.has_leg_ahead(self, leg: Leg) -> Bool {
+  stops = @route.stops
+  @as_of < @route.day.ends and any at in 1..stops.size {
+    stops[at].progress is :waiting
+      and leg == leg_between(stops[at - 1].appointment.address, stops[at].appointment.address)
+  }
+}
+
 pub data DayIndexes {
   appointment: store.Index<Text>,
   mid_job: store.Index<Text>,
@@ -124,6 +135,9 @@ pub data DayIndexes {
 pub DayIndexes is store.Indexes<DayKey, CrewDay> {
   fn add_keys(edit self, key: DayKey, day: CrewDay) {
     claim if day.next_push() is some(due) { @next_push.index.has(due) }
+    claim every leg: Leg {
+      @legs_ahead.has(leg) == ((old @legs_ahead).has(leg) or day.has_leg_ahead(leg))
+    }
 
     // So the store refuses a change that would leave an appointment on two routes.
     for stop in day.route.stops { @appointment.add_unique(stop.appointment.id) }
@@ -132,7 +146,15 @@ pub DayIndexes is store.Indexes<DayKey, CrewDay> {
     if day.route.is_mid_job() { @mid_job.add_unique(key.1) }
 
     @next_push.add(day.next_push())
-    for leg in day.legs_ahead() { @legs_ahead.add(leg) }
+    legs = day.legs_ahead()
+    for leg in legs {
+      invariant every other: Leg {
+        @legs_ahead.has(other)
+          == ((old @legs_ahead).has(other) or (legs.has(other) and not _rest.has(other)))
+      }
+
+      @legs_ahead.add(leg)
+    }
   }
 }
 
@@ -211,6 +233,12 @@ pub State is saved_state.Stored {
       ((_, crew), was, now) => crew == tx.user_id or taps(was) == taps(now),
     )
     tx.guard_rule("only its own crew starts or finishes a job", taps_kept)
+
+    // These never run. They're proved of every route and job, including any that's added later.
+    if not tx.skips_proof {
+      proved require every key: DayKey { invariants.is_fair_save(before, after, key, tx.now) }
+      proved require if invariants.travel_is_current(before) { invariants.travel_is_current(after) }
+    }
   }
 }
 

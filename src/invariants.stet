@@ -1,0 +1,26 @@
+// What `State.rules` has every route and job prove about the stored data. None of this runs.
+import ./route { keeps_begun_jobs }
+import ./state { DayKey, State, has_travel_times, keeps_journey }
+
+// A day is never removed. If it changes, it's projected from the present minute, its crew's journey
+// and the jobs that have begun are kept, and the screen is told.
+pub spec fn is_fair_save(before: State, after: State, key: DayKey, now: Moment) -> Bool {
+  was = before.days.row(key)
+  day = after.days.row(key) else return was is none
+  was == day
+    or (day.as_of == now.round_down(1m)
+      and keeps_journey(was, day)
+      and keeps_begun_jobs(was?.route.stops else [], day.route.stops)
+      and after.revision(key.0) > before.revision(key.0))
+}
+
+// On each day that isn't over, every job that's waiting has the travel table's time.
+pub spec fn travel_is_current(state: State) -> Bool {
+  every key: DayKey {
+    if state.days.row(key) is some(day) and day.as_of < day.route.day.ends {
+      has_travel_times(state.travel, day.route.stops)
+    }
+  }
+}
+
+pub proof fn hold_on_a_new_server() { claim travel_is_current(State {}) }
