@@ -1,4 +1,6 @@
 // What `State.rules` has every route and job prove about the stored data. None of this runs.
+import ./estimates { are_up_to_date }
+import ./projection { Stop }
 import ./route { keeps_begun_jobs }
 import ./state { DayKey, State, has_travel_times, keeps_journey }
 
@@ -23,4 +25,32 @@ pub spec fn travel_is_current(state: State) -> Bool {
   }
 }
 
-pub proof fn hold_on_a_new_server() { claim travel_is_current(State {}) }
+// Every customer who's waiting has an estimate that's as close as the clock's rule allows.
+pub spec fn estimates_are_current(state: State) -> Bool {
+  every key: DayKey {
+    if state.days.row(key) is some(day) { are_up_to_date(state.estimates, day, :clock) }
+  }
+}
+
+// The store's index refuses any change that would make this false.
+pub spec fn ids_are_unique(state: State) -> Bool {
+  every key: DayKey {
+    every other: DayKey {
+      if key != other
+          and state.days.row(key) is some(day)
+          and state.days.row(other) is some(other_day) {
+        are_apart(day.route.stops, other_day.route.stops)
+      }
+    }
+  }
+}
+
+pub spec fn are_apart(stops: [Stop], others: [Stop]) -> Bool {
+  every stop in stops {
+    every other in others { stop.appointment.id != other.appointment.id }
+  }
+}
+
+pub proof fn hold_on_a_new_server() {
+  claim travel_is_current(State {}) and estimates_are_current(State {}) and ids_are_unique(State {})
+}

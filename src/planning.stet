@@ -8,7 +8,10 @@ import server/saved_state { Tx }
 import server/verbs { Verbs }
 import ./appointment { Address, Appointment, Email, JobMinutes, Name, TravelMinutes, Window }
 import ./calendar
-import ./invariants { is_fair_save, travel_is_current }
+import ./estimates { are_up_to_date }
+import ./invariants {
+  are_apart, estimates_are_current, ids_are_unique, is_fair_save, travel_is_current,
+}
 import ./route { Route }
 import ./schedule
 import ./state { DayKey, State, database, has_travel_times, leg_between }
@@ -45,6 +48,9 @@ fn apply_travel(edit state: State, edit tx: Tx, travel: Travel) {
   }
 
   claim if succeeds and travel_is_current(old state) { travel_is_current(state) }
+  claim if succeeds and ids_are_unique(old state) and estimates_are_current(old state) {
+    estimates_are_current(state)
+  }
 
   leg = leg_between(travel.from, travel.to)
   state.travel.put(leg, travel.minutes)
@@ -55,6 +61,10 @@ fn apply_travel(edit state: State, edit tx: Tx, travel: Travel) {
 
   for done, key in keys {
     invariant tx.now == (old tx).now
+    invariant if ids_are_unique(old state) and estimates_are_current(old state) {
+      ids_are_unique(state) and estimates_are_current(state)
+    }
+
     invariant every date: Date { state.revision(date) >= (old state).revision(date) }
     invariant every other: DayKey {
       if not keys[..done].has(other) { state.days.row(other) == (old state).days.row(other) }
@@ -127,17 +137,42 @@ fn change(
   patch: http.Patch<Booking>,
 ) -> Response {
   database.write(request, dispatcher, (state, tx) => {
-    old_key = schedule.key_of(state, id)
-    (was, rest) = take_out(state, old_key, id)
-    booking = patch.applied_to(Booking.of(old_key.1, was))
-    appointment = booking.to_appointment(id)
-    if appointment.window != was.window { check_still_open(appointment.window, tx.now) }
-
-    key = key_for(state, booking)
-    if key != old_key { _ = schedule.save(edit state, edit tx, old_key, rest) }
-    route = if key == old_key { rest } else { schedule.route_on(state, key) }
-    http.json_of(200, place(edit state, edit tx, key, route, appointment))
+    http.json_of(200, amend(edit state, edit tx, id, patch))
   })
+}
+
+fn amend(edit state: State, edit tx: Tx, id: Str, patch: http.Patch<Booking>) -> Placed {
+  claim if succeeds and ids_are_unique(old state) and estimates_are_current(old state) {
+    estimates_are_current(state)
+  }
+
+  old_key = schedule.key_of(state, id)
+  (was, rest) = take_out(state, old_key, id)
+  booking = patch.applied_to(Booking.of(old_key.1, was))
+  appointment = booking.to_appointment(id)
+  if appointment.window != was.window { check_still_open(appointment.window, tx.now) }
+
+  key = key_for(state, booking)
+  if key != old_key { _ = schedule.save(edit state, edit tx, old_key, rest) }
+  prove if ids_are_unique(old state) { ids_are_unique(state) }
+  prove if ids_are_unique(old state) and estimates_are_current(old state) {
+    estimates_are_current(state)
+  }
+
+  prove every other: DayKey {
+    if ids_are_unique(old state) and other != key and state.days.row(other) is some(day) {
+      every stop in day.route.stops { stop.appointment.id != id }
+    }
+  }
+
+  route = if key == old_key { rest } else { schedule.route_on(state, key) }
+  prove every other: DayKey {
+    if ids_are_unique(old state) and other != key and state.days.row(other) is some(day) {
+      are_apart(route.stops, day.route.stops)
+    }
+  }
+
+  place(edit state, edit tx, key, route, appointment)
 }
 
 fn cancel(dispatcher: Staff<Text>, request: Request, id: Str) -> Response {
@@ -176,6 +211,22 @@ fn place(
   take route: Route,
   appointment: Appointment,
 ) -> Placed {
+  claim if succeeds { state.days.differs_only_at((old state).days, key) }
+  claim if succeeds {
+    state.days.row(key) is some(day) and are_up_to_date(state.estimates, day, :tap_or_edit)
+  }
+
+  claim every other: DayKey {
+    if succeeds
+        and other != key
+        and (old state).days.row(other) is some(day)
+        and are_apart((old route).stops, day.route.stops)
+        and (every stop in day.route.stops { stop.appointment.id != appointment.id })
+        and are_up_to_date((old state).estimates, day, :clock) {
+      are_up_to_date(state.estimates, day, :clock)
+    }
+  }
+
   route.add(appointment) catch refusal { fail schedule.refused(refusal) }
   saved = schedule.save(edit state, edit tx, key, route)
   Placed { id: appointment.id, route: route_view(key, saved) }

@@ -4,6 +4,7 @@ import server/saved_state { Tx }
 import ./appointment { TravelMinutes }
 import ./calendar { is_minute_of }
 import ./estimates { Cause }
+import ./invariants { are_apart }
 import ./projection { Stop }
 import ./route { Refusal, Route }
 import ./state {
@@ -49,6 +50,23 @@ pub fn save(
   claim if succeeds { is_minute_of(result.as_of, tx.now) }
   claim if succeeds { keeps_journey((old state).days.row(key), result) }
   claim if succeeds { estimates.are_up_to_date(state.estimates, result, cause) }
+  claim every id: Text {
+    if every stop in given { stop.appointment.id != id } {
+      state.estimates.row(id) == (old state).estimates.row(id)
+    }
+  }
+
+  // Other routes' customers are left as they were.
+  claim every other: DayKey {
+    if succeeds
+        and other != key
+        and (old state).days.row(other) is some(day)
+        and are_apart(given, day.route.stops)
+        and estimates.are_up_to_date((old state).estimates, day, :clock) {
+      estimates.are_up_to_date(state.estimates, day, :clock)
+    }
+  }
+
   claim if succeeds {
     state.revision(key.0) > (old state).revision(key.0)
       and state.revisions.differs_only_at((old state).revisions, key.0)

@@ -238,6 +238,11 @@ pub State is saved_state.Stored {
     if not tx.skips_proof {
       proved require every key: DayKey { invariants.is_fair_save(before, after, key, tx.now) }
       proved require if invariants.travel_is_current(before) { invariants.travel_is_current(after) }
+      proved require if invariants.ids_are_unique(before)
+          and invariants.ids_are_unique(after)
+          and invariants.estimates_are_current(before) {
+        invariants.estimates_are_current(after)
+      }
     }
   }
 }
