@@ -12,10 +12,11 @@ import ./estimates { are_up_to_date }
 import ./invariants {
   are_apart, estimates_are_current, ids_are_unique, is_fair_save, travel_is_current,
 }
+import ./projection { Stop }
 import ./route { Route }
 import ./schedule
 import ./state { DayKey, State, database, has_travel_times, leg_between }
-import ./views { RouteView, route_view }
+import ./views { RouteView, route_view, shows_day }
 
 pub fn add_routes(edit router: http.Router<Text>) {
   // A travel time may be on every crew's route, and each of those is saved again.
@@ -90,13 +91,26 @@ data Booking is Json {
   window: Window,
 }
 
+spec fn Booking.describes(self, job: Appointment) -> Bool {
+  @customer == job.customer
+    and @email == job.email
+    and @address == job.address
+    and @planned_start == job.planned_start
+    and @duration_minutes == job.duration_minutes
+    and @window == job.window
+}
+
 fn Booking.of(crew: Str, appointment: Appointment) -> Booking {
+  claim result.crew == crew and result.describes(appointment)
+
   Appointment { customer, email, address, planned_start, duration_minutes, window, id: _ } =
     appointment
   Booking { crew, customer, email, address, planned_start, duration_minutes, window }
 }
 
 fn Booking.to_appointment(self, id: Str) -> Appointment {
+  claim if succeeds { result.id == id and @describes(result) }
+
   Booking { customer, email, address, planned_start, duration_minutes, window, .. } = self
   error.check(
     smtp.Address.parse_international(email) is not none,
@@ -122,11 +136,24 @@ data Placed is Json { id: Text, route: RouteView }
 
 fn book(dispatcher: Staff<Text>, request: Request, booking: Booking) -> Response {
   database.write(request, dispatcher, (state, tx) => {
-    appointment = booking.to_appointment(tx.new_id())
-    check_still_open(appointment.window, tx.now)
-    key = key_for(state, booking)
-    Created(place(edit state, edit tx, key, schedule.route_on(state, key), appointment)).respond()
+    Created(add_booking(edit state, edit tx, booking)).respond()
   })
+}
+
+fn add_booking(edit state: State, edit tx: Tx, booking: Booking) -> Placed {
+  claim if succeeds { keeps_bookings(old state, state, but: none) }
+  claim if succeeds {
+    result.route.crew == booking.crew
+      and state.days.row((result.route.date, booking.crew)) is some(day)
+      and any stop in day.route.stops {
+        stop.appointment.id == result.id and booking.describes(stop.appointment)
+      }
+  }
+
+  appointment = booking.to_appointment(tx.new_id())
+  check_still_open(appointment.window, tx.now)
+  key = key_for(state, booking)
+  place(edit state, edit tx, key, schedule.route_on(state, key), appointment)
 }
 
 // A new crew is a swap, and a new window is what comes of calling the customer.
@@ -142,6 +169,13 @@ fn change(
 }
 
 fn amend(edit state: State, edit tx: Tx, id: Str, patch: http.Patch<Booking>) -> Placed {
+  // Neither this appointment nor any other is lost.
+  claim if succeeds { keeps_bookings(old state, state, but: id) }
+  claim if succeeds {
+    state.days.row((result.route.date, result.route.crew)) is some(day)
+      and any stop in day.route.stops { stop.appointment.id == id }
+  }
+
   claim if succeeds and ids_are_unique(old state) and estimates_are_current(old state) {
     estimates_are_current(state)
   }
@@ -177,12 +211,24 @@ fn amend(edit state: State, edit tx: Tx, id: Str, patch: http.Patch<Booking>) ->
 
 fn cancel(dispatcher: Staff<Text>, request: Request, id: Str) -> Response {
   database.write(request, dispatcher, (state, tx) => {
-    key = schedule.key_of(state, id)
-    (_, rest) = take_out(state, key, id)
-    _ = schedule.save(edit state, edit tx, key, rest)
-    state.estimates.remove(id)
+    remove_booking(edit state, edit tx, id)
     http.empty(204)
   })
+}
+
+fn remove_booking(edit state: State, edit tx: Tx, id: Str) {
+  claim if succeeds { keeps_bookings(old state, state, but: id) }
+  claim if succeeds { state.estimates.row(id) is none }
+  claim every key: DayKey {
+    if succeeds and ids_are_unique(old state) and state.days.row(key) is some(day) {
+      every stop in day.route.stops { stop.appointment.id != id }
+    }
+  }
+
+  key = schedule.key_of(state, id)
+  (_, rest) = take_out(state, key, id)
+  _ = schedule.save(edit state, edit tx, key, rest)
+  state.estimates.remove(id)
 }
 
 // A window that's already over is a slip, such as a wrong date, and would misinform the customer.
@@ -213,6 +259,14 @@ fn place(
 ) -> Placed {
   claim if succeeds { state.days.differs_only_at((old state).days, key) }
   claim if succeeds {
+    state.days.row(key) is some(day)
+      and result.id == appointment.id
+      and shows_day(result.route, key, day)
+      and has_job(day.route.stops, appointment)
+      and every stop in (old route).stops { has_job(day.route.stops, stop.appointment) }
+  }
+
+  claim if succeeds {
     state.days.row(key) is some(day) and are_up_to_date(state.estimates, day, :tap_or_edit)
   }
 
@@ -230,4 +284,19 @@ fn place(
   route.add(appointment) catch refusal { fail schedule.refused(refusal) }
   saved = schedule.save(edit state, edit tx, key, route)
   Placed { id: appointment.id, route: route_view(key, saved) }
+}
+
+// Every appointment is still on its route and as it was booked, `but` the one with this id.
+spec fn keeps_bookings(before: State, after: State, but: Str?) -> Bool {
+  every key: DayKey {
+    if before.days.row(key) is some(was) {
+      after.days.row(key) is some(day) and every stop in was.route.stops {
+        but == stop.appointment.id or has_job(day.route.stops, stop.appointment)
+      }
+    }
+  }
+}
+
+spec fn has_job(stops: [Stop], job: Appointment) -> Bool {
+  any stop in stops { stop.appointment == job }
 }
