@@ -8,6 +8,7 @@ import server/scenarios {
   Checkpoint, OpenStream, becomes_true, mail_relay_address, set_peer, last_as_reply, Reply,
   send_sigterm, TestClient, anonymous, as_user, checkpoint, kill, set_peer_behavior, start, wait,
 }
+import server/two_worlds
 import ./samples { at }
 import ./views { RouteView }
 
@@ -814,6 +815,30 @@ fn set_up_crew(name: Str) -> Customer {
 test "each route keeps crews apart, and keeps them out of the planning" {
   set_time_limit(5m)
   access_test.run(with_server, set_up_crew)
+}
+
+test "a crew can't tell a job that another crew has from one that doesn't exist" {
+  set_time_limit(5m)
+  two_worlds.run(with_server, worlds => {
+    monday = plan_monday()
+    (red, cy) = (monday.red, "/appointments/{monday.cy}")
+    red.tap_at("09:00", "start", monday.ann)
+    _ = worlds.secretly_either(
+      owner: monday.dana,
+      outsiders: [red.phone, anonymous()],
+      () => monday.swap(monday.cy, monday.blue),
+      () => monday.dana.delete(cy),
+    )
+
+    for outsider in [red.phone, anonymous()] {
+      _ = outsider.post("{cy}/start", "")
+      _ = outsider.post("{cy}/finish", "")
+      _ = outsider.patch(cy, "\{}")
+      _ = outsider.delete(cy)
+    }
+
+    worlds.also_get(["/my/days/2027-03-01", "/days/2027-03-01"])
+  })
 }
 
 test "no sequence of requests breaks a rule" (seed: request_search.Seed) {

@@ -172,8 +172,7 @@ fn amend(edit state: State, edit tx: Tx, id: Str, patch: http.Patch<Booking>) ->
   // Neither this appointment nor any other is lost.
   claim if succeeds { keeps_bookings(old state, state, but: id) }
   claim if succeeds {
-    state.days.row((result.route.date, result.route.crew)) is some(day)
-      and any stop in day.route.stops { stop.appointment.id == id }
+    state.days.row((result.route.date, result.route.crew)) is some(day) and day.route.has(id)
   }
 
   claim if succeeds and ids_are_unique(old state) and estimates_are_current(old state) {
@@ -195,7 +194,7 @@ fn amend(edit state: State, edit tx: Tx, id: Str, patch: http.Patch<Booking>) ->
 
   prove every other: DayKey {
     if ids_are_unique(old state) and other != key and state.days.row(other) is some(day) {
-      every stop in day.route.stops { stop.appointment.id != id }
+      not day.route.has(id)
     }
   }
 
@@ -221,7 +220,7 @@ fn remove_booking(edit state: State, edit tx: Tx, id: Str) {
   claim if succeeds { state.estimates.row(id) is none }
   claim every key: DayKey {
     if succeeds and ids_are_unique(old state) and state.days.row(key) is some(day) {
-      every stop in day.route.stops { stop.appointment.id != id }
+      not day.route.has(id)
     }
   }
 
@@ -275,7 +274,7 @@ fn place(
         and other != key
         and (old state).days.row(other) is some(day)
         and are_apart((old route).stops, day.route.stops)
-        and (every stop in day.route.stops { stop.appointment.id != appointment.id })
+        and not day.route.has(appointment.id)
         and are_up_to_date((old state).estimates, day, :clock) {
       are_up_to_date(state.estimates, day, :clock)
     }

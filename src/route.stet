@@ -55,6 +55,10 @@ pub fn Route.next_address(self) -> Address? {
   if at > 0 and @stops[at].progress is :waiting { @stops[at].appointment.address } else { none }
 }
 
+pub spec fn Route.has(self, id: Str) -> Bool {
+  any stop in @stops { stop.appointment.id == id }
+}
+
 pub fn Route.position(self, id: Str) -> Size {
   @stops.find_where(stop => stop.appointment.id == id) else fail Refusal.not_on_route
 }

@@ -135,6 +135,10 @@ pub data DayIndexes {
 pub DayIndexes is store.Indexes<DayKey, CrewDay> {
   fn add_keys(edit self, key: DayKey, day: CrewDay) {
     claim if day.next_push() is some(due) { @next_push.index.has(due) }
+    claim every id: Text {
+      @appointment.has(id) == ((old @appointment).has(id) or day.route.has(id))
+    }
+
     claim every leg: Leg {
       @legs_ahead.has(leg) == ((old @legs_ahead).has(leg) or day.has_leg_ahead(leg))
     }

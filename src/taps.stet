@@ -7,8 +7,8 @@ import server/verbs { Verbs }
 import ./calendar
 import ./route { Refusal, Route }
 import ./schedule
-import ./state { State, database }
-import ./views { RouteView, route_view }
+import ./state { DayKey, State, database }
+import ./views { RouteView, route_view, shows_day }
 
 pub fn add_routes(edit router: http.Router<Text>) {
   router.read("GET /my/days/:date", show_own_day)
@@ -17,10 +17,39 @@ pub fn add_routes(edit router: http.Router<Text>) {
 }
 
 fn show_own_day(crew: SignedIn<Text>, request: Request, date: Date) -> RouteView {
-  database.read(request, state => match state.days.get((date, crew.id)) {
-    some(day) => route_view((date, crew.id), day)
-    none => RouteView { date, crew: crew.id, appointments: [] }
-  })
+  database.read(request, state => own_day(state, crew.id, date))
+}
+
+// The claim gives every field of the reply, so it can't depend on another crew's day.
+fn own_day(state: State, crew: Str, date: Date) -> RouteView fails nothing {
+  claim match state.days.row((date, crew)) {
+    some(day) => shows_day(result, (date, crew), day)
+    none => result.date == date and result.crew == crew and result.appointments.is_empty()
+  }
+
+  match state.days.get((date, crew)) {
+    some(day) => route_view((date, crew), day)
+    none => RouteView { date, crew, appointments: [] }
+  }
+}
+
+// Finds the day that one of this crew's appointments is on.
+fn own_key(state: State, crew: Str, id: Str) -> DayKey {
+  claim if succeeds {
+    result.1 == crew and state.days.row(result) is some(day) and day.route.has(id)
+  }
+
+  // A crew always finds its own job.
+  claim every date: Date {
+    if state.days.row((date, crew)) is some(day) and day.route.has(id) { succeeds }
+  }
+
+  // Another crew's is refused just as if there were none.
+  claim if fails error.Error(refusal) { identical(refusal, error.not_found()) }
+
+  key = schedule.key_of(state, id)
+  if key.1 != crew { fail error.not_found() }
+  key
 }
 
 fn start(crew: SignedIn<Text>, request: Request, id: Str) -> Response {
@@ -41,9 +70,7 @@ fn tap(
   id: Str,
   record: fn(edit Route, Moment) fails Refusal,
 ) -> Response {
-  key = schedule.key_of(state, id)
-  if key.1 != tx.user_id { fail error.not_found() }
-
+  key = own_key(state, tx.user_id, id)
   var route = schedule.route_on(state, key)
   record(edit route, calendar.minute_of(tx.now)) catch refusal { fail schedule.refused(refusal) }
   if route.is_mid_job()
