@@ -175,18 +175,26 @@ fn amend(edit state: State, edit tx: Tx, id: Str, patch: http.Patch<Booking>) ->
     state.days.row((result.route.date, result.route.crew)) is some(day) and day.route.has(id)
   }
 
+  claim if succeeds {
+    every key: DayKey { is_fair_save(old state, state, key, tx.now) }
+  }
+
   claim if succeeds and ids_are_unique(old state) and estimates_are_current(old state) {
     estimates_are_current(state)
   }
 
   old_key = schedule.key_of(state, id)
   (was, rest) = take_out(state, old_key, id)
+
+  // Saying this first keeps the proof quick.
+  prove has_same_taps(state.days.row(old_key)?.route.stops else [], rest.stops)
   booking = patch.applied_to(Booking.of(old_key.1, was))
   appointment = booking.to_appointment(id)
   if appointment.window != was.window { check_still_open(appointment.window, tx.now) }
 
   key = key_for(state, booking)
   if key != old_key { _ = schedule.save(edit state, edit tx, old_key, rest) }
+  prove is_fair_save(old state, state, old_key, tx.now)
   prove if ids_are_unique(old state) { ids_are_unique(state) }
   prove if ids_are_unique(old state) and estimates_are_current(old state) {
     estimates_are_current(state)
@@ -205,6 +213,7 @@ fn amend(edit state: State, edit tx: Tx, id: Str, patch: http.Patch<Booking>) ->
     }
   }
 
+  prove has_same_taps(state.days.row(key)?.route.stops else [], route.stops)
   place(edit state, edit tx, key, route, appointment)
 }
 
@@ -258,6 +267,16 @@ fn place(
 ) -> Placed {
   claim if succeeds { state.days.differs_only_at((old state).days, key) }
   claim if succeeds {
+    state.revisions.differs_only_at((old state).revisions, key.0)
+  }
+
+  claim if succeeds { state.revision(key.0) > (old state).revision(key.0) }
+  claim if succeeds
+      and has_same_taps((old state).days.row(key)?.route.stops else [], (old route).stops) {
+    is_fair_save(old state, state, key, tx.now)
+  }
+
+  claim if succeeds {
     state.days.row(key) is some(day)
       and result.id == appointment.id
       and shows_day(result.route, key, day)
@@ -298,4 +317,14 @@ spec fn keeps_bookings(before: State, after: State, but: Str?) -> Bool {
 
 spec fn has_job(stops: [Stop], job: Appointment) -> Bool {
   any stop in stops { stop.appointment == job }
+}
+
+// The same jobs have begun in both, with the same taps.
+spec fn has_same_taps(stops: [Stop], others: [Stop]) -> Bool {
+  (every at in 0..stops.size {
+    stops[at].progress is :waiting or (at < others.size and others[at] == stops[at])
+  })
+    and every at in 0..others.size {
+      others[at].progress is :waiting or (at < stops.size and others[at] == stops[at])
+    }
 }

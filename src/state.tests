@@ -5,10 +5,15 @@ import ./samples { at, empty_monday, hour_at }
 
 // Returns whether the rules let this user make the edit, when red has two jobs waiting.
 fn is_allowed(user_id: Str, make_edit: fn(edit State)) -> Bool {
+  is_allowed_after(_ => {}, user_id, make_edit)
+}
+
+fn is_allowed_after(set_up: fn(edit State), user_id: Str, make_edit: fn(edit State)) -> Bool {
   var before = State {}
   before.days.put(reds_monday(), CrewDay { route: empty_monday(), as_of: at("08:00") })
   edit_route(edit before, route => route.add(hour_at("a", "09:00")))
   edit_route(edit before, route => route.add(hour_at("b", "11:00")))
+  set_up(edit before)
 
   var after = copy before
   var tx =
@@ -40,6 +45,32 @@ test "only its own crew starts a job" {
   user = each("red", "blue", "dana", "")
   expect is_allowed(user, state => edit_route(edit state, route => route.start("a", at("09:00"))))
     == (user == "red")
+}
+
+test "only its own crew finishes a job" {
+  user = each("red", "blue", "dana", "")
+  expect is_allowed_after(
+    state => edit_route(edit state, route => route.start("a", at("08:55"))),
+    user,
+    state => edit_route(edit state, route => route.finish("a", at("09:00"))),
+  ) == (user == "red")
+}
+
+test "the store refuses an appointment on two routes, and a crew that's mid-job on two days" {
+  var state = State {}
+  state.days.put(reds_monday(), begun_day("a"))
+
+  (monday, tuesday) = (reds_monday().0, time.date(at("09:00") + 24h))
+  expect state.days.has_conflict((monday, "blue"), begun_day("a"))
+  expect state.days.has_conflict((tuesday, "red"), begun_day("b"))
+  expect not state.days.has_conflict((monday, "blue"), begun_day("b"))
+}
+
+fn begun_day(id: Str) -> CrewDay {
+  var route = empty_monday()
+  route.add(hour_at(id, "09:00"))
+  route.start(id, at("09:00"))
+  CrewDay { route, as_of: at("09:00") }
 }
 
 test "a day that was saved with no time of sending keeps its times" {
