@@ -56,6 +56,12 @@ fn look_up(state: State, id: Str) -> (Estimate, Appointment, Moment)? {
 
 // The start may have moved again while the note was being sent.
 fn follow_up(edit state: State, edit tx: Tx, id: Str, sent: Estimate?) {
+  claim if state.estimates.row(id) is none or state.estimates.row(id) == sent {
+    queue_note never called
+  } else {
+    queue_note(_, id) called
+  }
+
   if state.estimates.get(id) is some(latest) and sent != latest { queue_note(edit tx, id) }
 }
 

@@ -506,6 +506,27 @@ test "only the customers whose start moves are mailed, each with their own estim
   })
 }
 
+test "on the day that the clocks go forward, midnight and the mail go by local time" {
+  with_server(() => {
+    kill()
+    start(["TIME_ZONE=Europe/London"])
+    monday = plan_monday()
+    (dana, blue) = (monday.dana, monday.blue)
+    since = checkpoint()
+
+    // On 28 March, local midnight is at 23:00 UTC.
+    midnight = at("23:00") + 27 * 24h
+    too_late = dana.post("/appointments", booking(blue.id, "bo", midnight - 59m))
+    expect is_refused(too_late, 400, "outside_day")
+    _ = book(dana, blue, "ann", midnight - 2h)
+    _ = book(dana, blue, "bo", midnight - 1h)
+    _ = book(dana, blue, "cy", midnight)
+    expect monday.board(blue, "2027-03-28") == "ann 21:00, bo 22:15"
+    expect monday.board(blue, "2027-03-29") == "cy 23:00"
+    expect notes_to(since, "bo") == ["23:15"]
+  })
+}
+
 test "an overrun is mailed every 15 minutes, as it leaves the window, and at the finish" {
   with_server(() => {
     since = checkpoint()
@@ -873,6 +894,29 @@ test "whatever fails, an acknowledged tap is kept and the customer hears of the 
     expected = (route.appointments[0].finished_at else panic("it was tapped")) + 80m
     expect route.appointments[1].projected_start == expected
     expect becomes_true(20m, () => notes_to(since, "bo").last() == expected.text()[11..16])
+  })
+}
+
+test "whatever fails, an older estimate never arrives after a newer one" {
+  set_time_limit(5m)
+  with_server(() => {
+    since = checkpoint()
+    monday = plan_monday()
+    monday.red.tap_at("09:00", "start", monday.ann)
+    simulate(() => {
+      for minutes in [20, 25] {
+        body =
+          json.object().put("from", "ann's house").put("to", "bo's house").put("minutes", minutes)
+        _ = monday.dana.put("/travel", body.finish())
+      }
+
+      wait(1s)  // The notes are sent in this time.
+    })
+
+    set_travel(monday.dana, "ann's house", "bo's house", 30)
+    wait(20m)
+    notes = notes_to(since, "bo")
+    expect notes.is_sorted() and notes.last() == "10:30"
   })
 }
 
