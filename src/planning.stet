@@ -213,7 +213,6 @@ fn amend(edit state: State, edit tx: Tx, id: Str, patch: http.Patch<Booking>) ->
     }
   }
 
-  prove has_same_taps(state.days.row(key)?.route.stops else [], route.stops)
   place(edit state, edit tx, key, route, appointment)
 }
 
