@@ -903,13 +903,12 @@ test "whatever fails, an older estimate never arrives after a newer one" {
     since = checkpoint()
     monday = plan_monday()
     monday.red.tap_at("09:00", "start", monday.ann)
-    simulate(() => {
-      for minutes in [20, 25] {
-        body =
-          json.object().put("from", "ann's house").put("to", "bo's house").put("minutes", minutes)
-        _ = monday.dana.put("/travel", body.finish())
-      }
 
+    // A request whose connection is cut may be saved after the next one. In either order, these two
+    // only ever make Bo's start later.
+    simulate(() => {
+      _ = monday.dana.put("/travel", `{"from":"ann's house","to":"bo's house","minutes":20}`)
+      _ = monday.dana.patch("/appointments/{monday.bo}", `{"planned_start":"2027-03-01T10:25:00Z"}`)
       wait(1s)  // The notes are sent in this time.
     })
 
