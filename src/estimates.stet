@@ -65,6 +65,15 @@ pub fn update(edit state: State, edit tx: Tx, day: CrewDay, cause: Cause) {
     }
   }
 
+  // Nobody else is.
+  claim every ensure_note(_, id) returned _ {
+    day.as_of < day.route.day.ends and state.estimates.row(id) is some(now) and any stop in stops {
+      stop.appointment.id == id and is_news((old state).estimates.row(id), now, stop.appointment)
+    }
+  }
+
+  claim never uses queue_note except [ensure_note]
+
   // Nobody on another route is touched.
   claim every id: Text {
     if every stop in stops { stop.appointment.id != id } {
@@ -104,6 +113,8 @@ fn revise(
     } else {
       ensure_note never called and now.is_as_booked == (was?.is_as_booked else true)
     }
+
+  claim before ensure_note(_, id) { id == job.id }
 
   saved = state.estimates.get(job.id)
 
