@@ -56,21 +56,56 @@ A route is `{date, crew, appointments}`. Each appointment has its `id`, what was
 the `from` and `to` that need a time.
 
 ## What's proved
-For one crew's route on one day, with any taps, at any time:
+The proofs take the store's word for its tables and indexes. They don't cover a request that panics,
+which fails and saves nothing.
+
+**A route's times,** with any taps, at any time:
 - Its appointments never overlap, and each starts no earlier than the previous one's projected
-  finish plus its travel time. That the right travel time is looked up is only tested.
-- A crew between jobs that's given a new address is never expected there sooner than that minute
-  plus the travel time, and it keeps that minute for as long as the address stays next. That each
-  kind of change is saved this way, with the right minute, is only tested.
+  finish plus its travel time.
+- A crew between jobs is never expected at its next address sooner than the minute that it was sent
+  plus the travel time.
 - None starts before its planned start, and none is pushed further than the taps, the clock and the
   travel, from the last job or from being sent, require.
 - An appointment is flagged exactly when its projected start is after its window closes. One that's
   waiting and isn't flagged can still start inside its window.
-- Pushes and taps leave the route's order alone, and adding or removing an appointment leaves the
-  others' order alone. The crew does one job at a time, in that order.
+- A day's next push is due by the first minute in which the clock would move anything, and never
+  after midnight. That it's made when it's due is only tested.
 
-The rule that picks who's mailed is proved to pick anyone whose start a tap or an edit has moved,
-and nobody whose start hasn't. Applying it and sending the mail are only tested.
+**A route's order.** The waiting jobs go by planned start, and none is there twice. The crew does
+one job at a time, in order. A tap changes only its own job's progress, and adding or removing an
+appointment leaves the others' order alone. A route takes exactly the taps, additions and removals
+that its rules allow, but that the whole request is then accepted is only tested.
+
+**Every change to the data,** by any request or background job, including one that's added later:
+- Each waiting job has the travel table's time, on every day that isn't over. So a changed travel
+  time reaches every route that needs it.
+- A crew that's given a new address is sent at that minute, and keeps that minute for as long as the
+  address stays next.
+- A tap is saved with the minute that it's made in. It's never undone or retimed, and a job that has
+  begun is never changed, moved or removed.
+- Until the day is over, each waiting customer's estimate is their projected start, apart from the
+  slips that NOTES.md lets the clock hold back. This relies on the check below that no appointment
+  is on two routes.
+- A day that changes is projected from that minute, and its date gets a new revision, which is what
+  the stream watches.
+
+The travel times and the estimates are proved to stay right from an empty server on. Nothing checks
+those that an older release saved.
+
+**Planning.** A booking is saved as it was sent, on a route of the crew that it names. No booking,
+edit, swap or cancellation loses or changes another appointment, an edited one is still on a route,
+and a canceled one is on none. That it's on the right date, and that an edit's fields are applied,
+are only tested.
+
+**What's shown.** The board has every saved route of its date and no other, and each field is what
+was saved or the projection of that. A crew's own day is its own route and nothing else, and a tap's
+search for another crew's job fails just as if there were no such job. That each handler passes the
+real caller, and the JSON that it sends, are only tested.
+
+**Who's mailed.** Bringing a route's estimates up to date asks for a note to just those customers
+whose estimate changes, or whose corrected address has missed one, and to nobody once the day is
+over. A save for a tap or an edit holds no move back. That taps and edits are saved as such, the
+queue, and the mail's address, words and order are only tested.
 
 ## What's checked on every change
 Only a dispatcher changes the crews, the travel times or a route's appointments and their order.
@@ -78,6 +113,7 @@ Only its own crew taps a job. No appointment is on two routes, and no crew is in
 on two days.
 
 ## What's only tested
-The push each minute, the stream, the mail, swaps, the refusals, who can read what, and what
-survives a crash, a shutdown or a relay's outage. The tests include generated days, taps and swaps
-at the same time, and the largest day on the built server.
+Besides what's named above: the stream, the refusals, who may call each route, the time zone, and
+what survives a crash, a shutdown or a relay's outage. The tests include generated days, taps and
+swaps at the same time, the largest day on the built server, and a comparison of all that a crew is
+sent when another crew does and doesn't have a job.
