@@ -560,6 +560,40 @@ test "after an outage, a customer is sent only the latest estimate, and only if 
   })
 }
 
+// Red is still at Ann's, and the relay has been down since before Bo's first note was due.
+fn hold_up_notes_until(clock: Str) {
+  monday = plan_monday()
+  monday.red.tap_at("09:00", "start", monday.ann)
+  set_peer("smtp", :down)
+  wait_until(clock)
+}
+
+test "a note that an outage held up has the start that's expected when it's sent" {
+  with_server(() => {
+    hold_up_notes_until("10:35")
+    wait_until("13:00")
+    since = checkpoint()
+    set_peer("smtp", :ok)
+    wait(10m)
+
+    // The header is like "Mon, 01 Mar 2027 13:00:30 +0000", and Bo is 15 minutes from Ann's.
+    sent_at = at(since.outgoing_calls("MAIL bo@example.com")[0].header("date")[17..22])
+    expect notes_to(since, "bo") == [(sent_at + 15m).text()[11..16]]
+  })
+}
+
+test "a note that a crash held up has the start that's expected after the restart" {
+  with_server(() => {
+    hold_up_notes_until("10:16")
+    kill()
+    wait_until("13:00")
+    since = checkpoint()
+    set_peer("smtp", :ok)
+    start([])
+    expect notes_to(since, "bo") == ["13:15"]
+  })
+}
+
 test "a note outlasts an outage of several days" {
   with_server(() => {
     monday = plan_monday()
