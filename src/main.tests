@@ -5,8 +5,9 @@ import tasks
 import server/access_test { Customer }
 import server/request_search
 import server/scenarios {
-  Checkpoint, OpenStream, becomes_true, mail_relay_address, set_peer, last_as_reply, Reply,
-  send_sigterm, TestClient, anonymous, as_user, checkpoint, kill, set_peer_behavior, start, wait,
+  Checkpoint, OpenStream, OutgoingCall, becomes_true, mail_relay_address, set_peer, last_as_reply,
+  Reply, send_sigterm, TestClient, anonymous, as_user, checkpoint, kill, set_peer_behavior, start,
+  wait,
 }
 import server/two_worlds
 import ./samples { at }
@@ -480,12 +481,14 @@ test "when crews tap at the same time, the screen ends up with every tap" {
   })
 }
 
+fn time_in(note: OutgoingCall) -> Text {
+  note.header("subject").trim_prefix("Your cleaning is now expected at ").first_bytes(5)
+}
+
 // The time in each note that the customer has been sent.
 fn notes_to(since: Checkpoint, customer: Str) -> List<Text> {
   wait(5s)
-  since.outgoing_calls("MAIL {customer}@example.com").map(note => {
-    Text(note.header("subject").trim_prefix("Your cleaning is now expected at ").first_bytes(5))
-  })
+  since.outgoing_calls("MAIL {customer}@example.com").map(time_in)
 }
 
 test "only the customers whose start moves are mailed, each with their own estimate" {
@@ -1166,6 +1169,68 @@ test "a crew has just the time that it needs to get where it's sent" (day: [(Pau
           expect stop.projected_start == expected
         }
       }
+    }
+  })
+}
+
+// What can move a start, or hold up its note.
+type Upset = relay_down | relay_up | crash(Minutes) | tap | set_travel(Minutes)
+
+// Each note since the checkpoint has to give the start that one of these boards shows.
+fn expect_notes_from(since: Checkpoint, boards: [Text]) {
+  for customer in ["ann", "bo", "cy"] {
+    for note in since.outgoing_calls("MAIL {customer}@example.com") {
+      expect boards.any(board => board.contains("{customer} {time_in(note)}"))
+    }
+  }
+}
+
+// The board moves at most once while this runs, so a note may be from before or after that.
+fn Monday.watch_notes(self, action: fn()) {
+  (since, before) = (checkpoint(), @board(@red))
+  action()
+  wait(100ms)  // for a note that's already on its way
+  expect_notes_from(since, [before, @board(@red)])
+}
+
+test "whatever holds a note up, it has the start that the board shows" (day: [(Pause, Upset); 8]) {
+  set_time_limit(5m)
+  with_server(() => {
+    monday = plan_monday()
+    morning = checkpoint()
+    wait_until("09:00")
+    set_peer("smtp", :down, optional: true)
+    for (pause, upset) in day {
+      for _ in 0..pause { monday.watch_notes(() => wait(1m - 100ms)) }
+      match upset {
+        :relay_down => set_peer("smtp", :down, optional: true)
+        :relay_up => set_peer("smtp", :ok, optional: true)
+        :tap => monday.watch_notes(() => monday.red.tap_next())
+        :set_travel(minutes) =>
+          monday.watch_notes(() => set_travel(monday.dana, "ann's house", "bo's house", minutes))
+        :crash(minutes) => {
+          kill()
+          wait(minutes * 1m)
+          since = checkpoint()
+          set_peer("smtp", :ok, optional: true)
+          start([])
+          wait(2s)
+          expect_notes_from(since, [monday.board(monday.red)])
+        }
+      }
+    }
+
+    // The service knows what it has told each customer, so a last edit leaves them all right.
+    set_peer("smtp", :ok, optional: true)
+    for _ in 0..5 { monday.watch_notes(() => wait(1m - 100ms)) }
+    for id in [monday.ann, monday.bo, monday.cy] {
+      _ = monday.dana.patch("/appointments/{id}", "\{}")
+    }
+
+    for stop in read_monday(monday.dana)[0].appointments {
+      if stop.status is not :waiting { continue }
+      expect (notes_to(morning, stop.customer).last() else stop.planned_start.text()[11..16])
+        == stop.projected_start.text()[11..16]
     }
   })
 }
