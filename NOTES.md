@@ -55,8 +55,8 @@ None.
 - A booking isn't mailed unless it's pushed, since the customer knows the planned start. A corrected
   email address is sent the estimate if the start has ever needed a note, even for a rescheduling in
   the same edit. For a booking that an older release saved, it's always sent one.
-- A note that's held up is tried until its day is over. It's sent with the latest estimate, or
-  dropped if its job has begun or been canceled. After a crash, a note may arrive twice. One that
-  the relay rejects is only logged.
+- A note gives the start that's projected as it's sent. One that's held up is tried until its day is
+  over, or dropped if its job has begun or been canceled. After a crash, a note may arrive twice.
+  One that the relay rejects is only logged.
 - There can be 200 crews, each with 50 appointments a day. A customer's name may have 200 bytes, an
   email address 254, and an address 300.

@@ -104,8 +104,9 @@ real caller, and the JSON that it sends, are only tested.
 
 **Who's mailed.** Bringing a route's estimates up to date asks for a note to just those customers
 whose estimate changes, or whose corrected address has missed one, and to nobody once the day is
-over. A save for a tap or an edit holds no move back. That taps and edits are saved as such, the
-queue, and the mail's address, words and order are only tested.
+over. A save for a tap or an edit holds no move back. However long a note has waited, it's drafted
+with the start that's projected at that minute. That taps and edits are saved as such, the queue,
+and the mail's address, words and order are only tested.
 
 ## What's checked on every change
 Only a dispatcher changes the crews, the travel times or a route's appointments and their order.

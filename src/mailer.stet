@@ -4,11 +4,14 @@ import smtp
 import server/http
 import server/jobs { Queue }
 import server/mail
+import server/rules
 import server/saved_state { Tx }
 import ./appointment { Appointment }
 import ./calendar
 import ./estimates { Notes, queue_note }
-import ./state { Estimate, State, database }
+import ./projection { project }
+import ./schedule
+import ./state { DayKey, Estimate, State, database }
 
 pub fn relay_from_settings() -> mail.Relay {
   relay = mail.relay("SMTP")
@@ -34,8 +37,9 @@ pub fn send_notes(edit router: http.Router<Text>) {
 
 // Returns the estimate that it has dealt with, or none if the job has been started or canceled.
 fn send(job: jobs.Job<Text>) -> Estimate? {
-  (estimate, appointment, day_ends) = try look_up(database.state(), job.value)
-  if Clock.now() < day_ends {
+  Draft { estimate, appointment, is_day_over } =
+    try database.change(rules.no_caller(), (state, tx) => draft(edit state, edit tx, job.value))
+  if not is_day_over {
     // There's no key, since a later try may have a later estimate, which a mailbox mustn't hide.
     match mail.try_send("", note(appointment, estimate)) {
       // Giving up the job would skip `follow_up`, and the address may just have been corrected.
@@ -47,11 +51,46 @@ fn send(job: jobs.Job<Text>) -> Estimate? {
   estimate
 }
 
-fn look_up(state: State, id: Str) -> (Estimate, Appointment, Moment)? {
-  estimate = try state.estimates.get(id)
-  (_, day) = state.days.find(it => it.appointment, id) else panic("an estimate has an appointment")
-  stop = day.route.stops.first_where(stop => stop.appointment.id == id) else panic("it was indexed")
-  (estimate, stop.appointment, day.route.day.ends)
+data Draft { estimate: Estimate, appointment: Appointment, is_day_over: Bool }
+
+// The clock may have moved the start while the note was held up, so this brings the estimate up to
+// the minute. It saves that, since later notes go by what the customer has heard.
+fn draft(edit state: State, edit tx: Tx, id: Str) -> Draft? {
+  claim if succeeds { result?.estimate == state.estimates.row(id) }
+
+  // Until its day is over, the note has the start that's projected at this minute.
+  claim if succeeds and result is some(drafted) {
+    any key: DayKey {
+      state.days.row(key) is some(day) and any at in 0..day.route.stops.size {
+        minute = tx.now.round_down(1m)
+        day.route.stops[at].appointment == drafted.appointment
+          and drafted.appointment.id == id
+          and drafted.is_day_over == (minute >= day.route.day.ends)
+          and (drafted.is_day_over
+            or drafted.estimate.start == project(day.route.stops, day.sent_at, minute)[at].start)
+      }
+    }
+  }
+
+  var estimate = try state.estimates.get(id)
+  (key, saved) = state.days.find(it => it.appointment, id) else panic("an estimate has a job")
+  now = calendar.minute_of(tx.now)
+  is_day_over = now >= saved.route.day.ends
+
+  // Just after a restart, the day's push may not have been made yet.
+  day = if not is_day_over and saved.slots() != project(saved.route.stops, saved.sent_at, now) {
+    schedule.save(edit state, edit tx, key, saved.route, :clock)
+  } else {
+    saved
+  }
+
+  at = day.route.stops.find_where(stop => stop.appointment.id == id) else panic("it was indexed")
+  if not is_day_over {
+    estimate.start = day.slots()[at].start
+    state.estimates.put(id, estimate)
+  }
+
+  Draft { estimate, appointment: day.route.stops[at].appointment, is_day_over }
 }
 
 // The start may have moved again while the note was being sent.

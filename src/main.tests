@@ -548,6 +548,7 @@ test "an overrun is mailed every 15 minutes, as it leaves the window, and at the
 test "after an outage, a customer is sent only the latest estimate, and only if it's still of use" {
   with_server(() => {
     monday = plan_monday()
+    monday.red.tap_at("09:00", "start", monday.ann)
     set_peer("smtp", :down)
     for minutes in [70, 80, 90] {
       set_travel(monday.dana, "ann's house", "bo's house", minutes)
