@@ -712,6 +712,29 @@ test "nobody is mailed about a day that's over" {
   })
 }
 
+test "a tap that a phone sends again mails nobody" {
+  with_server(() => {
+    since = checkpoint()
+    monday = plan_monday()
+    for clock in ["09:00", "10:03", "10:04"] { monday.red.tap_at(clock, "start", monday.ann) }
+    expect monday.board(monday.red) == "ann 09:00, bo 10:19, cy 12:00"
+    expect notes_to(since, "bo") == []
+  })
+}
+
+test "a tap that a phone sends again doesn't move a day that's over" {
+  with_server(() => {
+    monday = plan_monday()
+    monday.overrun()
+    wait_until("23:55")
+    wait(10m)
+    wait(8h)
+    repeated = monday.red.tap("finish", monday.ann)
+    expect summary(json.decode<RouteView>(repeated.body)) == "ann 09:00, bo 00:00!, cy 01:15!"
+    expect monday.board(monday.red) == "ann 09:00, bo 00:00!, cy 01:15!"
+  })
+}
+
 // Both crews start at 09:00, Red at Ann's and Blue at Di's, whose id is returned too.
 fn begin_with_di() -> (Monday, Text) {
   monday = plan_monday()
