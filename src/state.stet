@@ -218,7 +218,7 @@ pub State is saved_state.Stored {
   // saved.
   fn rules(before: State, after: State, edit tx: Tx) {
     // A new table won't compile until it's listed here.
-    State { crews, travel, days, revisions: _, estimates: _ } = after
+    State { crews, travel, days, revisions: _, estimates } = after
     is_dispatcher = tx.role >= dispatcher_role
 
     crews_kept = crews.all_changes(before.crews, (_, _, _) => is_dispatcher)
@@ -237,6 +237,13 @@ pub State is saved_state.Stored {
       ((_, crew), was, now) => crew == tx.user_id or taps(was) == taps(now),
     )
     tx.guard_rule("only its own crew starts or finishes a job", taps_kept)
+
+    // A note goes with a changed estimate, so a crew has no other way to have anyone mailed.
+    is_crew = tx.user_id != "" and not is_dispatcher
+    has_new_tap = not days.all_changes(before.days, (_, was, now) => taps(was) == taps(now))
+    times_kept = days.all_changes(before.days, (_, _, _) => false)
+      and estimates.all_changes(before.estimates, (_, _, _) => false)
+    tx.guard_rule("a crew moves times only by a new tap", not is_crew or has_new_tap or times_kept)
 
     // These never run. They're proved of every route and job, including any that's added later.
     if not tx.skips_proof {

@@ -56,6 +56,22 @@ test "only its own crew finishes a job" {
   ) == (user == "red")
 }
 
+test "a crew moves a day or an estimate only by a new tap" {
+  (user, has_tap) = each(("dana", false), ("", false), ("red", false), ("red", true))
+  is_day_moved = each(false, true)
+  expect is_allowed(user, state => {
+    if has_tap {
+      edit_route(edit state, route => route.start("a", at("09:00")))
+    }
+
+    if is_day_moved {
+      _ = state.days.update(reds_monday(), day => { day.as_of = at("09:00") })
+    } else {
+      state.estimates.put("b", Estimate { start: at("11:05"), email: "ann@example.com" })
+    }
+  }) == (user != "red" or has_tap)
+}
+
 test "the store refuses an appointment on two routes, and a crew that's mid-job on two days" {
   var state = State {}
   state.days.put(reds_monday(), begun_day("a"))
