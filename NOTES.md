@@ -40,7 +40,7 @@ None.
   moves the appointment.
 - A job that started after its window stays flagged. A swap that leaves a job late is allowed.
 - A job that has begun can't be changed, swapped or canceled, and a tap can't be undone. A repeated
-  tap keeps the first one's time.
+  tap keeps the first one's time, moves nothing and mails nobody.
 - A crew can't start a job before that job's day, or while it has an unfinished one on another day.
 - Each day is projected by itself, so work that runs past midnight doesn't push the next day's.
   At midnight the clock stops pushing a day, and no more of its notes are sent.

@@ -110,8 +110,8 @@ and the mail's address, words and order are only tested.
 
 ## What's checked on every change
 Only a dispatcher changes the crews, the travel times or a route's appointments and their order.
-Only its own crew taps a job. No appointment is on two routes, and no crew is in the middle of jobs
-on two days.
+Only its own crew taps a job, and a crew moves times only by a new tap. No appointment is on two
+routes, and no crew is in the middle of jobs on two days.
 
 ## What's only tested
 Besides what's named above: the stream, the refusals, who may call each route, the time zone, and

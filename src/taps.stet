@@ -71,8 +71,12 @@ fn tap(
   record: fn(edit Route, Moment) fails Refusal,
 ) -> Response {
   key = own_key(state, tx.user_id, id)
-  var route = schedule.route_on(state, key)
+  saved = state.days.get(key) else panic("the job is on this day")
+  var route = saved.route
   record(edit route, calendar.minute_of(tx.now)) catch refusal { fail schedule.refused(refusal) }
+
+  // A phone may send a tap again, which is no reason to project the day afresh or mail anyone.
+  if route == saved.route { return http.json_of(200, route_view(key, saved)) }
   if route.is_mid_job()
       and state.days.find(it => it.mid_job, key.1) is some((other, _))
       and other != key {
