@@ -1,11 +1,31 @@
 # Notes
 
 ## Open questions about the spec
-None.
+- **Should one day's work push the next day's?** It doesn't, so a crew can be expected in two
+  places, which the spec rules out if it means more than one day. A crew that starts an hour's job
+  at 23:30, with another to follow, is still shown unflagged at a third address at 00:30. Nor is the
+  customer who's left waiting mailed after midnight. The alternative is to project a crew's days as
+  one, but then a forgotten tap would push the whole of the next day.
+- **May `TIME_ZONE` change once there are bookings?** Saved days keep their old dates and midnights.
+  After a change from UTC to Los Angeles, a crew can be booked twice for 17:00 with no flag, and
+  another's booking for 17:00 is refused as `outside_day`. The alternatives are to refuse to start,
+  or to move the bookings to their new dates.
+- **Should the dispatcher see that a note was rejected?** It's only logged, and the board looks the
+  same as if the customer had been told. The alternative is a mark on the appointment.
+- **Should a job that's done hours early free its crew?** It doesn't, by the settled rule on early
+  starts. If a 16:00 job is finished at 10:00, a 10:15 job that's swapped to that crew is flagged,
+  and mailed for after 16:00. The alternative is to count a finished job from its taps.
+- **Should the dispatcher be able to undo a tap?** Nobody can, so a job that's started by mistake
+  can't be swapped or canceled, and its customer gets no more notes.
+- **Is a rescheduling mailed if the projected start stays put?** It isn't. A customer who's moved
+  from 10:15 to 09:30, when the crew can't be there until 10:15, is flagged but gets no note. A new
+  booking for 09:30 would get one. The alternative is to treat them alike.
+- **Is anything ever removed?** Past days, with their customers' names and addresses, are kept for
+  good. A crew can't be removed, and a dispatcher can't be removed or given a new password.
 
 ## Rules that must always hold
-1. A crew is never expected in two places: its appointments don't overlap, and each starts no
-   earlier than the previous one's projected finish plus the travel between them.
+1. A crew's route for a day never has it in two places: the appointments don't overlap, and each
+   starts no earlier than the previous one's projected finish plus the travel between them.
 2. A push never moves an appointment earlier than its planned start.
 3. A push never reorders a crew's route, and nothing loses an appointment or gives it to two crews.
 4. An appointment is flagged exactly when its projected start is after its window closes.
@@ -41,9 +61,10 @@ None.
 - A job that started after its window stays flagged. A swap that leaves a job late is allowed.
 - A job that has begun can't be changed, swapped or canceled, and a tap can't be undone. A repeated
   tap keeps the first one's time, moves nothing and mails nobody.
-- A crew can't start a job before that job's day, or while it has an unfinished one on another day.
+- A crew can't start a job before that job's day, or while it has one in progress on another day.
 - Each day is projected by itself, so work that runs past midnight doesn't push the next day's.
-  At midnight the clock stops pushing a day, and no more of its notes are sent.
+  The clock's last push of a day is at midnight, or at the next start if the server was down then.
+  No note is sent for a day that's over, though a new tap or an edit still moves it.
 - The dispatcher enters a travel time for each pair of addresses, and it's the same both ways. An
   edit that needs one that's missing is refused.
 - Addresses match only if they're spelled the same. Two jobs at one address need no travel time, and

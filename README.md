@@ -21,7 +21,7 @@ job's address, wherever the crew really is.
 | `SMTP` | The mail relay's `HOST:PORT`, which needs TLS, or `log` to print the mail instead |
 | `SMTP_LOGIN` | `user:password@HOST`, if the relay needs one |
 | `MAIL_FROM` | The address that notes come from |
-| `TIME_ZONE` | The company's zone, such as `Europe/London`, for its days and its mail. The default is UTC |
+| `TIME_ZONE` | The company's zone, such as `Europe/London`, for its days and its mail. The default is UTC. Set it before the first booking, since saved days don't follow a change |
 | `HOST`, `PORT`, `DATA` | Where it listens and keeps its data: 127.0.0.1, 8080 and `data` by default |
 
 Log in, add a crew, book a job and watch the day. `TOKEN` is the login's `token`, and `CREW` is the
@@ -59,7 +59,8 @@ the `from` and `to` that need a time.
 The proofs take the store's word for its tables and indexes. They don't cover a request that panics,
 which fails and saves nothing.
 
-**A route's times,** with any taps, at any time:
+**A route's times,** with any taps, at any time. A route is one crew's jobs on one date, and nothing
+keeps work that runs past midnight from overlapping the next date's.
 - Its appointments never overlap, and each starts no earlier than the previous one's projected
   finish plus its travel time.
 - A crew between jobs is never expected at its next address sooner than the minute that it was sent
