@@ -5,9 +5,9 @@ import tasks
 import server/access_test { Customer }
 import server/request_search
 import server/scenarios {
-  Checkpoint, OpenStream, OutgoingCall, becomes_true, mail_relay_address, set_peer, last_as_reply,
-  Reply, send_sigterm, TestClient, anonymous, as_user, checkpoint, kill, set_peer_behavior, start,
-  wait,
+  Checkpoint, OpenStream, OutgoingCall, becomes_true, mail_relay_address, move_clock, set_peer,
+  last_as_reply, Reply, send_sigterm, TestClient, anonymous, as_user, checkpoint, kill,
+  set_peer_behavior, start, wait,
 }
 import server/two_worlds
 import ./samples { at }
@@ -624,6 +624,51 @@ test "a start that moves while its note is being sent gets another" {
     set_travel(monday.dana, "ann's house", "bo's house", 25)
     wait(1m)
     expect notes_to(since, "bo") == ["10:20", "10:25"]
+  })
+}
+
+// It's 08:00, so the clock moves nothing for an hour, and Red has only Ann and Bo.
+fn plan_early_monday() -> Monday {
+  move_clock(-1h)
+  monday = plan_monday()
+  expect monday.dana.delete("/appointments/{monday.cy}").status() == 204
+  monday
+}
+
+fn Monday.amend(self, id: Str, patch: Str) {
+  expect @dana.patch("/appointments/{id}", patch).status() == 200
+}
+
+fn last_note_apologizes(since: Checkpoint, customer: Str) -> Bool {
+  last_as_reply(since.outgoing_calls("MAIL {customer}@example.com")).contains("sorry")
+}
+
+test "a customer who's rescheduled to a time that the crew can't make is mailed, once" {
+  with_server(() => {
+    monday = plan_early_monday()
+    since = checkpoint()
+    monday.amend(monday.bo, new_times(at("09:30")))
+    expect monday.board(monday.red) == "ann 09:00, bo 10:15!"
+    expect notes_to(since, "bo") == ["10:15"] and last_note_apologizes(since, "bo")
+
+    monday.amend(monday.bo, new_times(at("09:30")))
+    expect notes_to(since, "bo") == ["10:15"]
+    monday.amend(monday.bo, new_times(at("10:15")))
+    expect monday.board(monday.red) == "ann 09:00, bo 10:15"
+    expect notes_to(since, "bo") == ["10:15"] and since.outgoing_calls("MAIL").size == 1
+  })
+}
+
+test "a customer who's rescheduled while their note is being sent gets another" {
+  with_server(() => {
+    monday = plan_early_monday()
+    since = checkpoint()
+    set_peer("smtp", :slow(3s))
+    set_travel(monday.dana, "ann's house", "bo's house", 20)
+    wait(1s)
+    monday.amend(monday.bo, new_times(at("09:30")))
+    wait(1m)
+    expect notes_to(since, "bo") == ["10:20", "10:20"] and last_note_apologizes(since, "bo")
   })
 }
 
