@@ -11,7 +11,7 @@ import server/scenarios {
 }
 import server/two_worlds
 import ./samples { at }
-import ./views { RouteView }
+import ./views { RouteView, StopView }
 
 with scenarios
 
@@ -1302,4 +1302,59 @@ test "whatever holds a note up, it has the start that the board shows" (day: [(P
         == stop.projected_start.text()[11..16]
     }
   })
+}
+
+type Quarters = Int where 0 <= it <= 8
+
+// What a dispatcher can do to a job, or to the travel from its house. The Bool chooses red or blue.
+type Edit = replan(Quarters) | widen(Quarters) | swap(Bool) | rename | set_travel(Quarters)
+
+// The test keeps its own record of when each customer expects the crew. That's the planned start
+// that they last agreed to, or the start in a note that came after it.
+test "after any edit, a customer expects the projected start" (edits: [(Customers, Edit); 24]) {
+  set_time_limit(5m)
+  with_server(() => {
+    move_clock(-1h)
+    monday = plan_monday()
+    set_travel(monday.dana, "ann's house", "cy's house", 15)
+    (names, ids) = (["ann", "bo", "cy"], [monday.ann, monday.bo, monday.cy])
+    var expected: List<Text> = ["09:00", "10:15", "12:00"]
+    for (who, change) in edits {
+      (since, before) = (checkpoint(), ids.map(id => monday.stop(id)))
+      match change {
+        :replan(quarters) => monday.amend(ids[who], new_times(at("09:00") + quarters * 15m))
+        :widen(quarters) => {
+          closes = before[who].planned_start + quarters * 15m
+          window = json.object().put("opens", at("09:00")).put("closes", closes)
+          monday.amend(ids[who], json.object().object("window", window).finish())
+        }
+        :swap(to_red) => expect monday.swap(ids[who], monday.crew(to_red)).status() == 200
+        :rename => monday.amend(ids[who], `{"customer":"Someone else"}`)
+        :set_travel(quarters) => {
+          (from, to) = (names[who], names[(who + 1) % 3])
+          set_travel(monday.dana, "{from}'s house", "{to}'s house", quarters * 15)
+        }
+      }
+
+      for place, was in before {
+        (now, notes) = (monday.stop(was.id), notes_to(since, names[place]))
+        if now.planned_start != was.planned_start {
+          expected[place] = now.planned_start.text()[11..16]
+        }
+
+        // Nobody is mailed twice, or with nothing to learn.
+        start: Text = now.projected_start.text()[11..16]
+        has_news = now.projected_start != was.projected_start or start != expected[place]
+        expect notes.size <= if has_news { 1 } else { 0 }
+
+        if notes.last() is some(noted) { expected[place] = noted }
+        expect expected[place] == start
+      }
+    }
+  })
+}
+
+fn Monday.stop(self, id: Str) -> StopView {
+  read_monday(@dana).flat_map(route => route.appointments).first_where(stop => stop.id == id)
+    else panic("it's booked for Monday")
 }
