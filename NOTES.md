@@ -17,9 +17,6 @@
   and mailed for after 16:00. The alternative is to count a finished job from its taps.
 - **Should the dispatcher be able to undo a tap?** Nobody can, so a job that's started by mistake
   can't be swapped or canceled, and its customer gets no more notes.
-- **Is a rescheduling mailed if the projected start stays put?** It isn't. A customer who's moved
-  from 10:15 to 09:30, when the crew can't be there until 10:15, is flagged but gets no note. A new
-  booking for 09:30 would get one. The alternative is to treat them alike.
 - **Is anything ever removed?** Past days, with their customers' names and addresses, are kept for
   good. A crew can't be removed, and a dispatcher can't be removed or given a new password.
 
@@ -73,6 +70,8 @@
 - A move by a tap or by the dispatcher is mailed at once, however small. A start that slips by the
   minute is mailed each time it has slipped 15 minutes, and when it leaves the window. After that
   the customer is the dispatcher's to call, and gets the next note at the next tap or edit.
+- A customer whose planned start is changed is mailed if the projected start then differs from it,
+  even if that's the estimate that they last heard.
 - A booking isn't mailed unless it's pushed, since the customer knows the planned start. A corrected
   email address is sent the estimate if the start has ever needed a note, even for a rescheduling in
   the same edit. For a booking that an older release saved, it's always sent one.

@@ -4,7 +4,7 @@ import server/saved_state { Tx }
 import server/store
 import ./appointment { Appointment }
 import ./projection { project }
-import ./state { CrewDay, Estimate, State }
+import ./state { CrewDay, DayKey, Estimate, State }
 
 // Why a route is being saved.
 pub type Cause = tap_or_edit | clock
@@ -127,11 +127,24 @@ fn revise(
   var estimate = Estimate { ..told, email: job.email }
   if not is_day_over
       and (has_missed_one or needs_note(told.start, start, job.window.closes, cause)) {
-    estimate = Estimate { start, email: job.email, is_as_booked: false }
+    estimate = Estimate { ..estimate, start, is_as_booked: false }
     ensure_note(edit tx, job.id)
   }
 
   if saved != estimate { state.estimates.put(job.id, estimate) }
+}
+
+// Call this once a job's new planned start is saved. That's when its customer now expects the crew,
+// so if the crew can't come then, they need the estimate even if they've heard it before.
+pub fn repeat_if_pushed(edit state: State, edit tx: Tx, key: DayKey, id: Str) {
+  day = state.days.get(key) else panic("it was just saved")
+  at = day.route.position(id) catch _ { panic("it was just placed") }
+  start = day.slots()[at].start
+  if day.is_over() or start == day.route.stops[at].appointment.planned_start { return }
+
+  told = state.estimates.get(id) else panic("a waiting job has an estimate")
+  state.estimates.put(id, Estimate { ..told, is_as_booked: false, repeats: told.repeats + 1 })
+  ensure_note(edit tx, id)
 }
 
 // Each waiting job has an estimate that's good enough, and a job that has begun has none.

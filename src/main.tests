@@ -672,6 +672,17 @@ test "a customer who's rescheduled while their note is being sent gets another" 
   })
 }
 
+test "a rescheduling on a day that's over mails nobody" {
+  with_server(() => {
+    monday = plan_monday()
+    wait(24h, jumps: 2)
+    wait(5s)
+    since = checkpoint()
+    monday.amend(monday.bo, `{"planned_start":"2027-03-01T10:20:00Z"}`)
+    expect notes_to(since, "bo") == []
+  })
+}
+
 test "a corrected email address is sent the estimate that it missed" {
   with_server(() => {
     since = checkpoint()

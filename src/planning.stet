@@ -213,7 +213,12 @@ fn amend(edit state: State, edit tx: Tx, id: Str, patch: http.Patch<Booking>) ->
     }
   }
 
-  place(edit state, edit tx, key, route, appointment)
+  placed = place(edit state, edit tx, key, route, appointment)
+  if appointment.planned_start != was.planned_start {
+    estimates.repeat_if_pushed(edit state, edit tx, key, id)
+  }
+
+  placed
 }
 
 fn cancel(dispatcher: Staff<Text>, request: Request, id: Str) -> Response {

@@ -194,6 +194,8 @@ pub data Estimate {
   email: Text,
   // True until the first note. It's false if an older release saved it, since nobody knows.
   is_as_booked: Bool = false,
+  // How often a rescheduling has called for it again, so that a note from before one doesn't count.
+  repeats: Int = 0,
 }
 
 pub type State {
