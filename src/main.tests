@@ -741,6 +741,69 @@ test "a note that the relay rejects is logged, and isn't tried again" {
   })
 }
 
+// The relay goes on accepting mail to anyone else.
+fn reject_mail_to(customer: Str) {
+  behavior = scenarios.Behavior { response: :status(550), path: "{customer}@example.com" }
+  set_peer_behavior("smtp", behavior, optional: true)
+}
+
+// The customers on Monday's board whose `note_rejected` is true.
+fn Monday.marked(self) -> List<Text> {
+  var marked = List<Text>()
+  board = json.parse(@dana.get("/days/2027-03-01").body)
+  for route in board.at("routes").items() {
+    for stop in route.at("appointments").items() {
+      if stop.at("note_rejected").bool() { marked.push(stop.at("customer").text()) }
+    }
+  }
+
+  marked
+}
+
+// The relay has rejected Bo's note for 10:20.
+fn reject_bos_note() -> Monday {
+  monday = plan_early_monday()
+  reject_mail_to("bo")
+  set_travel(monday.dana, "ann's house", "bo's house", 20)
+  wait(5s)
+  monday
+}
+
+test "a customer whose note is rejected is marked until their email address is changed" {
+  with_server(() => {
+    monday = reject_bos_note()
+    expect monday.board(monday.red) == "ann 09:00, bo 10:20" and monday.marked() == ["bo"]
+
+    since = checkpoint()
+    start([])
+    expect monday.marked() == ["bo"]
+    monday.amend(monday.bo, `{"customer":"beau"}`)
+    expect monday.marked() == ["beau"]
+
+    monday.amend(monday.bo, `{"email":"bob@example.com"}`)
+    expect monday.marked() == []
+    expect notes_to(since, "bob") == ["10:20"] and since.outgoing_calls("MAIL").size == 1
+  })
+}
+
+test "a mark outlasts an outage and a swap, and goes when a note is accepted" {
+  with_server(() => {
+    monday = reject_bos_note()
+    set_peer("smtp", :down)
+    expect monday.swap(monday.bo, monday.blue).status() == 200
+    wait(1m)
+    expect monday.board(monday.blue) == "bo 10:15" and monday.marked() == ["bo"]
+
+    since = checkpoint()
+    var screen = Screen(monday.dana)
+    screen.look()
+    set_peer("smtp", :ok)
+    wait(2m)
+    expect notes_to(since, "bo") == ["10:15"]
+    expect screen.look() == 1 and monday.marked() == []
+  })
+}
+
 test "a corrected email address that has missed nothing isn't mailed" {
   with_server(() => {
     since = checkpoint()
