@@ -1432,3 +1432,74 @@ fn Monday.stop(self, id: Str) -> StopView {
   read_monday(@dana).flat_map(route => route.appointments).first_where(stop => stop.id == id)
     else panic("it's booked for Monday")
 }
+
+type Relay = accepting | rejecting | down
+
+// What can happen to a customer or their job. The Bools choose red or blue.
+type Turn = replan(Quarters) | swap(Bool) | set_travel(Quarters) | new_email | tap(Bool) | restart
+
+// The test keeps its own record of the relay's last answer to each customer's present address. Each
+// turn is taken with the relay down, so the screen has to be told of an answer by itself.
+test "the screen marks just the waiting customers whose last note was rejected" (
+  turns: [(Customers, Turn, Relay); 10],
+) {
+  set_time_limit(5m)
+  with_server(() => {
+    move_clock(-1h)
+    monday = plan_monday()
+    set_travel(monday.dana, "ann's house", "cy's house", 15)
+    (names, ids) = (["ann", "bo", "cy"], [monday.ann, monday.bo, monday.cy])
+    var mailboxes: List<Text> = ["ann", "bo", "cy"], is_rejected = [false, false, false]
+    var screen = Screen(monday.dana)
+    for (who, turn, relay) in turns {
+      set_peer("smtp", :down, optional: true)
+      is_waiting = monday.stop(ids[who]).status is :waiting
+      match turn {
+        :replan(quarters) => if is_waiting {
+          monday.amend(ids[who], new_times(at("09:00") + quarters * 15m))
+        }
+        :swap(to_red) => if is_waiting {
+          expect monday.swap(ids[who], monday.crew(to_red)).status() == 200
+        }
+        :set_travel(quarters) => {
+          (from, to) = (names[who], names[(who + 1) % 3])
+          set_travel(monday.dana, "{from}'s house", "{to}'s house", quarters * 15)
+        }
+        :new_email => if is_waiting {
+          mailboxes[who] += "x"
+          monday.amend(
+            ids[who],
+            json.object().put("email", "{mailboxes[who]}@example.com").finish(),
+          )
+          is_rejected[who] = false
+        }
+        :tap(is_red) => monday.crew(is_red).tap_next()
+        :restart => {
+          start([])
+          screen = Screen(monday.dana)
+        }
+      }
+
+      screen.look()
+      (since, board) = (checkpoint(), screen.shown())
+      match relay {
+        :accepting => set_peer("smtp", :ok, optional: true)
+        :rejecting => set_peer("smtp", :status(550), optional: true)
+        :down => {}
+      }
+
+      wait(2m)
+      for place, id in ids {
+        address = "{mailboxes[place]}@example.com"
+        if not since.outgoing_calls("RCPT {address}").is_empty() { is_rejected[place] = true }
+        if not since.outgoing_calls("MAIL {address}").is_empty() { is_rejected[place] = false }
+
+        is_owed_a_call = is_rejected[place] and monday.stop(id).status is :waiting
+        expect monday.marked().has(names[place]) == is_owed_a_call
+      }
+
+      screen.look()
+      expect screen.routes == read_monday(monday.dana) and screen.shown() == board
+    }
+  })
+}
