@@ -10,8 +10,6 @@
   After a change from UTC to Los Angeles, a crew can be booked twice for 17:00 with no flag, and
   another's booking for 17:00 is refused as `outside_day`. The alternatives are to refuse to start,
   or to move the bookings to their new dates.
-- **Should the dispatcher see that a note was rejected?** It's only logged, and the board looks the
-  same as if the customer had been told. The alternative is a mark on the appointment.
 - **Should a job that's done hours early free its crew?** It doesn't, by the settled rule on early
   starts. If a 16:00 job is finished at 10:00, a 10:15 job that's swapped to that crew is flagged,
   and mailed for after 16:00. The alternative is to count a finished job from its taps.
@@ -32,6 +30,8 @@
 7. A crew sees and taps only its own appointments, and only a dispatcher plans them.
 8. A crew between jobs is never expected at its next address sooner than it could travel there after
    being sent.
+9. A waiting customer whose note was rejected is marked on the dispatcher's screen until a note is
+   accepted or their email address is changed.
 
 ## Other rules
 - Times are whole minutes. A tap counts as the minute that it's in, and a booking with seconds is
@@ -77,6 +77,10 @@
   the same edit. For a booking that an older release saved, it's always sent one.
 - A note gives the start that's projected as it's sent. One that's held up is tried until its day is
   over, or dropped if its job has begun or been canceled. After a crash, a note may arrive twice.
-  One that the relay rejects is only logged.
+  One that the relay rejects isn't tried again.
+- `note_rejected` becomes true when the relay rejects a note to a waiting appointment's present
+  email address. It becomes false when the relay accepts a later one to that address, when the
+  address is changed, or when the job begins, and nothing else changes it. The mark moves, flags and
+  mails nothing. It starts out false, even if an older release had a note rejected.
 - There can be 200 crews, each with 50 appointments a day. A customer's name may have 200 bytes, an
   email address 254, and an address 300.

@@ -52,8 +52,9 @@ crew's `id`.
 
 A route is `{date, crew, appointments}`. Each appointment has its `id`, what was booked,
 `travel_minutes` from the one before, `status`, `started_at`, `finished_at`, `projected_start`,
-`projected_finish` and `flagged`. A refusal is `{error, message}`, and an `unknown_travel` also has
-the `from` and `to` that need a time.
+`projected_finish`, `flagged` and `note_rejected`. The last is true if the relay rejected the
+customer's note, so that they need a phone call. A refusal is `{error, message}`, and an
+`unknown_travel` also has the `from` and `to` that need a time.
 
 ## What's proved
 The proofs take the store's word for its tables and indexes. They don't cover a request that panics,

@@ -1,10 +1,9 @@
 // Decides which customers are to be sent a new estimate, and queues their notes.
 import server/jobs
 import server/saved_state { Tx }
-import server/store
 import ./appointment { Appointment }
 import ./projection { project }
-import ./state { CrewDay, DayKey, Estimate, State }
+import ./state { CrewDay, DayKey, Estimate, EstimateTable, State }
 
 // Why a route is being saved.
 pub type Cause = tap_or_edit | clock
@@ -122,9 +121,11 @@ fn revise(
   told = saved else Estimate { start: job.planned_start, email: job.email, is_as_booked: true }
 
   // If their address has been corrected, the notes to the old one don't count.
-  has_missed_one = told.email != job.email and not told.is_as_booked
+  is_corrected = told.email != job.email
+  has_missed_one = is_corrected and not told.is_as_booked
 
   var estimate = Estimate { ..told, email: job.email }
+  if is_corrected { estimate.is_rejected = false }
   if not is_day_over
       and (has_missed_one or needs_note(told.start, start, job.window.closes, cause)) {
     estimate = Estimate { ..estimate, start, is_as_booked: false }
@@ -148,11 +149,7 @@ pub fn repeat_if_pushed(edit state: State, edit tx: Tx, key: DayKey, id: Str) {
 }
 
 // Each waiting job has an estimate that's good enough, and a job that has begun has none.
-pub spec fn are_up_to_date(
-  estimates: store.Table<Text, Estimate>,
-  day: CrewDay,
-  cause: Cause,
-) -> Bool {
+pub spec fn are_up_to_date(estimates: EstimateTable, day: CrewDay, cause: Cause) -> Bool {
   stops = day.route.stops
   slots = project(stops, day.sent_at, day.as_of)
   every at in 0..stops.size {

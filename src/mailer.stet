@@ -35,20 +35,28 @@ pub fn send_notes(edit router: http.Router<Text>) {
   })
 }
 
-// Returns the estimate that it has dealt with, or none if the job has been started or canceled.
-fn send(job: jobs.Job<Text>) -> Estimate? {
+type Outcome = accepted | rejected | too_late
+
+// The estimate that a try has dealt with, and what became of its note.
+data Attempt { estimate: Estimate, outcome: Outcome }
+
+// Returns none if the job has been started or canceled.
+fn send(job: jobs.Job<Text>) -> Attempt? {
   Draft { estimate, appointment, is_day_over } =
     try database.change(rules.no_caller(), (state, tx) => draft(edit state, edit tx, job.value))
-  if not is_day_over {
-    // There's no key, since a later try may have a later estimate, which a mailbox mustn't hide.
-    match mail.try_send("", note(appointment, estimate)) {
-      // Giving up the job would skip `follow_up`, and the address may just have been corrected.
-      :give_up(reason, _) => Log.line("the relay rejected the note for {job.value}: {reason}")
-      verdict => jobs.require_sent(verdict)
-    }
+  if is_day_over { return Attempt { estimate, outcome: :too_late } }
+
+  // There's no key, since a later try may have a later estimate, which a mailbox mustn't hide.
+  verdict = mail.try_send("", note(appointment, estimate))
+
+  // Giving up the job would skip `follow_up`.
+  if verdict is :give_up(reason, _) {
+    Log.line("the relay rejected the note for {job.value}: {reason}")
+    return Attempt { estimate, outcome: :rejected }
   }
 
-  estimate
+  jobs.require_sent(verdict)
+  Attempt { estimate, outcome: :accepted }
 }
 
 data Draft { estimate: Estimate, appointment: Appointment, is_day_over: Bool }
@@ -93,15 +101,44 @@ fn draft(edit state: State, edit tx: Tx, id: Str) -> Draft? {
   Draft { estimate, appointment: day.route.stops[at].appointment, is_day_over }
 }
 
-// The start may have moved again while the note was being sent.
-fn follow_up(edit state: State, edit tx: Tx, id: Str, sent: Estimate?) {
-  claim if state.estimates.row(id) is none or state.estimates.row(id) == sent {
+// Saves the relay's answer. The start or the address may have changed while the note was being
+// sent, and then the customer needs another.
+fn follow_up(edit state: State, edit tx: Tx, id: Str, attempt: Attempt?) {
+  spec was = (old state).estimates.row(id)
+  claim if was is none or says_the_same(attempt?.estimate, was) {
     queue_note never called
   } else {
     queue_note(_, id) called
   }
 
-  if state.estimates.get(id) is some(latest) and sent != latest { queue_note(edit tx, id) }
+  latest = state.estimates.get(id) else return
+  if attempt is some(made)
+      and made.outcome is not :too_late
+      and made.estimate.email == latest.email {
+    set_mark(edit state, id, latest, is_rejected: made.outcome is :rejected)
+  }
+
+  if not covers(attempt, latest) { queue_note(edit tx, id) }
+}
+
+// Whether the attempt was for this estimate. The mark is no part of a note.
+fn covers(attempt: Attempt?, estimate: Estimate) -> Bool {
+  attempt is some(made)
+    and Estimate { ..made.estimate, is_rejected: estimate.is_rejected } == estimate
+}
+
+spec fn says_the_same(first: Estimate?, second: Estimate?) -> Bool {
+  first?.start == second?.start
+    and first?.email == second?.email
+    and first?.is_as_booked == second?.is_as_booked
+    and first?.repeats == second?.repeats
+}
+
+// This doesn't save the day, which would project it afresh.
+fn set_mark(edit state: State, id: Str, estimate: Estimate, is_rejected: Bool) {
+  if estimate.is_rejected == is_rejected { return }
+  state.estimates.put(id, Estimate { ..estimate, is_rejected })
+  state.add_revision(schedule.key_of(state, id).0)
 }
 
 fn note(appointment: Appointment, estimate: Estimate) -> smtp.Mail {

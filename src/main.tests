@@ -239,6 +239,7 @@ test "a route is sent with the fields that the README lists" {
         .put("projected_start", at("10:55"))
         .put("projected_finish", at("11:55"))
         .put("flagged", true)
+        .put("note_rejected", false)
         .finish()
   })
 }
@@ -801,6 +802,78 @@ test "a mark outlasts an outage and a swap, and goes when a note is accepted" {
     wait(2m)
     expect notes_to(since, "bo") == ["10:15"]
     expect screen.look() == 1 and monday.marked() == []
+  })
+}
+
+test "the screen is told of a rejection, which moves nothing and mails nobody" {
+  with_server(() => {
+    monday = plan_early_monday()
+    set_peer("smtp", :down)
+    set_travel(monday.dana, "ann's house", "bo's house", 20)
+    var screen = Screen(monday.dana)
+    screen.look()
+    expect monday.marked() == []
+
+    since = checkpoint()
+    set_peer("smtp", :status(550))
+    wait(10m)
+    expect screen.look() == 1 and screen.shown() == ["ann 09:00, bo 10:20"]
+    expect monday.marked() == ["bo"]
+    expect since.outgoing_calls("RCPT").size == 1 and since.outgoing_calls("MAIL").is_empty()
+  })
+}
+
+test "every reply with a route has the mark, until the job begins" {
+  with_server(() => {
+    monday = reject_bos_note()
+    (red, mark) = (monday.red, "appointments.1.note_rejected")
+    booked = monday.dana.post("/appointments", booking(red.id, "bo", at("14:00")))
+    expect booked.json_at("route.{mark}") == "true"
+    expect booked.json_at("route.appointments.2.note_rejected") == "false"
+    expect monday.dana.patch("/appointments/{monday.bo}", "\{}").json_at("route.{mark}") == "true"
+    expect red.phone.get("/my/days/2027-03-01").json_at(mark) == "true"
+    for action in ["start", "start", "finish"] {
+      expect red.tap(action, monday.ann).json_at(mark) == "true"
+    }
+
+    expect red.tap("start", monday.bo).json_at(mark) == "false" and monday.marked() == []
+  })
+}
+
+test "a mark goes with its job to another day, and stays when a note is dropped at midnight" {
+  with_server(() => {
+    monday = reject_bos_note()
+    set_peer("smtp", :down)
+    monday.amend(monday.bo, new_times(at("10:00") + 24h))
+    wait(48h, jumps: 4)
+
+    since = checkpoint()
+    set_peer("smtp", :ok, optional: true)
+    wait(5m)
+    expect notes_to(since, "bo") == []
+    expect monday.dana.get("/days/2027-03-02").json_at("routes.0.appointments.0.note_rejected")
+      == "true"
+  })
+}
+
+test "a rejection leaves no mark if the address is changed or the job begins as it comes" {
+  is_begun = each(false, true)
+  with_server(() => {
+    monday = plan_early_monday()
+    reject_mail_to("ann")
+    simulate(only: [], () => {
+      monday.amend(monday.ann, new_times(at("08:30")))
+      if is_begun {
+        expect monday.red.tap("start", monday.ann).status() == 200
+      } else {
+        // The new address gets no answer, which would hide a mark that's left from the old one.
+        monday.amend(monday.ann, `{"email":"anne@example.com"}`)
+        set_peer("smtp", :down, optional: true)
+      }
+    })
+
+    wait(1m)
+    expect monday.marked() == []
   })
 }
 

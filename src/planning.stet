@@ -283,7 +283,7 @@ fn place(
   claim if succeeds {
     state.days.row(key) is some(day)
       and result.id == appointment.id
-      and shows_day(result.route, key, day)
+      and shows_day(result.route, key, day, state.estimates)
       and has_job(day.route.stops, appointment)
       and every stop in (old route).stops { has_job(day.route.stops, stop.appointment) }
   }
@@ -305,7 +305,7 @@ fn place(
 
   route.add(appointment) catch refusal { fail schedule.refused(refusal) }
   saved = schedule.save(edit state, edit tx, key, route)
-  Placed { id: appointment.id, route: route_view(key, saved) }
+  Placed { id: appointment.id, route: route_view(key, saved, state.estimates) }
 }
 
 // Every appointment is still on its route and as it was booked, `but` the one with this id.

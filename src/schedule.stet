@@ -86,7 +86,7 @@ pub fn save(
   saved = CrewDay.following(state.days.get(key), route, calendar.minute_of(tx.now))
 
   state.days.put(key, saved)
-  state.revisions.put(key.0, state.revision(key.0) + 1)
+  state.add_revision(key.0)
   estimates.update(edit state, edit tx, saved, cause)
   saved
 }

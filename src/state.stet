@@ -196,7 +196,11 @@ pub data Estimate {
   is_as_booked: Bool = false,
   // How often a rescheduling has called for it again, so that a note from before one doesn't count.
   repeats: Int = 0,
+  // Whether the relay's last answer to a note for this address was to reject it.
+  is_rejected: Bool = false,
 }
+
+pub type EstimateTable = store.Table<Text, Estimate>
 
 pub type State {
   pub crews: store.Table<Text, Crew> = store.Table(),  // by the id of the crew's account
@@ -209,6 +213,9 @@ pub type State {
 pub State is store.Tables
 
 pub fn State.revision(self, date: Date) -> Int { @revisions.get(date) else 0 }
+
+// Tells the screens that are watching this date to read it again.
+pub fn State.add_revision(edit self, date: Date) { @revisions.put(date, @revision(date) + 1) }
 
 pub const database = saved_state.Database<State>.new()
 

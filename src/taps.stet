@@ -23,12 +23,12 @@ fn show_own_day(crew: SignedIn<Text>, request: Request, date: Date) -> RouteView
 // The claim gives every field of the reply, so it can't depend on another crew's day.
 fn own_day(state: State, crew: Str, date: Date) -> RouteView fails nothing {
   claim match state.days.row((date, crew)) {
-    some(day) => shows_day(result, (date, crew), day)
+    some(day) => shows_day(result, (date, crew), day, state.estimates)
     none => result.date == date and result.crew == crew and result.appointments.is_empty()
   }
 
   match state.days.get((date, crew)) {
-    some(day) => route_view((date, crew), day)
+    some(day) => route_view((date, crew), day, state.estimates)
     none => RouteView { date, crew, appointments: [] }
   }
 }
@@ -76,7 +76,10 @@ fn tap(
   record(edit route, calendar.minute_of(tx.now)) catch refusal { fail schedule.refused(refusal) }
 
   // A phone may send a tap again, which is no reason to project the day afresh or mail anyone.
-  if route == saved.route { return http.json_of(200, route_view(key, saved)) }
+  if route == saved.route {
+    return http.json_of(200, route_view(key, saved, state.estimates))
+  }
+
   if route.is_mid_job()
       and state.days.find(it => it.mid_job, key.1) is some((other, _))
       and other != key {
@@ -87,5 +90,6 @@ fn tap(
     )
   }
 
-  http.json_of(200, route_view(key, schedule.save(edit state, edit tx, key, route)))
+  tapped = schedule.save(edit state, edit tx, key, route)
+  http.json_of(200, route_view(key, tapped, state.estimates))
 }

@@ -3,7 +3,7 @@ import json { Json }
 import time { Date }
 import ./appointment { Appointment, Window }
 import ./projection { Progress, Slot, Stop, project }
-import ./state { CrewDay, DayKey }
+import ./state { CrewDay, DayKey, EstimateTable }
 
 pub type Status = waiting | started | finished
 
@@ -22,15 +22,16 @@ pub data StopView {
   projected_start: Moment,
   projected_finish: Moment,
   flagged: Bool,
+  note_rejected: Bool,
 }
 
 pub StopView is Json { writes_null = true }
 
 pub data RouteView is Json { date: Date, crew: Text, appointments: List<StopView> }
 
-pub fn route_view(key: DayKey, day: CrewDay) -> RouteView {
+pub fn route_view(key: DayKey, day: CrewDay, estimates: EstimateTable) -> RouteView {
   spec shown = result.appointments
-  claim shows_day(result, key, day)
+  claim shows_day(result, key, day, estimates)
 
   // These are the projection's main claims again, about what's sent.
   claim every i in 1..shown.size {
@@ -50,11 +51,12 @@ pub fn route_view(key: DayKey, day: CrewDay) -> RouteView {
   claim every stop in shown { stop.flagged == (stop.projected_start > stop.window.closes) }
 
   slots = day.slots()
-  appointments = List.filled_by(slots.size, at => stop_view(day.route.stops[at], slots[at]))
+  appointments =
+    List.filled_by(slots.size, at => stop_view(day.route.stops[at], slots[at], estimates))
   RouteView { date: key.0, crew: key.1, appointments }
 }
 
-fn stop_view(stop: Stop, slot: Slot) -> StopView {
+fn stop_view(stop: Stop, slot: Slot, estimates: EstimateTable) -> StopView {
   job = stop.appointment
   (status, started_at, finished_at): (Status, Moment?, Moment?) = match stop.progress {
     :waiting => (:waiting, none, none)
@@ -77,11 +79,17 @@ fn stop_view(stop: Stop, slot: Slot) -> StopView {
     projected_start: slot.start,
     projected_finish: slot.finish,
     flagged: slot.is_flagged,
+    note_rejected: estimates.get(job.id)?.is_rejected else false,  // A job that has begun has none.
   }
 }
 
 // Every field that's sent is what was saved, or the projection of that.
-pub spec fn shows_day(view: RouteView, key: DayKey, day: CrewDay) -> Bool {
+pub spec fn shows_day(
+  view: RouteView,
+  key: DayKey,
+  day: CrewDay,
+  estimates: EstimateTable,
+) -> Bool {
   stops = day.route.stops
   slots = project(stops, day.sent_at, day.as_of)
   (view.date, view.crew) == key
@@ -94,6 +102,7 @@ pub spec fn shows_day(view: RouteView, key: DayKey, day: CrewDay) -> Bool {
         and shown.projected_start == slots[i].start
         and shown.projected_finish == slots[i].finish
         and shown.flagged == slots[i].is_flagged
+        and shown.note_rejected == (estimates.row(shown.id) is some(told) and told.is_rejected)
     }
 }
 
