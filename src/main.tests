@@ -2,12 +2,13 @@
 // 2027-03-01, just after 09:00 UTC.
 import json
 import tasks
+import time
 import server/access_test { Customer }
 import server/request_search
 import server/scenarios {
-  Checkpoint, OpenStream, OutgoingCall, becomes_true, mail_relay_address, move_clock, set_peer,
-  last_as_reply, Reply, send_sigterm, TestClient, anonymous, as_user, checkpoint, kill,
-  set_peer_behavior, start, wait,
+  Checkpoint, OpenStream, OutgoingCall, becomes_true, mail_relay_address, move_clock,
+  program_is_running, set_peer, last_as_reply, Reply, send_sigterm, TestClient, anonymous, as_user,
+  checkpoint, kill, set_peer_behavior, start, wait,
 }
 import server/two_worlds
 import ./samples { at }
@@ -178,6 +179,54 @@ test "a day goes by the company's time zone" {
     monday = plan_monday()
     _ = book(monday.dana, monday.blue, "di", at("23:30"))
     expect monday.board(monday.blue, "2027-03-02") == "di 23:30"
+  })
+}
+
+// Restarts the server in this zone. Returns what it logged if it refuses to start.
+fn refusal_in(zone: Str) -> Text? {
+  if program_is_running() { send_sigterm() }
+  since = checkpoint()
+  start(["TIME_ZONE={zone}"])
+  if program_is_running() { return none }
+  expect since.exit_codes() == [2] and since.outgoing_calls("MAIL").is_empty()
+  since.log_lines().join("\n")
+}
+
+fn refusal_names(refusal: Text?, date: Str) -> Bool {
+  refusal is some(message) and message.contains("TIME_ZONE") and message.contains(date)
+}
+
+fn moment(text: Str) -> Moment { time.parse(text) else panic("that isn't a time") }
+
+test "the server won't start in a zone that would shift a day with bookings" {
+  with_server(() => {
+    dana = log_in("dana")
+    _ = book(dana, add_crew(dana, "red"), "ann", moment("2030-03-04T17:00:00-08:00"))
+    board = dana.get("/days/2030-03-05")
+    expect board.int_at("routes.0.appointments.size") == 1
+
+    expect refusal_names(refusal_in("America/Los_Angeles"), "2030-03-05")
+    expect refusal_in("Europe/London") is none
+    expect dana.get("/days/2030-03-05").body == board.body
+  })
+}
+
+test "a day whose bookings have been canceled or moved goes by the new zone" {
+  is_moved = each(false, true)
+  with_server(() => {
+    dana = log_in("dana")
+    red = add_crew(dana, "red")
+    ann = "/appointments/{book(dana, red, "ann", moment("2030-03-04T17:00:00-08:00"))}"
+    if is_moved {
+      expect dana.patch(ann, new_times(at("10:00"))).status() == 200
+      wait(48h, jumps: 2)
+    } else {
+      expect dana.delete(ann).status() == 204
+    }
+
+    expect refusal_in("America/Los_Angeles") is none
+    booked = dana.post("/appointments", booking(red.id, "bo", moment("2030-03-05T17:00:00-08:00")))
+    expect booked.status() == 201 and booked.text_at("route.date") == "2030-03-05"
   })
 }
 
