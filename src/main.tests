@@ -1625,3 +1625,69 @@ test "the screen marks just the waiting customers whose last note was rejected" 
     }
   })
 }
+
+// None of these changes its clocks before 28 March.
+table Place | zone: Str        | hours_east: Int {
+  utc       | "UTC"            | 0
+  london    | "Europe/London"  | 0
+  panama    | "America/Panama" | -5
+  tokyo     | "Asia/Tokyo"     | 9
+}
+
+// The start of the day in this place that has that date in UTC.
+fn Place.midnight(self, date: Moment) -> Moment { date - @hours_east * 1h }
+
+// A number of six-hour periods, which are few so that bookings often coincide.
+type Periods = Int where 0 <= it <= 3
+
+type Move = book(Periods) | cancel(Job) | pass(Periods) | rezone(Place)
+
+// `date` is the start in UTC of the date that it was booked on, in `place`.
+data Booked { id: Text, start: Moment, date: Moment, place: Place }
+
+// The test works out each zone's days for itself, so a start that's refused for no reason fails
+// too.
+test "no change of time zone double-books a crew, or refuses a good booking" (moves: [Move; 16]) {
+  set_time_limit(5m)
+  with_server(() => {
+    dana = log_in("dana")
+    red = add_crew(dana, "red")
+    var place = Place.utc, booked = List<Booked>()
+    for move in moves {
+      now = Moment.from_ms(checkpoint().at)
+      match move {
+        :book(periods) => {
+          start = now.round_down(6h) + (periods + 1) * 6h
+          date = (start + place.hours_east * 1h).round_down(24h)
+          placed = dana.post("/appointments", booking(red.id, "ann", start))
+          expect placed.status() == 201 and placed.text_at("route.date") == date.text()[..10]
+
+          // Whatever else is booked for then has pushed it back.
+          id = placed.text_at("id")
+          route = json.decode<RouteView>(placed.json_at("route"))
+          earliest = start + booked.count(other => other.start == start) * 1h
+          expect route.appointments.any(stop => stop.id == id and stop.projected_start >= earliest)
+          booked.push(Booked { id, start, date, place })
+        }
+        :cancel(job) => if not booked.is_empty() {
+          expect dana.delete("/appointments/{booked.remove(job % booked.size).id}").status() == 204
+        }
+        :pass(periods) => wait((periods + 1) * 6h, jumps: 2)
+        :rezone(to) => {
+          shifted = booked.filter(job => {
+            (was, would_be) = (job.place.midnight(job.date), to.midnight(job.date))
+            was != would_be and now < max(was, would_be) + 24h
+          })
+
+          refusal = refusal_in(to.zone)
+          if shifted.map(job => job.date).min() is some(date) {
+            expect refusal_names(refusal, date.text()[..10]) and refusal_in(place.zone) is none
+          } else {
+            expect refusal is none
+            place = to
+          }
+        }
+      }
+    }
+  })
+}
