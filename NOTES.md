@@ -6,10 +6,6 @@
   at 23:30, with another to follow, is still shown unflagged at a third address at 00:30. Nor is the
   customer who's left waiting mailed after midnight. The alternative is to project a crew's days as
   one, but then a forgotten tap would push the whole of the next day.
-- **May `TIME_ZONE` change once there are bookings?** Saved days keep their old dates and midnights.
-  After a change from UTC to Los Angeles, a crew can be booked twice for 17:00 with no flag, and
-  another's booking for 17:00 is refused as `outside_day`. The alternatives are to refuse to start,
-  or to move the bookings to their new dates.
 - **Should a job that's done hours early free its crew?** It doesn't, by the settled rule on early
   starts. If a 16:00 job is finished at 10:00, a 10:15 job that's swapped to that crew is flagged,
   and mailed for after 16:00. The alternative is to count a finished job from its taps.
@@ -32,12 +28,15 @@
    being sent.
 9. A waiting customer whose note was rejected is marked on the dispatcher's screen until a note is
    accepted or their email address is changed.
+10. A change of time zone never double-books a crew.
 
 ## Other rules
 - Times are whole minutes. A tap counts as the minute that it's in, and a booking with seconds is
   refused.
 - A planned start has to be inside its window, and the window and the planned job inside one local
   day. A new or changed window can't have closed already.
+- A day that's over keeps its midnights after a change of time zone. An edit of one of its jobs goes
+  by the new zone, so it may move the job to another date, or be refused as `outside_day`.
 - A route goes in order of planned start, and ties in order of booking. Nothing is put ahead of a job
   that has begun.
 - A job that's still going after its expected finish pushes the rest each minute, and so does a crew

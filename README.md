@@ -21,7 +21,7 @@ job's address, wherever the crew really is.
 | `SMTP` | The mail relay's `HOST:PORT`, which needs TLS, or `log` to print the mail instead |
 | `SMTP_LOGIN` | `user:password@HOST`, if the relay needs one |
 | `MAIL_FROM` | The address that notes come from |
-| `TIME_ZONE` | The company's zone, such as `Europe/London`, for its days and its mail. The default is UTC. Set it before the first booking, since saved days don't follow a change |
+| `TIME_ZONE` | The company's zone, such as `Europe/London`, for its days and its mail. The default is UTC. Set it before the first booking (see Limits) |
 | `HOST`, `PORT`, `DATA` | Where it listens and keeps its data: 127.0.0.1, 8080 and `data` by default |
 
 Log in, add a crew, book a job and watch the day. `TOKEN` is the login's `token`, and `CREW` is the
@@ -55,6 +55,13 @@ A route is `{date, crew, appointments}`. Each appointment has its `id`, what was
 `projected_finish`, `flagged` and `note_rejected`. The last is true if the relay rejected the
 customer's note, so that they need a phone call. A refusal is `{error, message}`, and an
 `unknown_travel` also has the `from` and `to` that need a time.
+
+## Limits
+- Bookings don't follow a change of `TIME_ZONE`. The server refuses to start if a saved day that has
+  appointments would begin or end at another moment, unless that day is over in both zones. It names
+  the earliest such date, changes no booking and sends no mail. To change the zone, start in the old
+  one and cancel those bookings, or wait until their days are over. A day whose bookings have all
+  been canceled or moved goes by the new zone.
 
 ## What's proved
 The proofs take the store's word for its tables and indexes. They don't cover a request that panics,

@@ -14,10 +14,12 @@ fn local_zone() -> Frozen<Zone> { settings.Given<Zone>.get() }
 
 pub fn date_of(moment: Moment) -> Date { local_zone().to_local(moment).date }
 
+pub fn day_of(date: Date) -> Day? { day_in(local_zone(), date) }
+
 // Returns none for the calendar's last date, which has no midnight after it.
-pub fn day_of(date: Date) -> Day? {
+pub fn day_in(zone: Zone, date: Date) -> Day? {
   next = try date.plus_days(1)
-  Day { begins: local_zone().start_of_day(date), ends: local_zone().start_of_day(next) }
+  Day { begins: zone.start_of_day(date), ends: zone.start_of_day(next) }
 }
 
 // The schedule is kept to the minute, so that a few seconds never push a job or send a mail.

@@ -6,6 +6,7 @@ import error
 import json
 import settings
 import system
+import zone { Zone }
 import server/auth
 import server/config
 import server/http
@@ -18,6 +19,7 @@ import ./calendar
 import ./mailer
 import ./overruns
 import ./planning
+import ./schedule
 import ./state { database, dispatcher_role }
 import ./taps
 
@@ -43,6 +45,14 @@ fn error_response(request: http.Request, failure: error.Error) -> http.Response 
   http.json(failure.status, body.finish())
 }
 
+fn check_saved_days(zone: Zone) {
+  date = schedule.first_shifted_date(database.state(), zone, Clock.now()) else return
+  fail settings.invalid(
+    "TIME_ZONE",
+    "{date} has appointments that were booked in a zone with other midnights",
+  )
+}
+
 fn main() {
   system.private_file_modes()  // so that this machine's other users can't read what it saves
   host = settings.host("HOST") else "127.0.0.1"
@@ -56,6 +66,7 @@ fn main() {
   with saved_state.Store = database.open(),
       settings.Given = settings.give(local_zone),
       settings.Given = settings.give(sender) {
+    check_saved_days(local_zone)
     members.add_admin_from_env("DISPATCHER_NAME", "DISPATCHER_PASSWORD", database, dispatcher_role)
     cores.each(config.core_count(port), _ => {
       with mail.Transport = mailer.relay_from_settings() {

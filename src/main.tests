@@ -211,6 +211,47 @@ test "the server won't start in a zone that would shift a day with bookings" {
   })
 }
 
+test "a refusal names the earliest date, and sends no note that's waiting" {
+  with_server(() => {
+    monday = plan_monday()
+    _ = book(monday.dana, monday.red, "di", at("09:00") + 48h)
+    set_peer("smtp", :down)
+    set_travel(monday.dana, "ann's house", "bo's house", 20)
+    wait(1s)
+    kill()
+    wait(2m)
+    since = checkpoint()
+    set_peer("smtp", :ok)
+    expect refusal_names(refusal_in("Asia/Tokyo"), "2027-03-01")
+    expect refusal_in("UTC") is none and notes_to(since, "bo").size == 1
+  })
+}
+
+// Phoenix keeps its clocks as they are. Los Angeles joins it on 14 March, and leaves on 7 November.
+test "a day is shifted if only its beginning is, or only its end" {
+  date: Str = each("2027-03-14", "2027-11-07")
+  with_server(() => {
+    expect refusal_in("America/Phoenix") is none
+    dana = log_in("dana")
+    _ = book(dana, add_crew(dana, "red"), "ann", moment("{date}T12:00:00-07:00"))
+    expect refusal_names(refusal_in("America/Los_Angeles"), date)
+  })
+}
+
+// Monday ends in Tokyo nine hours before it does in UTC, and in Los Angeles eight hours after.
+test "a day has to be over in both zones, even if the server was down at its end" {
+  (zone, hours_later) = each(("Asia/Tokyo", 0), ("America/Los_Angeles", 8))
+  with_server(() => {
+    _ = plan_monday()
+    kill()
+    wait_until("23:59")
+    wait(hours_later * 1h, jumps: 2)
+    expect refusal_names(refusal_in(zone), "2027-03-01")
+    wait(1m)
+    expect refusal_in(zone) is none
+  })
+}
+
 test "a day whose bookings have been canceled or moved goes by the new zone" {
   is_moved = each(false, true)
   with_server(() => {

@@ -1,5 +1,7 @@
 // Finds and saves the crews' days. Every change to a route is saved by `save`.
 import error
+import time { Date }
+import zone { Zone }
 import server/saved_state { Tx }
 import ./appointment { TravelMinutes }
 import ./calendar { is_minute_of }
@@ -16,10 +18,24 @@ pub fn key_of(state: State, id: Str) -> DayKey {
   error.found(state.days.find(it => it.appointment, id)).0
 }
 
-// Returns the crew's route on that date, which is empty if nothing has been booked.
+// Returns the crew's route on that date, which is empty if nothing is booked. An empty one goes by
+// the present time zone, even if it was saved in another.
 pub fn route_on(state: State, key: DayKey) -> Route {
-  if state.days.get(key) is some(saved) { return saved.route }
+  if state.days.get(key) is some(saved) and not saved.route.stops.is_empty() { return saved.route }
   Route(calendar.day_of(key.0) else fail refused(:outside_day))
+}
+
+// Returns the earliest date that has appointments, and that this zone would begin or end at another
+// moment. Bookings for one moment could then be on two routes, which know nothing of each other.
+pub fn first_shifted_date(state: State, zone: Zone, now: Moment) -> Date? {
+  for row in state.days.all() {
+    (date, route) = (row.key().0, row.value().route)
+    day = calendar.day_in(zone, date) else panic("the last date can't be booked")
+    is_over_in_both = now >= max(day.ends, route.day.ends)
+    if not route.stops.is_empty() and day != route.day and not is_over_in_both { return date }
+  }
+
+  none
 }
 
 // Saves the route, with the travel times that its order now calls for, and queues a note for each
