@@ -11,6 +11,7 @@ import server/scenarios {
   checkpoint, kill, set_peer_behavior, start, wait,
 }
 import server/two_worlds
+import ./appointment { Appointment }
 import ./samples { at }
 import ./views { RouteView, StopView }
 
@@ -501,6 +502,35 @@ test "a new travel time moves the jobs that are still ahead" {
   })
 }
 
+test "a new travel time leaves every job on a long route as it was booked" {
+  with_server(() => {
+    monday = plan_monday()
+    (dana, red) = (monday.dana, monday.red)
+    for number in 0..6 {
+      _ = book(
+        dana,
+        red,
+        if number % 2 == 0 { "ann" } else { "bo" },
+        at("09:00") + 24h + number * 75m,
+      )
+    }
+
+    before = tuesdays_bookings(dana)
+    set_travel(dana, "ann's house", "bo's house", 20)
+    expect tuesdays_bookings(dana) == before
+    expect monday.board(red, "2027-03-02")
+      == "ann 09:00, bo 10:20, ann 11:40, bo 13:00, ann 14:20, bo 15:40"
+  })
+}
+
+fn tuesdays_bookings(dispatcher: TestClient) -> List<Appointment> {
+  route = json.decode<RouteView>(dispatcher.get("/days/2027-03-02").json_at("routes.0"))
+  route.appointments.map(stop => {
+    StopView { id, customer, email, address, planned_start, duration_minutes, window, .. } = stop
+    Appointment { id, customer, email, address, planned_start, duration_minutes, window }
+  })
+}
+
 // The dispatcher's screen, which reads Monday again whenever it's told of a change.
 type Screen { dispatcher: TestClient, events: OpenStream, routes: List<RouteView> = [] }
 
@@ -732,6 +762,37 @@ fn Monday.amend(self, id: Str, patch: Str) {
 
 fn last_note_apologizes(since: Checkpoint, customer: Str) -> Bool {
   last_as_reply(since.outgoing_calls("MAIL {customer}@example.com")).contains("sorry")
+}
+
+test "a small move by a cancellation or a swap is mailed at once" {
+  is_swapped = each(false, true)
+  with_server(() => {
+    monday = plan_early_monday()
+    since = checkpoint()
+    set_travel(monday.dana, "ann's house", "bo's house", 20)
+    expect notes_to(since, "bo") == ["10:20"]
+    if is_swapped {
+      expect monday.swap(monday.ann, monday.blue).status() == 200
+    } else {
+      expect monday.dana.delete("/appointments/{monday.ann}").status() == 204
+    }
+
+    expect notes_to(since, "bo") == ["10:20", "10:15"]
+  })
+}
+
+test "a note apologizes for a start after the window closes, and not for one as it closes" {
+  with_server(() => {
+    monday = plan_early_monday()
+    since = checkpoint()
+    set_travel(monday.dana, "ann's house", "bo's house", 45)
+    expect monday.board(monday.red) == "ann 09:00, bo 10:45"
+    expect notes_to(since, "bo") == ["10:45"] and not last_note_apologizes(since, "bo")
+
+    set_travel(monday.dana, "ann's house", "bo's house", 46)
+    expect monday.board(monday.red) == "ann 09:00, bo 10:46!"
+    expect notes_to(since, "bo") == ["10:45", "10:46"] and last_note_apologizes(since, "bo")
+  })
 }
 
 test "a customer who's rescheduled to a time that the crew can't make is mailed, once" {
