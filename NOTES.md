@@ -1,18 +1,7 @@
 # Notes
 
 ## Open questions about the spec
-- **Should one day's work push the next day's?** It doesn't, so a crew can be expected in two
-  places, which the spec rules out if it means more than one day. A crew that starts an hour's job
-  at 23:30, with another to follow, is still shown unflagged at a third address at 00:30. Nor is the
-  customer who's left waiting mailed after midnight. The alternative is to project a crew's days as
-  one, but then a forgotten tap would push the whole of the next day.
-- **Should a job that's done hours early free its crew?** It doesn't, by the settled rule on early
-  starts. If a 16:00 job is finished at 10:00, a 10:15 job that's swapped to that crew is flagged,
-  and mailed for after 16:00. The alternative is to count a finished job from its taps.
-- **Should the dispatcher be able to undo a tap?** Nobody can, so a job that's started by mistake
-  can't be swapped or canceled, and its customer gets no more notes.
-- **Is anything ever removed?** Past days, with their customers' names and addresses, are kept for
-  good. A crew can't be removed, and a dispatcher can't be removed or given a new password.
+None.
 
 ## Rules that must always hold
 1. A crew's route for a day never has it in two places: the appointments don't overlap, and each
@@ -29,6 +18,7 @@
 9. A waiting customer whose note was rejected is marked on the dispatcher's screen until a note is
    accepted or their email address is changed.
 10. A change of time zone never double-books a crew.
+11. No change to a travel time loses an appointment or changes what was booked.
 
 ## Other rules
 - Times are whole minutes. A tap counts as the minute that it's in, and a booking with seconds is
@@ -55,11 +45,9 @@
 - A crew doesn't accept a swap in the service. The offer is made by phone, and the dispatcher then
   moves the appointment.
 - A job that started after its window stays flagged. A swap that leaves a job late is allowed.
-- A job that has begun can't be changed, swapped or canceled, and a tap can't be undone. A repeated
-  tap keeps the first one's time, moves nothing and mails nobody.
+- A repeated tap keeps the first one's time, moves nothing and mails nobody.
 - A crew can't start a job before that job's day, or while it has one in progress on another day.
-- Each day is projected by itself, so work that runs past midnight doesn't push the next day's.
-  The clock's last push of a day is at midnight, or at the next start if the server was down then.
+- The clock's last push of a day is at midnight, or at the next start if the server was down then.
   No note is sent for a day that's over, though a new tap or an edit still moves it.
 - The dispatcher enters a travel time for each pair of addresses, and it's the same both ways. An
   edit that needs one that's missing is refused.

@@ -62,6 +62,13 @@ customer's note, so that they need a phone call. A refusal is `{error, message}`
   the earliest such date, changes no booking and sends no mail. To change the zone, start in the old
   one and cancel those bookings, or wait until their days are over. A day whose bookings have all
   been canceled or moved goes by the new zone.
+- Each day is projected by itself. Work that runs past midnight doesn't push the next date's route,
+  and nothing is flagged if the two overlap.
+- A job that's done early counts from no earlier than its planned start. To free the crew, the
+  dispatcher reschedules the job before it begins.
+- A tap can't be undone, and a job that has begun can't be changed, swapped or canceled.
+- Past days, with their customers' names and addresses, aren't removed. Nor are crews or
+  dispatchers, and a dispatcher can't be given a new password.
 
 ## What's proved
 The proofs take the store's word for its tables and indexes. They don't cover a request that panics,
