@@ -111,7 +111,8 @@ those that an older release saved.
 **Planning.** A booking is saved as it was sent, on a route of the crew that it names. No booking,
 edit, swap or cancellation loses or changes another appointment, an edited one is still on a route,
 and a canceled one is on none. That it's on the right date, and that an edit's fields are applied,
-are only tested.
+are only tested. A change to a travel time leaves every route with just the appointments that it
+had, as they were booked and in the same order.
 
 **What's shown.** The board has every saved route of its date and no other, and each field is what
 was saved or the projection of that. A crew's own day is its own route and nothing else, and a tap's
@@ -120,9 +121,22 @@ real caller, and the JSON that it sends, are only tested.
 
 **Who's mailed.** Bringing a route's estimates up to date asks for a note to just those customers
 whose estimate changes, or whose corrected address has missed one, and to nobody once the day is
-over. A save for a tap or an edit holds no move back. However long a note has waited, it's drafted
-with the start that's projected at that minute. That taps and edits are saved as such, the queue,
-and the mail's address, words and order are only tested.
+over. A save for a tap or an edit holds no move back. The step that follows a rescheduling asks for
+a note exactly when that job is pushed and its day isn't over. However long a note has waited, it's
+drafted with the start that's projected at that minute. That taps and edits are saved as such, that
+just the reschedulings take that step, the queue, and the mail's address, words and order are only
+tested.
+
+**Rejected notes.** Saving the relay's answer marks a waiting customer if it rejected a note to
+their present address, clears the mark if it accepted one, and otherwise leaves the mark alone. It
+changes no route and no estimated start, and a changed mark gives its date a new revision. Bringing
+a route's estimates up to date makes no mark, and clears one only if the address has changed or the
+job has begun. Reading the relay's answer, and that nothing else touches a mark, are only tested.
+
+**A change of time zone.** The check of the saved days finds a date exactly when one has
+appointments, would begin or end at another moment, and isn't over in both zones. It gives the
+earliest. That the server then refuses to start, that an empty day goes by the new zone, and that
+together these keep a crew from being double-booked, are only tested.
 
 ## What's checked on every change
 Only a dispatcher changes the crews, the travel times or a route's appointments and their order.
@@ -130,7 +144,7 @@ Only its own crew taps a job, and a crew moves times only by a new tap. No appoi
 routes, and no crew is in the middle of jobs on two days.
 
 ## What's only tested
-Besides what's named above: the stream, the refusals, who may call each route, the time zone, and
+Besides what's named above: the stream, the refusals, who may call each route, local dates, and
 what survives a crash, a shutdown or a relay's outage. The tests include generated days, taps and
 swaps at the same time, the largest day on the built server, and a comparison of all that a crew is
 sent when another crew does and doesn't have a job.

@@ -73,6 +73,12 @@ pub fn update(edit state: State, edit tx: Tx, day: CrewDay, cause: Cause) {
 
   claim never uses queue_note except [ensure_note]
 
+  // A mark stays until the address is changed or the job begins, and no new one is made.
+  claim every stop in stops {
+    is_marked(state.estimates, stop.appointment.id)
+      == (stop.progress is :waiting and was_rejected((old state).estimates, stop.appointment))
+  }
+
   // Nobody on another route is touched.
   claim every id: Text {
     if every stop in stops { stop.appointment.id != id } {
@@ -114,6 +120,7 @@ fn revise(
     }
 
   claim before ensure_note(_, id) { id == job.id }
+  claim is_marked(state.estimates, job.id) == was_rejected((old state).estimates, job)
 
   saved = state.estimates.get(job.id)
 
@@ -138,6 +145,25 @@ fn revise(
 // Call this once a job's new planned start is saved. That's when its customer now expects the crew,
 // so if the crew can't come then, they need the estimate even if they've heard it before.
 pub fn repeat_if_pushed(edit state: State, edit tx: Tx, key: DayKey, id: Str) {
+  spec was = (old state).estimates.row(id)
+  claim state.estimates.differs_only_at((old state).estimates, id)
+  claim match state.estimates.row(id) {
+    none => was is none
+    some(now) => was is some(told)
+      and now.start == told.start
+      and now.email == told.email
+      and now.is_rejected == told.is_rejected
+  }
+
+  // The estimate changes along with the request for a note, so one that's on its way is followed.
+  claim if state.days.row(key) is some(day)
+      and day.as_of < day.route.day.ends
+      and is_pushed(day, id) {
+    ensure_note(_, id) called and state.estimates.row(id)?.repeats != was?.repeats
+  } else {
+    ensure_note never called and state.estimates.row(id) == was
+  }
+
   day = state.days.get(key) else panic("it was just saved")
   at = day.route.position(id) catch _ { panic("it was just placed") }
   start = day.slots()[at].start
@@ -146,6 +172,14 @@ pub fn repeat_if_pushed(edit state: State, edit tx: Tx, key: DayKey, id: Str) {
   told = state.estimates.get(id) else panic("a waiting job has an estimate")
   state.estimates.put(id, Estimate { ..told, is_as_booked: false, repeats: told.repeats + 1 })
   ensure_note(edit tx, id)
+}
+
+spec fn is_pushed(day: CrewDay, id: Str) -> Bool {
+  stops = day.route.stops
+  any at in 0..stops.size {
+    stops[at].appointment.id == id
+      and project(stops, day.sent_at, day.as_of)[at].start > stops[at].appointment.planned_start
+  }
 }
 
 // Each waiting job has an estimate that's good enough, and a job that has begun has none.
@@ -178,4 +212,13 @@ spec fn is_news(was: Estimate?, now: Estimate, job: Appointment) -> Bool {
     none => now.start != job.planned_start
     some(told) => now.start != told.start or (now.email != told.email and not told.is_as_booked)
   }
+}
+
+spec fn is_marked(estimates: EstimateTable, id: Str) -> Bool {
+  estimates.row(id) is some(told) and told.is_rejected
+}
+
+// Whether there's a mark for the job's present address.
+spec fn was_rejected(estimates: EstimateTable, job: Appointment) -> Bool {
+  estimates.row(job.id) is some(told) and told.is_rejected and told.email == job.email
 }

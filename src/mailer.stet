@@ -111,6 +111,30 @@ fn follow_up(edit state: State, edit tx: Tx, id: Str, attempt: Attempt?) {
     queue_note(_, id) called
   }
 
+  // The mark is the relay's answer for the present address, or else what it was.
+  claim if state.estimates.row(id) is some(now) {
+    match attempt {
+      some(made) if made.estimate.email == now.email => match made.outcome {
+        :rejected => now.is_rejected
+        :accepted => not now.is_rejected
+        :too_late => was == now
+      }
+      else => was == now
+    }
+  }
+
+  // Nothing else changes, so nothing moves.
+  claim says_the_same(state.estimates.row(id), was)
+  claim state.estimates.differs_only_at((old state).estimates, id)
+  claim identical(state.days, (old state).days)
+
+  // The screen is told.
+  claim every key: DayKey {
+    if state.estimates.row(id) != was and state.days.row(key) is some(day) and day.route.has(id) {
+      state.revision(key.0) > (old state).revision(key.0)
+    }
+  }
+
   latest = state.estimates.get(id) else return
   if attempt is some(made)
       and made.outcome is not :too_late
@@ -137,8 +161,9 @@ spec fn says_the_same(first: Estimate?, second: Estimate?) -> Bool {
 // This doesn't save the day, which would project it afresh.
 fn set_mark(edit state: State, id: Str, estimate: Estimate, is_rejected: Bool) {
   if estimate.is_rejected == is_rejected { return }
+  (key, _) = state.days.find(it => it.appointment, id) else panic("an estimate has a job")
   state.estimates.put(id, Estimate { ..estimate, is_rejected })
-  state.add_revision(schedule.key_of(state, id).0)
+  state.add_revision(key.0)
 }
 
 fn note(appointment: Appointment, estimate: Estimate) -> smtp.Mail {

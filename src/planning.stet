@@ -36,6 +36,11 @@ fn set_travel(dispatcher: Staff<Text>, request: Request, travel: Travel) -> Resp
 }
 
 fn apply_travel(edit state: State, edit tx: Tx, travel: Travel) {
+  // Every route has just the appointments that it had, as they were booked and in the same order.
+  claim if succeeds {
+    every key: DayKey { has_same_jobs(old state, state, key) }
+  }
+
   claim if succeeds {
     state.travel.row(leg_between(travel.from, travel.to)) == travel.minutes
   }
@@ -71,6 +76,7 @@ fn apply_travel(edit state: State, edit tx: Tx, travel: Travel) {
       if not keys[..done].has(other) { state.days.row(other) == (old state).days.row(other) }
     }
 
+    invariant every other: DayKey { has_same_jobs(old state, state, other) }
     invariant every other: DayKey { is_fair_save(old state, state, other, tx.now) }
     invariant every i in 0..done {
       state.days.row(keys[i]) is some(day) and has_travel_times(state.travel, day.route.stops)
@@ -317,6 +323,12 @@ spec fn keeps_bookings(before: State, after: State, but: Str?) -> Bool {
       }
     }
   }
+}
+
+spec fn has_same_jobs(before: State, after: State, key: DayKey) -> Bool {
+  was = before.days.row(key)?.route.stops else []
+  now = after.days.row(key)?.route.stops else []
+  now.size == was.size and every at in 0..was.size { now[at].appointment == was[at].appointment }
 }
 
 spec fn has_job(stops: [Stop], job: Appointment) -> Bool {
