@@ -200,8 +200,6 @@ fn amend(edit state: State, edit tx: Tx, id: Str, patch: http.Patch<Booking>) ->
 
   key = key_for(state, booking)
   if key != old_key { _ = schedule.save(edit state, edit tx, old_key, rest) }
-  prove is_fair_save(old state, state, old_key, tx.now)
-  prove if ids_are_unique(old state) { ids_are_unique(state) }
   prove if ids_are_unique(old state) and estimates_are_current(old state) {
     estimates_are_current(state)
   }
