@@ -16,7 +16,8 @@ HOUSES = ["a" * 300, "b" * 300]
 # The server's zone is chosen so that it's about noon there, whenever this runs.
 NOW = datetime.now(timezone.utc).replace(second=0, microsecond=0)
 HOURS_EAST = 12 - NOW.hour
-DAY = f"/days/{(NOW + timedelta(hours=HOURS_EAST)).date()}"
+DATE = (NOW + timedelta(hours=HOURS_EAST)).date()
+DAY = f"/days/{DATE}"
 SETTINGS = {
     "DISPATCHER_NAME": "dana",
     "DISPATCHER_PASSWORD": PASSWORD,
@@ -119,6 +120,13 @@ try:
 
     server.kill()
     server.wait()
+
+    # The day would begin an hour later in the next zone to the west.
+    shifted = {**os.environ, **SETTINGS, "TIME_ZONE": f"Etc/GMT{1 - HOURS_EAST:+}"}
+    run = lambda: subprocess.run([os.environ["PROGRAM"]], env=shifted, capture_output=True, text=True, timeout=60)
+    refusal = timed("refusal", run)
+    assert refusal.returncode == 2 and f'TIME_ZONE: "{DATE}"' in refusal.stderr, refusal
+
     server = timed("restart", start)
     assert call("GET", DAY, dana) == board
 
