@@ -27,8 +27,8 @@ None.
   day. A new or changed window can't have closed already.
 - A day that's over keeps its midnights after a change of time zone. An edit of one of its jobs goes
   by the new zone, so it may move the job to another date, or be refused as `outside_day`.
-- A route goes in order of planned start, and ties in order of booking. Nothing is put ahead of a job
-  that has begun.
+- A route goes in order of planned start, and ties in order of booking. Nothing is put ahead of a
+  job that has begun.
 - A job that's still going after its expected finish pushes the rest each minute, and so does a crew
   that hasn't started a job that's due.
 - An early start is accepted and shown as it was tapped, but the schedule counts the job from no

@@ -61,7 +61,8 @@ customer's note, so that they need a phone call. A refusal is `{error, message}`
   appointments would begin or end at another moment, unless that day is over in both zones. It names
   the earliest such date, changes no booking and sends no mail. To change the zone, start in the old
   one and cancel those bookings, or wait until their days are over. A day whose bookings have all
-  been canceled or moved goes by the new zone.
+  been canceled or moved goes by the new zone. If an older release has booked days in two zones, no
+  zone may fit them all, so cancel one zone's bookings with that release first.
 - Each day is projected by itself. Work that runs past midnight doesn't push the next date's route,
   and nothing is flagged if the two overlap.
 - A job that's done early counts from no earlier than its planned start. To free the crew, the
