@@ -19,6 +19,10 @@ None.
    accepted or their email address is changed.
 10. A change of time zone never double-books a crew.
 11. No change to a travel time loses an appointment or changes what was booked.
+12. Taking an offer never flags a customer, or makes one who ends up flagged any later.
+13. Looking at offers changes nothing, and an offer that's taken in the same minute, with no other
+    change, gives exactly the starts that it showed.
+14. A trade moves both jobs or neither, even in a crash.
 
 ## Other rules
 - Times are whole minutes. A tap counts as the minute that it's in, and a booking with seconds is
@@ -35,16 +39,24 @@ None.
   earlier than its planned start, or the last job's finish plus the travel.
 - An early finish brings the later jobs forward again, as far as their planned starts.
 - A crew is between jobs when it has finished a job on that route, and has none in progress there.
-  It's sent when a booking, a swap, a cancellation, a rescheduling or a changed address then gives
-  it a different address to go to next, or one where it had none. While that job is waiting, it
-  starts no earlier than that change's minute plus its travel time. Once the crew taps start, the
-  time of the sending no longer counts.
+  It's sent when a booking, a swap, a trade, a cancellation, a rescheduling or a changed address
+  then leaves it a different address to go to next, or one where it had none. While that job is
+  waiting, it starts no earlier than that change's minute plus its travel time. Once the crew taps
+  start, the time of the sending no longer counts.
 - The clock, a restart and a change that leaves the next address alone don't begin the journey
   again, even if another job is now next at that address. A changed travel time counts from the same
   minute. A route that was saved with no time of sending keeps its times until its crew is sent.
 - A crew doesn't accept a swap in the service. The offer is made by phone, and the dispatcher then
   moves the appointment.
-- A job that started after its window stays flagged. A swap that leaves a job late is allowed.
+- A job that started after its window stays flagged. An edit of a job's `crew` may leave a job late,
+  but taking an offer has to be safe.
+- An offer is measured against the starts that are projected at this minute, even if the clock's
+  push has yet to reach the board. A day that's over has no offers, since its windows have closed.
+- The job that comes back in a trade is one of the other appointments. So it's in `shifts` and
+  `delay_minutes` if its start changes, among the first crew's, and it may stay flagged.
+- A maybe that travels a missing pair in both directions lists it once, as it's first traveled.
+- Taking an offer is one edit. Customers are mailed only of how both routes end up, and
+  `note_rejected` stays with its appointment.
 - A repeated tap keeps the first one's time, moves nothing and mails nobody.
 - A crew can't start a job before that job's day, or while it has one in progress on another day.
 - The clock's last push of a day is at midnight, or at the next start if the server was down then.
