@@ -17,6 +17,7 @@ import ./accounts
 import ./board
 import ./calendar
 import ./mailer
+import ./offers
 import ./overruns
 import ./planning
 import ./schedule
@@ -26,6 +27,7 @@ import ./taps
 fn add_routes(edit router: http.Router<Text>) {
   accounts.add_routes(edit router)
   planning.add_routes(edit router)
+  offers.add_routes(edit router)
   taps.add_routes(edit router)
   board.add_routes(edit router)
   overruns.watch(edit router)

@@ -13,6 +13,7 @@ import server/scenarios {
 import server/two_worlds
 import ./appointment { Appointment }
 import ./samples { at }
+import ./swaps { Offer }
 import ./views { RouteView, StopView }
 
 with scenarios
@@ -1232,6 +1233,7 @@ fn set_up_crew(name: Str) -> Customer {
       "/days/*",
       "POST /appointments",
       "PATCH DELETE /appointments/:id",
+      "GET /appointments/:id/offers",
     ],
     leavers: [(spare, spare.new_request("POST", "/logout", ""))],
   }
@@ -1791,5 +1793,158 @@ test "no change of time zone double-books a crew, or refuses a good booking" (mo
         }
       }
     }
+  })
+}
+
+// Monday's other crews and customers. Blue has Di and Ed, Green has Flo, and Gold has nothing.
+type BusyMonday { monday: Monday, green: TestCrew, gold: TestCrew, di: Text, ed: Text, flo: Text }
+
+// It's 09:40, and Red has only just started at Ann's. Every house is 15 minutes from every other,
+// except that nobody has entered the `unknown` pairs.
+fn start_ann_late(eds_start: Str = "11:00", unknown: [(Str, Str)] = []) -> BusyMonday {
+  move_clock(-1h)
+  monday = plan_monday()
+  dana = monday.dana
+  (green, gold) = (add_crew(dana, "green"), add_crew(dana, "gold"))
+  names: [Str] = ["ann", "bo", "cy", "di", "ed", "flo"]
+  for place, from in names {
+    for to in names[place + 1..] {
+      if not unknown.has((from, to)) { set_travel(dana, "{from}'s house", "{to}'s house", 15) }
+    }
+  }
+
+  di = book(dana, monday.blue, "di", at("09:00"))
+  ed = book(dana, monday.blue, "ed", at(eds_start))
+  flo = book(dana, green, "flo", at("09:00"))
+  monday.blue.tap_at("09:00", "start", di)
+  green.tap_at("09:00", "start", flo)
+  monday.red.tap_at("09:40", "start", monday.ann)
+  wait(5s)  // The notes are sent in this time.
+  expect monday.board(monday.red) == "ann 09:40!, bo 10:55!, cy 12:10"
+  BusyMonday { monday, green, gold, di, ed, flo }
+}
+
+fn Monday.look(self, id: Str) -> Reply { @dana.get("/appointments/{id}/offers") }
+
+// As in "blue for ed 10:15, cy 12:15, +5", which ends with the shifts and the delay.
+fn Monday.in_words(self, offer: Offer) -> Text {
+  crews = json.parse(@dana.get("/crews").body)
+  var words = ""
+  for crew in crews.at("crews").items() {
+    if crew.at("id").text() == offer.crew { words.add(crew.at("name").text()) }
+  }
+
+  if offer.trade is some(id) { words.add(" for {@stop(id).customer}") }
+  words.add(" {offer.projected_start.text()[11..16]}")
+  for shift in offer.shifts {
+    words.add(", {@stop(shift.id).customer} {shift.projected_start.text()[11..16]}")
+  }
+
+  "{words}, +{offer.delay_minutes}"
+}
+
+fn Monday.offers(self, id: Str) -> List<Text> {
+  json.decode<List<Offer>>(@look(id).json_at("offers")).map(offer => @in_words(offer))
+}
+
+const bo_to_green: Str = "green 10:15, cy 12:00, +0"
+const bo_to_blue: Str = "blue 10:15, cy 12:00, ed 11:30, +30"
+const bo_for_ed: Str = "blue for ed 10:15, cy 12:15, +5"
+
+test "a flagged job's offers are its safe moves and then its trades, and looking changes nothing" {
+  with_server(() => {
+    monday = start_ann_late().monday
+    var screen = Screen(monday.dana)
+    screen.look()
+    since = checkpoint()
+    expect monday.offers(monday.bo) == [bo_to_green, bo_to_blue, bo_for_ed]
+    expect screen.look() == 0 and screen.routes == read_monday(monday.dana)
+    expect since.outgoing_calls("MAIL").is_empty()
+  })
+}
+
+test "an offer is sent with the fields that the README lists" {
+  with_server(() => {
+    BusyMonday { monday, green, ed, .. } = start_ann_late()
+    reply = monday.look(monday.bo)
+    shift = json.object().put("id", monday.cy).put("projected_start", at("12:00")).finish()
+    expect reply.json_at("offers.0")
+      == `{"crew":"GREEN","trade":null,"projected_start":"2027-03-01T10:15:00.000Z",`.replace(
+        "GREEN",
+        green.id,
+      ) + "\"shifts\":[{shift}],\"delay_minutes\":0}"
+    expect reply.text_at("offers.2.trade") == ed
+  })
+}
+
+test "a move that would flag the other crew's customer isn't offered" {
+  with_server(() => {
+    monday = start_ann_late().monday
+    set_travel(monday.dana, "bo's house", "ed's house", 16)
+    expect monday.offers(monday.bo) == [bo_to_green, bo_for_ed]
+  })
+}
+
+test "an offer leaves a free crew time to get there" {
+  with_server(() => {
+    BusyMonday { monday, green, di, flo, .. } = start_ann_late()
+    monday.blue.tap_at("10:00", "finish", di)
+    green.tap_at("10:00", "finish", flo)
+    wait_until("10:30")
+    expect monday.offers(monday.bo)
+      == ["green 10:45, cy 12:00, +0", "blue for ed 10:45, cy 12:15, +5"]
+    wait_until("10:31")
+    expect monday.offers(monday.bo) == []
+  })
+}
+
+test "a job that isn't flagged has offers too, which may leave another one flagged" {
+  with_server(() => {
+    monday = start_ann_late().monday
+    expect monday.offers(monday.cy) == ["green 12:00, +0", "blue 12:15, +0"]
+  })
+}
+
+test "a trade that would make a flagged customer later isn't offered" {
+  with_server(() => {
+    monday = start_ann_late(eds_start: "09:15").monday
+    expect monday.board(monday.blue) == "di 09:00, ed 10:15!"
+    expect monday.offers(monday.bo) == [bo_to_green]
+  })
+}
+
+test "only a dispatcher looks at offers, and only for a job that's waiting" {
+  with_server(() => {
+    monday = start_ann_late().monday
+    expect monday.red.phone.get("/appointments/{monday.bo}/offers").status() == 403
+    expect is_refused(monday.look(monday.ann), 409, "already_started")
+    expect monday.look("nothing").status() == 404
+  })
+}
+
+test "a crew whose jobs were all canceled isn't offered, and a day that's over has no offers" {
+  with_server(() => {
+    BusyMonday { monday, gold, .. } = start_ann_late()
+    canceled = book(monday.dana, gold, "flo", at("15:00"))
+    expect monday.dana.delete("/appointments/{canceled}").status() == 204
+    expect monday.offers(monday.bo) == [bo_to_green, bo_to_blue, bo_for_ed]
+    wait(24h, jumps: 2)
+    expect monday.offers(monday.bo) == []
+  })
+}
+
+test "the first 20 offers are listed, and ties go by the crew's name" {
+  with_server(() => {
+    monday = start_ann_late().monday
+    hal = book(monday.dana, monday.red, "hal", at("09:00") + 24h)
+
+    // The last is added first, so that the order of their ids doesn't help.
+    for number in reverse 1..26 {
+      crew = monday.dana.post("/crews", credentials("c{number.zero_pad(2)}")).text_at("id")
+      expect monday.dana.post("/appointments", booking(crew, "hal", at("14:00") + 24h)).status()
+        == 201
+    }
+
+    expect monday.offers(hal) == List.filled_by(20, place => "c{(place + 1).zero_pad(2)} 09:00, +0")
   })
 }

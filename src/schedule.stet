@@ -10,7 +10,7 @@ import ./invariants { are_apart }
 import ./projection { Stop }
 import ./route { Refusal, Route }
 import ./state {
-  CrewDay, DayKey, State, has_travel_times, keeps_journey, leg_between, travel_before,
+  CrewDay, DayKey, State, TravelTable, has_travel_times, keeps_journey, leg_between, travel_before,
 }
 
 // Finds the day that an appointment is on.
@@ -129,11 +129,21 @@ pub fn save(
 }
 
 fn travel_to(state: State, route: Route, at: Size) -> TravelMinutes {
+  known_travel(state.travel, route, at) else fail unknown_travel(
+    route.stops[at - 1].appointment.address,
+    route.stops[at].appointment.address,
+  )
+}
+
+// Returns the travel time to a stop from the one before it, or none if nobody has entered it.
+pub fn known_travel(travel: TravelTable, route: Route, at: Size) -> TravelMinutes? {
   if at == 0 { return 0 }
   (from, to) = (route.stops[at - 1].appointment.address, route.stops[at].appointment.address)
-  if state.travel.get(leg_between(from, to)) is some(minutes) { return minutes }
-  if from == to { return 0 }
-  fail error.with_sentence(
+  travel.get(leg_between(from, to)) else if from == to { some(0) } else { none }
+}
+
+fn unknown_travel(from: Str, to: Str) -> error.Error {
+  error.with_sentence(
     error.conflict(code: "unknown_travel"),
     "set the travel time between these addresses first",
     [("from", from), ("to", to)],
