@@ -13,7 +13,7 @@ import server/scenarios {
 import server/two_worlds
 import ./appointment { Appointment }
 import ./samples { at }
-import ./swaps { Offer }
+import ./swaps { Journey, Offer }
 import ./views { RouteView, StopView }
 
 with scenarios
@@ -1847,6 +1847,16 @@ fn Monday.offers(self, id: Str) -> List<Text> {
   json.decode<List<Offer>>(@look(id).json_at("offers")).map(offer => @in_words(offer))
 }
 
+// Each is in words, and then has its missing journeys, as in "ann's house to cy's house".
+fn Monday.maybes(self, id: Str) -> List<Text> {
+  reply = @look(id)
+  List.filled_by(reply.int_at("maybes.size"), place => {
+    offer = json.decode<Offer>(reply.json_at("maybes.{place}"))
+    missing = json.decode<List<Journey>>(reply.json_at("maybes.{place}.missing"))
+    "{@in_words(offer)}: {missing.map(pair => "{pair.from} to {pair.to}").join(", ")}"
+  })
+}
+
 const bo_to_green: Str = "green 10:15, cy 12:00, +0"
 const bo_to_blue: Str = "blue 10:15, cy 12:00, ed 11:30, +30"
 const bo_for_ed: Str = "blue for ed 10:15, cy 12:15, +5"
@@ -1858,22 +1868,29 @@ test "a flagged job's offers are its safe moves and then its trades, and looking
     screen.look()
     since = checkpoint()
     expect monday.offers(monday.bo) == [bo_to_green, bo_to_blue, bo_for_ed]
+    expect monday.maybes(monday.bo) == []
     expect screen.look() == 0 and screen.routes == read_monday(monday.dana)
     expect since.outgoing_calls("MAIL").is_empty()
   })
 }
 
-test "an offer is sent with the fields that the README lists" {
+test "offers and maybes are sent with the fields that the README lists" {
   with_server(() => {
-    BusyMonday { monday, green, ed, .. } = start_ann_late()
-    reply = monday.look(monday.bo)
-    shift = json.object().put("id", monday.cy).put("projected_start", at("12:00")).finish()
-    expect reply.json_at("offers.0")
-      == `{"crew":"GREEN","trade":null,"projected_start":"2027-03-01T10:15:00.000Z",`.replace(
-        "GREEN",
-        green.id,
-      ) + "\"shifts\":[{shift}],\"delay_minutes\":0}"
-    expect reply.text_at("offers.2.trade") == ed
+    BusyMonday { monday, green, ed, .. } = start_ann_late(unknown: [("bo", "flo")])
+    expected = """
+      \{"offers":[
+      \{"crew":"{monday.blue.id}","trade":null,"projected_start":"2027-03-01T10:15:00.000Z",
+      "shifts":[\{"id":"{monday.cy}","projected_start":"2027-03-01T12:00:00.000Z"},
+      \{"id":"{ed}","projected_start":"2027-03-01T11:30:00.000Z"}],"delay_minutes":30},
+      \{"crew":"{monday.blue.id}","trade":"{ed}","projected_start":"2027-03-01T10:15:00.000Z",
+      "shifts":[\{"id":"{monday.cy}","projected_start":"2027-03-01T12:15:00.000Z"}],
+      "delay_minutes":5}],
+      "maybes":[
+      \{"crew":"{green.id}","trade":null,"projected_start":"2027-03-01T10:15:00.000Z",
+      "shifts":[\{"id":"{monday.cy}","projected_start":"2027-03-01T12:00:00.000Z"}],
+      "delay_minutes":0,"missing":[\{"from":"flo's house","to":"bo's house"}]}]}
+      """
+    expect monday.look(monday.bo).body == expected.replace("\n", "")
   })
 }
 
@@ -1882,6 +1899,29 @@ test "a move that would flag the other crew's customer isn't offered" {
     monday = start_ann_late().monday
     set_travel(monday.dana, "bo's house", "ed's house", 16)
     expect monday.offers(monday.bo) == [bo_to_green, bo_for_ed]
+  })
+}
+
+test "a swap that needs a travel time is a maybe until that's entered" {
+  with_server(() => {
+    monday = start_ann_late(unknown: [("ann", "cy"), ("bo", "flo")]).monday
+    expect monday.offers(monday.bo) == [bo_for_ed]
+    expect monday.maybes(monday.bo) == [
+      "{bo_to_green}: ann's house to cy's house, flo's house to bo's house",
+      "{bo_to_blue}: ann's house to cy's house",
+    ]
+
+    set_travel(monday.dana, "ann's house", "cy's house", 15)
+    set_travel(monday.dana, "flo's house", "bo's house", 46)
+    expect monday.offers(monday.bo) == [bo_to_blue, bo_for_ed] and monday.maybes(monday.bo) == []
+  })
+}
+
+test "a maybe lists a pair once, even if the crew would go there and back" {
+  with_server(() => {
+    BusyMonday { monday, green, .. } = start_ann_late(unknown: [("bo", "flo")])
+    _ = book(monday.dana, green, "flo", at("15:00"))
+    expect monday.maybes(monday.bo)[0] == "{bo_to_green}: flo's house to bo's house"
   })
 }
 

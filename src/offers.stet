@@ -1,11 +1,12 @@
 // The routes by which a dispatcher sees which crews can safely take a job.
+import format { Flat }
 import json { Json }
 import server/http { Request, Staff }
 import server/verbs { Verbs }
 import ./calendar
 import ./schedule
 import ./state { CrewDay, DayKey, State, database }
-import ./swaps { Offer, Swap }
+import ./swaps { Journey, Offer, Outcome, Swap }
 
 pub fn add_routes(edit router: http.Router<Text>) {
   // On the largest day there are 10,000 swaps to judge.
@@ -14,7 +15,8 @@ pub fn add_routes(edit router: http.Router<Text>) {
 
 const max_listed = 20
 
-data Offers is Json { offers: List<Offer> }
+data Maybe is Json { offer: Flat<Offer>, missing: List<Journey> }
+data Offers is Json { offers: List<Offer>, maybes: List<Maybe> }
 
 fn look(_: Staff<Text>, request: Request, id: Str) -> Offers {
   now = calendar.minute_of(Clock.now())
@@ -26,19 +28,24 @@ fn offers_for(state: State, id: Str, now: Moment) -> Offers {
   first = state.days.get(key) else panic("the job is on this day")
   check_waiting(first, id)
 
-  var offers = List<Offer>()
+  var offers = List<Outcome>(), maybes = List<Outcome>()
   for other_key in others_by_name(state, key) {
     other = state.days.get(other_key) else panic("its key was just found")
     for trade in trades_with(other) {
       swap = Swap { crew: other_key.1, trade }
-      keep_if_best(
-        edit offers,
-        swaps.judge(state.travel, first, other, id, swap, now) else continue,
-      )
+      outcome = swaps.judge(state.travel, first, other, id, swap, now) else continue
+      if outcome.missing.is_empty() {
+        keep_if_best(edit offers, outcome)
+      } else {
+        keep_if_best(edit maybes, outcome)
+      }
     }
   }
 
-  Offers { offers }
+  Offers {
+    offers: offers.map(outcome => outcome.offer),
+    maybes: maybes.map(outcome => Maybe { offer: Flat(outcome.offer), missing: outcome.missing }),
+  }
 }
 
 fn check_waiting(day: CrewDay, id: Str) {
@@ -64,9 +71,9 @@ fn trades_with(day: CrewDay) -> List<Text?> {
 }
 
 // Keeps the best few in order. Ties stay as they came: by the crew's name, and then by its route.
-fn keep_if_best(edit best: List<Offer>, take offer: Offer) {
-  at = best.find_where(kept => rank(offer) < rank(kept)) else best.size
-  best.insert(at, offer)
+fn keep_if_best(edit best: List<Outcome>, take outcome: Outcome) {
+  at = best.find_where(kept => rank(outcome.offer) < rank(kept.offer)) else best.size
+  best.insert(at, outcome)
   best.truncate(max_listed)
 }
 

@@ -20,8 +20,14 @@ pub data Offer {
 
 pub Offer is Json { writes_null = true }
 
-// Returns the offer to swap the job `id` from `first` to `other` at the minute `now`, or none if
-// that isn't safe.
+// Two addresses, in the direction that a crew goes.
+pub data Journey is Json { from: Text, to: Text }
+
+// A swap that's safe if the `missing` journeys, which have no travel time yet, take none.
+pub data Outcome { offer: Offer, missing: List<Journey> }
+
+// Works out the swap of the job `id` from `first` to `other` at the minute `now`. Returns none if
+// it isn't safe.
 pub fn judge(
   travel: TravelTable,
   first: CrewDay,
@@ -29,7 +35,7 @@ pub fn judge(
   id: Str,
   swap: Swap,
   now: Moment,
-) -> Offer? {
+) -> Outcome? {
   // A crew with no appointments may be off work.
   if other.route.stops.is_empty() { return none }
 
@@ -37,8 +43,9 @@ pub fn judge(
     return none
   }
 
-  first_after = CrewDay.following(first, try with_travel(travel, first_route), now)
-  other_after = CrewDay.following(other, try with_travel(travel, other_route), now)
+  var missing = List<Journey>()
+  first_after = CrewDay.following(first, with_travel(travel, first_route, edit missing), now)
+  other_after = CrewDay.following(other, with_travel(travel, other_route, edit missing), now)
   before = visits(first, now) + visits(other, now)
   after = visits(first_after, now) + visits(other_after, now)
 
@@ -52,13 +59,15 @@ pub fn judge(
     }
   }
 
-  Offer {
+  offer = Offer {
     crew: swap.crew,
     trade: swap.trade,
     projected_start: find(after, id).start,
     shifts,
     delay_minutes: delay / 1m,
   }
+
+  Outcome { offer, missing }
 }
 
 // Both jobs come off their routes before either is added, so two full routes can trade.
@@ -69,11 +78,18 @@ fn exchange(take first: Route, take other: Route, id: Str, trade: Text?) -> (Rou
   (first, other)
 }
 
-// Returns the route with the travel times that it would be saved with, if they're all known.
-fn with_travel(travel: TravelTable, take route: Route) -> Route? {
+// Returns the route with the travel times that it would be saved with. One that nobody has entered
+// counts as 0, and its journey is added to `missing`.
+fn with_travel(travel: TravelTable, take route: Route, edit missing: List<Journey>) -> Route {
   for at in 0..route.stops.size {
-    if route.stops[at].progress is :waiting {
-      route.set_travel(at, try schedule.known_travel(travel, route, at))
+    if route.stops[at].progress is not :waiting { continue }
+    minutes = schedule.known_travel(travel, route, at)
+    route.set_travel(at, minutes else 0)
+    if minutes is none {
+      (from, to) = (route.stops[at - 1].appointment.address, route.stops[at].appointment.address)
+      if not missing.has(Journey { from: to, to: from }) {
+        missing.push_unique(Journey { from, to })
+      }
     }
   }
 
