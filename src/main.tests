@@ -1218,6 +1218,14 @@ fn set_up_crew(name: Str) -> Customer {
   second = book(dana, crew, "{name}2", at("10:00"))
   third = book(dana, crew, "{name}2", at("12:00"))
   expect dana.patch("/appointments/{third}", `{"duration_minutes":30}`).status() == 200
+
+  // An offer takes a second crew that's at work that day.
+  relief = add_crew(dana, "{name}3")
+  _ = book(dana, relief, "{name}2", at("14:00"))
+  fourth = book(dana, relief, "{name}2", at("16:00"))
+  move = json.object().put("crew", crew.id).finish()
+  expect dana.post("/appointments/{fourth}/swap", move).status() == 200
+
   for (action, id) in [("start", first), ("finish", first), ("start", second)] {
     expect crew.tap(action, id).status() == 200
   }
@@ -1234,6 +1242,7 @@ fn set_up_crew(name: Str) -> Customer {
       "POST /appointments",
       "PATCH DELETE /appointments/:id",
       "GET /appointments/:id/offers",
+      "POST /appointments/:id/swap",
     ],
     leavers: [(spare, spare.new_request("POST", "/logout", ""))],
   }
@@ -1262,6 +1271,8 @@ test "a crew can't tell a job that another crew has from one that doesn't exist"
       _ = outsider.post("{cy}/finish", "")
       _ = outsider.patch(cy, "\{}")
       _ = outsider.delete(cy)
+      _ = outsider.get("{cy}/offers")
+      _ = outsider.post("{cy}/swap", json.object().put("crew", red.id).finish())
     }
 
     worlds.also_get(["/my/days/2027-03-01", "/days/2027-03-01"])
@@ -1857,6 +1868,22 @@ fn Monday.maybes(self, id: Str) -> List<Text> {
   })
 }
 
+fn Monday.take_offer(self, id: Str, crew: Str, trade: Str? = none) -> Reply {
+  body = json.object().put("crew", crew).opt_text("trade", trade).finish()
+  @dana.post("/appointments/{id}/swap", body)
+}
+
+// The request has to leave the board as it was, tell the screen nothing and mail nobody.
+fn Monday.refuses(self, status: Int, code: Str, request: fn() -> Reply) -> Bool {
+  var screen = Screen(@dana)
+  screen.look()
+  since = checkpoint()
+  is_refused(request(), status, code)
+    and screen.look() == 0
+    and screen.routes == read_monday(@dana)
+    and since.outgoing_calls("MAIL").is_empty()
+}
+
 const bo_to_green: Str = "green 10:15, cy 12:00, +0"
 const bo_to_blue: Str = "blue 10:15, cy 12:00, ed 11:30, +30"
 const bo_for_ed: Str = "blue for ed 10:15, cy 12:15, +5"
@@ -1894,24 +1921,35 @@ test "offers and maybes are sent with the fields that the README lists" {
   })
 }
 
-test "a move that would flag the other crew's customer isn't offered" {
+test "a move that would flag the other crew's customer isn't on offer, but an edit can make it" {
   with_server(() => {
     monday = start_ann_late().monday
     set_travel(monday.dana, "bo's house", "ed's house", 16)
     expect monday.offers(monday.bo) == [bo_to_green, bo_for_ed]
+    expect monday.refuses(409, "not_on_offer", () => monday.take_offer(monday.bo, monday.blue.id))
+
+    expect monday.swap(monday.bo, monday.blue).status() == 200
+    expect monday.board(monday.blue) == "di 09:00, bo 10:15, ed 11:31!"
   })
 }
 
 test "a swap that needs a travel time is a maybe until that's entered" {
   with_server(() => {
-    monday = start_ann_late(unknown: [("ann", "cy"), ("bo", "flo")]).monday
+    BusyMonday { monday, green, .. } = start_ann_late(unknown: [("ann", "cy"), ("bo", "flo")])
     expect monday.offers(monday.bo) == [bo_for_ed]
     expect monday.maybes(monday.bo) == [
       "{bo_to_green}: ann's house to cy's house, flo's house to bo's house",
       "{bo_to_blue}: ann's house to cy's house",
     ]
 
+    refusal = monday.take_offer(monday.bo, green.id)
+    expect is_refused(refusal, 409, "unknown_travel")
+    expect refusal.text_at("from") == "ann's house" and refusal.text_at("to") == "cy's house"
+
+    // Now it's only the other crew that lacks a time.
     set_travel(monday.dana, "ann's house", "cy's house", 15)
+    expect monday.refuses(409, "unknown_travel", () => monday.take_offer(monday.bo, green.id))
+
     set_travel(monday.dana, "flo's house", "bo's house", 46)
     expect monday.offers(monday.bo) == [bo_to_blue, bo_for_ed] and monday.maybes(monday.bo) == []
   })
@@ -1935,6 +1973,7 @@ test "an offer leaves a free crew time to get there" {
       == ["green 10:45, cy 12:00, +0", "blue for ed 10:45, cy 12:15, +5"]
     wait_until("10:31")
     expect monday.offers(monday.bo) == []
+    expect monday.refuses(409, "not_on_offer", () => monday.take_offer(monday.bo, green.id))
   })
 }
 
@@ -1973,18 +2012,113 @@ test "a crew whose jobs were all canceled isn't offered, and a day that's over h
   })
 }
 
-test "the first 20 offers are listed, and ties go by the crew's name" {
+test "the first 20 offers are listed, with ties by the crew's name, and any other can be taken" {
   with_server(() => {
     monday = start_ann_late().monday
     hal = book(monday.dana, monday.red, "hal", at("09:00") + 24h)
 
     // The last is added first, so that the order of their ids doesn't help.
+    var crews = List<Text>()
     for number in reverse 1..26 {
       crew = monday.dana.post("/crews", credentials("c{number.zero_pad(2)}")).text_at("id")
       expect monday.dana.post("/appointments", booking(crew, "hal", at("14:00") + 24h)).status()
         == 201
+      crews.insert(0, crew)
     }
 
     expect monday.offers(hal) == List.filled_by(20, place => "c{(place + 1).zero_pad(2)} 09:00, +0")
+    taken =
+      monday.dana.post("/appointments/{hal}/swap", json.object().put("crew", crews[24]).finish())
+    expect routes_in(taken) == ["", "hal 09:00, hal 14:00"]
+    expect taken.text_at("routes.1.crew") == crews[24]
+  })
+}
+
+fn routes_in(reply: Reply) -> List<Text> {
+  expect reply.status() == 200
+  json.decode<List<RouteView>>(reply.json_at("routes")).map(route => summary(route))
+}
+
+const traded: List<Text> = ["ann 09:40!, ed 11:00, cy 12:15", "di 09:00, bo 10:15"]
+
+test "a trade is one edit, and customers are mailed only of how it ends up" {
+  with_server(() => {
+    BusyMonday { monday, ed, .. } = start_ann_late()
+    var screen = Screen(monday.dana)
+    screen.look()
+    since = checkpoint()
+    expect routes_in(monday.take_offer(monday.bo, monday.blue.id, ed)) == traded
+    expect screen.look() == 1 and screen.shown() == traded + ["flo 09:00"]
+    expect notes_to(since, "bo") == ["10:15"] and notes_to(since, "cy") == ["12:15"]
+    expect since.outgoing_calls("MAIL").size == 2
+
+    expect monday.refuses(
+      409,
+      "not_on_offer",
+      () => monday.take_offer(monday.bo, monday.blue.id, ed),
+    )
+    kill()
+    start([])
+    expect read_monday(monday.dana) == screen.routes
+  })
+}
+
+test "a swap gets the first refusal that applies" {
+  with_server(() => {
+    BusyMonday { monday, green, gold, di, ed, .. } = start_ann_late()
+    Monday { red, blue, ann, bo, cy, .. } = monday
+    body = json.object().put("crew", green.id).finish()
+    expect red.phone.post("/appointments/{bo}/swap", body).status() == 403
+
+    tomorrow = book(monday.dana, blue, "ed", at("11:00") + 24h)
+    cases: List<(Str, Str, Str?, Int, Str)> = [
+      ("nothing", "nobody", di, 404, "not_found"),
+      (bo, blue.id, "nothing", 404, "not_found"),
+      (ann, "nobody", "nothing", 404, "not_found"),
+      (bo, blue.id, di, 409, "already_started"),
+      (bo, "nobody", di, 409, "already_started"),
+      (ann, "nobody", none, 409, "already_started"),
+      (bo, "nobody", none, 400, "unknown_crew"),
+      (bo, "nobody", ed, 400, "unknown_crew"),
+      (bo, gold.id, none, 409, "not_on_offer"),
+      (bo, red.id, none, 409, "not_on_offer"),
+      (bo, red.id, cy, 409, "not_on_offer"),
+      (bo, green.id, ed, 409, "not_on_offer"),
+      (bo, blue.id, bo, 409, "not_on_offer"),
+      (bo, blue.id, tomorrow, 409, "not_on_offer"),
+    ]
+
+    for (id, crew, trade, status, code) in cases {
+      expect monday.refuses(status, code, () => monday.take_offer(id, crew, trade))
+    }
+  })
+}
+
+test "a trade sends a crew afresh only if its next address ends up different" {
+  (house, blues_day) = each(("ed", "di 09:00, bo 10:15"), ("bo", "di 09:00, bo 10:25"))
+  with_server(() => {
+    BusyMonday { monday, di, ed, .. } = start_ann_late()
+    monday.amend(monday.bo, json.object().put("address", "{house}'s house").finish())
+
+    // Blue sets off for Ed's house as it finishes.
+    monday.blue.tap_at("10:00", "finish", di)
+    wait_until("10:10")
+    expect routes_in(monday.take_offer(monday.bo, monday.blue.id, ed))[1] == blues_day
+  })
+}
+
+test "a mark stays with its job in a trade, whichever way that goes" {
+  is_traded_back = each(false, true)
+  with_server(() => {
+    reject_mail_to("bo")
+    BusyMonday { monday, ed, .. } = start_ann_late()
+    set_peer("smtp", :down)
+    (reply, mark): (Reply, Str) = if is_traded_back {
+      (monday.take_offer(ed, monday.red.id, monday.bo), "routes.0.appointments.1.note_rejected")
+    } else {
+      (monday.take_offer(monday.bo, monday.blue.id, ed), "routes.1.appointments.1.note_rejected")
+    }
+
+    expect reply.json_at(mark) == "true" and monday.marked() == ["bo"]
   })
 }

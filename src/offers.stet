@@ -1,16 +1,20 @@
-// The routes by which a dispatcher sees which crews can safely take a job.
+// The routes by which a dispatcher sees which crews can safely take a job, and takes an offer.
+import error
 import format { Flat }
 import json { Json }
-import server/http { Request, Staff }
+import server/http { Request, Response, Staff }
+import server/saved_state { Tx }
 import server/verbs { Verbs }
 import ./calendar
 import ./schedule
 import ./state { CrewDay, DayKey, State, database }
 import ./swaps { Journey, Offer, Outcome, Swap }
+import ./views { RouteView, route_view }
 
 pub fn add_routes(edit router: http.Router<Text>) {
   // On the largest day there are 10,000 swaps to judge.
   router.with(http.Options { cpu: 5s }, group => group.read("GET /appointments/:id/offers", look))
+  router.write("POST /appointments/:id/swap", take_offer)
 }
 
 const max_listed = 20
@@ -25,8 +29,8 @@ fn look(_: Staff<Text>, request: Request, id: Str) -> Offers {
 
 fn offers_for(state: State, id: Str, now: Moment) -> Offers {
   key = schedule.key_of(state, id)
+  check_waiting(state, id)
   first = state.days.get(key) else panic("the job is on this day")
-  check_waiting(first, id)
 
   var offers = List<Outcome>(), maybes = List<Outcome>()
   for other_key in others_by_name(state, key) {
@@ -45,12 +49,6 @@ fn offers_for(state: State, id: Str, now: Moment) -> Offers {
   Offers {
     offers: offers.map(outcome => outcome.offer),
     maybes: maybes.map(outcome => Maybe { offer: Flat(outcome.offer), missing: outcome.missing }),
-  }
-}
-
-fn check_waiting(day: CrewDay, id: Str) {
-  if day.route.stops.any(stop => stop.appointment.id == id and stop.progress is not :waiting) {
-    fail schedule.refused(:already_started)
   }
 }
 
@@ -79,4 +77,51 @@ fn keep_if_best(edit best: List<Outcome>, take outcome: Outcome) {
 
 fn rank(offer: Offer) -> (Bool, Int, Moment) {
   (offer.trade is not none, offer.delay_minutes, offer.projected_start)
+}
+
+// The first crew's, and then the other's.
+data Swapped is Json { routes: List<RouteView> }
+
+fn take_offer(dispatcher: Staff<Text>, request: Request, id: Str, swap: Swap) -> Response {
+  database.write(request, dispatcher, (state, tx) => {
+    http.json_of(200, make_swap(edit state, edit tx, id, swap))
+  })
+}
+
+fn make_swap(edit state: State, edit tx: Tx, id: Str, swap: Swap) -> Swapped {
+  // A job that doesn't exist is refused before one that has begun.
+  key = schedule.key_of(state, id)
+  if swap.trade is some(back) { check_waiting(state, back) }
+  check_waiting(state, id)
+  error.check(state.crews.has(swap.crew), "there's no such crew", code: "unknown_crew")
+
+  other_key: DayKey = (key.0, swap.crew)
+  if other_key == key { fail not_on_offer() }
+  first = state.days.get(key) else panic("the job is on this day")
+  other = state.days.get(other_key) else fail not_on_offer()
+  outcome = swaps.judge(state.travel, first, other, id, swap, calendar.minute_of(tx.now))
+    else fail not_on_offer()
+
+  // Each route is saved once, as it ends up, so nobody is mailed or sent anywhere in between. A
+  // maybe is refused here, at its first missing pair.
+  first_saved = schedule.save(edit state, edit tx, key, outcome.first.route)
+  other_saved = schedule.save(edit state, edit tx, other_key, outcome.other.route)
+  Swapped {
+    routes: [
+      route_view(key, first_saved, state.estimates),
+      route_view(other_key, other_saved, state.estimates),
+    ],
+  }
+}
+
+// Fails unless there's such a job, and it hasn't begun.
+fn check_waiting(state: State, id: Str) {
+  (_, day) = error.found(state.days.find(it => it.appointment, id))
+  if day.route.stops.any(stop => stop.appointment.id == id and stop.progress is not :waiting) {
+    fail schedule.refused(:already_started)
+  }
+}
+
+fn not_on_offer() -> error.Error {
+  error.conflict("that isn't a safe move or trade", code: "not_on_offer")
 }

@@ -24,7 +24,8 @@ pub Offer is Json { writes_null = true }
 pub data Journey is Json { from: Text, to: Text }
 
 // A swap that's safe if the `missing` journeys, which have no travel time yet, take none.
-pub data Outcome { offer: Offer, missing: List<Journey> }
+// `first` and `other` are the crews' days as it would leave them.
+pub data Outcome { offer: Offer, missing: List<Journey>, first: CrewDay, other: CrewDay }
 
 // Works out the swap of the job `id` from `first` to `other` at the minute `now`. Returns none if
 // it isn't safe.
@@ -67,7 +68,7 @@ pub fn judge(
     delay_minutes: delay / 1m,
   }
 
-  Outcome { offer, missing }
+  Outcome { offer, missing, first: first_after, other: other_after }
 }
 
 // Both jobs come off their routes before either is added, so two full routes can trade.
