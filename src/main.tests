@@ -2122,3 +2122,63 @@ test "a mark stays with its job in a trade, whichever way that goes" {
     expect reply.json_at(mark) == "true" and monday.marked() == ["bo"]
   })
 }
+
+fn Monday.red_and_blue(self) -> List<Text> { [@board(@red), @board(@blue)] }
+
+test "whatever fails, a trade moves both jobs or neither, and its customers hear of it" {
+  set_time_limit(5m)
+  with_server(() => {
+    BusyMonday { monday, ed, .. } = start_ann_late()
+    since = checkpoint()
+    taken = simulate(() => {
+      reply = monday.take_offer(monday.bo, monday.blue.id, ed)
+      wait(1s)  // The notes are sent in this time.
+      reply
+    })
+
+    // A request whose connection is cut may still be saved, so this reads both routes at once.
+    wait(5s)
+    routes = read_monday(monday.dana)
+    customers = routes.map(route => route.appointments.map(stop => stop.customer).join(" "))
+    if customers == ["ann ed cy", "di bo", "flo"] {
+      expect becomes_true(10m, () => notes_to(since, "bo").last() == "10:15")
+      expect becomes_true(10m, () => notes_to(since, "cy").last() == "12:15")
+    } else {
+      expect customers == ["ann bo cy", "di ed", "flo"] and taken.end is not :status(200)
+      expect since.outgoing_calls("MAIL").is_empty()
+    }
+
+    expect notes_to(since, "ed") == []
+  })
+}
+
+test "of two offers that are safe only by themselves, one is taken" {
+  with_server(() => {
+    BusyMonday { monday, green, ed, .. } = start_ann_late()
+    monday.amend(ed, new_times(at("10:30")))
+    (first, second) = simulate(only: [], () => {
+      tasks.all(() => monday.take_offer(monday.bo, green.id), () => monday.take_offer(ed, green.id))
+    })
+
+    outcome = (first.status(), second.status(), monday.board(green))
+    expect outcome == (200, 409, "flo 09:00, bo 10:15")
+      or outcome == (409, 200, "flo 09:00, ed 10:30")
+  })
+}
+
+test "if a job is traded as its crew starts it, only one of those happens" {
+  with_server(() => {
+    BusyMonday { monday, di, ed, .. } = start_ann_late()
+    monday.blue.tap_at("09:41", "finish", di)
+    (started, taken) = simulate(only: [], () => {
+      tasks.all(
+        () => monday.blue.tap("start", ed),
+        () => monday.take_offer(monday.bo, monday.blue.id, ed),
+      )
+    })
+
+    outcome = (started.status(), taken.status(), monday.red_and_blue())
+    expect outcome == (404, 200, traded)
+      or outcome == (200, 409, ["ann 09:40!, bo 10:55!, cy 12:10", "di 09:00, ed 11:00"])
+  })
+}
