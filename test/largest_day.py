@@ -54,11 +54,11 @@ def log_in(name):
     return call("POST", "/login", "", {"name": name, "password": PASSWORD})["token"]
 
 
-def set_travel(minutes):
-    call("PUT", "/travel", dana, {"from": HOUSES[0], "to": HOUSES[1], "minutes": minutes}, 204)
+def set_travel(minutes, houses=HOUSES):
+    call("PUT", "/travel", dana, {"from": houses[0], "to": houses[1], "minutes": minutes}, 204)
 
 
-def book(crew, number, status=201):
+def book(crew, number, status=201, **changes):
     planned = (NOW + timedelta(hours=1, minutes=10 * number)).isoformat()
     booking = {
         "crew": crew,
@@ -69,7 +69,21 @@ def book(crew, number, status=201):
         "duration_minutes": 5,
         "window": {"opens": planned, "closes": planned},
     }
-    return call("POST", "/appointments", dana, booking, status)
+    return call("POST", "/appointments", dana, {**booking, **changes}, status)
+
+
+def plan_flexible_day(crew, street):
+    """Books a full route for tomorrow, with a house for each job and windows that any swap fits."""
+    houses = [f"{street}-{number}".rjust(300, "a") for number in range(STOPS)]
+    opens = NOW + timedelta(hours=15)
+    window = {"opens": opens.isoformat(), "closes": (opens + timedelta(hours=12)).isoformat()}
+    for pair in zip(houses, houses[1:]):
+        set_travel(5, pair)
+    starts = [(opens + timedelta(minutes=number)).isoformat() for number in range(STOPS)]
+    return [
+        book(crew, number, address=houses[number], planned_start=starts[number], window=window)["id"]
+        for number in range(STOPS)
+    ]
 
 
 def add_crew(number, status=201):
@@ -135,6 +149,21 @@ try:
     while open("server.log").read().count("Your cleaning is now expected") < CREWS * (STOPS - 1):
         assert time.monotonic() < deadline, "some notes weren't sent"
         time.sleep(0.5)
+
+    # Each of the 9,950 trades is safe or a maybe, so none is dropped early. Only the last crew shares
+    # the first one's street, so only it has the travel times for one.
+    streets = [number % (CREWS - 1) for number in range(CREWS)]
+    with ThreadPoolExecutor(8) as pool:
+        ids = timed("tomorrow", lambda: list(pool.map(plan_flexible_day, crews, streets)))
+    job = f"/appointments/{ids[0][25]}"
+    listed = timed("offers", lambda: call("GET", f"{job}/offers", dana))
+    assert (listed["offers"][0]["crew"], listed["offers"][0]["trade"]) == (crews[-1], ids[-1][25])
+    assert len(listed["maybes"]) == 20
+
+    trade = {"crew": crews[-1], "trade": ids[-1][25]}
+    routes = timed("trade", lambda: call("POST", f"{job}/swap", dana, trade))["routes"]
+    assert [route["appointments"][25]["id"] for route in routes] == [ids[-1][25], ids[0][25]]
+    assert routes[1]["appointments"][25]["projected_start"] == listed["offers"][0]["projected_start"]
 
     server.terminate()
     assert server.wait(30) == 0
