@@ -6,9 +6,10 @@ import server/http { Request, Response, Staff }
 import server/saved_state { Tx }
 import server/verbs { Verbs }
 import ./calendar
+import ./invariants { ids_are_unique }
 import ./schedule
 import ./state { CrewDay, DayKey, State, database }
-import ./swaps { Journey, Offer, Outcome, Swap }
+import ./swaps { Journey, Offer, Outcome, Swap, foretells, harms_nobody, is_exchange }
 import ./views { RouteView, route_view }
 
 pub fn add_routes(edit router: http.Router<Text>) {
@@ -28,14 +29,22 @@ fn look(_: Staff<Text>, request: Request, id: Str) -> Offers {
 }
 
 fn offers_for(state: State, id: Str, now: Moment) -> Offers {
+  claim if succeeds {
+    every offer in result.offers { is_on_offer(state, id, offer, now) }
+  }
+
   key = schedule.key_of(state, id)
   check_waiting(state, id)
   first = state.days.get(key) else panic("the job is on this day")
 
   var offers = List<Outcome>(), maybes = List<Outcome>()
   for other_key in others_by_name(state, key) {
+    invariant every kept in offers { is_on_offer(state, id, kept.offer, now) }
+
     other = state.days.get(other_key) else panic("its key was just found")
     for trade in trades_with(other) {
+      invariant every kept in offers { is_on_offer(state, id, kept.offer, now) }
+
       swap = Swap { crew: other_key.1, trade }
       outcome = swaps.judge(state.travel, first, other, id, swap, now) else continue
       if outcome.missing.is_empty() {
@@ -54,6 +63,8 @@ fn offers_for(state: State, id: Str, now: Moment) -> Offers {
 
 // The other crews' days on the same date, in order of the crew's name.
 fn others_by_name(state: State, key: DayKey) -> List<DayKey> {
+  claim every other in result { other.0 == key.0 and other != key }
+
   others = state.days.all().under(key.0).keys().filter(other => other != key)
   others.sorted_by(((_, crew)) => state.crews.get(crew)?.name else panic("no crew is removed"))
 }
@@ -70,6 +81,10 @@ fn trades_with(day: CrewDay) -> List<Text?> {
 
 // Keeps the best few in order. Ties stay as they came: by the crew's name, and then by its route.
 fn keep_if_best(edit best: List<Outcome>, take outcome: Outcome) {
+  claim every kept in best {
+    kept.offer == (old outcome).offer or any was in old best { was.offer == kept.offer }
+  }
+
   at = best.find_where(kept => rank(outcome.offer) < rank(kept.offer)) else best.size
   best.insert(at, outcome)
   best.truncate(max_listed)
@@ -89,6 +104,24 @@ fn take_offer(dispatcher: Staff<Text>, request: Request, id: Str, swap: Swap) ->
 }
 
 fn make_swap(edit state: State, edit tx: Tx, id: Str, swap: Swap) -> Swapped {
+  spec now = (old tx).now.round_down(1m)
+
+  // The two jobs change places, and nobody is the worse for it.
+  claim if succeeds and ids_are_unique(old state) {
+    any key: DayKey { is_safe_swap(old state, state, key, id, swap, now) }
+  }
+
+  // The starts are the ones that looking showed.
+  claim every offer: Offer {
+    if succeeds
+        and ids_are_unique(old state)
+        and is_on_offer(old state, id, offer, now)
+        and offer.crew == swap.crew
+        and offer.trade == swap.trade {
+      any key: DayKey { is_as_offered(old state, state, key, id, offer, now) }
+    }
+  }
+
   // A job that doesn't exist is refused before one that has begun.
   key = schedule.key_of(state, id)
   if swap.trade is some(back) { check_waiting(state, back) }
@@ -101,11 +134,14 @@ fn make_swap(edit state: State, edit tx: Tx, id: Str, swap: Swap) -> Swapped {
   other = state.days.get(other_key) else fail not_on_offer()
   outcome = swaps.judge(state.travel, first, other, id, swap, calendar.minute_of(tx.now))
     else fail not_on_offer()
+  spec judged = outcome
 
   // Each route is saved once, as it ends up, so nobody is mailed or sent anywhere in between. A
   // maybe is refused here, at its first missing pair.
   first_saved = schedule.save(edit state, edit tx, key, outcome.first.route)
   other_saved = schedule.save(edit state, edit tx, other_key, outcome.other.route)
+  proof swaps.is_saved_as_judged(state.travel, first, judged.first, first_saved, now)
+  proof swaps.is_saved_as_judged(state.travel, other, judged.other, other_saved, now)
   Swapped {
     routes: [
       route_view(key, first_saved, state.estimates),
@@ -124,4 +160,58 @@ fn check_waiting(state: State, id: Str) {
 
 fn not_on_offer() -> error.Error {
   error.conflict("that isn't a safe move or trade", code: "not_on_offer")
+}
+
+// It's what `judge` makes of that swap, and it needs no travel time that's missing.
+spec fn is_on_offer(state: State, id: Str, offer: Offer, now: Moment) -> Bool {
+  swap = Swap { crew: offer.crew, trade: offer.trade }
+  any key: DayKey {
+    key.1 != offer.crew
+      and state.days.row(key) is some(first)
+      and first.route.has(id)
+      and state.days.row((key.0, offer.crew)) is some(other)
+      and swaps.judge(state.travel, first, other, id, swap, now) is some(outcome)
+      and outcome.offer == offer
+      and outcome.missing.is_empty()
+  }
+}
+
+// The job was on the day at `key`. Only that day and the other crew's have changed.
+spec fn is_safe_swap(
+  before: State,
+  after: State,
+  key: DayKey,
+  id: Str,
+  swap: Swap,
+  now: Moment,
+) -> Bool {
+  other_key: DayKey = (key.0, swap.crew)
+  before.days.row(key) is some(first)
+    and before.days.row(other_key) is some(other)
+    and after.days.row(key) is some(first_after)
+    and after.days.row(other_key) is some(other_after)
+    and other.route.stops.size > 0
+    and is_exchange(first.route, other.route, first_after.route, other_after.route, id, swap.trade)
+    and harms_nobody(first, other, first_after, now)
+    and harms_nobody(first, other, other_after, now)
+    and every rest: DayKey {
+      rest == key or rest == other_key or after.days.row(rest) == before.days.row(rest)
+    }
+}
+
+spec fn is_as_offered(
+  before: State,
+  after: State,
+  key: DayKey,
+  id: Str,
+  offer: Offer,
+  now: Moment,
+) -> Bool {
+  other_key: DayKey = (key.0, offer.crew)
+  before.days.row(key) is some(first)
+    and first.route.has(id)
+    and before.days.row(other_key) is some(other)
+    and after.days.row(key) is some(first_after)
+    and after.days.row(other_key) is some(other_after)
+    and foretells(offer, id, first, other, first_after, other_after, now)
 }

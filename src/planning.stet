@@ -10,7 +10,8 @@ import ./appointment { Address, Appointment, Email, JobMinutes, Name, TravelMinu
 import ./calendar
 import ./estimates { are_up_to_date }
 import ./invariants {
-  are_apart, estimates_are_current, ids_are_unique, is_fair_save, travel_is_current,
+  are_apart, estimates_are_current, has_job, has_same_taps, ids_are_unique, is_fair_save,
+  travel_is_current,
 }
 import ./projection { Stop }
 import ./route { Route }
@@ -327,18 +328,4 @@ spec fn has_same_jobs(before: State, after: State, key: DayKey) -> Bool {
   was = before.days.row(key)?.route.stops else []
   now = after.days.row(key)?.route.stops else []
   now.size == was.size and every at in 0..was.size { now[at].appointment == was[at].appointment }
-}
-
-spec fn has_job(stops: [Stop], job: Appointment) -> Bool {
-  any stop in stops { stop.appointment == job }
-}
-
-// The same jobs have begun in both, with the same taps.
-spec fn has_same_taps(stops: [Stop], others: [Stop]) -> Bool {
-  (every at in 0..stops.size {
-    stops[at].progress is :waiting or (at < others.size and others[at] == stops[at])
-  })
-    and every at in 0..others.size {
-      others[at].progress is :waiting or (at < stops.size and others[at] == stops[at])
-    }
 }

@@ -165,7 +165,7 @@ pub fn refused(refusal: Refusal) -> error.Error {
 }
 
 // Only the travel to a job that's waiting may differ.
-spec fn same_but_for_travel(before: [Stop], after: [Stop]) -> Bool {
+pub spec fn same_but_for_travel(before: [Stop], after: [Stop]) -> Bool {
   after.size == before.size and every at in 0..before.size {
     after[at].appointment == before[at].appointment
       and after[at].progress == before[at].progress
