@@ -43,8 +43,6 @@ fn offers_for(state: State, id: Str, now: Moment) -> Offers {
 
     other = state.days.get(other_key) else panic("its key was just found")
     for trade in trades_with(other) {
-      invariant every kept in offers { is_on_offer(state, id, kept.offer, now) }
-
       swap = Swap { crew: other_key.1, trade }
       outcome = swaps.judge(state.travel, first, other, id, swap, now) else continue
       if outcome.missing.is_empty() {

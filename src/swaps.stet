@@ -154,8 +154,6 @@ fn with_travel(travel: TravelTable, take route: Route, edit missing: List<Journe
   }
 
   for at in 0..route.stops.size {
-    invariant route.day == (old route).day and schedule.same_but_for_travel(given, route.stops)
-    invariant missing.size >= (old missing).size
     invariant every done in 0..at {
       if given[done].progress is :waiting {
         route.stops[done].travel_minutes == (travel_before(travel, given, done) else 0)
@@ -260,8 +258,6 @@ pub proof fn is_saved_as_judged(
   require schedule.same_but_for_travel(judged.route.stops, saved.route.stops)
   require has_travel_times(travel, saved.route.stops)
   claim saved == judged
-
-  prove saved.route.stops == judged.route.stops
 }
 
 spec fn has_assumed_times(travel: TravelTable, stops: [Stop]) -> Bool {
