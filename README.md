@@ -3,7 +3,8 @@
 An HTTP service for a cleaning company's dispatcher. Crews tap as they start and finish each job.
 When one runs late, the rest of that crew's day moves back, any appointment that would miss its
 window is flagged, the dispatcher's screen is told at once, and customers are mailed a new
-estimate. NOTES.md has the finer rules.
+estimate. The dispatcher can see which crews could safely take a job, or trade one for it. NOTES.md
+has the finer rules.
 
 A crew that's between jobs and is given a new address to go to gets its travel time from the minute
 of that change. The service can't know where a crew is, so travel is counted from the last finished
@@ -43,8 +44,10 @@ crew's `id`.
 | | `PUT /crews/:id/password` | Sets `{password}`, and signs the crew out |
 | | `PUT /travel` | Sets `{from, to, minutes}` between two addresses |
 | | `POST /appointments` | Books an appointment, and returns its `id` and `route` |
-| | `PATCH /appointments/:id` | Changes any field of a booking. A new `crew` swaps it |
+| | `PATCH /appointments/:id` | Changes any field of a booking. A new `crew` swaps it, safe or not |
 | | `DELETE /appointments/:id` | Cancels it |
+| | `GET /appointments/:id/offers` | Returns a waiting appointment's `offers` and `maybes` |
+| | `POST /appointments/:id/swap` | Takes the safe move or trade `{crew, trade}`, and returns both `routes` |
 | | `GET /days/:date` | Returns that day's `routes` |
 | | `GET /days/:date/events` | Streams a `changed` event at once and after each change, when the screen reads the day again |
 | Crew | `GET /my/days/:date` | Returns its own route |
@@ -56,7 +59,37 @@ A route is `{date, crew, appointments}`. Each appointment has its `id`, what was
 customer's note, so that they need a phone call. A refusal is `{error, message}`, and an
 `unknown_travel` also has the `from` and `to` that need a time.
 
+## Offers
+A *move* gives a waiting appointment to another crew. A *trade* also brings back one of that crew's
+waiting appointments on the same date. Only the crews change. Either is *safe* if, at this minute,
+the appointment ends up unflagged, every other one ends up unflagged or no later than it is, no
+route ends up with over 50, and the other crew already has an appointment on that date.
+
+| An offer's field | Meaning |
+|-|-|
+| `crew` | The other crew's id |
+| `trade` | The id of the appointment that comes back, or null |
+| `projected_start` | When this appointment would start |
+| `shifts` | `{id, projected_start}` for every other appointment whose start would change, along the first crew's new route and then the other's |
+| `delay_minutes` | The total by which those would start later. One that comes earlier counts 0 |
+
+A *maybe* needs travel times that nobody has entered, and would be safe if they were 0. It also has
+`missing`, with each such pair as `{from, to}`, in the order that they'd be traveled. Each list has
+its first 20. Moves come before trades, and then they go by `delay_minutes`, `projected_start`, the
+crew's name in byte order, and the traded job's place on its route.
+
+Looking changes nothing. Taking one judges it afresh, and accepts any that's safe, even if it wasn't
+listed. For a move, `trade` is null or left out. The reply has the first crew's route and then the
+other's. A refusal changes nothing, and is the first of these that applies:
+1. 404 if either appointment doesn't exist.
+2. 409 `already_started` if either has begun.
+3. 400 `unknown_crew`.
+4. 409 `unknown_travel` for a maybe, with its first missing pair.
+5. 409 `not_on_offer` for anything else that isn't safe.
+
 ## Limits
+- A crew with no appointments on a date is never offered a job on it, since it may be off work. One
+  finished job is enough. To give such a crew a job, edit the appointment's `crew`.
 - Bookings don't follow a change of `TIME_ZONE`. The server refuses to start if a saved day that has
   appointments would begin or end at another moment, unless that day is over in both zones. It names
   the earliest such date, changes no booking and sends no mail. To change the zone, start in the old
@@ -115,6 +148,19 @@ and a canceled one is on none. That it's on the right date, and that an edit's f
 are only tested. A change to a travel time leaves every route with just the appointments that it
 had, as they were booked and in the same order.
 
+**Offers.** These rely on the check below that no appointment is on two routes.
+- Whoever is flagged after an offer is taken was already flagged at that minute, and starts no later
+  than they did.
+- Taking one moves the job to the named crew, which already had an appointment that day, and brings
+  any trade back. Every other job stays with its crew, each is as it was booked, and no third route
+  changes.
+- If a listed offer is taken in the same minute, with no other change, the job is unflagged, it and
+  each shift start when the offer said, and every other job on the two routes keeps its start.
+
+That every safe swap is listed and accepted, the lists' order and length, `delay_minutes`, the order
+of the shifts and that each is a real change, the maybes and the reply are only tested, against a
+slow model. That looking goes by the present minute is only tested too.
+
 **What's shown.** The board has every saved route of its date and no other, and each field is what
 was saved or the projection of that. A crew's own day is its own route and nothing else, and a tap's
 search for another crew's job fails just as if there were no such job. That each handler passes the
@@ -146,6 +192,7 @@ routes, and no crew is in the middle of jobs on two days.
 
 ## What's only tested
 Besides what's named above: the stream, the refusals, who may call each route, local dates, and
-what survives a crash, a shutdown or a relay's outage. The tests include generated days, taps and
-swaps at the same time, the largest day on the built server, and a comparison of all that a crew is
-sent when another crew does and doesn't have a job.
+what survives a crash, a shutdown or a relay's outage, including that a trade moves both jobs or
+neither. The tests include generated days, taps, swaps and trades at the same time, the largest day
+on the built server, and a comparison of all that a crew is sent when another crew does and doesn't
+have a job.
