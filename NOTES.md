@@ -1,7 +1,12 @@
 # Notes
 
 ## Open questions about the spec
-None.
+- What if the dispatcher changed a crew's next address after the `at` that it later gives? The ticket
+  has the later jobs come forward as after any finish, but the crew can't have set off for an
+  address before it had it. Rule 8 is kept, so that journey counts from the change.
+- What if the server's clock has been set back to before a job's `started_at`? A finish without `at`
+  can't then be saved at the present minute and also keep rule 15. The rule is kept, so the finish
+  is refused as `bad_finish_time` until the clock has caught up.
 
 ## Rules that must always hold
 1. A crew's route for a day never has it in two places: the appointments don't overlap, and each
@@ -23,10 +28,14 @@ None.
 13. Looking at offers changes nothing, and an offer that's taken in the same minute, with no other
     change, gives exactly the starts that it showed.
 14. A trade moves both jobs or neither, even in a crash.
+15. A job is never saved as finishing before it was started, or in the future.
+16. Once a finish is saved, its time never changes.
+17. A finish without `at` gives the same board and the same mail as one whose `at` is the present
+    minute: the crew sets off for its next address at that minute.
 
 ## Other rules
-- Times are whole minutes. A tap counts as the minute that it's in, and a booking with seconds is
-  refused.
+- Times are whole minutes. A tap counts as the minute that it's in, and so does a finish's `at`. A
+  booking with seconds is refused.
 - A planned start has to be inside its window, and the window and the planned job inside one local
   day. A new or changed window can't have closed already.
 - A day that's over keeps its midnights after a change of time zone. An edit of one of its jobs goes
@@ -43,6 +52,9 @@ None.
   then leaves it a different address to go to next, or one where it had none. While that job is
   waiting, it starts no earlier than that change's minute plus its travel time. Once the crew taps
   start, the time of the sending no longer counts.
+- A crew that finishes with `at` has been between jobs since then. So a change of its next address
+  after `at` has sent it, even though the job was still shown as in progress. That isn't known of a
+  change that an older release saved during the job, so then the journey counts from `at`.
 - The clock, a restart and a change that leaves the next address alone don't begin the journey
   again, even if another job is now next at that address. A changed travel time counts from the same
   minute. A route that was saved with no time of sending keeps its times until its crew is sent.
@@ -58,6 +70,8 @@ None.
 - Taking an offer is one edit. Customers are mailed only of how both routes end up, and
   `note_rejected` stays with its appointment.
 - A repeated tap keeps the first one's time, moves nothing and mails nobody.
+- A finish's body is read only if the job is in progress, so a repeat, a 404 or a `not_started` is
+  answered as such even if the body is malformed. Fields other than `at` are ignored.
 - A crew can't start a job before that job's day, or while it has one in progress on another day.
 - The clock's last push of a day is at midnight, or at the next start if the server was down then.
   No note is sent for a day that's over, though a new tap or an edit still moves it.
