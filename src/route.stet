@@ -49,10 +49,10 @@ pub fn Route.appointments(self) -> List<Appointment> { @stops.map(stop => stop.a
 
 pub fn Route.is_mid_job(self) -> Bool { @stops.any(stop => stop.progress is :started(_)) }
 
-// Where the crew goes next, if it's between jobs: it has finished one, and has none in progress.
+// Where the crew goes from the last job that it began, whether or not that's finished.
 pub fn Route.next_address(self) -> Address? {
-  at = try @stops.find_where(stop => stop.progress is not :finished(_, _))
-  if at > 0 and @stops[at].progress is :waiting { @stops[at].appointment.address } else { none }
+  at = try @stops.find_where(stop => stop.progress is :waiting)
+  if at > 0 { @stops[at].appointment.address } else { none }
 }
 
 pub spec fn Route.has(self, id: Str) -> Bool {

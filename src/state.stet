@@ -19,7 +19,8 @@ pub data CrewDay {
   route: Route,
   as_of: Moment,  // the minute that the route is projected from
   // The minute at which the route's `next_address` became what it is. It's none if there's no such
-  // address, or if an older release saved it.
+  // address, or if an older release saved it. It's kept during a job too, since the crew may turn
+  // out to have finished before then.
   sent_at: Moment? = none,
 }
 
@@ -38,24 +39,32 @@ pub fn CrewDay.following(before: CrewDay?, take route: Route, now: Moment) -> Cr
 
   claim keeps_journey(before, result)
 
-  sent_at: Moment? = match route.next_address() {
+  var sent_at: Moment? = match route.next_address() {
     none => none
     some(address) if before is some(day) and day.route.next_address() == address => day.sent_at
     some(_) => now
   }
 
+  // Only a crew that's already on its way keeps a minute that the clock has been set back past.
+  is_at_work = route.is_mid_job() or (before is some(day) and day.route.is_mid_job())
+  if is_at_work and sent_at is some(sent) and sent > now { sent_at = now }
+
   CrewDay { route, as_of: now, sent_at }
 }
 
 // A crew that's given a new address is sent at that minute, and a journey that's under way is
-// neither forgotten nor begun again.
+// neither forgotten nor begun again. During a job, that minute is never left in the future.
 pub spec fn keeps_journey(before: CrewDay?, after: CrewDay) -> Bool {
   stops = after.route.stops
   (after.sent_at is none or any at in 0..stops.size { is_next(stops, at) })
     and every at in 0..stops.size {
       if is_next(stops, at) {
         if was_bound_for(before, stops[at].appointment.address) {
-          before is some(day) and after.sent_at == day.sent_at
+          before is some(day) and match day.sent_at {
+            some(sent) if day.route.is_mid_job() or after.route.is_mid_job() =>
+              after.sent_at == min(sent, after.as_of)
+            else => after.sent_at == day.sent_at
+          }
         } else {
           after.sent_at == after.as_of
         }
@@ -63,11 +72,11 @@ pub spec fn keeps_journey(before: CrewDay?, after: CrewDay) -> Bool {
     }
 }
 
-// Whether the crew is between jobs, with this stop to go to.
+// Whether the crew has begun its day, and has this stop to go to next.
 spec fn is_next(stops: [Stop], at: Size) -> Bool {
   0 < at < stops.size
     and stops[at].progress is :waiting
-    and every earlier in 0..at { stops[earlier].progress is :finished(_, _) }
+    and every earlier in 0..at { stops[earlier].progress is not :waiting }
 }
 
 spec fn was_bound_for(before: CrewDay?, address: Str) -> Bool {
