@@ -6,7 +6,7 @@ import ./route { keeps_begun_jobs }
 import ./state { DayKey, State, has_travel_times, keeps_journey }
 
 // A day is never removed. If it changes, it's projected from the present minute, its crew's journey
-// and the jobs that have begun are kept, any new tap has that minute, and the screen is told.
+// and the jobs that have begun are kept, any new tap has a fair time, and the screen is told.
 pub spec fn is_fair_save(before: State, after: State, key: DayKey, now: Moment) -> Bool {
   was = before.days.row(key)
   day = after.days.row(key) else return was is none
@@ -14,18 +14,19 @@ pub spec fn is_fair_save(before: State, after: State, key: DayKey, now: Moment) 
     or (day.as_of == now.round_down(1m)
       and keeps_journey(was, day)
       and keeps_begun_jobs(was?.route.stops else [], day.route.stops)
-      and has_new_taps_at(day.as_of, was?.route.stops else [], day.route.stops)
+      and has_fair_taps(day.as_of, was?.route.stops else [], day.route.stops)
       and after.revision(key.0) > before.revision(key.0))
 }
 
-spec fn has_new_taps_at(minute: Moment, before: [Stop], after: [Stop]) -> Bool {
+// A new start has the present minute, and a new finish is from the job's start to that minute.
+spec fn has_fair_taps(minute: Moment, before: [Stop], after: [Stop]) -> Bool {
   every at in 0..after.size {
     was = before.get(at)?.progress else :waiting
     match after[at].progress {
       :waiting => true
       :started(started) => was is not :waiting or started == minute
       :finished(_, finished) =>
-        was is :finished(_, _) or (was is :started(_) and finished == minute)
+        was is :finished(_, _) or (was is :started(started) and started <= finished <= minute)
     }
   }
 }

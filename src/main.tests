@@ -2182,3 +2182,180 @@ test "if a job is traded as its crew starts it, only one of those happens" {
       or outcome == (200, 409, ["ann 09:40!, bo 10:55!, cy 12:10", "di 09:00, ed 11:00"])
   })
 }
+
+// Red started at Ann's at 09:00, and has tapped nothing since. Bo and Cy follow with no time to
+// spare, and every house is 15 minutes from every other.
+fn forget_finish_until(clock: Str) -> Monday {
+  move_clock(-1h)
+  dana = log_in("dana")
+  (red, blue) = (add_crew(dana, "red"), add_crew(dana, "blue"))
+  for (from, to) in [("ann", "bo"), ("bo", "cy"), ("ann", "cy")] {
+    set_travel(dana, "{from}'s house", "{to}'s house", 15)
+  }
+
+  ann = book(dana, red, "ann", at("09:00"))
+  bo = book(dana, red, "bo", at("10:15"))
+  cy = book(dana, red, "cy", at("11:30"))
+  red.tap_at("09:00", "start", ann)
+  wait_until(clock)
+  Monday { dana, red, blue, ann, bo, cy }
+}
+
+fn TestCrew.finish_with(self, id: Str, body: Str) -> Reply {
+  @phone.post("/appointments/{id}/finish", body)
+}
+
+fn TestCrew.finish_as_of(self, id: Str, finished: Moment) -> Reply {
+  @finish_with(id, json.object().put("at", finished).finish())
+}
+
+fn route_in(reply: Reply) -> RouteView {
+  expect reply.status() == 200
+  json.decode<RouteView>(reply.body)
+}
+
+test "a crew that says when it finished isn't counted as making its journey again" {
+  with_server(() => {
+    monday = forget_finish_until("10:20")
+    var screen = Screen(monday.dana)
+    screen.look()
+    expect screen.shown() == ["ann 09:00, bo 10:35, cy 11:50"]
+
+    since = checkpoint()
+    route = route_in(monday.red.finish_as_of(monday.ann, at("10:00")))
+    expect summary(route) == "ann 09:00, bo 10:20, cy 11:35"
+    expect route.appointments[0].finished_at == at("10:00")
+    expect route.appointments[0].projected_finish == at("10:00")
+    expect screen.look() == 1 and screen.routes == [route]
+    expect notes_to(since, "bo") == ["10:20"] and notes_to(since, "cy") == ["11:35"]
+
+    kill()
+    start([])
+    expect read_monday(monday.dana) == [route]
+    expect summary(route_in(monday.red.tap("start", monday.bo))) == summary(route)
+    wait(5s)
+    expect since.outgoing_calls("MAIL").size == 2
+  })
+}
+
+test "an earlier finish takes away just the flags that it makes needless" {
+  (finished, shown) = each(
+    ("10:00", "ann 09:00, bo 10:40, cy 11:55"),
+    ("10:30", "ann 09:00, bo 10:45, cy 12:00"),
+    ("10:31", "ann 09:00, bo 10:46!, cy 12:01!"),
+  )
+  with_server(() => {
+    monday = forget_finish_until("10:40")
+    expect monday.board(monday.red) == "ann 09:00, bo 10:55!, cy 12:10!"
+    expect monday.red.finish_as_of(monday.ann, at(finished)).status() == 200
+    expect monday.board(monday.red) == shown
+  })
+}
+
+test "a finish counts as the minute that its time is in, or else as the present one" {
+  unmoved = "ann 09:00, bo 10:35, cy 11:50"
+  (body, finished, shown): (Str, Str, Str) = each(
+    ("", "10:20", unmoved),
+    (`{}`, "10:20", unmoved),
+    (`{"at":null}`, "10:20", unmoved),
+    (`{"phone":"red's"}`, "10:20", unmoved),
+    (`{"at":"2027-03-01T10:20:59Z"}`, "10:20", unmoved),
+    (`{"at":"2027-03-01T10:09:59Z"}`, "10:09", "ann 09:00, bo 10:24, cy 11:39"),
+    (`{"at":"2027-03-01T11:09:59.999+01:00"}`, "10:09", "ann 09:00, bo 10:24, cy 11:39"),
+  )
+  with_server(() => {
+    monday = forget_finish_until("10:20")
+    since = checkpoint()
+    route = route_in(monday.red.finish_with(monday.ann, body))
+    expect route.appointments[0].finished_at == at(finished) and summary(route) == shown
+    expect notes_to(since, "bo") == [shown[14..19]] and notes_to(since, "cy") == [shown[24..]]
+  })
+}
+
+test "a finish before the start or in the future is refused, and changes nothing" {
+  with_server(() => {
+    monday = forget_finish_until("10:20")
+    Monday { red, ann, .. } = monday
+    for finished in [
+      at("10:21"),
+      at("08:59"),
+      at("09:00") - 1ms,
+      moment("0001-01-01T00:00:01Z"),
+      moment("9999-12-31T23:59:59Z"),
+    ] {
+      expect monday.refuses(400, "bad_finish_time", () => red.finish_as_of(ann, finished))
+    }
+
+    for body in [`{"at":"ten"}`, `{"at":10}`, "ten"] {
+      expect monday.refuses(400, "bad_request", () => red.finish_with(ann, body))
+    }
+
+    expect monday.stop(ann).status is :started
+    expect summary(route_in(red.finish_as_of(ann, at("09:00")))) == "ann 09:00, bo 10:20, cy 11:35"
+  })
+}
+
+test "a repeated finish keeps its time, and the other refusals come before a bad time" {
+  with_server(() => {
+    monday = forget_finish_until("10:20")
+    Monday { red, blue, ann, bo, cy, .. } = monday
+    expect red.finish_as_of(ann, at("10:00")).status() == 200
+    expect red.tap("start", bo).status() == 200
+
+    wait_until("10:22")
+    var screen = Screen(monday.dana)
+    screen.look()
+    since = checkpoint()
+    for repeat in [
+      red.finish_as_of(ann, at("10:05")),
+      red.finish_as_of(ann, at("11:00")),
+      red.finish_with(ann, "ten"),
+    ] {
+      expect [route_in(repeat)] == screen.routes
+    }
+
+    expect is_refused(red.finish_as_of(cy, at("11:00")), 409, "not_started")
+    expect is_refused(red.finish_with(cy, "ten"), 409, "not_started")
+    expect blue.finish_as_of(bo, at("10:21")).status() == 404
+    expect blue.finish_with(bo, "ten").status() == 404
+    expect screen.look() == 0 and since.outgoing_calls("MAIL").is_empty()
+    expect monday.stop(ann).finished_at == at("10:00")
+  })
+}
+
+test "a crew says when it finished yesterday's job, and can then start today's" {
+  with_server(() => {
+    monday = forget_finish_until("09:01")
+    Monday { dana, red, ann, bo, cy, .. } = monday
+    for id in [bo, cy] { expect dana.delete("/appointments/{id}").status() == 204 }
+    di = book(dana, red, "di", at("09:00") + 24h)
+
+    since = checkpoint()
+    wait(24h - 1m, jumps: 2)
+    expect is_refused(red.tap("start", di), 409, "earlier_job_unfinished")
+    expect red.finish_as_of(ann, at("10:00")).status() == 200
+    expect monday.stop(ann).finished_at == at("10:00") and notes_to(since, "ann") == []
+    expect red.tap("start", di).status() == 200
+  })
+}
+
+test "a crew that had finished can't have set off for an address before it was given it" {
+  (canceled, shown) = each(("09:50", "ann 09:00, cy 11:35"), ("11:30", "ann 09:00, cy 11:45"))
+  with_server(() => {
+    monday = forget_finish_until(canceled)
+    expect monday.dana.delete("/appointments/{monday.bo}").status() == 204
+    kill()
+    start([])
+    wait_until("11:35")
+    expect summary(route_in(monday.red.finish_as_of(monday.ann, at("10:00")))) == shown
+  })
+}
+
+test "a job can't be finished while the clock is set back to before its start" {
+  with_server(() => {
+    monday = forget_finish_until("09:05")
+    move_clock(-10m)
+    expect monday.refuses(400, "bad_finish_time", () => monday.red.tap("finish", monday.ann))
+    monday.red.tap_at("09:00", "finish", monday.ann)
+  })
+}

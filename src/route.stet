@@ -16,6 +16,7 @@ pub type Refusal =
   | day_not_begun
   | earlier_job_unfinished
   | not_started
+  | bad_finish_time
 
 pub type Route { pub readonly day: Day, pub readonly stops: List<Stop> }
   // The crew does one job at a time, in the route's order.
@@ -152,15 +153,21 @@ pub fn Route.start(edit self, id: Str, now: Moment) {
   @stops[at].progress = :started(now)
 }
 
-// A second tap changes nothing here either.
-pub fn Route.finish(edit self, id: Str, now: Moment) {
+// Finishes the job at the `given` time, or else now. A second tap changes nothing here either.
+pub fn Route.finish(edit self, id: Str, now: Moment, given: Moment? = none) {
   spec before = old @stops
   claim same_but_for_taps(before, @stops)
-  claim succeeds
-    == any stop in before { stop.appointment.id == id and stop.progress is not :waiting }
+  claim succeeds == any stop in before {
+    stop.appointment.id == id and match stop.progress {
+      :waiting => false
+      :started(started) => started <= (given else now) <= now
+      :finished(_, _) => true
+    }
+  }
+
   claim every at in 0..before.size {
-    if before[at].appointment.id == id and before[at].progress is :started(started) {
-      @stops[at].progress == :finished(started, now)
+    if succeeds and before[at].appointment.id == id and before[at].progress is :started(started) {
+      @stops[at].progress == :finished(started, given else now)
     } else {
       @stops[at].progress == before[at].progress
     }
@@ -169,7 +176,11 @@ pub fn Route.finish(edit self, id: Str, now: Moment) {
   at = @position(id)
   match @stops[at].progress {
     :waiting => fail Refusal.not_started
-    :started(started) => @stops[at].progress = :finished(started, now)
+    :started(started) => {
+      finished = given else now
+      if not (started <= finished <= now) { fail Refusal.bad_finish_time }
+      @stops[at].progress = :finished(started, finished)
+    }
     :finished(_, _) => {}
   }
 }

@@ -44,6 +44,19 @@ test "jobs are tapped in order, and a second tap changes nothing" {
     == [:finished(at("09:01"), at("10:01")), :started(at("11:00"))]
 }
 
+test "a job is finished at a time from its start to now, and then keeps that time" {
+  var route = two_jobs()
+  expect route.finish("a", at("10:20"), at("11:00")) fails :not_started
+  route.start("a", at("09:00"))
+  expect route.finish("a", at("10:20"), at("08:59")) fails :bad_finish_time
+  expect route.finish("a", at("10:20"), at("10:21")) fails :bad_finish_time
+
+  finished = at(each("09:00", "10:00", "10:20"))
+  route.finish("a", at("10:20"), finished)
+  route.finish("a", at("10:22"), at(each("08:59", "10:05", "11:00")))
+  expect route.stops[0].progress == :finished(at("09:00"), finished)
+}
+
 test "an appointment and its window have to be within the day" {
   var route = empty_monday()
   route.add(hour_at("first", "00:00"))

@@ -161,6 +161,10 @@ pub fn refused(refusal: Refusal) -> error.Error {
     :earlier_job_unfinished =>
       error.conflict("finish the earlier jobs first", code: "earlier_job_unfinished")
     :not_started => error.conflict("that job hasn't been started", code: "not_started")
+    :bad_finish_time => error.bad_request(
+      "a finish has to be between the job's start and now",
+      code: "bad_finish_time",
+    )
   }
 }
 

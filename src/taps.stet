@@ -1,5 +1,6 @@
 // A crew's own day, and its taps.
 import error
+import json { Json }
 import time { Date }
 import server/http { Request, Response, SignedIn }
 import server/saved_state { Tx }
@@ -13,7 +14,10 @@ import ./views { RouteView, route_view, shows_day }
 pub fn add_routes(edit router: http.Router<Text>) {
   router.read("GET /my/days/:date", show_own_day)
   router.write("POST /appointments/:id/start", start)
-  router.write("POST /appointments/:id/finish", finish)
+  router.with(
+    http.Options { ignores_unknown_names: true },
+    group => group.write("POST /appointments/:id/finish", finish),
+  )
 }
 
 fn show_own_day(crew: SignedIn<Text>, request: Request, date: Date) -> RouteView {
@@ -58,9 +62,22 @@ fn start(crew: SignedIn<Text>, request: Request, id: Str) -> Response {
   })
 }
 
-fn finish(crew: SignedIn<Text>, request: Request, id: Str) -> Response {
+data Finish is Json { at: Moment? }
+
+fn finish(
+  crew: SignedIn<Text>,
+  request: Request,
+  id: Str,
+  body: http.Body,
+  sent: http.Later<Finish>,
+) -> Response {
   database.write(request, crew, (state, tx) => {
-    tap(edit state, edit tx, id, (route, now) => route.finish(id, now))
+    tap(edit state, edit tx, id, (route, now) => {
+      // A repeat, or a job that hasn't been started, is answered as such whatever the body has.
+      is_in_progress = route.stops[route.position(id)].progress is :started(_)
+      at = if is_in_progress and not body.bytes.is_empty() { sent.read().at } else { none }
+      route.finish(id, now, at.map(moment => calendar.minute_of(moment)))
+    })
   })
 }
 
@@ -68,12 +85,14 @@ fn tap(
   edit state: State,
   edit tx: Tx,
   id: Str,
-  record: fn(edit Route, Moment) fails Refusal,
+  record: fn(edit Route, Moment) fails Refusal | error.Error,
 ) -> Response {
   key = own_key(state, tx.user_id, id)
   saved = state.days.get(key) else panic("the job is on this day")
   var route = saved.route
-  record(edit route, calendar.minute_of(tx.now)) catch refusal { fail schedule.refused(refusal) }
+  record(edit route, calendar.minute_of(tx.now)) catch Refusal(refusal) {
+    fail schedule.refused(refusal)
+  }
 
   // A phone may send a tap again, which is no reason to project the day afresh or mail anyone.
   if route == saved.route {
