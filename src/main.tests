@@ -1435,6 +1435,7 @@ type Event =
   | nothing
   | restart
   | tap(Bool)
+  | finish_earlier(Bool, Minutes)
   | book(Bool, House, Minutes)
   | swap(Job, Bool)
   | cancel(Job)
@@ -1444,13 +1445,12 @@ type Event =
   | rename(Job)
   | set_travel(House, House, Minutes)
 
-// Where each crew that's between jobs has to go next, by its id.
+// Where each crew that has begun its day has to go next, by its id.
 fn next_addresses(routes: [RouteView]) -> Map<Text, Text> {
   var next = Map<Text, Text>()
   for route in routes {
     stops = route.appointments
-    if stops.any(stop => stop.status is :finished)
-        and not stops.any(stop => stop.status is :started)
+    if stops.any(stop => stop.status is not :waiting)
         and stops.first_where(stop => stop.status is :waiting) is some(stop) {
       next[route.crew] = stop.address
     }
@@ -1474,6 +1474,7 @@ fn Monday.carry_out(self, event: Event, now: Moment, edit roads: Roads) {
     :nothing => {}
     :restart => start([])
     :tap(is_red) => @crew(is_red).tap_next()
+    :finish_earlier(is_red, minutes) => @crew(is_red).try_finishing_as_of(now - minutes * 1m)
     :book(is_red, house, minutes) =>
       _ = book(@dana, @crew(is_red), houses[house], now + minutes * 1m)
     :swap(job, to_red) => @edit_job(job, json.object().put("crew", @crew(to_red).id).finish())
@@ -1484,6 +1485,18 @@ fn Monday.carry_out(self, event: Event, now: Moment, edit roads: Roads) {
       @edit_job(job, json.object().put("address", "{houses[house]}'s house").finish())
     :rename(job) => @edit_job(job, `{"customer":"Someone else"}`)
     :set_travel(from, to, minutes) => roads.set(@dana, from, to, minutes)
+  }
+}
+
+// If the crew has a job in progress, the time has to be saved, unless it's before that job's start.
+fn TestCrew.try_finishing_as_of(self, finished: Moment) {
+  stops = route_in(@phone.get("/my/days/2027-03-01")).appointments
+  place = stops.find_where(stop => stop.status is :started) else return
+  reply = @finish_as_of(stops[place].id, finished)
+  if stops[place].started_at is some(started) and finished < started {
+    expect is_refused(reply, 400, "bad_finish_time")
+  } else {
+    expect route_in(reply).appointments[place].finished_at == finished
   }
 }
 
@@ -1507,7 +1520,8 @@ fn new_times(start: Moment) -> Text {
 type Pause = Int where 1 <= it <= 45
 
 // The test notes for itself when each crew was sent, from what the dispatcher sees before and after
-// each change. It expects exact starts, so a journey that begins again for no reason fails too.
+// each change. It expects exact starts, so a journey that begins again for no reason fails too. A
+// change during a job counts if the crew then says that it had already finished.
 test "a crew has just the time that it needs to get where it's sent" (day: [(Pause, Event); 12]) {
   set_time_limit(5m)
   with_server(() => {
@@ -1529,7 +1543,8 @@ test "a crew has just the time that it needs to get where it's sent" (day: [(Pau
       after = next_addresses(routes)
       sent.retain((crew, _) => after.has(crew))
       for crew, address in after {
-        if event is not :tap(_) and before.get(crew) != address { sent[crew] = now }
+        is_tap = event is :tap(_) | :finish_earlier(_, _)
+        if not is_tap and before.get(crew) != address { sent[crew] = now }
       }
 
       for route in routes {
@@ -2357,5 +2372,100 @@ test "a job can't be finished while the clock is set back to before its start" {
     move_clock(-10m)
     expect monday.refuses(400, "bad_finish_time", () => monday.red.tap("finish", monday.ann))
     monday.red.tap_at("09:00", "finish", monday.ann)
+  })
+}
+
+test "of two finishes at the same time, one is saved and the other is a repeat" {
+  with_server(() => {
+    monday = forget_finish_until("10:20")
+    Monday { red, ann, .. } = monday
+    since = checkpoint()
+    (first, second) = simulate(only: [], () => {
+      tasks.all(() => red.finish_as_of(ann, at("10:00")), () => red.finish_as_of(ann, at("10:10")))
+    })
+
+    expect first.body == second.body and read_monday(monday.dana) == [route_in(first)]
+    outcome = (monday.stop(ann).finished_at, notes_to(since, "bo"))
+    expect outcome == (at("10:00"), ["10:20"]) or outcome == (at("10:10"), ["10:25"])
+  })
+}
+
+test "an earlier finish and a change of the next address give one board, in either order" {
+  with_server(() => {
+    monday = forget_finish_until("11:20")
+    (finished, canceled) = simulate(only: [], () => {
+      tasks.all(
+        () => monday.red.finish_as_of(monday.ann, at("10:00")),
+        () => monday.dana.delete("/appointments/{monday.bo}"),
+      )
+    })
+
+    expect finished.status() == 200 and canceled.status() == 204
+    expect monday.board(monday.red) == "ann 09:00, cy 11:35"
+  })
+}
+
+// What a dispatcher can do to the rest of a crew's day.
+type Replanning =
+  | book(House, Minutes)
+  | cancel(Job)
+  | replan(Job, Minutes)
+  | readdress(Job, House)
+  | rename(Job)
+
+fn Monday.replan_day(self, crew: TestCrew, change: Replanning, now: Moment) {
+  stops = route_in(crew.phone.get("/my/days/2027-03-01")).appointments
+  waiting = stops.filter(stop => stop.status is :waiting).map(stop => stop.id)
+  match change {
+    :book(house, minutes) => _ = book(@dana, crew, houses[house], now + minutes * 1m)
+    _ if waiting.is_empty() => {}
+    :cancel(job) =>
+      expect @dana.delete("/appointments/{waiting[job % waiting.size]}").status() == 204
+    :replan(job, minutes) => @amend(waiting[job % waiting.size], new_times(now + minutes * 1m))
+    :readdress(job, house) => @amend(
+      waiting[job % waiting.size],
+      json.object().put("address", "{houses[house]}'s house").finish(),
+    )
+    :rename(job) => @amend(waiting[job % waiting.size], `{"customer":"Someone else"}`)
+  }
+}
+
+type ShortPause = Int where 1 <= it <= 10
+
+// The two crews have the same day, and the same changes are made to it. Blue taps as it finishes,
+// and Red gives that time after the last change.
+test "a finish that's given late ends in the same day as a tap on time" (
+  changes: [(ShortPause, Replanning); 4],
+) {
+  set_time_limit(5m)
+  tapped_before = each(0..4)
+  with_server(() => {
+    monday = forget_finish_until("09:00")
+    Monday { dana, red, blue, .. } = monday
+    var roads = Roads {}
+    for from in 0..4 {
+      for to in 0..from { roads.set(dana, from, to, 30 + (from - to) * 10) }
+    }
+
+    blues_ann = book(dana, blue, "ann", at("09:00"))
+    _ = book(dana, blue, "bo", at("10:15"))
+    _ = book(dana, blue, "cy", at("11:30"))
+    expect blue.tap("start", blues_ann).status() == 200
+
+    var now = at("11:00"), finished = now
+    for number, (pause, change) in changes {
+      wait(now + 10s - Moment.from_ms(checkpoint().at), jumps: 2)
+      if number == tapped_before {
+        expect blue.tap("finish", blues_ann).status() == 200
+        finished = now
+      }
+
+      now += pause * 1m
+      wait(now + 5s - Moment.from_ms(checkpoint().at))
+      for crew in [red, blue] { monday.replan_day(crew, change, now) }
+    }
+
+    expect red.finish_as_of(monday.ann, finished).status() == 200
+    expect monday.board(red) == monday.board(blue)
   })
 }

@@ -130,6 +130,11 @@ try:
     phone = log_in("crew0")
     timed("tap", lambda: call("POST", f"/appointments/{ids[0][0]}/start", phone))
     assert [route["crew"] for route in next_routes(screen) if route["appointments"][0]["started_at"]] == crews[:1]
+
+    finish = f"/appointments/{ids[0][0]}/finish"
+    assert call("POST", finish, phone, {"at": (NOW - timedelta(minutes=1)).isoformat()}, 400)["error"] == "bad_finish_time"
+    started = call("GET", f"/my{DAY}", phone)["appointments"][0]["started_at"]
+    assert timed("finish", lambda: call("POST", finish, phone, {"at": started}))["appointments"][0]["finished_at"] == started
     board = timed("board", lambda: call("GET", DAY, dana))
 
     server.kill()
