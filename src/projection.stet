@@ -137,6 +137,24 @@ pub proof fn nothing_moves_sooner(
   if count > 0 { nothing_moves_sooner(stops, sent_at, now, later, count - 1) }
 }
 
+// A sending holds nobody up if the last job to have begun, at `latest`, finishes no earlier.
+pub proof fn sending_is_moot(
+  stops: [Stop],
+  sent_at: Moment?,
+  now: Moment,
+  latest: Size,
+  count: Size,
+) {
+  require latest < stops.size and count <= stops.size
+  require every i in 0..=latest { stops[i].progress is not :waiting }
+  require if sent_at is some(sent) { sent <= project(stops, none, now)[latest].finish }
+  claim every i in 0..count {
+    project(stops, sent_at, now)[i] == project(stops, none, now)[i]
+  }
+
+  if count > 0 { sending_is_moot(stops, sent_at, now, latest, count - 1) }
+}
+
 spec fn tapped_start_or(stop: Stop, now: Moment) -> Moment {
   match stop.progress {
     :waiting => now

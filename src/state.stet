@@ -4,7 +4,7 @@ import server/saved_state { Tx }
 import server/store
 import ./appointment { Appointment, TravelMinutes }
 import ./invariants
-import ./projection { Slot, Stop, holds_until, nothing_moves_sooner, project }
+import ./projection { Slot, Stop, holds_until, nothing_moves_sooner, project, sending_is_moot }
 import ./route { Route }
 
 // A crew's account has role 0.
@@ -38,6 +38,17 @@ pub fn CrewDay.following(before: CrewDay?, take route: Route, now: Moment) -> Cr
   }
 
   claim keeps_journey(before, result)
+
+  // During a job, and at a finish at the present minute, when the crew was sent moves nothing.
+  claim every at in 0..stops.size {
+    if is_next(stops, at) and works_until(before, stops[at - 1], now) {
+      every i in 0..stops.size { result.slots()[i] == project(stops, none, now)[i] }
+    }
+  } by {
+    if is_next(stops, at) and works_until(before, stops[at - 1], now) {
+      sending_is_moot(stops, result.sent_at, now, at - 1, stops.size)
+    }
+  }
 
   var sent_at: Moment? = match route.next_address() {
     none => none
@@ -77,6 +88,15 @@ spec fn is_next(stops: [Stop], at: Size) -> Bool {
   0 < at < stops.size
     and stops[at].progress is :waiting
     and every earlier in 0..at { stops[earlier].progress is not :waiting }
+}
+
+// Whether this job is in progress, or has just been finished as of `now`.
+spec fn works_until(before: CrewDay?, stop: Stop, now: Moment) -> Bool {
+  match stop.progress {
+    :waiting => false
+    :started(_) => true
+    :finished(_, finished) => finished == now and before is some(day) and day.route.is_mid_job()
+  }
 }
 
 spec fn was_bound_for(before: CrewDay?, address: Str) -> Bool {
