@@ -30,8 +30,8 @@
 14. A trade moves both jobs or neither, even in a crash.
 15. A job is never saved as finishing before it was started, or in the future.
 16. Once a finish is saved, its time never changes.
-17. A finish without `at` gives the same board and the same mail as one whose `at` is the present
-    minute: the crew sets off for its next address at that minute.
+17. A finish without `at` gives the same board and the same mail as it did before there was an
+    `at`: the job ends, and the crew sets off for its next address, at the present minute.
 
 ## Other rules
 - Times are whole minutes. A tap counts as the minute that it's in, and so does a finish's `at`. A

@@ -51,13 +51,24 @@ crew's `id`.
 | | `GET /days/:date` | Returns that day's `routes` |
 | | `GET /days/:date/events` | Streams a `changed` event at once and after each change, when the screen reads the day again |
 | Crew | `GET /my/days/:date` | Returns its own route |
-| | `POST /appointments/:id/start`, `…/finish` | Taps, and returns its route |
+| | `POST /appointments/:id/start`, `…/finish` | Taps, and returns its route. A finish may have `{at}` |
 
 A route is `{date, crew, appointments}`. Each appointment has its `id`, what was booked,
 `travel_minutes` from the one before, `status`, `started_at`, `finished_at`, `projected_start`,
 `projected_finish`, `flagged` and `note_rejected`. The last is true if the relay rejected the
 customer's note, so that they need a phone call. A refusal is `{error, message}`, and an
 `unknown_travel` also has the `from` and `to` that need a time.
+
+## Finishing at an earlier time
+A crew that forgot to tap finish, or had no signal, can give the time, as in
+`{"at": "2030-03-04T10:30:00Z"}`. That's saved as `finished_at`, without its seconds, and the later
+jobs come forward as after any finish. With no body, or with `at` null or left out, the job is
+finished at the present minute.
+
+`at` can be any minute from the job's `started_at` to the present one, even on a day that's over.
+Any other gets 400 `bad_finish_time` and changes nothing, though a 404 or `not_started` comes first.
+A job that's already finished keeps its time. If the crew's next address was changed after `at`, its
+journey counts from that change.
 
 ## Offers
 A *move* gives a waiting appointment to another crew. A *trade* also brings back one of that crew's
@@ -100,7 +111,8 @@ other's. A refusal changes nothing, and is the first of these that applies:
   and nothing is flagged if the two overlap.
 - A job that's done early counts from no earlier than its planned start. To free the crew, the
   dispatcher reschedules the job before it begins.
-- A tap can't be undone, and a job that has begun can't be changed, swapped or canceled.
+- A tap can't be undone, and a job that has begun can't be changed, swapped or canceled. A start
+  can't be given a time.
 - Past days, with their customers' names and addresses, aren't removed. Nor are crews or
   dispatchers, and a dispatcher can't be given a new password.
 
@@ -116,6 +128,8 @@ keeps work that runs past midnight from overlapping the next date's.
   plus the travel time.
 - None starts before its planned start, and none is pushed further than the taps, the clock and the
   travel, from the last job or from being sent, require.
+- During a job, and after a finish at the present minute, the time at which the crew was given its
+  next address moves nothing.
 - An appointment is flagged exactly when its projected start is after its window closes. One that's
   waiting and isn't flagged can still start inside its window.
 - A day's next push is due by the first minute in which the clock would move anything, and never
@@ -130,9 +144,12 @@ that its rules allow, but that the whole request is then accepted is only tested
 - Each waiting job has the travel table's time, on every day that isn't over. So a changed travel
   time reaches every route that needs it.
 - A crew that's given a new address is sent at that minute, and keeps that minute for as long as the
-  address stays next.
-- A tap is saved with the minute that it's made in. It's never undone or retimed, and a job that has
-  begun is never changed, moved or removed.
+  address stays next. That goes for one that it's given during a job too, so no `at` gets it there
+  sooner. If the clock is set back past that minute, a save that starts, finishes or comes during a
+  job takes it back to the present one.
+- A start is saved with the minute that it's made in, and a finish with a time from the job's start
+  to that minute. A tap is never undone or retimed, and a job that has begun is never changed, moved
+  or removed. That a finish has the minute of its `at`, or else the present one, is only tested.
 - Until the day is over, each waiting customer's estimate is their projected start, apart from the
   slips that NOTES.md lets the clock hold back. This relies on the check below that no appointment
   is on two routes.
