@@ -118,22 +118,23 @@ other's. A refusal changes nothing, and is the first of these that applies:
 
 ## What's proved
 The proofs take the store's word for its tables and indexes. They don't cover a request that panics,
-which fails and saves nothing.
+which fails and saves nothing. Those on estimates, cancellations and offers rely on the check below
+that no appointment is on two routes.
 
-**A route's times,** with any taps, at any time. A route is one crew's jobs on one date, and nothing
-keeps work that runs past midnight from overlapping the next date's.
+**A route's projected times,** with any taps, at any time. The taps themselves may be earlier. A
+route is one crew's jobs on one date, and nothing keeps work that runs past midnight from
+overlapping the next date's.
 - Its appointments never overlap, and each starts no earlier than the previous one's projected
   finish plus its travel time.
-- A crew between jobs is never expected at its next address sooner than the minute that it was sent
-  plus the travel time.
-- None starts before its planned start, and none is pushed further than the taps, the clock and the
-  travel, from the last job or from being sent, require.
-- During a job, and after a finish at the present minute, the time at which the crew was given its
-  next address moves nothing.
+- A crew between jobs is never expected at its next address sooner than the minute that it was given
+  that address plus the travel time. That minute holds nothing up during a job, or at a finish at
+  the present minute.
+- No job starts before its planned start, or is pushed further than the taps, the clock and the
+  travel require.
 - An appointment is flagged exactly when its projected start is after its window closes. One that's
   waiting and isn't flagged can still start inside its window.
-- A day's next push is due by the first minute in which the clock would move anything, and never
-  after midnight. That it's made when it's due is only tested.
+- A route is due to be updated by the first minute in which the clock would move a job, and never
+  after midnight. That the update is then made, so that the board keeps up, is only tested.
 
 **A route's order.** The waiting jobs go by planned start, and none is there twice. The crew does
 one job at a time, in order. A tap changes only its own job's progress, and adding or removing an
@@ -143,29 +144,29 @@ that its rules allow, but that the whole request is then accepted is only tested
 **Every change to the data,** by any request or background job, including one that's added later:
 - Each waiting job has the travel table's time, on every day that isn't over. So a changed travel
   time reaches every route that needs it.
-- A crew that's given a new address is sent at that minute, and keeps that minute for as long as the
-  address stays next. That goes for one that it's given during a job too, so no `at` gets it there
-  sooner. If the clock is set back past that minute, a save that starts, finishes or comes during a
-  job takes it back to the present one.
+- Once a crew has started its first job, the minute at which it's given a new next address is kept
+  for as long as that address stays next, so no `at` makes its journey count from before then. A
+  day's first job is allowed no travel, however late it's given. If the clock is set back, a tap or
+  a change during a job brings the kept minute back to the present one.
 - A start is saved with the minute that it's made in, and a finish with a time from the job's start
   to that minute. A tap is never undone or retimed, and a job that has begun is never changed, moved
   or removed. That a finish has the minute of its `at`, or else the present one, is only tested.
-- Until the day is over, each waiting customer's estimate is their projected start, apart from the
-  slips that NOTES.md lets the clock hold back. This relies on the check below that no appointment
-  is on two routes.
-- A day that changes is projected from that minute, and its date gets a new revision, which is what
-  the stream watches.
+- Until the day is over, the estimate that's saved for a waiting customer is less than 15 minutes
+  from their projected start, and is inside their window only if that start is. Once the estimate is
+  after the window, it may fall any amount behind. That it reaches the customer is only tested.
+- A route that changes is projected from that minute, and its date is marked as changed. That the
+  stream then tells the screen is only tested.
 
-The travel times and the estimates are proved to stay right from an empty server on. Nothing checks
-those that an older release saved.
+The travel times, the estimates and the kept minutes are proved to stay right from an empty server
+on. Nothing checks those that an older release saved.
 
 **Planning.** A booking is saved as it was sent, on a route of the crew that it names. No booking,
-edit, swap or cancellation loses or changes another appointment, an edited one is still on a route,
-and a canceled one is on none. That it's on the right date, and that an edit's fields are applied,
-are only tested. A change to a travel time leaves every route with just the appointments that it
-had, as they were booked and in the same order.
+edit, swap or cancellation loses another appointment or changes what it booked. An edited one is
+still on a route, and a canceled one is on none. That it's on the right date, and that an edit's
+fields are applied, are only tested. A change to a travel time leaves every route with just the
+appointments that it had, as they were booked and in the same order.
 
-**Offers.** These rely on the check below that no appointment is on two routes.
+**Offers.**
 - Whoever is flagged after an offer is taken was already flagged at that minute, and starts no later
   than they did.
 - Taking one moves the job to the named crew, which already had an appointment that day, and brings
@@ -183,19 +184,23 @@ was saved or the projection of that. A crew's own day is its own route and nothi
 search for another crew's job fails just as if there were no such job. That each handler passes the
 real caller, and the JSON that it sends, are only tested.
 
-**Who's mailed.** Bringing a route's estimates up to date asks for a note to just those customers
-whose estimate changes, or whose corrected address has missed one, and to nobody once the day is
-over. A save for a tap or an edit holds no move back. The step that follows a rescheduling asks for
-a note exactly when that job is pushed and its day isn't over. However long a note has waited, it's
-drafted with the start that's projected at that minute. That taps and edits are saved as such, that
-just the reschedulings take that step, the queue, and the mail's address, words and order are only
-tested.
+**Who's mailed.**
+- Saving a route asks for a note to just those customers whose saved estimate changes, or whose
+  corrected email address has missed one, and to nobody once the day is over.
+- A save for a tap or an edit brings every estimate on the route up to date, however small the move.
+- A rescheduled customer who has already heard the estimate is due it again exactly when their job
+  is pushed and its day isn't over.
+- However long a note has waited, it's drafted with the start that's projected at that minute.
 
-**Rejected notes.** Saving the relay's answer marks a waiting customer if it rejected a note to
-their present address, clears the mark if it accepted one, and otherwise leaves the mark alone. It
-changes no route and no estimated start, and a changed mark gives its date a new revision. Bringing
-a route's estimates up to date makes no mark, and clears one only if the address has changed or the
-job has begun. Reading the relay's answer, and that nothing else touches a mark, are only tested.
+That every tap, edit and rescheduling is treated as one, that the clock's small slips aren't mailed,
+the queue, and the mail's address, words and order are only tested.
+
+**Rejected notes.** When a note to a waiting customer's present address counts as rejected, they're
+marked, and when one is accepted the mark is cleared. Neither moves a job or an estimate, and a
+changed mark counts as a change to its date. Saving a route makes no mark, and clears one only if
+the email address has changed or the job has begun. That nothing else touches a mark is only tested.
+So is which of the relay's answers count as rejections, and some refusals don't (see REVIEWS.md), so
+a customer with no mark may still not have been told.
 
 **A change of time zone.** The check of the saved days finds a date exactly when one has
 appointments, would begin or end at another moment, and isn't over in both zones. It gives the
