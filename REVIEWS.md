@@ -59,3 +59,60 @@ Jobs take an hour, windows are 30 minutes, and travel is 15.
    next, at 00:00, stays there unflagged.
 9. **A cancellation can be refused.** Canceling Bo is `unknown_travel` until Ann's to Cy's has a
    time.
+
+## 2027-01-07, second review, at 944c0fb
+The bug above is still there, and is wider than it was reported. No other bug was found.
+
+Tried on the built server:
+- Offers, maybes and swaps on 60 random days, against a new model: 885 looks and 461 swaps, all in
+  one minute of each day.
+- Bookings around midnight and each change of the clocks, in twelve zones, in 2027 and 2045.
+- Data and waiting notes from three older releases (7e1d3db, 4d66f1a and a0db08d).
+- A relay with a login, or with no SMTPUTF8. One that defers, stalls or hangs up on some customers
+  among good mail, or is slow to confirm while the start moves or the server is stopped.
+- A finish's body in other content types and in chunks, partial edits, and an idempotency key.
+- Sixteen looks at offers and sixteen boards at once on the largest day, and a travel time that's on
+  seven such days.
+- Two servers on one data folder, a linked folder, and a journal that's cut short.
+
+Cases 1 to 4 for the owner were run on a simulated clock and disk, and the rest on the built server.
+
+### Bug: a note that's rejected after its text is sent isn't marked, even with `550 5.1.1`
+**Input.** As for the bug above, but the relay accepts Bo's `RCPT TO`, and answers the end of the
+message with `550 5.1.1 User unknown`.
+
+**Right answer.** Bo's `note_rejected` is true, and the note isn't tried again (rule 9 in NOTES.md).
+The same reply to `RCPT TO` does mark him.
+
+**What it did.** After 130 seconds Bo was unflagged, `note_rejected` was false, nothing had been
+delivered, and the relay had rejected the note three times.
+
+The same happens at the end of the message with `552 5.2.2`, `554 5.7.1`, and a plain `550` or
+`554`. `554 5.6.0` and `552 5.3.4` are marked there, and tried once.
+
+### For the owner to decide
+Jobs take an hour, windows are 30 minutes, and travel is 15. Red has Ann at 09:00 and Bo at 10:15.
+
+1. **With a full or failing disk, the board stops and looks healthy.** The disk fills at 09:55, with
+   Ann's job in progress. At 11:00 the board still has Bo at 10:15, unflagged, and he hasn't been
+   mailed. The board and `/healthz` both answer 200, though a tap gets 507. It catches up once
+   there's room.
+2. **A clock that jumps ahead and is put right leaves the board ahead.** At 09:00 it's two hours
+   fast for ten seconds. Bo is flagged and mailed 11:15, and that stands until a tap or an edit. If
+   it was a day fast, today counts as over: the route ignores the clock and a changed travel time
+   until it's tapped.
+3. **A crew that's overrunning is offered as if it would finish this minute.** At 10:30 Blue is half
+   an hour over, and Bo is flagged. Moving him to Blue is listed as safe, and he's mailed 10:45. At
+   10:31 he's flagged again, and mailed 10:46.
+4. **A crew that beats the travel time is flagged though it came in time.** Red finishes Ann at
+   10:35 and starts Bo at 10:43, inside his window. He's shown at 10:50, flagged.
+5. **A trade from a stale list can go to a crew that the dispatcher never saw.** One dispatcher is
+   offered Bo for Gold's Ed. Another moves Bo to Green. Taking the trade then gets 200, and gives Ed
+   to Green.
+6. **A dispatcher's password can't be withdrawn.** After a restart with a new
+   `DISPATCHER_PASSWORD`, the old one and its sessions still work, the new one gets 401, and the log
+   doesn't say so. Whoever has left can still read every customer's address and cancel any job.
+7. **A start that's tapped by mistake can't be put right.** It's accepted five hours early, and the
+   job can then be neither swapped nor canceled.
+8. **A travel time for a misspelled address gets 204,** and changes no route. The times can't be
+   listed, so nothing shows the slip.
