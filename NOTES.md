@@ -1,12 +1,7 @@
 # Notes
 
 ## Open questions about the spec
-- What if the dispatcher changed a crew's next address after the `at` that it later gives? The ticket
-  has the later jobs come forward as after any finish, but the crew can't have set off for an
-  address before it had it. Rule 8 is kept, so that journey counts from the change.
-- What if the server's clock has been set back to before a job's `started_at`? A finish without `at`
-  can't then be saved at the present minute and also keep rule 15. The rule is kept, so the finish
-  is refused as `bad_finish_time` until the clock has caught up.
+None.
 
 ## Rules that must always hold
 1. A crew's route for a day never has it in two places: the appointments don't overlap, and each
@@ -21,7 +16,7 @@
 8. A crew between jobs is never expected at its next address sooner than it could travel there after
    being sent.
 9. A waiting customer whose note was rejected is marked on the dispatcher's screen until a note is
-   accepted or their email address is changed.
+   accepted or their email address is changed. So is one whose note is overdue.
 10. A change of time zone never double-books a crew.
 11. No change to a travel time loses an appointment or changes what was booked.
 12. Taking an offer never flags a customer, or makes one who ends up flagged any later.
@@ -32,6 +27,8 @@
 16. Once a finish is saved, its time never changes.
 17. A finish without `at` gives the same board and the same mail as it did before there was an
     `at`: the job ends, and the crew sets off for its next address, at the present minute.
+18. A route that's wrong by the clock is put right or shown as out of date.
+19. After a reset, neither a replaced password nor an earlier session works.
 
 ## Other rules
 - Times are whole minutes. A tap counts as the minute that it's in, and so does a finish's `at`. A
@@ -53,8 +50,11 @@
   waiting, it starts no earlier than that change's minute plus its travel time. Once the crew taps
   start, the time of the sending no longer counts.
 - A crew that finishes with `at` has been between jobs since then. So a change of its next address
-  after `at` has sent it, even though the job was still shown as in progress. That isn't known of a
-  change that an older release saved during the job, so then the journey counts from `at`.
+  after `at` has sent it, even though the job was still shown as in progress, and the journey counts
+  from that change. That isn't known of a change that an older release saved during the job, so then
+  the journey counts from `at`.
+- If the clock has been set back to before a job's `started_at`, its finish is refused as
+  `bad_finish_time` until the clock has caught up, even without `at`.
 - The clock, a restart and a change that leaves the next address alone don't begin the journey
   again, even if another job is now next at that address. A changed travel time counts from the same
   minute. A route that was saved with no time of sending keeps its times until its crew is sent.
@@ -95,5 +95,17 @@
   email address. It becomes false when the relay accepts a later one to that address, when the
   address is changed, or when the job begins, and nothing else changes it. The mark moves, flags and
   mails nothing. It starts out false, even if an older release had a note rejected.
+- A customer is owed a note from the moment that one is queued, so a slip that's held back doesn't
+  count. `note_overdue` is true from five minutes after that, until the relay accepts or rejects a
+  note to their present address, the job begins or the day is over. A newer estimate, a swap, a
+  rescheduling, a corrected address and a restart don't begin those minutes again.
+- If the estimate changes while a note is being sent, the next note is owed from the relay's answer.
+  A note that an older release queued isn't counted until the estimate next changes.
+- `note_overdue` and `out_of_date` go by the clock as a route is sent, so they need nothing saved.
+  But a relay's answer only counts once it's saved.
+- A route is `out_of_date` from a minute after the clock should have moved one of its times or ended
+  its day, until that's saved. So it may be for a moment after a restart or a jump of the clock.
+- A reset that can't be carried out, as for a name that no account may have, stops the server from
+  starting. An empty `DISPATCHER_RESET` counts as not set.
 - There can be 200 crews, each with 50 appointments a day. A customer's name may have 200 bytes, an
   email address 254, and an address 300.
