@@ -2469,3 +2469,80 @@ test "a finish that's given late ends in the same day as a tap on time" (
     expect monday.board(red) == monday.board(blue)
   })
 }
+
+// What a relay has to answer in a try. `message` is the end of the note's text.
+type RelayStep = greeting | hello | login | sender | recipient | data | message
+
+// The scene's own relay can only refuse a recipient, so some tests play one themselves. It's down
+// except while they do.
+fn plan_with_played_relay() -> Monday {
+  start(["SMTP=127.0.0.1:2525", "SMTP_LOGIN=office:secret@127.0.0.1"])
+  plan_early_monday()
+}
+
+// A relay that gives this answer at one step. If it pipelines, the server sends it the sender, the
+// recipient and DATA together.
+data PlayedRelay { step: RelayStep = :message, answer: Text = "250 ok", pipelines: Bool = false }
+
+// Answers the server's next try, and returns all that it sent. Returns none if there's no try in
+// this time.
+fn PlayedRelay.answer_try(self, time: Duration) -> Text? {
+  scenarios.listen_at("relay", 2525)
+  var heard = "", has_refused = false
+  var reply = "{if @step is :greeting { @answer[..] } else { "220 ready" }}\r\n"
+  while scenarios.write("relay", reply, time).first() is some(sent) and not sent.body.is_empty() {
+    heard.add(sent.body)
+    if sent.is_closed() { break }
+    reply = ""
+    for command in if sent.body.ends_with("\r\n.\r\n") { ["."] } else { sent.body.lines() } {
+      (step, usual) = @usual_answer(command, has_refused)
+      reply.add("{if step == @step { @answer[..] } else { usual }}\r\n")
+      if step == @step and not @answer.starts_with("2") { has_refused = true }
+    }
+  }
+
+  scenarios.close("relay")
+  if heard.is_empty() { none } else { heard }
+}
+
+// Commands that were sent along with a refused one are refused too, whatever the reason was.
+fn PlayedRelay.usual_answer(self, command: Str, has_refused: Bool) -> (RelayStep?, Str) {
+  match command.first_bytes(4) {
+    "EHLO" if @pipelines => (:hello, "250-hi\r\n250-PIPELINING\r\n250-AUTH PLAIN\r\n250 STARTTLS")
+    "EHLO" => (:hello, "250-hi\r\n250-AUTH PLAIN\r\n250 STARTTLS")
+    "STAR" => (none, "220 go ahead")
+    "QUIT" => (none, "221 bye")
+    _ if has_refused => (none, "554 5.5.1 no valid recipients")
+    "AUTH" => (:login, "235 welcome")
+    "MAIL" => (:sender, "250 ok")
+    "RCPT" => (:recipient, "250 ok")
+    "DATA" => (:data, "354 go ahead")
+    else => (:message, "250 ok")
+  }
+}
+
+test "a note that's refused for its recipient or its text is marked, and tried just once" {
+  (step, answer): (RelayStep, Str) = each(
+    (:recipient, "550 5.4.1 access denied"),
+    (:recipient, "550 5.7.1 no"),
+    (:recipient, "554 5.7.1 no"),
+    (:recipient, "504 5.5.2 no"),
+    (:recipient, "554 no"),
+    (:message, "550 5.1.1 user unknown"),
+    (:message, "552 5.2.2 no"),
+    (:message, "554 5.7.1 no"),
+    (:message, "550 no"),
+    (:message, "554 no"),
+  )
+  with_server(() => {
+    monday = plan_with_played_relay()
+    set_travel(monday.dana, "ann's house", "bo's house", 20)
+    var screen = Screen(monday.dana)
+    screen.look()
+
+    relay = PlayedRelay { step, answer }
+    expect relay.answer_try(2m) is not none
+    expect screen.look() == 1 and screen.shown() == ["ann 09:00, bo 10:20"]
+    expect monday.marked() == ["bo"] and relay.answer_try(10m) is none
+  })
+}
