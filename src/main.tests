@@ -2488,11 +2488,12 @@ data PlayedRelay { step: RelayStep = :message, answer: Text = "250 ok", pipeline
 // this time.
 fn PlayedRelay.answer_try(self, time: Duration) -> Text? {
   scenarios.listen_at("relay", 2525)
-  var heard = "", has_refused = false
+  var heard = "", has_connected = false, has_refused = false
   var reply = "{if @step is :greeting { @answer[..] } else { "220 ready" }}\r\n"
-  while scenarios.write("relay", reply, time).first() is some(sent) and not sent.body.is_empty() {
+  while scenarios.write("relay", reply, time).first() is some(sent) and sent.end is not :refused {
+    has_connected = true
     heard.add(sent.body)
-    if sent.is_closed() { break }
+    if sent.is_closed() or sent.body.is_empty() { break }
     reply = ""
     for command in if sent.body.ends_with("\r\n.\r\n") { ["."] } else { sent.body.lines() } {
       (step, usual) = @usual_answer(command, has_refused)
@@ -2502,7 +2503,7 @@ fn PlayedRelay.answer_try(self, time: Duration) -> Text? {
   }
 
   scenarios.close("relay")
-  if heard.is_empty() { none } else { heard }
+  if has_connected { heard } else { none }
 }
 
 // Commands that were sent along with a refused one are refused too, whatever the reason was.
@@ -2544,5 +2545,58 @@ test "a note that's refused for its recipient or its text is marked, and tried j
     expect relay.answer_try(2m) is not none
     expect screen.look() == 1 and screen.shown() == ["ann 09:00, bo 10:20"]
     expect monday.marked() == ["bo"] and relay.answer_try(10m) is none
+  })
+}
+
+// Half of all refusals get one of the usual codes, which libraries tend to treat specially.
+type ReplyCode = usual(UsualCode) | other(AnyCode)
+type UsualCode = Int where 0 <= it <= 9
+type AnyCode = Int where 400 <= it <= 599
+type Digit = Int where 0 <= it <= 7
+
+const usual_codes = [421, 451, 452, 500, 530, 550, 552, 553, 554, 599]
+
+// `detail` ends an enhanced code, such as 5.1.1.
+test "whatever a relay refuses, the customer is either marked or sent the note later" (
+  refusal: ReplyCode,
+  detail: (Digit, Digit)?,
+  pipelines: Bool,
+) {
+  set_time_limit(5m)
+  step = each(RelayStep.all)
+  code: Int = match refusal {
+    :usual(place) => usual_codes[place]
+    :other(number) => number
+  }
+
+  enhanced = if detail is some((subject, kind)) { "{code / 100}.{subject}.{kind} " } else { "" }
+  is_rejection = step is :recipient | :data | :message and code >= 500 and code != 530
+  with_server(() => {
+    monday = plan_with_played_relay()
+    set_travel(monday.dana, "ann's house", "bo's house", 20)
+    refusing = PlayedRelay { step, answer: "{code} {enhanced}no", pipelines }
+    expect refusing.answer_try(2m) is not none
+    wait(1s)
+    expect monday.marked().has("bo") == is_rejection
+
+    retried = PlayedRelay {}.answer_try(2m)
+    if is_rejection {
+      expect retried is none
+    } else {
+      expect retried is some(heard) and heard.contains("expected at 10:20")
+    }
+  })
+}
+
+test "a customer whose address the relay can't carry is marked" {
+  with_server(() => {
+    monday = plan_with_played_relay()
+    monday.amend(monday.bo, `{"email":"bø@example.com"}`)
+    set_travel(monday.dana, "ann's house", "bo's house", 20)
+
+    // It doesn't offer SMTPUTF8.
+    expect PlayedRelay {}.answer_try(2m) is some(heard) and not heard.contains("RCPT")
+    wait(1s)
+    expect monday.marked() == ["bo"] and PlayedRelay {}.answer_try(2m) is none
   })
 }
