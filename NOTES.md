@@ -95,6 +95,7 @@ None.
   email address. It becomes false when the relay accepts a later one to that address, when the
   address is changed, or when the job begins, and nothing else changes it. The mark moves, flags and
   mails nothing. It starts out false, even if an older release had a note rejected.
+- A note also counts as rejected if its address needs SMTPUTF8 and the relay doesn't offer that.
 - A customer is owed a note from the moment that one is queued, so a slip that's held back doesn't
   count. `note_overdue` is true from five minutes after that, until the relay accepts or rejects a
   note to their present address, the job begins or the day is over. A newer estimate, a swap, a

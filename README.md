@@ -107,6 +107,9 @@ other's. A refusal changes nothing, and is the first of these that applies:
   one and cancel those bookings, or wait until their days are over. A day whose bookings have all
   been canceled or moved goes by the new zone. If an older release has booked days in two zones, no
   zone may fit them all, so cancel one zone's bookings with that release first.
+- Any reply from 500 to 599 to a note's recipient or its message counts as a rejection, except 530.
+  So a relay's sending limit may count as one too, and that note isn't tried again. A 530, or a
+  refused sender or login, is an outage, and the tries go on.
 - Each day is projected by itself. Work that runs past midnight doesn't push the next date's route,
   and nothing is flagged if the two overlap.
 - A job that's done early counts from no earlier than its planned start. To free the crew, the
@@ -199,8 +202,7 @@ the queue, and the mail's address, words and order are only tested.
 marked, and when one is accepted the mark is cleared. Neither moves a job or an estimate, and a
 changed mark counts as a change to its date. Saving a route makes no mark, and clears one only if
 the email address has changed or the job has begun. That nothing else touches a mark is only tested.
-So is which of the relay's answers count as rejections, and some refusals don't (see REVIEWS.md), so
-a customer with no mark may still not have been told.
+So is which of the relay's answers count as rejections.
 
 **A change of time zone.** The check of the saved days finds a date exactly when one has
 appointments, would begin or end at another moment, and isn't over in both zones. It gives the

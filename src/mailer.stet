@@ -46,17 +46,34 @@ fn send(job: jobs.Job<Text>) -> Attempt? {
     try database.change(rules.no_caller(), (state, tx) => draft(edit state, edit tx, job.value))
   if is_day_over { return Attempt { estimate, outcome: :too_late } }
 
-  // There's no key, since a later try may have a later estimate, which a mailbox mustn't hide.
-  verdict = mail.try_send("", note(appointment, estimate))
+  // Each try gets a new Message-ID, since it may have a later estimate, which a mailbox mustn't
+  // hide.
+  relay = settings.Given<mail.Relay>.get()
+  sent = mail.send(relay, note(appointment, estimate), mail.Options { command_timeout: 20s })
+  is_rejected = sent is :rejected(receipt) | :retry(receipt) and is_rejection(receipt)
+  match mail.verdict(sent) {
+    :done(_) => Attempt { estimate, outcome: :accepted }
+    :retry(reason) | :busy(reason) | :outcome_unknown(reason) | :give_up(reason, _) => {
+      if not is_rejected { fail reason }
 
-  // Giving up the job would skip `follow_up`.
-  if verdict is :give_up(reason, _) {
-    Log.line("the relay rejected the note for {job.value}: {reason}")
-    return Attempt { estimate, outcome: :rejected }
+      // Giving up the job would skip `follow_up`.
+      Log.line("the relay rejected the note for {job.value}: {reason}")
+      Attempt { estimate, outcome: :rejected }
+    }
   }
+}
 
-  jobs.require_sent(verdict)
-  Attempt { estimate, outcome: :accepted }
+// Whether it's this note that was refused. Anything else is an outage, including a 530, which asks
+// for a login. `mail.verdict` can't decide this, since it has most such refusals tried again.
+fn is_rejection(receipt: mail.Receipt) -> Bool {
+  [recipient] = receipt.recipients else panic("a note has one recipient")
+
+  // With no reply, the note couldn't be written, or its address is one that this relay can't carry.
+  if recipient.code == 0 { return recipient.status is :rejected }
+
+  receipt.stage is :recipients | :data | :body | :end_of_data
+    and 500 <= recipient.code <= 599
+    and recipient.code != 530
 }
 
 data Draft { estimate: Estimate, appointment: Appointment, is_day_over: Bool }

@@ -10,7 +10,6 @@ import zone { Zone }
 import server/auth
 import server/config
 import server/http
-import server/mail
 import server/members
 import server/saved_state
 import ./accounts
@@ -71,7 +70,7 @@ fn main() {
     check_saved_days(local_zone)
     members.add_admin_from_env("DISPATCHER_NAME", "DISPATCHER_PASSWORD", database, dispatcher_role)
     cores.each(config.core_count(port), _ => {
-      with mail.Transport = mailer.relay_from_settings() {
+      with settings.Given = settings.give(mailer.relay_from_settings()) {
         http.serve(
           host,
           port,
