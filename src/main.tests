@@ -2600,3 +2600,55 @@ test "a customer whose address the relay can't carry is marked" {
     expect monday.marked() == ["bo"] and PlayedRelay {}.answer_try(2m) is none
   })
 }
+
+// Red starts Ann at 09:00, and then the clock jumps this far ahead for ten seconds.
+fn Monday.start_ann_and_jump(self, by: Duration) {
+  @red.tap_at("09:00", "start", @ann)
+  move_clock(by)
+  wait(10s)
+}
+
+test "a route that a fast clock pushed comes back when the clock is put right" {
+  is_stopped = each(false, true)
+  with_server(() => {
+    monday = plan_early_monday()
+    since = checkpoint()
+    monday.start_ann_and_jump(2h)
+    var screen = Screen(monday.dana)
+    screen.look()
+    expect screen.shown() == ["ann 09:00, bo 11:15!"] and notes_to(since, "bo") == ["11:15"]
+
+    if is_stopped { send_sigterm() }
+    move_clock(-2h)
+    if is_stopped {
+      start([])
+      screen = Screen(monday.dana)
+    }
+
+    wait_until("09:01")
+    expect screen.look() > 0 and screen.shown() == ["ann 09:00, bo 10:15"]
+    expect notes_to(since, "bo") == ["11:15", "10:15"]
+    wait_until("10:01")
+    expect monday.board(monday.red) == "ann 09:00, bo 10:16"
+  })
+}
+
+test "a day that a fast clock ended goes on when the clock is put right" {
+  with_server(() => {
+    monday = plan_early_monday()
+    _ = book(monday.dana, monday.blue, "di", at("08:00") + 24h)
+    since = checkpoint()
+    monday.start_ann_and_jump(24h)
+    expect monday.board(monday.blue, "2027-03-02") == "di 09:00!"
+    expect notes_to(since, "di") == ["09:00"]
+
+    move_clock(-24h)
+    wait_until("09:01")
+    expect monday.board(monday.red) == "ann 09:00, bo 10:15" and notes_to(since, "bo") == []
+    expect monday.board(monday.blue, "2027-03-02") == "di 08:00"
+    expect notes_to(since, "di") == ["09:00", "08:00"]
+
+    set_travel(monday.dana, "ann's house", "bo's house", 20)
+    expect monday.board(monday.red) == "ann 09:00, bo 10:20" and notes_to(since, "bo") == ["10:20"]
+  })
+}
