@@ -2652,3 +2652,59 @@ test "a day that a fast clock ended goes on when the clock is put right" {
     expect monday.board(monday.red) == "ann 09:00, bo 10:20" and notes_to(since, "bo") == ["10:20"]
   })
 }
+
+type Hours = Int where 0 <= it <= 60
+
+// The clock is this far ahead for a while. `travel` is a new time from Ann's to Bo's, which is set
+// before the jump or during it. The relay may be down until the clock is right again.
+data FastClock {
+  hours: Hours,
+  minutes: Minutes,
+  travel: Minutes?,
+  is_set_before: Bool,
+  is_relay_down: Bool,
+  is_stopped: Bool,
+}
+
+// It's never as late as 09:00, so the right starts depend only on the travel time.
+test "however fast the clock has been, the board and the customers end up as if it hadn't" (
+  spells: [FastClock; 4],
+) {
+  set_time_limit(5m)
+  with_server(() => {
+    monday = plan_early_monday()
+    _ = book(monday.dana, monday.blue, "ann", at("08:00") + 24h)
+    monday.amend(
+      book(monday.dana, monday.blue, "bo", at("09:15") + 24h),
+      `{"email":"di@example.com"}`,
+    )
+    since = checkpoint()
+    var travel = 15
+    for spell in spells {
+      if spell.is_relay_down { set_peer("smtp", :down, optional: true) }
+      travel = spell.travel else travel
+      if spell.is_set_before { set_travel(monday.dana, "ann's house", "bo's house", travel) }
+
+      ahead = spell.hours * 1h + spell.minutes * 1m
+      move_clock(ahead)
+      wait(10s)
+      if not spell.is_set_before { set_travel(monday.dana, "ann's house", "bo's house", travel) }
+      wait(5s)
+      if spell.is_stopped { kill() }
+      move_clock(-ahead)
+      if spell.is_stopped { start([]) }
+      set_peer("smtp", :ok, optional: true)
+      wait(3m)
+
+      for (crew, date, mailbox, first) in [
+        (monday.red, "2027-03-01", "bo", at("09:00")),
+        (monday.blue, "2027-03-02", "di", at("08:00")),
+      ] {
+        second: Text = (first + 1h + max(travel, 15) * 1m).text()[11..16]
+        flag: Str = if travel > 45 { "!" } else { "" }
+        expect monday.board(crew, date) == "ann {first.text()[11..16]}, bo {second}{flag}"
+        expect (notes_to(since, mailbox).last() else (first + 75m).text()[11..16]) == second
+      }
+    }
+  })
+}
