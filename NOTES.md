@@ -90,7 +90,8 @@ None.
   the same edit. For a booking that an older release saved, it's always sent one.
 - A note gives the start that's projected as it's sent. One that's held up is tried until its day is
   over, or dropped if its job has begun or been canceled. After a crash, a note may arrive twice.
-  One that the relay rejects isn't tried again.
+  One that the relay rejects isn't tried again. One that was dropped while a fast clock had ended
+  its day is sent once the clock is put right.
 - `note_rejected` becomes true when the relay rejects a note to a waiting appointment's present
   email address. It becomes false when the relay accepts a later one to that address, when the
   address is changed, or when the job begins, and nothing else changes it. The mark moves, flags and
@@ -105,7 +106,8 @@ None.
 - `note_overdue` and `out_of_date` go by the clock as a route is sent, so they need nothing saved.
   But a relay's answer only counts once it's saved.
 - A route is `out_of_date` from a minute after the clock should have moved one of its times or ended
-  its day, until that's saved. So it may be for a moment after a restart or a jump of the clock.
+  its day, until that's saved. It also is while it's projected from more than a minute ahead of the
+  clock. So it may be for a moment after a restart or a jump of the clock.
 - A reset that can't be carried out, as for a name that no account may have, stops the server from
   starting. An empty `DISPATCHER_RESET` counts as not set.
 - There can be 200 crews, each with 50 appointments a day. A customer's name may have 200 bytes, an

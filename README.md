@@ -110,6 +110,10 @@ other's. A refusal changes nothing, and is the first of these that applies:
 - Any reply from 500 to 599 to a note's recipient or its message counts as a rejection, except 530.
   So a relay's sending limit may count as one too, and that note isn't tried again. A 530, or a
   refused sender or login, is an outage, and the tries go on.
+- The server trusts its clock. If that's set back, a route that was last projected from more than a
+  minute ahead is projected afresh, even if its day had seemed over, and its customers are mailed as
+  for an edit. But taps keep their times, and so does the sending of a crew between jobs. So one
+  that was made while the clock was fast still holds its route back.
 - Each day is projected by itself. Work that runs past midnight doesn't push the next date's route,
   and nothing is flagged if the two overlap.
 - A job that's done early counts from no earlier than its planned start. To free the crew, the

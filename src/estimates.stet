@@ -64,10 +64,11 @@ pub fn update(edit state: State, edit tx: Tx, day: CrewDay, cause: Cause) {
     }
   }
 
-  // Nobody else is.
+  // Nobody else is, unless they're still owed an earlier one.
   claim every ensure_note(_, id) returned _ {
     day.as_of < day.route.day.ends and state.estimates.row(id) is some(now) and any stop in stops {
-      stop.appointment.id == id and is_news((old state).estimates.row(id), now, stop.appointment)
+      was = (old state).estimates.row(id)
+      stop.appointment.id == id and (is_news(was, now, stop.appointment) or is_owed(was, day.as_of))
     }
   }
 
@@ -91,7 +92,7 @@ pub fn update(edit state: State, edit tx: Tx, day: CrewDay, cause: Cause) {
     if stop.progress is not :waiting {
       state.estimates.remove(stop.appointment.id)
     } else {
-      revise(edit state, edit tx, stop.appointment, slots[at].start, cause, day.is_over())
+      revise(edit state, edit tx, stop.appointment, slots[at].start, cause, day)
     }
   }
 }
@@ -102,8 +103,9 @@ fn revise(
   job: Appointment,
   start: Moment,
   cause: Cause,
-  is_day_over: Bool,
+  day: CrewDay,
 ) {
+  spec is_day_over = day.as_of >= day.route.day.ends
   spec was = (old state).estimates.row(job.id)
   claim state.estimates.differs_only_at((old state).estimates, job.id)
   claim state.estimates.row(job.id) is some(estimate)
@@ -116,7 +118,12 @@ fn revise(
     and if not is_day_over and is_news(was, now, job) {
       ensure_note(id: job.id) called and now.start == start and not now.is_as_booked
     } else {
-      ensure_note never called and now.is_as_booked == (was?.is_as_booked else true)
+      now.is_as_booked == (was?.is_as_booked else true)
+        and if not is_day_over and is_owed(was, day.as_of) {
+          ensure_note(id: job.id) called
+        } else {
+          ensure_note never called
+        }
     }
 
   claim before ensure_note(_, id) { id == job.id }
@@ -133,10 +140,16 @@ fn revise(
 
   var estimate = Estimate { ..told, email: job.email }
   if is_corrected { estimate.is_rejected = false }
-  if not is_day_over
-      and (has_missed_one or needs_note(told.start, start, job.window.closes, cause)) {
+  has_news = not day.is_over()
+    and (has_missed_one or needs_note(told.start, start, job.window.closes, cause))
+  if has_news {
     estimate = Estimate { ..estimate, start, is_as_booked: false }
-    ensure_note(edit tx, job.id)
+  }
+
+  // A note that's still owed has no job if it was dropped while a fast clock had ended its day.
+  if has_news or told.is_owed_at(day.as_of) {
+    estimate.owed_until = day.route.day.ends
+    if not day.is_over() { ensure_note(edit tx, job.id) }
   }
 
   if saved != estimate { state.estimates.put(job.id, estimate) }
@@ -170,7 +183,13 @@ pub fn repeat_if_pushed(edit state: State, edit tx: Tx, key: DayKey, id: Str) {
   if day.is_over() or start == day.route.stops[at].appointment.planned_start { return }
 
   told = state.estimates.get(id) else panic("a waiting job has an estimate")
-  state.estimates.put(id, Estimate { ..told, is_as_booked: false, repeats: told.repeats + 1 })
+  state.estimates.put(id, Estimate {
+    ..told,
+    is_as_booked: false,
+    repeats: told.repeats + 1,
+    owed_until: day.route.day.ends,
+  })
+
   ensure_note(edit tx, id)
 }
 
@@ -212,6 +231,10 @@ spec fn is_news(was: Estimate?, now: Estimate, job: Appointment) -> Bool {
     none => now.start != job.planned_start
     some(told) => now.start != told.start or (now.email != told.email and not told.is_as_booked)
   }
+}
+
+spec fn is_owed(estimate: Estimate?, now: Moment) -> Bool {
+  estimate?.owed_until is some(until) and now < until
 }
 
 spec fn is_marked(estimates: EstimateTable, id: Str) -> Bool {

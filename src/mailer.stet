@@ -122,7 +122,9 @@ fn draft(edit state: State, edit tx: Tx, id: Str) -> Draft? {
 // sent, and then the customer needs another.
 fn follow_up(edit state: State, edit tx: Tx, id: Str, attempt: Attempt?) {
   spec was = (old state).estimates.row(id)
-  claim if was is none or says_the_same(attempt?.estimate, was) {
+  spec is_back_in_time =
+    attempt?.outcome == :too_late and was?.owed_until is some(until) and (old tx).now < until
+  claim if was is none or (says_the_same(attempt?.estimate, was) and not is_back_in_time) {
     queue_note never called
   } else {
     queue_note(_, id) called
@@ -147,25 +149,38 @@ fn follow_up(edit state: State, edit tx: Tx, id: Str, attempt: Attempt?) {
 
   // The screen is told.
   claim every key: DayKey {
-    if state.estimates.row(id) != was and state.days.row(key) is some(day) and day.route.has(id) {
+    if state.estimates.row(id)?.is_rejected != was?.is_rejected
+        and state.days.row(key) is some(day)
+        and day.route.has(id) {
       state.revision(key.0) > (old state).revision(key.0)
     }
   }
 
-  latest = state.estimates.get(id) else return
+  saved = state.estimates.get(id) else return
+  is_covered = covers(attempt, saved)
+  var latest = saved
   if attempt is some(made)
       and made.outcome is not :too_late
-      and made.estimate.email == latest.email {
-    set_mark(edit state, id, latest, is_rejected: made.outcome is :rejected)
+      and made.estimate.email == saved.email {
+    latest.is_rejected = made.outcome is :rejected
+    if is_covered { latest.owed_until = none }
+    state.estimates.put(id, latest)
   }
 
-  if not covers(attempt, latest) { queue_note(edit tx, id) }
+  // This doesn't save the day, which would project it afresh.
+  if latest.is_rejected != saved.is_rejected {
+    (key, _) = state.days.find(it => it.appointment, id) else panic("an estimate has a job")
+    state.add_revision(key.0)
+  }
+
+  // A note that was too late is owed again if the clock has been set back since.
+  if not is_covered or latest.is_owed_at(tx.now) { queue_note(edit tx, id) }
 }
 
-// Whether the attempt was for this estimate. The mark is no part of a note.
+// Whether the attempt was for this estimate. The mark and what's owed are no part of a note.
 fn covers(attempt: Attempt?, estimate: Estimate) -> Bool {
-  attempt is some(made)
-    and Estimate { ..made.estimate, is_rejected: estimate.is_rejected } == estimate
+  Estimate { is_rejected, owed_until, .. } = estimate
+  attempt is some(made) and Estimate { ..made.estimate, is_rejected, owed_until } == estimate
 }
 
 spec fn says_the_same(first: Estimate?, second: Estimate?) -> Bool {
@@ -173,14 +188,6 @@ spec fn says_the_same(first: Estimate?, second: Estimate?) -> Bool {
     and first?.email == second?.email
     and first?.is_as_booked == second?.is_as_booked
     and first?.repeats == second?.repeats
-}
-
-// This doesn't save the day, which would project it afresh.
-fn set_mark(edit state: State, id: Str, estimate: Estimate, is_rejected: Bool) {
-  if estimate.is_rejected == is_rejected { return }
-  (key, _) = state.days.find(it => it.appointment, id) else panic("an estimate has a job")
-  state.estimates.put(id, Estimate { ..estimate, is_rejected })
-  state.add_revision(key.0)
 }
 
 fn note(appointment: Appointment, estimate: Estimate) -> smtp.Mail {

@@ -2653,6 +2653,21 @@ test "a day that a fast clock ended goes on when the clock is put right" {
   })
 }
 
+test "a note that a fast clock dropped as too late is sent when the clock is put right" {
+  with_server(() => {
+    monday = plan_early_monday()
+    since = checkpoint()
+    set_peer("smtp", :down)
+    set_travel(monday.dana, "ann's house", "bo's house", 20)
+    monday.start_ann_and_jump(24h)
+    wait(2m)
+    move_clock(-24h)
+    set_peer("smtp", :ok)
+    wait(2m)
+    expect notes_to(since, "bo") == ["10:20"]
+  })
+}
+
 type Hours = Int where 0 <= it <= 60
 
 // The clock is this far ahead for a while. `travel` is a new time from Ann's to Bo's, which is set

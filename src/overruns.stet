@@ -1,6 +1,9 @@
-// Pushes a crew's day back each minute that it runs late, without waiting for a tap.
+// Keeps the crews' days up with the clock, without waiting for a tap. A day is pushed back each
+// minute that it runs late, and projected afresh if the clock is set back.
+import tasks
 import server/http
 import server/jobs
+import server/rules
 import server/saved_state { Tx }
 import ./schedule
 import ./state { DayKey, State, database }
@@ -9,9 +12,21 @@ pub fn watch(edit router: http.Router<Text>) {
   router.background(
     () => jobs.when_due(database, state => state.days.times(it => it.next_push), push)
   )
+  router.background(follow_clock_back)
 }
 
 // Saving a route projects it from the present minute.
 fn push(edit state: State, edit tx: Tx, key: DayKey) {
   _ = schedule.save(edit state, edit tx, key, schedule.route_on(state, key), :clock)
+}
+
+// A day that's ahead of the clock has no push that's due, and none at all if it seemed to be over.
+fn follow_clock_back() {
+  loop {
+    for key in database.state().days_ahead_of(Clock.now()) {
+      database.change(rules.no_caller(), (state, tx) => push(edit state, edit tx, key))
+    }
+
+    if tasks.sleep(1s) is not :woke { return }
+  }
 }

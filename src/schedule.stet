@@ -87,6 +87,10 @@ pub fn save(
   claim if succeeds { is_minute_of(result.as_of, tx.now) }
   claim if succeeds { keeps_journey((old state).days.row(key), result) }
   claim if succeeds { estimates.are_up_to_date(state.estimates, result, cause) }
+  claim if succeeds and (old state).days.row(key) is some(was) and was.as_of - tx.now > 1m {
+    estimates.are_up_to_date(state.estimates, result, :tap_or_edit)
+  }
+
   claim every id: Text {
     if every stop in given { stop.appointment.id != id } {
       state.estimates.row(id) == (old state).estimates.row(id)
@@ -120,11 +124,16 @@ pub fn save(
     if route.stops[at].progress is :waiting { route.set_travel(at, travel_to(state, route, at)) }
   }
 
-  saved = CrewDay.following(state.days.get(key), route, calendar.minute_of(tx.now))
+  before = state.days.get(key)
+  saved = CrewDay.following(before, route, calendar.minute_of(tx.now))
+
+  // What customers heard while the clock was ahead is put right in full, whoever saves the day
+  // next.
+  was_ahead = before is some(day) and day.is_ahead_of(tx.now)
 
   state.days.put(key, saved)
   state.add_revision(key.0)
-  estimates.update(edit state, edit tx, saved, cause)
+  estimates.update(edit state, edit tx, saved, if was_ahead { :tap_or_edit } else { cause })
   saved
 }
 

@@ -110,6 +110,11 @@ pub fn CrewDay.slots(self) -> List<Slot> { project(@route.stops, @sent_at, @as_o
 // By then every window has closed, so whatever hasn't been started is flagged.
 pub fn CrewDay.is_over(self) -> Bool { @as_of >= @route.day.ends }
 
+// Whether it was projected from more than a minute after `now`, so the clock has been set back.
+pub fn CrewDay.is_ahead_of(self, now: Moment) -> Bool { @as_of > now + clock_slack }
+
+const clock_slack = 1m
+
 // When the clock will next move something, or end the day. A day that's over is left alone, or a
 // forgotten tap would keep it moving for ever.
 fn CrewDay.next_push(self) -> Moment? {
@@ -158,6 +163,7 @@ pub data DayIndexes {
   appointment: store.Index<Text>,
   mid_job: store.Index<Text>,
   next_push: store.Due,
+  as_of: store.Index<Moment>,
   legs_ahead: store.Index<Leg>,
 }
 
@@ -179,6 +185,7 @@ pub DayIndexes is store.Indexes<DayKey, CrewDay> {
     if day.route.is_mid_job() { @mid_job.add_unique(key.1) }
 
     @next_push.add(day.next_push())
+    @as_of.add(day.as_of)
     legs = day.legs_ahead()
     for leg in legs {
       invariant every other: Leg {
@@ -227,7 +234,12 @@ pub data Estimate {
   repeats: Int = 0,
   // Whether the relay's last answer to a note for this address was to reject it.
   is_rejected: Bool = false,
+  // While a note has yet to be accepted or rejected, the end of its day. It's kept after that, in
+  // case the day only seemed to be over. It's none if an older release queued the note.
+  owed_until: Moment? = none,
 }
+
+pub fn Estimate.is_owed_at(self, now: Moment) -> Bool { @owed_until is some(until) and now < until }
 
 pub type EstimateTable = store.Table<Text, Estimate>
 
@@ -245,6 +257,11 @@ pub fn State.revision(self, date: Date) -> Int { @revisions.get(date) else 0 }
 
 // Tells the screens that are watching this date to read it again.
 pub fn State.add_revision(edit self, date: Date) { @revisions.put(date, @revision(date) + 1) }
+
+// The days for which `is_ahead_of` is true.
+pub fn State.days_ahead_of(self, now: Moment) -> List<DayKey> {
+  @days.all_by(it => it.as_of).after(now + clock_slack).keys()
+}
 
 pub const database = saved_state.Database<State>.new()
 
