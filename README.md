@@ -40,6 +40,7 @@ crew's `id`.
 | Who | Request | What it does |
 |-|-|-|
 | Anyone | `POST /login`, `POST /logout` | Begins or ends a session |
+| | `GET /healthz` | Answers 200, or 503 while any route is out of date |
 | Dispatcher | `GET /crews`, `POST /crews` | Lists the crews, or adds one |
 | | `PUT /crews/:id/password` | Sets `{password}`, and signs the crew out |
 | | `PUT /travel` | Sets `{from, to, minutes}` between two addresses |
@@ -53,11 +54,15 @@ crew's `id`.
 | Crew | `GET /my/days/:date` | Returns its own route |
 | | `POST /appointments/:id/start`, `…/finish` | Taps, and returns its route. A finish may have `{at}` |
 
-A route is `{date, crew, appointments}`. Each appointment has its `id`, what was booked,
+A route is `{date, crew, out_of_date, appointments}`. Each appointment has its `id`, what was booked,
 `travel_minutes` from the one before, `status`, `started_at`, `finished_at`, `projected_start`,
 `projected_finish`, `flagged` and `note_rejected`. The last is true if the relay rejected the
 customer's note, so that they need a phone call. A refusal is `{error, message}`, and an
 `unknown_travel` also has the `from` and `to` that need a time.
+
+`out_of_date` is true while a change that the clock should have made to a route is a minute or more
+overdue and unsaved, as when the disk is full or failing. The route then has the times that were
+last saved. The stream tells of it, even if nothing can be saved.
 
 ## Finishing at an earlier time
 A crew that forgot to tap finish, or had no signal, can give the time, as in

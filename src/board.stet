@@ -4,7 +4,7 @@ import time { Date }
 import server/http { Request, Staff }
 import server/updates
 import server/verbs { Verbs }
-import ./state { State, database }
+import ./state { DayKey, State, database }
 import ./views { RouteView, route_view, shows_day }
 
 pub fn add_routes(edit router: http.Router<Text>) {
@@ -16,41 +16,55 @@ pub fn add_routes(edit router: http.Router<Text>) {
 data Board is Json { routes: List<RouteView> }
 
 fn show_day(_: Staff<Text>, request: Request, date: Date) -> Board {
-  database.read(request, state => Board { routes: routes_on(state, date) })
+  now = Clock.now()
+  database.read(request, state => Board { routes: routes_on(state, date, now) })
 }
 
-fn routes_on(state: State, date: Date) -> List<RouteView> {
+fn routes_on(state: State, date: Date, now: Moment) -> List<RouteView> {
   // No crew's route is left off the screen.
   claim every crew: Text {
     if state.days.row((date, crew)) is some(day) {
-      any route in result { shows_day(route, (date, crew), day, state.estimates) }
+      any route in result { shows_day(route, (date, crew), day, state.estimates, now) }
     }
   }
 
   // Nothing else is on it.
   claim every route in result {
     state.days.row((date, route.crew)) is some(day)
-      and shows_day(route, (date, route.crew), day, state.estimates)
+      and shows_day(route, (date, route.crew), day, state.estimates, now)
   }
 
   rows = state.days.all().under(date).to_list()
-  routes = rows.map(((key, day)) => route_view(key, day, state.estimates))
+  routes = rows.map(((key, day)) => route_view(key, day, state.estimates, now))
   prove every i in 0..rows.size {
     rows[i].0.0 == date and state.days.row(rows[i].0) == rows[i].1
   }
 
-  prove every i in 0..rows.size { shows_day(routes[i], rows[i].0, rows[i].1, state.estimates) }
+  prove every i in 0..rows.size {
+    shows_day(routes[i], rows[i].0, rows[i].1, state.estimates, now)
+  }
+
   prove every i in 0..rows.size { rows[i].0 == (date, routes[i].crew) }
   routes
 }
 
-// Sends a `changed` event at once, and again after any of that date's routes is saved. The screen
-// reads the day at each one.
+// Sends a `changed` event at once, and again after any change to what the board shows of that date.
+// The screen reads the day at each one.
 fn watch_day(dispatcher: Staff<Text>, edit out: http.Stream, request: Request, date: Date) {
   updates.notify_on_change(
     request,
     dispatcher.id,
     edit out,
-    () => some(database.state().revision(date)),
+    () => some(version_of(database.state(), date, Clock.now())),
   )
+}
+
+// What's saved, and what the clock changes by itself, which it does even if nothing can be saved.
+data Version { revision: Int, out_of_date: List<DayKey> }
+
+fn version_of(state: State, date: Date, now: Moment) -> Version {
+  Version {
+    revision: state.revision(date),
+    out_of_date: state.days_out_of_date(now).filter(key => key.0 == date),
+  }
 }

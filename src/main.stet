@@ -31,7 +31,7 @@ fn add_routes(edit router: http.Router<Text>) {
   board.add_routes(edit router)
   overruns.watch(edit router)
   mailer.send_notes(edit router)
-  router.health("/healthz", () => true)
+  router.health("/healthz", () => database.state().days_out_of_date(Clock.now()).is_empty())
 }
 
 fn sign_in(request: http.SignInRequest) -> auth.SignIn<Text> {

@@ -315,6 +315,7 @@ test "a route is sent with the fields that the README lists" {
     board = monday.dana.get("/days/2027-03-01")
     expect board.text_at("routes.0.date") == "2027-03-01"
     expect board.text_at("routes.0.crew") == monday.red.id
+    expect board.json_at("routes.0.out_of_date") == "false"
     expect board.json_at("routes.0.appointments.1")
       == json.object()
         .put("id", monday.bo)
@@ -2720,6 +2721,96 @@ test "however fast the clock has been, the board and the customers end up as if 
         expect monday.board(crew, date) == "ann {first.text()[11..16]}, bo {second}{flag}"
         expect (notes_to(since, mailbox).last() else (first + 75m).text()[11..16]) == second
       }
+    }
+  })
+}
+
+fn health() -> Int { anonymous().get("/healthz").status() }
+
+fn TestCrew.own_day(self) -> RouteView { route_in(@phone.get("/my/days/2027-03-01")) }
+
+test "a route that can't be pushed is shown as out of date until the disk works again" {
+  fault: scenarios.DiskFault = each(:full, :error)
+  with_server(() => {
+    monday = plan_early_monday()
+    (red, since) = (monday.red, checkpoint())
+    red.tap_at("09:00", "start", monday.ann)
+    wait_until("09:55")
+    scenarios.set_disk_fault(fault)
+    var screen = Screen(monday.dana)
+    screen.look()
+    tuesday = monday.dana.stream("/days/2027-03-02/events")
+
+    // The push is due at 10:01.
+    wait_until("10:01")
+    wait(50s)
+    expect screen.look() == 0 and not red.own_day().out_of_date and health() == 200
+    wait_until("10:02")
+    expect screen.look() == 1 and screen.routes == [red.own_day()] and screen.routes[0].out_of_date
+    expect screen.shown() == ["ann 09:00, bo 10:15"] and health() == 503
+    expect not monday.blue.own_day().out_of_date and tuesday.read_for(1s).size == 1
+
+    wait_until("11:00")
+    scenarios.set_disk_fault(:ok)
+    wait_until("11:03")
+    expect screen.look() > 0 and screen.shown() == ["ann 09:00, bo 11:18!"]
+    expect not screen.routes[0].out_of_date and health() == 200
+    expect notes_to(since, "bo").size == 1 and last_note_apologizes(since, "bo")
+  })
+}
+
+test "a route that's ahead of the clock is shown as out of date until it can be put right" {
+  with_server(() => {
+    monday = plan_early_monday()
+    since = checkpoint()
+    monday.start_ann_and_jump(2h)
+    var screen = Screen(monday.dana)
+    screen.look()
+    scenarios.set_disk_fault(:full)
+    move_clock(-2h)
+    wait_until("09:10")
+    expect screen.look() == 1 and screen.routes[0].out_of_date and health() == 503
+
+    scenarios.set_disk_fault(:ok)
+    wait_until("09:12")
+    expect screen.look() == 1 and screen.shown() == ["ann 09:00, bo 10:15"]
+    expect not screen.routes[0].out_of_date and health() == 200
+    expect notes_to(since, "bo") == ["11:15", "10:15"]
+  })
+}
+
+// What can go wrong with the machine, or come right.
+type Mishap = disk_full | disk_failing | disk_ok | clock_ahead(Minutes) | clock_back(Minutes)
+
+// Red stays at Ann's, so the right start for Bo depends only on the clock.
+test "whatever the disk and the clock do, the screen has the right start or a warning" (
+  day: [(Pause, Mishap); 6],
+) {
+  set_time_limit(5m)
+  with_server(() => {
+    monday = plan_early_monday()
+    monday.red.tap_at("09:00", "start", monday.ann)
+    wait_until("09:50")
+    var screen = Screen(monday.dana), is_disk_ok = true
+    for (pause, mishap) in day {
+      match mishap {
+        :disk_full => scenarios.set_disk_fault(:full, optional: true)
+        :disk_failing => scenarios.set_disk_fault(:error, optional: true)
+        :disk_ok => scenarios.set_disk_fault(:ok)
+        :clock_ahead(minutes) => move_clock(minutes * 1m)
+        :clock_back(minutes) => move_clock(-minutes * 1m)
+      }
+
+      if mishap is :disk_full | :disk_failing | :disk_ok { is_disk_ok = mishap is :disk_ok }
+      wait((pause + 1) * 1m - checkpoint().at % 60_000 * 1ms + 30s, jumps: 4)
+      wait(5s)
+      screen.look()
+
+      route = screen.routes[0]
+      right = max(at("10:15"), Moment.from_ms(checkpoint().at).round_down(1m) + 15m)
+      expect route == monday.red.own_day() and health() == if route.out_of_date { 503 } else { 200 }
+      expect route.out_of_date or (route.appointments[1].projected_start - right).abs() <= 1m
+      if is_disk_ok { expect not route.out_of_date }
     }
   })
 }

@@ -179,7 +179,7 @@ fn Company.model(self, now: Moment) -> Model {
   crews = List.filled_by(crew_names.size, number => {
     key = key_for(number)
     day = @state.days.get(key) else CrewDay { route: empty_monday(), as_of: now }
-    shown = route_view(key, CrewDay { ..day, as_of: now }, @state.estimates)
+    shown = route_view(key, CrewDay { ..day, as_of: now }, @state.estimates, now)
     ModelCrew {
       id: key.1,
       name: crew_names[number],

@@ -288,7 +288,7 @@ fn place(
   claim if succeeds {
     state.days.row(key) is some(day)
       and result.id == appointment.id
-      and shows_day(result.route, key, day, state.estimates)
+      and shows_day(result.route, key, day, state.estimates, tx.now)
       and has_job(day.route.stops, appointment)
       and every stop in (old route).stops { has_job(day.route.stops, stop.appointment) }
   }
@@ -310,7 +310,7 @@ fn place(
 
   route.add(appointment) catch refusal { fail schedule.refused(refusal) }
   saved = schedule.save(edit state, edit tx, key, route)
-  Placed { id: appointment.id, route: route_view(key, saved, state.estimates) }
+  Placed { id: appointment.id, route: route_view(key, saved, state.estimates, tx.now) }
 }
 
 // Every appointment is still on its route and as it was booked, `but` the one with this id.

@@ -113,6 +113,13 @@ pub fn CrewDay.is_over(self) -> Bool { @as_of >= @route.day.ends }
 // Whether it was projected from more than a minute after `now`, so the clock has been set back.
 pub fn CrewDay.is_ahead_of(self, now: Moment) -> Bool { @as_of > now + clock_slack }
 
+// Whether the clock should have changed it a minute or more ago. Nobody knows when a clock was set
+// back, so that counts at once.
+pub fn CrewDay.is_out_of_date(self, now: Moment) -> Bool {
+  @is_ahead_of(now) or (@next_push() is some(due) and due <= now - clock_slack)
+}
+
+// How far a day may be from the clock, either way, before it counts as wrong.
 const clock_slack = 1m
 
 // When the clock will next move something, or end the day. A day that's over is left alone, or a
@@ -261,6 +268,11 @@ pub fn State.add_revision(edit self, date: Date) { @revisions.put(date, @revisio
 // The days for which `is_ahead_of` is true.
 pub fn State.days_ahead_of(self, now: Moment) -> List<DayKey> {
   @days.all_by(it => it.as_of).after(now + clock_slack).keys()
+}
+
+// The days for which `is_out_of_date` is true.
+pub fn State.days_out_of_date(self, now: Moment) -> List<DayKey> {
+  @days_ahead_of(now) + @days.all_by(it => it.next_push.index).through(now - clock_slack).keys()
 }
 
 pub const database = saved_state.Database<State>.new()

@@ -21,19 +21,23 @@ pub fn add_routes(edit router: http.Router<Text>) {
 }
 
 fn show_own_day(crew: SignedIn<Text>, request: Request, date: Date) -> RouteView {
-  database.read(request, state => own_day(state, crew.id, date))
+  now = Clock.now()
+  database.read(request, state => own_day(state, crew.id, date, now))
 }
 
 // The claim gives every field of the reply, so it can't depend on another crew's day.
-fn own_day(state: State, crew: Str, date: Date) -> RouteView fails nothing {
+fn own_day(state: State, crew: Str, date: Date, now: Moment) -> RouteView fails nothing {
   claim match state.days.row((date, crew)) {
-    some(day) => shows_day(result, (date, crew), day, state.estimates)
-    none => result.date == date and result.crew == crew and result.appointments.is_empty()
+    some(day) => shows_day(result, (date, crew), day, state.estimates, now)
+    none => result.date == date
+      and result.crew == crew
+      and not result.out_of_date
+      and result.appointments.is_empty()
   }
 
   match state.days.get((date, crew)) {
-    some(day) => route_view((date, crew), day, state.estimates)
-    none => RouteView { date, crew, appointments: [] }
+    some(day) => route_view((date, crew), day, state.estimates, now)
+    none => RouteView { date, crew, out_of_date: false, appointments: [] }
   }
 }
 
@@ -96,7 +100,7 @@ fn tap(
 
   // A phone may send a tap again, which is no reason to project the day afresh or mail anyone.
   if route == saved.route {
-    return http.json_of(200, route_view(key, saved, state.estimates))
+    return http.json_of(200, route_view(key, saved, state.estimates, tx.now))
   }
 
   if route.is_mid_job()
@@ -110,5 +114,5 @@ fn tap(
   }
 
   tapped = schedule.save(edit state, edit tx, key, route)
-  http.json_of(200, route_view(key, tapped, state.estimates))
+  http.json_of(200, route_view(key, tapped, state.estimates, tx.now))
 }

@@ -27,11 +27,16 @@ pub data StopView {
 
 pub StopView is Json { writes_null = true }
 
-pub data RouteView is Json { date: Date, crew: Text, appointments: List<StopView> }
+pub data RouteView is Json {
+  date: Date,
+  crew: Text,
+  out_of_date: Bool,
+  appointments: List<StopView>,
+}
 
-pub fn route_view(key: DayKey, day: CrewDay, estimates: EstimateTable) -> RouteView {
+pub fn route_view(key: DayKey, day: CrewDay, estimates: EstimateTable, now: Moment) -> RouteView {
   spec shown = result.appointments
-  claim shows_day(result, key, day, estimates)
+  claim shows_day(result, key, day, estimates, now)
 
   // These are the projection's main claims again, about what's sent.
   claim every i in 1..shown.size {
@@ -53,7 +58,7 @@ pub fn route_view(key: DayKey, day: CrewDay, estimates: EstimateTable) -> RouteV
   slots = day.slots()
   appointments =
     List.filled_by(slots.size, at => stop_view(day.route.stops[at], slots[at], estimates))
-  RouteView { date: key.0, crew: key.1, appointments }
+  RouteView { date: key.0, crew: key.1, out_of_date: day.is_out_of_date(now), appointments }
 }
 
 fn stop_view(stop: Stop, slot: Slot, estimates: EstimateTable) -> StopView {
@@ -89,10 +94,12 @@ pub spec fn shows_day(
   key: DayKey,
   day: CrewDay,
   estimates: EstimateTable,
+  now: Moment,
 ) -> Bool {
   stops = day.route.stops
   slots = project(stops, day.sent_at, day.as_of)
   (view.date, view.crew) == key
+    and view.out_of_date == day.is_out_of_date(now)
     and view.appointments.size == stops.size
     and every i in 0..stops.size {
       shown = view.appointments[i]
