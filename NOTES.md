@@ -100,7 +100,8 @@ None.
 - A customer is owed a note from the moment that one is queued, so a slip that's held back doesn't
   count. `note_overdue` is true from five minutes after that, until the relay accepts or rejects a
   note to their present address, the job begins or the day is over. A newer estimate, a swap, a
-  rescheduling, a corrected address and a restart don't begin those minutes again.
+  rescheduling, a corrected address and a restart don't begin those minutes again, though a clock
+  that's set back to before they began does.
 - If the estimate changes while a note is being sent, the next note is owed from the relay's answer.
   A note that an older release queued isn't counted until the estimate next changes.
 - `note_overdue` and `out_of_date` go by the clock as a route is sent, so they need nothing saved.

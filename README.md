@@ -56,9 +56,12 @@ crew's `id`.
 
 A route is `{date, crew, out_of_date, appointments}`. Each appointment has its `id`, what was booked,
 `travel_minutes` from the one before, `status`, `started_at`, `finished_at`, `projected_start`,
-`projected_finish`, `flagged` and `note_rejected`. The last is true if the relay rejected the
-customer's note, so that they need a phone call. A refusal is `{error, message}`, and an
-`unknown_travel` also has the `from` and `to` that need a time.
+`projected_finish`, `flagged`, `note_rejected` and `note_overdue`. A refusal is `{error, message}`,
+and an `unknown_travel` also has the `from` and `to` that need a time.
+
+A waiting customer with either mark needs a phone call. `note_rejected` is true if the relay rejected
+their note. `note_overdue` is true once they've been owed one for five minutes, as in an outage,
+until the relay accepts or rejects one, the job begins or the day is over. The tries go on meanwhile.
 
 `out_of_date` is true while a change that the clock should have made to a route is a minute or more
 overdue and unsaved, as when the disk is full or failing. The route then has the times that were

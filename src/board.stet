@@ -4,6 +4,7 @@ import time { Date }
 import server/http { Request, Staff }
 import server/updates
 import server/verbs { Verbs }
+import ./calendar
 import ./state { DayKey, State, database }
 import ./views { RouteView, route_view, shows_day }
 
@@ -60,11 +61,16 @@ fn watch_day(dispatcher: Staff<Text>, edit out: http.Stream, request: Request, d
 }
 
 // What's saved, and what the clock changes by itself, which it does even if nothing can be saved.
-data Version { revision: Int, out_of_date: List<DayKey> }
+data Version { revision: Int, out_of_date: List<DayKey>, overdue_notes: Int }
 
 fn version_of(state: State, date: Date, now: Moment) -> Version {
   Version {
     revision: state.revision(date),
     out_of_date: state.days_out_of_date(now).filter(key => key.0 == date),
+    overdue_notes: if calendar.day_of(date) is some(day) {
+      state.count_overdue(day.ends, now)
+    } else {
+      0
+    },
   }
 }

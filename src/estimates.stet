@@ -148,7 +148,7 @@ fn revise(
 
   // A note that's still owed has no job if it was dropped while a fast clock had ended its day.
   if has_news or told.is_owed_at(day.as_of) {
-    estimate.owed_until = day.route.day.ends
+    estimate.owe(tx.now, until: day.route.day.ends)
     if not day.is_over() { ensure_note(edit tx, job.id) }
   }
 
@@ -183,13 +183,9 @@ pub fn repeat_if_pushed(edit state: State, edit tx: Tx, key: DayKey, id: Str) {
   if day.is_over() or start == day.route.stops[at].appointment.planned_start { return }
 
   told = state.estimates.get(id) else panic("a waiting job has an estimate")
-  state.estimates.put(id, Estimate {
-    ..told,
-    is_as_booked: false,
-    repeats: told.repeats + 1,
-    owed_until: day.route.day.ends,
-  })
-
+  var estimate = Estimate { ..told, is_as_booked: false, repeats: told.repeats + 1 }
+  estimate.owe(tx.now, until: day.route.day.ends)
+  state.estimates.put(id, estimate)
   ensure_note(edit tx, id)
 }
 
@@ -234,7 +230,7 @@ spec fn is_news(was: Estimate?, now: Estimate, job: Appointment) -> Bool {
 }
 
 spec fn is_owed(estimate: Estimate?, now: Moment) -> Bool {
-  estimate?.owed_until is some(until) and now < until
+  estimate?.owed is some(debt) and now < debt.until
 }
 
 spec fn is_marked(estimates: EstimateTable, id: Str) -> Bool {

@@ -11,7 +11,7 @@ import ./calendar
 import ./estimates { Notes, queue_note }
 import ./projection { project }
 import ./schedule
-import ./state { DayKey, Estimate, State, database }
+import ./state { DayKey, Debt, Estimate, State, database }
 
 pub fn relay_from_settings() -> mail.Relay {
   relay = mail.relay("SMTP")
@@ -123,7 +123,7 @@ fn draft(edit state: State, edit tx: Tx, id: Str) -> Draft? {
 fn follow_up(edit state: State, edit tx: Tx, id: Str, attempt: Attempt?) {
   spec was = (old state).estimates.row(id)
   spec is_back_in_time =
-    attempt?.outcome == :too_late and was?.owed_until is some(until) and (old tx).now < until
+    attempt?.outcome == :too_late and was?.owed is some(debt) and (old tx).now < debt.until
   claim if was is none or (says_the_same(attempt?.estimate, was) and not is_back_in_time) {
     queue_note never called
   } else {
@@ -163,12 +163,20 @@ fn follow_up(edit state: State, edit tx: Tx, id: Str, attempt: Attempt?) {
       and made.outcome is not :too_late
       and made.estimate.email == saved.email {
     latest.is_rejected = made.outcome is :rejected
-    if is_covered { latest.owed_until = none }
+
+    // If the customer needs another note, that one is owed from now.
+    latest.owed = if is_covered {
+      none
+    } else {
+      saved.owed.map(debt => Debt { ..debt, since: tx.now })
+    }
+
     state.estimates.put(id, latest)
   }
 
   // This doesn't save the day, which would project it afresh.
-  if latest.is_rejected != saved.is_rejected {
+  if latest.is_rejected != saved.is_rejected
+      or latest.is_overdue_at(tx.now) != saved.is_overdue_at(tx.now) {
     (key, _) = state.days.find(it => it.appointment, id) else panic("an estimate has a job")
     state.add_revision(key.0)
   }
@@ -179,8 +187,8 @@ fn follow_up(edit state: State, edit tx: Tx, id: Str, attempt: Attempt?) {
 
 // Whether the attempt was for this estimate. The mark and what's owed are no part of a note.
 fn covers(attempt: Attempt?, estimate: Estimate) -> Bool {
-  Estimate { is_rejected, owed_until, .. } = estimate
-  attempt is some(made) and Estimate { ..made.estimate, is_rejected, owed_until } == estimate
+  Estimate { is_rejected, owed, .. } = estimate
+  attempt is some(made) and Estimate { ..made.estimate, is_rejected, owed } == estimate
 }
 
 spec fn says_the_same(first: Estimate?, second: Estimate?) -> Bool {

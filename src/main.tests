@@ -333,6 +333,7 @@ test "a route is sent with the fields that the README lists" {
         .put("projected_finish", at("11:55"))
         .put("flagged", true)
         .put("note_rejected", false)
+        .put("note_overdue", false)
         .finish()
   })
 }
@@ -1636,6 +1637,24 @@ type Quarters = Int where 0 <= it <= 8
 // What a dispatcher can do to a job, or to the travel from its house. The Bool chooses red or blue.
 type Edit = replan(Quarters) | widen(Quarters) | swap(Bool) | rename | set_travel(Quarters)
 
+fn Monday.make_edit(self, who: Customers, change: Edit) {
+  (names, ids) = (["ann", "bo", "cy"], [@ann, @bo, @cy])
+  match change {
+    :replan(quarters) => @amend(ids[who], new_times(at("09:00") + quarters * 15m))
+    :widen(quarters) => {
+      closes = @stop(ids[who]).planned_start + quarters * 15m
+      window = json.object().put("opens", at("09:00")).put("closes", closes)
+      @amend(ids[who], json.object().object("window", window).finish())
+    }
+    :swap(to_red) => expect @swap(ids[who], @crew(to_red)).status() == 200
+    :rename => @amend(ids[who], `{"customer":"Someone else"}`)
+    :set_travel(quarters) => {
+      (from, to) = (names[who], names[(who + 1) % 3])
+      set_travel(@dana, "{from}'s house", "{to}'s house", quarters * 15)
+    }
+  }
+}
+
 // The test keeps its own record of when each customer expects the crew. That's the planned start
 // that they last agreed to, or the start in a note that came after it.
 test "after any edit, a customer expects the projected start" (edits: [(Customers, Edit); 24]) {
@@ -1648,21 +1667,7 @@ test "after any edit, a customer expects the projected start" (edits: [(Customer
     var expected: List<Text> = ["09:00", "10:15", "12:00"]
     for (who, change) in edits {
       (since, before) = (checkpoint(), ids.map(id => monday.stop(id)))
-      match change {
-        :replan(quarters) => monday.amend(ids[who], new_times(at("09:00") + quarters * 15m))
-        :widen(quarters) => {
-          closes = before[who].planned_start + quarters * 15m
-          window = json.object().put("opens", at("09:00")).put("closes", closes)
-          monday.amend(ids[who], json.object().object("window", window).finish())
-        }
-        :swap(to_red) => expect monday.swap(ids[who], monday.crew(to_red)).status() == 200
-        :rename => monday.amend(ids[who], `{"customer":"Someone else"}`)
-        :set_travel(quarters) => {
-          (from, to) = (names[who], names[(who + 1) % 3])
-          set_travel(monday.dana, "{from}'s house", "{to}'s house", quarters * 15)
-        }
-      }
-
+      monday.make_edit(who, change)
       for place, was in before {
         (now, notes) = (monday.stop(was.id), notes_to(since, names[place]))
         if now.planned_start != was.planned_start {
@@ -2546,6 +2551,7 @@ test "a note that's refused for its recipient or its text is marked, and tried j
     expect relay.answer_try(2m) is not none
     expect screen.look() == 1 and screen.shown() == ["ann 09:00, bo 10:20"]
     expect monday.marked() == ["bo"] and relay.answer_try(10m) is none
+    expect monday.overdue() == []
   })
 }
 
@@ -2811,6 +2817,205 @@ test "whatever the disk and the clock do, the screen has the right start or a wa
       expect route == monday.red.own_day() and health() == if route.out_of_date { 503 } else { 200 }
       expect route.out_of_date or (route.appointments[1].projected_start - right).abs() <= 1m
       if is_disk_ok { expect not route.out_of_date }
+    }
+  })
+}
+
+// The customers whose `note_overdue` is true.
+fn overdue_on(routes: [RouteView]) -> List<Text> {
+  routes
+    .flat_map(route => route.appointments)
+    .filter(stop => stop.note_overdue)
+    .map(stop => stop.customer)
+}
+
+fn Monday.overdue(self) -> List<Text> { overdue_on(read_monday(@dana)) }
+
+test "a note that the relay defers, or won't take from us, is overdue until it's accepted" {
+  (step, answer): (RelayStep, Str) = each(
+    (:recipient, "451 4.3.0 later"),
+    (:recipient, "530 5.7.0 log in"),
+    (:sender, "550 5.7.1 no"),
+  )
+  with_server(() => {
+    monday = plan_with_played_relay()
+    set_travel(monday.dana, "ann's house", "bo's house", 20)
+    while checkpoint().at < at("08:06").ms() {
+      expect PlayedRelay { step, answer }.answer_try(2m) is not none
+    }
+
+    expect monday.marked() == [] and monday.overdue() == ["bo"]
+    expect PlayedRelay {}.answer_try(2m) is some(heard) and heard.contains("expected at 10:20")
+    expect PlayedRelay {}.answer_try(2m) is none
+    expect monday.marked() == [] and monday.overdue() == []
+  })
+}
+
+test "a note is overdue five minutes after it was first owed, and the screen is told" {
+  with_server(() => {
+    monday = plan_early_monday()
+    since = checkpoint()
+    set_peer("smtp", :down)
+    set_travel(monday.dana, "ann's house", "bo's house", 40)
+    wait_until("08:03")
+    set_travel(monday.dana, "ann's house", "bo's house", 41)
+    start([])
+
+    var screen = Screen(monday.dana)
+    screen.look()
+    tuesday = monday.dana.stream("/days/2027-03-02/events")
+    wait_until("08:04")
+    wait(50s)
+    expect screen.look() == 0 and monday.overdue() == []
+    wait_until("08:05")
+    expect screen.look() == 1 and overdue_on(screen.routes) == ["bo"]
+    expect screen.routes == [monday.red.own_day()] and tuesday.read_for(1s).size == 1
+
+    set_peer("smtp", :ok)
+    wait(2m)
+    expect notes_to(since, "bo") == ["10:41"]
+    expect screen.look() == 1 and overdue_on(screen.routes) == []
+  })
+}
+
+// The relay is down, and Bo has been owed a note since 08:00.
+fn owe_bo_a_note() -> Monday {
+  monday = plan_early_monday()
+  set_peer("smtp", :down)
+  set_travel(monday.dana, "ann's house", "bo's house", 20)
+  monday
+}
+
+test "every reply with a route shows an overdue note, until the job begins" {
+  with_server(() => {
+    monday = owe_bo_a_note()
+    wait(6m)
+    (red, mark) = (monday.red, "appointments.1.note_overdue")
+    booked = monday.dana.post("/appointments", booking(red.id, "bo", at("14:00")))
+    expect booked.json_at("route.{mark}") == "true"
+    expect monday.dana.patch("/appointments/{monday.bo}", "\{}").json_at("route.{mark}") == "true"
+
+    _ = book(monday.dana, monday.blue, "ann", at("09:00"))
+    expect monday.take_offer(monday.bo, monday.blue.id).json_at("routes.1.{mark}") == "true"
+    expect monday.swap(monday.bo, red).json_at("route.{mark}") == "true"
+    for action in ["start", "start", "finish"] {
+      expect red.tap(action, monday.ann).json_at(mark) == "true"
+    }
+
+    expect red.tap("start", monday.bo).json_at(mark) == "false"
+  })
+}
+
+test "an overdue note goes with its job to another day, and ends with that day" {
+  with_server(() => {
+    monday = owe_bo_a_note()
+    wait(6m)
+    mark = "route.appointments.0.note_overdue"
+    moved = monday.dana.patch("/appointments/{monday.bo}", new_times(at("10:00") + 24h))
+    expect moved.json_at(mark) == "true"
+
+    // The next day's note is a new one.
+    wait(48h, jumps: 4)
+    expect monday.dana.get("/days/2027-03-02").json_at("routes.0.appointments.0.note_overdue")
+      == "false"
+    expect monday.dana.patch("/appointments/{monday.bo}", new_times(at("10:00") + 72h))
+        .json_at(mark)
+      == "false"
+  })
+}
+
+test "a note is shown as overdue even if nothing can be saved" {
+  with_server(() => {
+    monday = owe_bo_a_note()
+    var screen = Screen(monday.dana)
+    screen.look()
+    scenarios.set_disk_fault(:full)
+    wait(6m)
+    expect screen.look() == 1 and overdue_on(screen.routes) == ["bo"]
+  })
+}
+
+test "a note that's first owed while the clock is fast is still overdue five minutes later" {
+  with_server(() => {
+    monday = plan_early_monday()
+    set_peer("smtp", :down)
+    monday.start_ann_and_jump(2h)
+    move_clock(-2h)
+    wait_until("09:04")
+    expect monday.overdue() == []
+    wait_until("09:06")
+    expect monday.overdue() == ["bo"]
+  })
+}
+
+test "an answer ends the minutes for a newer estimate, unless it's for an old address" {
+  is_readdressed = each(false, true)
+  with_server(() => {
+    monday = owe_bo_a_note()
+    wait(6m)
+
+    // The relay has the note, and has yet to say so.
+    since = checkpoint()
+    set_peer("smtp", :slow(80s))
+    wait(70s)
+    set_travel(monday.dana, "ann's house", "bo's house", 25)
+    if is_readdressed { monday.amend(monday.bo, `{"email":"bob@example.com"}`) }
+    set_peer("smtp", :status(451))
+    wait(2m)
+    expect notes_to(since, "bo") == ["10:20"] and monday.overdue().has("bo") == is_readdressed
+    wait(5m)
+    expect monday.overdue() == ["bo"]
+  })
+}
+
+type Doubles = Int where 1 <= it <= 3
+
+// The test keeps its own record of how long each customer has had news that the relay hasn't
+// answered. The relay is down, except when a turn ends with an `answer`.
+test "the screen shows just the customers who have been owed a note for five minutes" (
+  turns: [(Customers, Edit?, Doubles, Relay?); 8],
+) {
+  set_time_limit(5m)
+  with_server(() => {
+    move_clock(-2h)
+    monday = plan_monday()
+    set_travel(monday.dana, "ann's house", "cy's house", 15)
+    ids = [monday.ann, monday.bo, monday.cy]
+    var owed_for: [Duration?; 3] = [none, none, none]
+    var screen = Screen(monday.dana)
+    for (who, change, doubles, answer) in turns {
+      set_peer("smtp", :down, optional: true)
+      before = ids.map(id => monday.stop(id))
+      if change is some(made) {
+        monday.make_edit(who, made)
+      } else {
+        start([])
+        screen = Screen(monday.dana)
+      }
+
+      screen.look()
+      wait(doubles * 2m)
+      for place, was in before {
+        now = monday.stop(was.id)
+        has_news = now.projected_start != was.projected_start
+          or (now.planned_start != was.planned_start and now.projected_start != now.planned_start)
+        if has_news or owed_for[place] is not none {
+          owed_for[place] = (owed_for[place] else 0m) + doubles * 2m
+        }
+      }
+
+      if answer is some(relay) and relay is not :down {
+        set_peer("smtp", if relay is :accepting { :ok } else { :status(550) }, optional: true)
+        wait(2m)
+        owed_for = [none, none, none]
+      }
+
+      screen.look()
+      shown = screen.routes.flat_map(route => route.appointments)
+      for place, id in ids {
+        expect shown.any(stop => stop.id == id and stop.note_overdue)
+          == ((owed_for[place] else 0m) >= 5m)
+      }
     }
   })
 }

@@ -241,21 +241,45 @@ pub data Estimate {
   repeats: Int = 0,
   // Whether the relay's last answer to a note for this address was to reject it.
   is_rejected: Bool = false,
-  // While a note has yet to be accepted or rejected, the end of its day. It's kept after that, in
-  // case the day only seemed to be over. It's none if an older release queued the note.
-  owed_until: Moment? = none,
+  // It's none once the relay has accepted or rejected a note, or if an older release queued it.
+  owed: Debt? = none,
 }
 
-pub fn Estimate.is_owed_at(self, now: Moment) -> Bool { @owed_until is some(until) and now < until }
+// A note is owed `since` it was queued, and `until` its day ends. It's kept after that, in case the
+// day only seemed to be over.
+pub data Debt { since: Moment, until: Moment }
 
-pub type EstimateTable = store.Table<Text, Estimate>
+const overdue_after = 5m
+
+pub fn Estimate.is_owed_at(self, now: Moment) -> Bool { @owed is some(debt) and now < debt.until }
+
+pub fn Estimate.is_overdue_at(self, now: Moment) -> Bool {
+  @owed is some(debt) and debt.since <= now - overdue_after and now < debt.until
+}
+
+// Records that a note is owed. If one already is, its minutes go on, unless the clock has been set
+// back to before they began.
+pub fn Estimate.owe(edit self, now: Moment, until: Moment) {
+  since = if @owed is some(debt) and now < debt.until { min(debt.since, now) } else { now }
+  @owed = Debt { since, until }
+}
+
+pub data EstimateIndexes { owed: store.Index<(Moment, Moment)> }
+
+pub EstimateIndexes is store.Indexes<Text, Estimate> {
+  fn add_keys(edit self, _id: Text, estimate: Estimate) {
+    if estimate.owed is some(debt) { @owed.add((debt.until, debt.since)) }
+  }
+}
+
+pub type EstimateTable = store.Table<Text, Estimate, store.InMemory, EstimateIndexes>
 
 pub type State {
   pub crews: store.Table<Text, Crew> = store.Table(),  // by the id of the crew's account
   pub travel: store.Table<Leg, TravelMinutes> = store.Table(),
   pub days: store.Table<DayKey, CrewDay, store.InMemory, DayIndexes> = store.Table(),
   pub revisions: store.Table<Date, Int> = store.Table(),  // how often each date's routes were saved
-  pub estimates: store.Table<Text, Estimate> = store.Table(),  // by waiting appointment
+  pub estimates: EstimateTable = store.Table(),           // by waiting appointment
 }
 
 pub State is store.Tables
@@ -273,6 +297,12 @@ pub fn State.days_ahead_of(self, now: Moment) -> List<DayKey> {
 // The days for which `is_out_of_date` is true.
 pub fn State.days_out_of_date(self, now: Moment) -> List<DayKey> {
   @days_ahead_of(now) + @days.all_by(it => it.next_push.index).through(now - clock_slack).keys()
+}
+
+// Counts the estimates for which `is_overdue_at` is true, on the day that ends then.
+pub fn State.count_overdue(self, day_ends: Moment, now: Moment) -> Int {
+  if now >= day_ends { return 0 }
+  @estimates.all_by(it => it.owed).under(day_ends).through((day_ends, now - overdue_after)).count()
 }
 
 pub const database = saved_state.Database<State>.new()

@@ -23,6 +23,7 @@ pub data StopView {
   projected_finish: Moment,
   flagged: Bool,
   note_rejected: Bool,
+  note_overdue: Bool,
 }
 
 pub StopView is Json { writes_null = true }
@@ -57,12 +58,13 @@ pub fn route_view(key: DayKey, day: CrewDay, estimates: EstimateTable, now: Mome
 
   slots = day.slots()
   appointments =
-    List.filled_by(slots.size, at => stop_view(day.route.stops[at], slots[at], estimates))
+    List.filled_by(slots.size, at => stop_view(day.route.stops[at], slots[at], estimates, now))
   RouteView { date: key.0, crew: key.1, out_of_date: day.is_out_of_date(now), appointments }
 }
 
-fn stop_view(stop: Stop, slot: Slot, estimates: EstimateTable) -> StopView {
+fn stop_view(stop: Stop, slot: Slot, estimates: EstimateTable, now: Moment) -> StopView {
   job = stop.appointment
+  estimate = estimates.get(job.id)  // A job that has begun has none.
   (status, started_at, finished_at): (Status, Moment?, Moment?) = match stop.progress {
     :waiting => (:waiting, none, none)
     :started(started) => (:started, started, none)
@@ -84,7 +86,8 @@ fn stop_view(stop: Stop, slot: Slot, estimates: EstimateTable) -> StopView {
     projected_start: slot.start,
     projected_finish: slot.finish,
     flagged: slot.is_flagged,
-    note_rejected: estimates.get(job.id)?.is_rejected else false,  // A job that has begun has none.
+    note_rejected: estimate?.is_rejected else false,
+    note_overdue: estimate is some(told) and told.is_overdue_at(now),
   }
 }
 
@@ -110,6 +113,8 @@ pub spec fn shows_day(
         and shown.projected_finish == slots[i].finish
         and shown.flagged == slots[i].is_flagged
         and shown.note_rejected == (estimates.row(shown.id) is some(told) and told.is_rejected)
+        and shown.note_overdue
+          == (estimates.row(shown.id) is some(told) and told.is_overdue_at(now))
     }
 }
 
