@@ -19,6 +19,7 @@ job's address, wherever the crew really is.
 | Setting | Meaning |
 |-|-|
 | `DISPATCHER_NAME`, `DISPATCHER_PASSWORD` | Adds this dispatcher, once. Start with another name to add another |
+| `DISPATCHER_RESET` | `yes` gives that dispatcher that password, and signs them out (see below) |
 | `SMTP` | The mail relay's `HOST:PORT`, which needs TLS, or `log` to print the mail instead |
 | `SMTP_LOGIN` | `user:password@HOST`, if the relay needs one |
 | `MAIL_FROM` | The address that notes come from |
@@ -66,6 +67,19 @@ until the relay accepts or rejects one, the job begins or the day is over. The t
 `out_of_date` is true while a change that the clock should have made to a route is a minute or more
 overdue and unsaved, as when the disk is full or failing. The route then has the times that were
 last saved. The stream tells of it, even if nothing can be saved.
+
+## Resetting a dispatcher's password
+Start the server once with the dispatcher's name, a new password and the reset:
+
+    DISPATCHER_RESET=yes DISPATCHER_NAME=dana DISPATCHER_PASSWORD='another long password' \
+      SMTP=log MAIL_FROM=office@example.com tmp/main
+
+Before any request is served, that dispatcher gets the password and all their sessions end. A new
+name is added as usual. **Then remove `DISPATCHER_RESET`,** or every start will sign them out again.
+Without it, a changed `DISPATCHER_PASSWORD` does nothing.
+
+If the name is missing or a crew's, the password is missing or unacceptable, or `DISPATCHER_RESET`
+has another value, the server refuses to start, names the setting at fault and changes no account.
 
 ## Finishing at an earlier time
 A crew that forgot to tap finish, or had no signal, can give the time, as in
@@ -129,7 +143,7 @@ other's. A refusal changes nothing, and is the first of these that applies:
 - A tap can't be undone, and a job that has begun can't be changed, swapped or canceled. A start
   can't be given a time.
 - Past days, with their customers' names and addresses, aren't removed. Nor are crews or
-  dispatchers, and a dispatcher can't be given a new password.
+  dispatchers. To shut a dispatcher out, reset their password to one that they don't know.
 
 ## What's proved
 The proofs take the store's word for its tables and indexes. They don't cover a request that panics,

@@ -7,5 +7,7 @@ limits src/main.stet
   // `including` lets an operator link a subfolder to another disk, which they name in MORE_DATA.
   may edit ($DATA or data) including $MORE_DATA
   may connect to $SMTP
+  // This lets code set any account's password, which only a reset at startup needs.
+  only src/dispatchers may use members.allowed_by_app
   // A change that called this could break the rules that `State.rules` has it prove.
   nobody may use saved_state.Tx.skip_proof

@@ -15,6 +15,7 @@ import server/saved_state
 import ./accounts
 import ./board
 import ./calendar
+import ./dispatchers
 import ./mailer
 import ./offers
 import ./overruns
@@ -64,11 +65,12 @@ fn main() {
   http_config.validate(host)
   local_zone = calendar.zone_from_settings()
   sender = mailer.sender_from_settings()
+  reset = dispatchers.reset_from_settings()
   with saved_state.Store = database.open(),
       settings.Given = settings.give(local_zone),
       settings.Given = settings.give(sender) {
     check_saved_days(local_zone)
-    members.add_admin_from_env("DISPATCHER_NAME", "DISPATCHER_PASSWORD", database, dispatcher_role)
+    if reset is some(asked) { asked.carry_out() } else { dispatchers.add_if_new() }
     cores.each(config.core_count(port), _ => {
       with settings.Given = settings.give(mailer.relay_from_settings()) {
         http.serve(
