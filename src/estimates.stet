@@ -3,7 +3,7 @@ import server/jobs
 import server/saved_state { Tx }
 import ./appointment { Appointment }
 import ./projection { project }
-import ./state { CrewDay, DayKey, Estimate, EstimateTable, State }
+import ./state { CrewDay, DayKey, Debt, Estimate, EstimateTable, State }
 
 // Why a route is being saved.
 pub type Cause = tap_or_edit | clock
@@ -65,10 +65,19 @@ pub fn update(edit state: State, edit tx: Tx, day: CrewDay, cause: Cause) {
   }
 
   // Nobody else is, unless they're still owed an earlier one.
-  claim every ensure_note(_, id) returned _ {
-    day.as_of < day.route.day.ends and state.estimates.row(id) is some(now) and any stop in stops {
-      was = (old state).estimates.row(id)
-      stop.appointment.id == id and (is_news(was, now, stop.appointment) or is_owed(was, day.as_of))
+  claim before ensure_note(_, id) { day.as_of < day.route.day.ends and day.route.has(id) }
+  claim every stop in stops {
+    job = stop.appointment
+    was = (old state).estimates.row(job.id)
+    if ensure_note(id: job.id) called {
+      state.estimates.row(job.id) is some(now) and (is_news(was, now, job) or is_owed(was, tx.now))
+    }
+  }
+
+  // Every note that's asked for is owed, and one that was already owed keeps its minutes.
+  claim every stop in stops {
+    if stop.progress is :waiting {
+      keeps_debt((old state).estimates, state.estimates, stop.appointment, day, tx.now)
     }
   }
 
@@ -89,6 +98,11 @@ pub fn update(edit state: State, edit tx: Tx, day: CrewDay, cause: Cause) {
 
   slots = day.slots()
   for at, stop in day.route.stops {
+    invariant every later in at..stops.size {
+      id = stops[later].appointment.id
+      not ensure_note(id: id) called and state.estimates.row(id) == (old state).estimates.row(id)
+    }
+
     if stop.progress is not :waiting {
       state.estimates.remove(stop.appointment.id)
     } else {
@@ -119,7 +133,7 @@ fn revise(
       ensure_note(id: job.id) called and now.start == start and not now.is_as_booked
     } else {
       now.is_as_booked == (was?.is_as_booked else true)
-        and if not is_day_over and is_owed(was, day.as_of) {
+        and if not is_day_over and is_owed(was, tx.now) {
           ensure_note(id: job.id) called
         } else {
           ensure_note never called
@@ -127,6 +141,7 @@ fn revise(
     }
 
   claim before ensure_note(_, id) { id == job.id }
+  claim keeps_debt((old state).estimates, state.estimates, job, day, tx.now)
   claim is_marked(state.estimates, job.id) == was_rejected((old state).estimates, job)
 
   saved = state.estimates.get(job.id)
@@ -147,7 +162,7 @@ fn revise(
   }
 
   // A note that's still owed has no job if it was dropped while a fast clock had ended its day.
-  if has_news or told.is_owed_at(day.as_of) {
+  if has_news or told.is_owed_at(tx.now) {
     estimate.owe(tx.now, until: day.route.day.ends)
     if not day.is_over() { ensure_note(edit tx, job.id) }
   }
@@ -172,7 +187,14 @@ pub fn repeat_if_pushed(edit state: State, edit tx: Tx, key: DayKey, id: Str) {
   claim if state.days.row(key) is some(day)
       and day.as_of < day.route.day.ends
       and is_pushed(day, id) {
-    ensure_note(_, id) called and state.estimates.row(id)?.repeats != was?.repeats
+    ensure_note(_, id) called
+      and state.estimates.row(id)?.repeats != was?.repeats
+      and state.estimates.row(id)?.owed is some(debt)
+      and debt.until == day.route.day.ends
+      and debt.since == match was?.owed {
+        some(earlier) if tx.now < earlier.until => min(earlier.since, tx.now)
+        else => tx.now
+      }
   } else {
     ensure_note never called and state.estimates.row(id) == was
   }
@@ -226,6 +248,24 @@ spec fn is_news(was: Estimate?, now: Estimate, job: Appointment) -> Bool {
   match was {
     none => now.start != job.planned_start
     some(told) => now.start != told.start or (now.email != told.email and not told.is_as_booked)
+  }
+}
+
+// How saving the `day` at `now` changes what this job's customer is owed.
+spec fn keeps_debt(
+  before: EstimateTable,
+  after: EstimateTable,
+  job: Appointment,
+  day: CrewDay,
+  now: Moment,
+) -> Bool {
+  (was, until) = (before.row(job.id), day.route.day.ends)
+  estimate = after.row(job.id) else return false
+  match was?.owed {
+    some(debt) if now < debt.until => estimate.owed == Debt { since: min(debt.since, now), until }
+    _ if day.as_of < until and is_news(was, estimate, job) => estimate.owed
+      == Debt { since: now, until }
+    else => estimate.owed == was?.owed
   }
 }
 

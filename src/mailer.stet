@@ -142,6 +142,21 @@ fn follow_up(edit state: State, edit tx: Tx, id: Str, attempt: Attempt?) {
     }
   }
 
+  // Only such an answer ends what's owed, or begins its minutes again.
+  claim if was?.owed is some(debt) {
+    state.estimates.row(id)?.owed == match attempt {
+      some(made)
+        if made.outcome is not :too_late and made.estimate.email == was?.email => if says_the_same(
+          made.estimate, was,
+        ) {
+          none
+        } else {
+          some(Debt { ..debt, since: tx.now })
+        }
+      else => some(debt)
+    }
+  }
+
   // Nothing else changes, so nothing moves.
   claim says_the_same(state.estimates.row(id), was)
   claim state.estimates.differs_only_at((old state).estimates, id)
@@ -149,7 +164,7 @@ fn follow_up(edit state: State, edit tx: Tx, id: Str, attempt: Attempt?) {
 
   // The screen is told.
   claim every key: DayKey {
-    if state.estimates.row(id)?.is_rejected != was?.is_rejected
+    if marks(state.estimates.row(id), tx.now) != marks(was, tx.now)
         and state.days.row(key) is some(day)
         and day.route.has(id) {
       state.revision(key.0) > (old state).revision(key.0)
@@ -189,6 +204,12 @@ fn follow_up(edit state: State, edit tx: Tx, id: Str, attempt: Attempt?) {
 fn covers(attempt: Attempt?, estimate: Estimate) -> Bool {
   Estimate { is_rejected, owed, .. } = estimate
   attempt is some(made) and Estimate { ..made.estimate, is_rejected, owed } == estimate
+}
+
+// What the board shows of an estimate.
+spec fn marks(estimate: Estimate?, now: Moment) -> (Bool, Bool) {
+  told = estimate else return (false, false)
+  (told.is_rejected, told.is_overdue_at(now))
 }
 
 spec fn says_the_same(first: Estimate?, second: Estimate?) -> Bool {

@@ -116,6 +116,17 @@ pub fn CrewDay.is_ahead_of(self, now: Moment) -> Bool { @as_of > now + clock_sla
 // Whether the clock should have changed it a minute or more ago. Nobody knows when a clock was set
 // back, so that counts at once.
 pub fn CrewDay.is_out_of_date(self, now: Moment) -> Bool {
+  // A day that has just been saved is never called out of date.
+  claim if @as_of == now.round_down(1m) { not result }
+
+  // With no warning, it isn't from the future, and the clock had moved nothing two minutes ago.
+  claim result or @as_of - now <= 1m
+  claim every minute: Moment {
+    if not result and @as_of <= minute < @route.day.ends and now - minute >= 2m {
+      project(@route.stops, @sent_at, minute) == project(@route.stops, @sent_at, @as_of)
+    }
+  }
+
   @is_ahead_of(now) or (@next_push() is some(due) and due <= now - clock_slack)
 }
 
@@ -254,7 +265,7 @@ const overdue_after = 5m
 pub fn Estimate.is_owed_at(self, now: Moment) -> Bool { @owed is some(debt) and now < debt.until }
 
 pub fn Estimate.is_overdue_at(self, now: Moment) -> Bool {
-  @owed is some(debt) and debt.since <= now - overdue_after and now < debt.until
+  @owed is some(debt) and now - debt.since >= overdue_after and now < debt.until
 }
 
 // Records that a note is owed. If one already is, its minutes go on, unless the clock has been set

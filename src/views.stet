@@ -114,7 +114,9 @@ pub spec fn shows_day(
         and shown.flagged == slots[i].is_flagged
         and shown.note_rejected == (estimates.row(shown.id) is some(told) and told.is_rejected)
         and shown.note_overdue
-          == (estimates.row(shown.id) is some(told) and told.is_overdue_at(now))
+          == (estimates.row(shown.id)?.owed is some(debt)
+            and now - debt.since >= 5m
+            and now < debt.until)
     }
 }
 
