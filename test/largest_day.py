@@ -27,10 +27,10 @@ SETTINGS = {
 }
 
 
-def start():
+def start(**changes):
     with open("server.log", "a") as log:
         server = subprocess.Popen(
-            [os.environ["PROGRAM"]], env={**os.environ, **SETTINGS}, stdout=subprocess.PIPE, stderr=log
+            [os.environ["PROGRAM"]], env={**os.environ, **SETTINGS, **changes}, stdout=subprocess.PIPE, stderr=log
         )
     assert server.stdout.readline(), open("server.log").read()
     return server
@@ -146,8 +146,11 @@ try:
     refusal = timed("refusal", run)
     assert refusal.returncode == 2 and f'TIME_ZONE: "{DATE}"' in refusal.stderr, refusal
 
-    server = timed("restart", start)
+    server = timed("restart", lambda: start(DISPATCHER_RESET="yes"))
+    call("GET", DAY, dana, status=401)
+    dana = log_in("dana")
     assert call("GET", DAY, dana) == board
+    assert timed("health", lambda: send("GET", "/healthz", "").status) == 200
 
     # SMTP=log prints each note.
     deadline = time.monotonic() + 120
