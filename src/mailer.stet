@@ -97,7 +97,7 @@ fn draft(edit state: State, edit tx: Tx, id: Str) -> Draft? {
     }
   }
 
-  var estimate = try state.estimates.get(id)
+  if not state.estimates.has(id) { return none }
   (key, saved) = state.days.find(it => it.appointment, id) else panic("an estimate has a job")
   now = calendar.minute_of(tx.now)
   is_day_over = now >= saved.route.day.ends
@@ -110,6 +110,7 @@ fn draft(edit state: State, edit tx: Tx, id: Str) -> Draft? {
   }
 
   at = day.route.stops.find_where(stop => stop.appointment.id == id) else panic("it was indexed")
+  var estimate = state.estimates.get(id) else panic("saving a day keeps a waiting job's estimate")
   if not is_day_over {
     estimate.start = day.slots()[at].start
     state.estimates.put(id, estimate)
@@ -144,16 +145,13 @@ fn follow_up(edit state: State, edit tx: Tx, id: Str, attempt: Attempt?) {
 
   // Only such an answer ends what's owed, or begins its minutes again.
   claim if was?.owed is some(debt) {
-    state.estimates.row(id)?.owed == match attempt {
-      some(made)
-        if made.outcome is not :too_late and made.estimate.email == was?.email => if says_the_same(
-          made.estimate, was,
-        ) {
-          none
-        } else {
-          some(Debt { ..debt, since: tx.now })
-        }
-      else => some(debt)
+    owed = state.estimates.row(id)?.owed
+    if attempt?.outcome == :too_late or attempt?.estimate.email != was?.email {
+      owed == debt
+    } else if says_the_same(attempt?.estimate, was) {
+      owed is none
+    } else {
+      owed == Debt { ..debt, since: tx.now }
     }
   }
 
