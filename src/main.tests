@@ -2675,6 +2675,31 @@ test "a note that a fast clock dropped as too late is sent when the clock is put
   })
 }
 
+test "a clock that's put right leaves a tap's time alone, and the sending of a crew between jobs" {
+  with_server(() => {
+    monday = free_blue()
+    move_clock(1h)
+    expect monday.swap(monday.bo, monday.blue).status() == 200
+    expect monday.red.tap("finish", monday.ann).status() == 200
+    move_clock(-1h)
+    wait(1m)
+    expect monday.stop(monday.ann).finished_at == at("10:45")
+    expect monday.board(monday.blue) == "di 09:00, bo 11:25!" and health() == 200
+  })
+}
+
+test "a route is projected afresh only if it's more than a minute ahead of the clock" {
+  (back, shown) = each((1m, "ann 09:00, bo 10:25"), (2m, "ann 09:00, bo 10:23"))
+  with_server(() => {
+    monday = plan_early_monday()
+    monday.red.tap_at("09:00", "start", monday.ann)
+    wait_until("10:10")
+    move_clock(-back)
+    wait(30s)
+    expect monday.board(monday.red) == shown and health() == 200
+  })
+}
+
 type Hours = Int where 0 <= it <= 60
 
 // The clock is this far ahead for a while. `travel` is a new time from Ann's to Bo's, which is set
