@@ -103,7 +103,8 @@ None.
   rescheduling, a corrected address and a restart don't begin those minutes again, though a clock
   that's set back to before they began does.
 - If the estimate changes while a note is being sent, the next note is owed from the relay's answer.
-  A note that an older release queued isn't counted until the estimate next changes.
+  A note that an older release queued isn't counted until a tap, an edit or a slip calls for
+  another.
 - `note_overdue` and `out_of_date` go by the clock as a route is sent, so they need nothing saved.
   But a relay's answer only counts once it's saved.
 - A route is `out_of_date` from a minute after the clock should have moved one of its times or ended

@@ -55,14 +55,15 @@ crew's `id`.
 | Crew | `GET /my/days/:date` | Returns its own route |
 | | `POST /appointments/:id/start`, `…/finish` | Taps, and returns its route. A finish may have `{at}` |
 
-A route is `{date, crew, out_of_date, appointments}`. Each appointment has its `id`, what was booked,
-`travel_minutes` from the one before, `status`, `started_at`, `finished_at`, `projected_start`,
-`projected_finish`, `flagged`, `note_rejected` and `note_overdue`. A refusal is `{error, message}`,
-and an `unknown_travel` also has the `from` and `to` that need a time.
+A route is `{date, crew, out_of_date, appointments}`. Each appointment has its `id`, what was
+booked, `travel_minutes` from the one before, `status`, `started_at`, `finished_at`,
+`projected_start`, `projected_finish`, `flagged`, `note_rejected` and `note_overdue`. A refusal is
+`{error, message}`, and an `unknown_travel` also has the `from` and `to` that need a time.
 
-A waiting customer with either mark needs a phone call. `note_rejected` is true if the relay rejected
-their note. `note_overdue` is true once they've been owed one for five minutes, as in an outage,
-until the relay accepts or rejects one, the job begins or the day is over. The tries go on meanwhile.
+A waiting customer with either mark needs a phone call. `note_rejected` is true if the relay
+rejected their note. `note_overdue` is true once they've been owed one for five minutes, as in an
+outage, until the relay accepts or rejects one, the job begins or the day is over. The tries go on
+meanwhile.
 
 `out_of_date` is true while a change that the clock should have made to a route is a minute or more
 overdue and unsaved, as when the disk is full or failing. The route then has the times that were
@@ -164,6 +165,10 @@ overlapping the next date's.
   waiting and isn't flagged can still start inside its window.
 - A route is due to be updated by the first minute in which the clock would move a job, and never
   after midnight. That the update is then made, so that the board keeps up, is only tested.
+- A route that isn't `out_of_date` was projected from no more than a minute ahead, and the clock
+  hadn't moved any of its times as of two minutes ago. One that was saved this minute is never
+  `out_of_date`. The exact minute at which it turns true, and that the stream and `/healthz` then
+  tell of it, are only tested.
 
 **A route's order.** The waiting jobs go by planned start, and none is there twice. The crew does
 one job at a time, in order. A tap changes only its own job's progress, and adding or removing an
@@ -175,8 +180,8 @@ that its rules allow, but that the whole request is then accepted is only tested
   time reaches every route that needs it.
 - Once a crew has started its first job, the minute at which it's given a new next address is kept
   for as long as that address stays next, so no `at` makes its journey count from before then. A
-  day's first job is allowed no travel, however late it's given. If the clock is set back, a tap or
-  a change during a job brings the kept minute back to the present one.
+  day's first job is allowed no travel, however late it's given. If the clock is set back, any save
+  during a job brings the kept minute back to the present one.
 - A start is saved with the minute that it's made in, and a finish with a time from the job's start
   to that minute. A tap is never undone or retimed, and a job that has begun is never changed, moved
   or removed. That a finish has the minute of its `at`, or else the present one, is only tested.
@@ -209,14 +214,18 @@ of the shifts and that each is a real change, the maybes and the reply are only 
 slow model. That looking goes by the present minute is only tested too.
 
 **What's shown.** The board has every saved route of its date and no other, and each field is what
-was saved or the projection of that. A crew's own day is its own route and nothing else, and a tap's
-search for another crew's job fails just as if there were no such job. That each handler passes the
-real caller, and the JSON that it sends, are only tested.
+was saved, the projection of that, or a warning that goes by the clock. A crew's own day is its own
+route and nothing else, and a tap's search for another crew's job fails just as if there were no
+such job. That each handler passes the real caller and the present time, and the JSON that it sends,
+are only tested.
 
 **Who's mailed.**
-- Saving a route asks for a note to just those customers whose saved estimate changes, or whose
-  corrected email address has missed one, and to nobody once the day is over.
+- Saving a route asks for a note to just those customers whose saved estimate changes, whose
+  corrected email address has missed one, or who are still owed one, and to nobody once the day is
+  over.
 - A save for a tap or an edit brings every estimate on the route up to date, however small the move.
+  So does any save of a route that's more than a minute ahead of the clock. That such a route is
+  found and saved is only tested.
 - A rescheduled customer who has already heard the estimate is due it again exactly when their job
   is pushed and its day isn't over.
 - However long a note has waited, it's drafted with the start that's projected at that minute.
@@ -230,6 +239,14 @@ changed mark counts as a change to its date. Saving a route makes no mark, and c
 the email address has changed or the job has begun. That nothing else touches a mark is only tested.
 So is which of the relay's answers count as rejections.
 
+**Overdue notes.** When a save or a rescheduling gives a customer news, they're owed a note until
+their day ends, and one who was already owed one keeps their minutes, unless the clock has been set
+back to before they began. A try ends that, or begins the minutes again, only if the relay accepted
+or rejected a note to the present address. `note_overdue` is true exactly when a note has been owed
+for five minutes and its day isn't over, and an answer that changes it counts as a change to its
+date. That nothing else touches what's owed, and that the stream tells of the five minutes' end, are
+only tested.
+
 **A change of time zone.** The check of the saved days finds a date exactly when one has
 appointments, would begin or end at another moment, and isn't over in both zones. It gives the
 earliest. That the server then refuses to start, that an empty day goes by the new zone, and that
@@ -241,8 +258,8 @@ Only its own crew taps a job, and a crew moves times only by a new tap. No appoi
 routes, and no crew is in the middle of jobs on two days.
 
 ## What's only tested
-Besides what's named above: the stream, the refusals, who may call each route, local dates, and
-what survives a crash, a shutdown or a relay's outage, including that a trade moves both jobs or
-neither. The tests include generated days, taps, swaps and trades at the same time, the largest day
-on the built server, and a comparison of all that a crew is sent when another crew does and doesn't
-have a job.
+Besides what's named above: the stream, the refusals, who may call each route, local dates, a
+password's reset, and what survives a crash, a shutdown, a bad disk, a wrong clock or a relay's
+outage, including that a trade moves both jobs or neither. The tests include generated days, taps,
+swaps and trades at the same time, the largest day on the built server, and a comparison of all that
+a crew is sent when another crew does and doesn't have a job.

@@ -91,7 +91,7 @@ fn stop_view(stop: Stop, slot: Slot, estimates: EstimateTable, now: Moment) -> S
   }
 }
 
-// Every field that's sent is what was saved, or the projection of that.
+// Every field that's sent is what was saved, the projection of that, or a warning that's due `now`.
 pub spec fn shows_day(
   view: RouteView,
   key: DayKey,
