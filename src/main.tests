@@ -2,50 +2,28 @@
 // 2027-03-01, just after 09:00 UTC.
 import json
 import tasks
-import time
 import server/access_test { Customer }
 import server/request_search
 import server/scenarios {
-  Checkpoint, OpenStream, OutgoingCall, becomes_true, mail_relay_address, move_clock,
-  program_is_running, set_peer, last_as_reply, Reply, send_sigterm, TestClient, anonymous, as_user,
-  checkpoint, kill, set_peer_behavior, start, wait,
+  Checkpoint, Reply, TestClient, anonymous, becomes_true, checkpoint, kill, last_as_reply,
+  move_clock, program_is_running, send_sigterm, set_peer, set_peer_behavior, start, wait,
 }
 import server/two_worlds
 import ./appointment { Appointment }
-import ./samples { at }
+import ./samples { at, moment }
+import ./scenes/helpers/crews { TestCrew, add_crew, route_in }
+import ./scenes/helpers/inboxes { last_note_apologizes, notes_to, time_in }
+import ./scenes/helpers/mondays {
+  Monday, as_planned, begin_with_di, book, booking, free_blue, new_times, overdue_on,
+  plan_early_monday, plan_monday, read_monday, set_travel, summary,
+}
+import ./scenes/helpers/relays { PlayedRelay, RelayStep, plan_with_played_relay, reject_mail_to }
+import ./scenes/helpers/screens { Screen, refuses }
+import ./scenes/helpers/service { credentials, health, is_refused, log_in, wait_until, with_server }
 import ./swaps { Journey, Offer }
 import ./views { RouteView, StopView }
 
 with scenarios
-
-fn with_server(scene: fn()) {
-  scenarios.run(
-    main,
-    settings: [
-      "DISPATCHER_NAME=dana",
-      "DISPATCHER_PASSWORD=dana password",
-      "SMTP={mail_relay_address("smtp")}",
-      "MAIL_FROM=office@example.com",
-    ],
-    scene,
-  )
-}
-
-fn credentials(name: Str) -> Text {
-  json.object().put("name", name).put("password", "{name} password").finish()
-}
-
-fn log_in(name: Str) -> TestClient {
-  as_user(name).with_login(anonymous().post("/login", credentials(name)))
-}
-
-type TestCrew { id: Text, phone: TestClient }
-
-fn add_crew(dispatcher: TestClient, name: Str) -> TestCrew {
-  added = dispatcher.post("/crews", credentials(name))
-  expect added.status() == 201
-  TestCrew { id: added.text_at("id"), phone: log_in(name) }
-}
 
 test "a dispatcher adds a crew, which outlasts a crash" {
   with_server(() => {
@@ -71,65 +49,6 @@ test "a new password signs a crew out" {
     expect anonymous().post("/login", `{"name":"red","password":"another password"}`).status()
       == 200
   })
-}
-
-fn set_travel(dispatcher: TestClient, from: Str, to: Str, minutes: Int) {
-  body = json.object().put("from", from).put("to", to).put("minutes", minutes).finish()
-  expect dispatcher.put("/travel", body).status() == 204
-}
-
-// An hour's job at the customer's house, whose window lasts for half an hour from its start.
-fn booking(crew: Str, customer: Str, start: Moment) -> Text {
-  json.object()
-    .put("crew", crew)
-    .put("customer", customer)
-    .put("email", "{customer}@example.com")
-    .put("address", "{customer}'s house")
-    .put("planned_start", start)
-    .put("duration_minutes", 60)
-    .object("window", json.object().put("opens", start).put("closes", start + 30m))
-    .finish()
-}
-
-fn book(dispatcher: TestClient, crew: TestCrew, customer: Str, start: Moment) -> Text {
-  booked = dispatcher.post("/appointments", booking(crew.id, customer, start))
-  expect booked.status() == 201
-  booked.text_at("id")
-}
-
-// Red has three appointments, whose ids are here under their customers' names. Blue has none.
-type Monday { dana: TestClient, red: TestCrew, blue: TestCrew, ann: Text, bo: Text, cy: Text }
-
-const as_planned: Str = "ann 09:00, bo 10:15, cy 12:00"
-
-fn plan_monday() -> Monday {
-  dana = log_in("dana")
-  (red, blue) = (add_crew(dana, "red"), add_crew(dana, "blue"))
-  set_travel(dana, "ann's house", "bo's house", 15)
-  set_travel(dana, "cy's house", "bo's house", 15)
-  ann = book(dana, red, "ann", at("09:00"))
-  bo = book(dana, red, "bo", at("10:15"))
-  cy = book(dana, red, "cy", at("12:00"))
-  Monday { dana, red, blue, ann, bo, cy }
-}
-
-// Each customer and their projected start, with a ! if it's flagged.
-fn summary(route: RouteView) -> Text {
-  route.appointments
-    .map(stop => {
-      "{stop.customer} {stop.projected_start.text()[11..16]}{if stop.flagged { "!" } else { "" }}"
-    })
-    .join(", ")
-}
-
-// The crew's route as the dispatcher sees it.
-fn Monday.board(self, crew: TestCrew, date: Str = "2027-03-01") -> Text {
-  routes = json.decode<List<RouteView>>(@dana.get("/days/{date}").json_at("routes"))
-  summary(routes.first_where(route => route.crew == crew.id) else return "")
-}
-
-fn is_refused(reply: Reply, status: Int, code: Str) -> Bool {
-  reply.status() == status and reply.text_at("error") == code
 }
 
 test "a booking that leaves too little time pushes the later ones" {
@@ -197,8 +116,6 @@ fn refusal_in(zone: Str) -> Text? {
 fn refusal_names(refusal: Text?, date: Str) -> Bool {
   refusal is some(message) and message.contains("TIME_ZONE") and message.contains(date)
 }
-
-fn moment(text: Str) -> Moment { time.parse(text) else panic("that isn't a time") }
 
 test "the server won't start in a zone that would shift a day with bookings" {
   with_server(() => {
@@ -271,18 +188,6 @@ test "a day whose bookings have been canceled or moved goes by the new zone" {
     booked = dana.post("/appointments", booking(red.id, "bo", moment("2030-03-05T17:00:00-08:00")))
     expect booked.status() == 201 and booked.text_at("route.date") == "2030-03-05"
   })
-}
-
-// Waits until a few seconds into that minute.
-fn wait_until(clock: Str) { wait(at(clock) + 5s - Moment.from_ms(checkpoint().at)) }
-
-fn TestCrew.tap(self, action: Str, id: Str) -> Reply {
-  @phone.post("/appointments/{id}/{action}", "")
-}
-
-fn TestCrew.tap_at(self, clock: Str, action: Str, id: Str) {
-  wait_until(clock)
-  expect @tap(action, id).status() == 200
 }
 
 test "a late finish pushes the rest of the day, and flags what misses its window" {
@@ -414,16 +319,6 @@ test "a day is over at midnight, even if its crew isn't due anywhere until later
   })
 }
 
-fn Monday.swap(self, id: Str, to: TestCrew) -> Reply {
-  @dana.patch("/appointments/{id}", json.object().put("crew", to.id).finish())
-}
-
-// Ann's job runs 40 minutes over, which flags Bo's.
-fn Monday.overrun(self) {
-  @red.tap_at("09:00", "start", @ann)
-  @red.tap_at("10:40", "finish", @ann)
-}
-
 test "a flagged appointment is swapped to another crew" {
   with_server(() => {
     monday = plan_monday()
@@ -534,26 +429,6 @@ fn tuesdays_bookings(dispatcher: TestClient) -> List<Appointment> {
   })
 }
 
-// The dispatcher's screen, which reads Monday again whenever it's told of a change.
-type Screen { dispatcher: TestClient, events: OpenStream, routes: List<RouteView> = [] }
-
-fn Screen.new(dispatcher: TestClient) -> Screen {
-  Screen { dispatcher, events: dispatcher.stream("/days/2027-03-01/events") }
-}
-
-// Returns how many events have arrived since the last look.
-fn Screen.look(edit self) -> ignorable Int {
-  count = @events.read_for(2s).size
-  if count > 0 { @routes = read_monday(@dispatcher) }
-  count
-}
-
-fn Screen.shown(self) -> List<Text> { @routes.map(route => summary(route)) }
-
-fn read_monday(dispatcher: TestClient) -> List<RouteView> {
-  json.decode<List<RouteView>>(dispatcher.get("/days/2027-03-01").json_at("routes"))
-}
-
 test "the screen is told of each change to its day, and of no other" {
   with_server(() => {
     monday = plan_monday()
@@ -603,16 +478,6 @@ test "when crews tap at the same time, the screen ends up with every tap" {
     screen.look()
     expect screen.routes.map(route => route.appointments[0].status) == [:started, :started]
   })
-}
-
-fn time_in(note: OutgoingCall) -> Text {
-  note.header("subject").trim_prefix("Your cleaning is now expected at ").first_bytes(5)
-}
-
-// The time in each note that the customer has been sent.
-fn notes_to(since: Checkpoint, customer: Str) -> List<Text> {
-  wait(5s)
-  since.outgoing_calls("MAIL {customer}@example.com").map(time_in)
 }
 
 test "only the customers whose start moves are mailed, each with their own estimate" {
@@ -751,22 +616,6 @@ test "a start that moves while its note is being sent gets another" {
   })
 }
 
-// It's 08:00, so the clock moves nothing for an hour, and Red has only Ann and Bo.
-fn plan_early_monday() -> Monday {
-  move_clock(-1h)
-  monday = plan_monday()
-  expect monday.dana.delete("/appointments/{monday.cy}").status() == 204
-  monday
-}
-
-fn Monday.amend(self, id: Str, patch: Str) {
-  expect @dana.patch("/appointments/{id}", patch).status() == 200
-}
-
-fn last_note_apologizes(since: Checkpoint, customer: Str) -> Bool {
-  last_as_reply(since.outgoing_calls("MAIL {customer}@example.com")).contains("sorry")
-}
-
 test "a small move by a cancellation or a swap is mailed at once" {
   is_swapped = each(false, true)
   with_server(() => {
@@ -894,25 +743,6 @@ test "a note that the relay rejects is logged, and isn't tried again" {
     wait(10m)
     expect notes_to(later, "bo") == []
   })
-}
-
-// The relay goes on accepting mail to anyone else.
-fn reject_mail_to(customer: Str) {
-  behavior = scenarios.Behavior { response: :status(550), path: "{customer}@example.com" }
-  set_peer_behavior("smtp", behavior, optional: true)
-}
-
-// The customers on Monday's board whose `note_rejected` is true.
-fn Monday.marked(self) -> List<Text> {
-  var marked = List<Text>()
-  board = json.parse(@dana.get("/days/2027-03-01").body)
-  for route in board.at("routes").items() {
-    for stop in route.at("appointments").items() {
-      if stop.at("note_rejected").bool() { marked.push(stop.at("customer").text()) }
-    }
-  }
-
-  marked
 }
 
 // The relay has rejected Bo's note for 10:20.
@@ -1079,25 +909,6 @@ test "a tap that a phone sends again doesn't move a day that's over" {
     expect summary(json.decode<RouteView>(repeated.body)) == "ann 09:00, bo 00:00!, cy 01:15!"
     expect monday.board(monday.red) == "ann 09:00, bo 00:00!, cy 01:15!"
   })
-}
-
-// Both crews start at 09:00, Red at Ann's and Blue at Di's, whose id is returned too.
-fn begin_with_di() -> (Monday, Text) {
-  monday = plan_monday()
-  set_travel(monday.dana, "ann's house", "cy's house", 15)
-  set_travel(monday.dana, "di's house", "bo's house", 40)
-  set_travel(monday.dana, "di's house", "cy's house", 30)
-  di = book(monday.dana, monday.blue, "di", at("09:00"))
-  monday.red.tap_at("09:00", "start", monday.ann)
-  monday.blue.tap_at("09:00", "start", di)
-  (monday, di)
-}
-
-// Blue finishes its only job at 09:45, and Red is still at Ann's.
-fn free_blue() -> Monday {
-  (monday, di) = begin_with_di()
-  monday.blue.tap_at("09:45", "finish", di)
-  monday
 }
 
 fn Monday.swap_at(self, clock: Str, id: Str, to: TestCrew) {
@@ -1415,17 +1226,6 @@ test "whatever happens in a day, the screen and the mail follow the rules" (step
   })
 }
 
-fn Monday.crew(self, is_red: Bool) -> TestCrew {
-  if is_red { @red } else { @blue }
-}
-
-// Finishes the crew's job, or starts its next one if it has any.
-fn TestCrew.tap_next(self) {
-  route = json.decode<RouteView>(@phone.get("/my/days/2027-03-01").body)
-  stop = route.appointments.first_where(stop => stop.status is not :finished) else return
-  expect @tap(if stop.status is :waiting { "start" } else { "finish" }, stop.id).status() == 200
-}
-
 // These are positions: in `houses`, and among the jobs that are waiting.
 type House = Int where 0 <= it <= 3
 type Job = Int where 0 <= it <= 3
@@ -1510,13 +1310,6 @@ fn Monday.waiting_job(self, job: Job) -> Text? {
 
 fn Monday.edit_job(self, job: Job, patch: Str) {
   if @waiting_job(job) is some(path) { expect @dana.patch(path, patch).status() == 200 }
-}
-
-fn new_times(start: Moment) -> Text {
-  json.object()
-    .put("planned_start", start)
-    .object("window", json.object().put("opens", start).put("closes", start + 30m))
-    .finish()
 }
 
 type Pause = Int where 1 <= it <= 45
@@ -1684,11 +1477,6 @@ test "after any edit, a customer expects the projected start" (edits: [(Customer
       }
     }
   })
-}
-
-fn Monday.stop(self, id: Str) -> StopView {
-  read_monday(@dana).flat_map(route => route.appointments).first_where(stop => stop.id == id)
-    else panic("it's booked for Monday")
 }
 
 type Relay = accepting | rejecting | down
@@ -1894,17 +1682,6 @@ fn Monday.take_offer(self, id: Str, crew: Str, trade: Str? = none) -> Reply {
   @dana.post("/appointments/{id}/swap", body)
 }
 
-// The request has to leave the board as it was, tell the screen nothing and mail nobody.
-fn Monday.refuses(self, status: Int, code: Str, request: fn() -> Reply) -> Bool {
-  var screen = Screen(@dana)
-  screen.look()
-  since = checkpoint()
-  is_refused(request(), status, code)
-    and screen.look() == 0
-    and screen.routes == read_monday(@dana)
-    and since.outgoing_calls("MAIL").is_empty()
-}
-
 const bo_to_green: Str = "green 10:15, cy 12:00, +0"
 const bo_to_blue: Str = "blue 10:15, cy 12:00, ed 11:30, +30"
 const bo_for_ed: Str = "blue for ed 10:15, cy 12:15, +5"
@@ -1947,7 +1724,12 @@ test "a move that would flag the other crew's customer isn't on offer, but an ed
     monday = start_ann_late().monday
     set_travel(monday.dana, "bo's house", "ed's house", 16)
     expect monday.offers(monday.bo) == [bo_to_green, bo_for_ed]
-    expect monday.refuses(409, "not_on_offer", () => monday.take_offer(monday.bo, monday.blue.id))
+    expect refuses(
+      monday.dana,
+      409,
+      "not_on_offer",
+      () => monday.take_offer(monday.bo, monday.blue.id),
+    )
 
     expect monday.swap(monday.bo, monday.blue).status() == 200
     expect monday.board(monday.blue) == "di 09:00, bo 10:15, ed 11:31!"
@@ -1969,7 +1751,7 @@ test "a swap that needs a travel time is a maybe until that's entered" {
 
     // Now it's only the other crew that lacks a time.
     set_travel(monday.dana, "ann's house", "cy's house", 15)
-    expect monday.refuses(409, "unknown_travel", () => monday.take_offer(monday.bo, green.id))
+    expect refuses(monday.dana, 409, "unknown_travel", () => monday.take_offer(monday.bo, green.id))
 
     set_travel(monday.dana, "flo's house", "bo's house", 46)
     expect monday.offers(monday.bo) == [bo_to_blue, bo_for_ed] and monday.maybes(monday.bo) == []
@@ -1994,7 +1776,7 @@ test "an offer leaves a free crew time to get there" {
       == ["green 10:45, cy 12:00, +0", "blue for ed 10:45, cy 12:15, +5"]
     wait_until("10:31")
     expect monday.offers(monday.bo) == []
-    expect monday.refuses(409, "not_on_offer", () => monday.take_offer(monday.bo, green.id))
+    expect refuses(monday.dana, 409, "not_on_offer", () => monday.take_offer(monday.bo, green.id))
   })
 }
 
@@ -2073,7 +1855,8 @@ test "a trade is one edit, and customers are mailed only of how it ends up" {
     expect notes_to(since, "bo") == ["10:15"] and notes_to(since, "cy") == ["12:15"]
     expect since.outgoing_calls("MAIL").size == 2
 
-    expect monday.refuses(
+    expect refuses(
+      monday.dana,
       409,
       "not_on_offer",
       () => monday.take_offer(monday.bo, monday.blue.id, ed),
@@ -2110,7 +1893,7 @@ test "a swap gets the first refusal that applies" {
     ]
 
     for (id, crew, trade, status, code) in cases {
-      expect monday.refuses(status, code, () => monday.take_offer(id, crew, trade))
+      expect refuses(monday.dana, status, code, () => monday.take_offer(id, crew, trade))
     }
   })
 }
@@ -2222,19 +2005,6 @@ fn forget_finish_until(clock: Str) -> Monday {
   Monday { dana, red, blue, ann, bo, cy }
 }
 
-fn TestCrew.finish_with(self, id: Str, body: Str) -> Reply {
-  @phone.post("/appointments/{id}/finish", body)
-}
-
-fn TestCrew.finish_as_of(self, id: Str, finished: Moment) -> Reply {
-  @finish_with(id, json.object().put("at", finished).finish())
-}
-
-fn route_in(reply: Reply) -> RouteView {
-  expect reply.status() == 200
-  json.decode<RouteView>(reply.body)
-}
-
 test "a crew that says when it finished isn't counted as making its journey again" {
   with_server(() => {
     monday = forget_finish_until("10:20")
@@ -2304,11 +2074,11 @@ test "a finish before the start or in the future is refused, and changes nothing
       moment("0001-01-01T00:00:01Z"),
       moment("9999-12-31T23:59:59Z"),
     ] {
-      expect monday.refuses(400, "bad_finish_time", () => red.finish_as_of(ann, finished))
+      expect refuses(monday.dana, 400, "bad_finish_time", () => red.finish_as_of(ann, finished))
     }
 
     for body in [`{"at":"ten"}`, `{"at":10}`, "ten"] {
-      expect monday.refuses(400, "bad_request", () => red.finish_with(ann, body))
+      expect refuses(monday.dana, 400, "bad_request", () => red.finish_with(ann, body))
     }
 
     expect monday.stop(ann).status is :started
@@ -2376,7 +2146,7 @@ test "a job can't be finished while the clock is set back to before its start" {
   with_server(() => {
     monday = forget_finish_until("09:05")
     move_clock(-10m)
-    expect monday.refuses(400, "bad_finish_time", () => monday.red.tap("finish", monday.ann))
+    expect refuses(monday.dana, 400, "bad_finish_time", () => monday.red.tap("finish", monday.ann))
     monday.red.tap_at("09:00", "finish", monday.ann)
   })
 }
@@ -2474,58 +2244,6 @@ test "a finish that's given late ends in the same day as a tap on time" (
     expect red.finish_as_of(monday.ann, finished).status() == 200
     expect monday.board(red) == monday.board(blue)
   })
-}
-
-// What a relay has to answer in a try. `message` is the end of the note's text.
-type RelayStep = greeting | hello | login | sender | recipient | data | message
-
-// The scene's own relay can only refuse a recipient, so some tests play one themselves. It's down
-// except while they do.
-fn plan_with_played_relay() -> Monday {
-  start(["SMTP=127.0.0.1:2525", "SMTP_LOGIN=office:secret@127.0.0.1"])
-  plan_early_monday()
-}
-
-// A relay that gives this answer at one step. If it pipelines, the server sends it the sender, the
-// recipient and DATA together.
-data PlayedRelay { step: RelayStep = :message, answer: Text = "250 ok", pipelines: Bool = false }
-
-// Answers the server's next try, and returns all that it sent. Returns none if there's no try in
-// this time.
-fn PlayedRelay.answer_try(self, time: Duration) -> Text? {
-  scenarios.listen_at("relay", 2525)
-  var heard = "", has_connected = false, has_refused = false
-  var reply = "{if @step is :greeting { @answer[..] } else { "220 ready" }}\r\n"
-  while scenarios.write("relay", reply, time).first() is some(sent) and sent.end is not :refused {
-    has_connected = true
-    heard.add(sent.body)
-    if sent.is_closed() or sent.body.is_empty() { break }
-    reply = ""
-    for command in if sent.body.ends_with("\r\n.\r\n") { ["."] } else { sent.body.lines() } {
-      (step, usual) = @usual_answer(command, has_refused)
-      reply.add("{if step == @step { @answer[..] } else { usual }}\r\n")
-      if step == @step and not @answer.starts_with("2") { has_refused = true }
-    }
-  }
-
-  scenarios.close("relay")
-  if has_connected { heard } else { none }
-}
-
-// Commands that were sent along with a refused one are refused too, whatever the reason was.
-fn PlayedRelay.usual_answer(self, command: Str, has_refused: Bool) -> (RelayStep?, Str) {
-  match command.first_bytes(4) {
-    "EHLO" if @pipelines => (:hello, "250-hi\r\n250-PIPELINING\r\n250-AUTH PLAIN\r\n250 STARTTLS")
-    "EHLO" => (:hello, "250-hi\r\n250-AUTH PLAIN\r\n250 STARTTLS")
-    "STAR" => (none, "220 go ahead")
-    "QUIT" => (none, "221 bye")
-    _ if has_refused => (none, "554 5.5.1 no valid recipients")
-    "AUTH" => (:login, "235 welcome")
-    "MAIL" => (:sender, "250 ok")
-    "RCPT" => (:recipient, "250 ok")
-    "DATA" => (:data, "354 go ahead")
-    else => (:message, "250 ok")
-  }
 }
 
 test "a note that's refused for its recipient or its text is marked, and tried just once" {
@@ -2756,10 +2474,6 @@ test "however fast the clock has been, the board and the customers end up as if 
   })
 }
 
-fn health() -> Int { anonymous().get("/healthz").status() }
-
-fn TestCrew.own_day(self) -> RouteView { route_in(@phone.get("/my/days/2027-03-01")) }
-
 test "a route that can't be pushed is shown as out of date until the disk works again" {
   fault: scenarios.DiskFault = each(:full, :error)
   with_server(() => {
@@ -2845,16 +2559,6 @@ test "whatever the disk and the clock do, the screen has the right start or a wa
     }
   })
 }
-
-// The customers whose `note_overdue` is true.
-fn overdue_on(routes: [RouteView]) -> List<Text> {
-  routes
-    .flat_map(route => route.appointments)
-    .filter(stop => stop.note_overdue)
-    .map(stop => stop.customer)
-}
-
-fn Monday.overdue(self) -> List<Text> { overdue_on(read_monday(@dana)) }
 
 test "a note that the relay defers, or won't take from us, is overdue until it's accepted" {
   (step, answer): (RelayStep, Str) = each(

@@ -3,10 +3,10 @@ import time
 import ./appointment { Appointment, Window }
 import ./route { Day, Route }
 
+pub fn moment(text: Str) -> Moment { time.parse(text) else panic("that isn't a time") }
+
 // A time such as "09:30" on the Monday on which every scene begins.
-pub fn at(clock: Str) -> Moment {
-  time.parse("2027-03-01T{clock}:00Z") else panic("that isn't a time")
-}
+pub fn at(clock: Str) -> Moment { moment("2027-03-01T{clock}:00Z") }
 
 // An hour's job, whose window lasts for half an hour from its planned start.
 pub fn hour_at(id: Str, clock: Str) -> Appointment {

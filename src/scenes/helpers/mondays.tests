@@ -1,0 +1,146 @@
+// The Monday that most scenes begin with, and how its dispatcher plans, edits and reads it.
+import json
+import server/scenarios { Reply, TestClient, move_clock }
+import /src/samples { at }
+import /src/views { RouteView, StopView }
+import ./crews { TestCrew, add_crew }
+import ./service { log_in }
+
+pub fn set_travel(dispatcher: TestClient, from: Str, to: Str, minutes: Int) {
+  body = json.object().put("from", from).put("to", to).put("minutes", minutes).finish()
+  expect dispatcher.put("/travel", body).status() == 204
+}
+
+// An hour's job at the customer's house, whose window lasts for half an hour from its start.
+pub fn booking(crew: Str, customer: Str, start: Moment) -> Text {
+  json.object()
+    .put("crew", crew)
+    .put("customer", customer)
+    .put("email", "{customer}@example.com")
+    .put("address", "{customer}'s house")
+    .put("planned_start", start)
+    .put("duration_minutes", 60)
+    .object("window", json.object().put("opens", start).put("closes", start + 30m))
+    .finish()
+}
+
+pub fn book(dispatcher: TestClient, crew: TestCrew, customer: Str, start: Moment) -> Text {
+  booked = dispatcher.post("/appointments", booking(crew.id, customer, start))
+  expect booked.status() == 201
+  booked.text_at("id")
+}
+
+// Red has three appointments, whose ids are here under their customers' names. Blue has none.
+pub data Monday { dana: TestClient, red: TestCrew, blue: TestCrew, ann: Text, bo: Text, cy: Text }
+
+pub const as_planned: Str = "ann 09:00, bo 10:15, cy 12:00"
+
+pub fn plan_monday() -> Monday {
+  dana = log_in("dana")
+  (red, blue) = (add_crew(dana, "red"), add_crew(dana, "blue"))
+  set_travel(dana, "ann's house", "bo's house", 15)
+  set_travel(dana, "cy's house", "bo's house", 15)
+  ann = book(dana, red, "ann", at("09:00"))
+  bo = book(dana, red, "bo", at("10:15"))
+  cy = book(dana, red, "cy", at("12:00"))
+  Monday { dana, red, blue, ann, bo, cy }
+}
+
+// It's 08:00, so the clock moves nothing for an hour, and Red has only Ann and Bo.
+pub fn plan_early_monday() -> Monday {
+  move_clock(-1h)
+  monday = plan_monday()
+  expect monday.dana.delete("/appointments/{monday.cy}").status() == 204
+  monday
+}
+
+// Both crews start at 09:00, Red at Ann's and Blue at Di's, whose id is returned too.
+pub fn begin_with_di() -> (Monday, Text) {
+  monday = plan_monday()
+  set_travel(monday.dana, "ann's house", "cy's house", 15)
+  set_travel(monday.dana, "di's house", "bo's house", 40)
+  set_travel(monday.dana, "di's house", "cy's house", 30)
+  di = book(monday.dana, monday.blue, "di", at("09:00"))
+  monday.red.tap_at("09:00", "start", monday.ann)
+  monday.blue.tap_at("09:00", "start", di)
+  (monday, di)
+}
+
+// Blue finishes its only job at 09:45, and Red is still at Ann's.
+pub fn free_blue() -> Monday {
+  (monday, di) = begin_with_di()
+  monday.blue.tap_at("09:45", "finish", di)
+  monday
+}
+
+// Ann's job runs 40 minutes over, which flags Bo's.
+pub fn Monday.overrun(self) {
+  @red.tap_at("09:00", "start", @ann)
+  @red.tap_at("10:40", "finish", @ann)
+}
+
+pub fn Monday.crew(self, is_red: Bool) -> TestCrew {
+  if is_red { @red } else { @blue }
+}
+
+pub fn new_times(start: Moment) -> Text {
+  json.object()
+    .put("planned_start", start)
+    .object("window", json.object().put("opens", start).put("closes", start + 30m))
+    .finish()
+}
+
+pub fn Monday.amend(self, id: Str, patch: Str) {
+  expect @dana.patch("/appointments/{id}", patch).status() == 200
+}
+
+pub fn Monday.swap(self, id: Str, to: TestCrew) -> Reply {
+  @dana.patch("/appointments/{id}", json.object().put("crew", to.id).finish())
+}
+
+pub fn read_monday(dispatcher: TestClient) -> List<RouteView> {
+  json.decode<List<RouteView>>(dispatcher.get("/days/2027-03-01").json_at("routes"))
+}
+
+// Each customer and their projected start, with a ! if it's flagged.
+pub fn summary(route: RouteView) -> Text {
+  route.appointments
+    .map(stop => {
+      "{stop.customer} {stop.projected_start.text()[11..16]}{if stop.flagged { "!" } else { "" }}"
+    })
+    .join(", ")
+}
+
+// The crew's route as the dispatcher sees it.
+pub fn Monday.board(self, crew: TestCrew, date: Str = "2027-03-01") -> Text {
+  routes = json.decode<List<RouteView>>(@dana.get("/days/{date}").json_at("routes"))
+  summary(routes.first_where(route => route.crew == crew.id) else return "")
+}
+
+pub fn Monday.stop(self, id: Str) -> StopView {
+  read_monday(@dana).flat_map(route => route.appointments).first_where(stop => stop.id == id)
+    else panic("it's booked for Monday")
+}
+
+// The customers on Monday's board whose `note_rejected` is true.
+pub fn Monday.marked(self) -> List<Text> {
+  var marked = List<Text>()
+  board = json.parse(@dana.get("/days/2027-03-01").body)
+  for route in board.at("routes").items() {
+    for stop in route.at("appointments").items() {
+      if stop.at("note_rejected").bool() { marked.push(stop.at("customer").text()) }
+    }
+  }
+
+  marked
+}
+
+// The customers whose `note_overdue` is true.
+pub fn overdue_on(routes: [RouteView]) -> List<Text> {
+  routes
+    .flat_map(route => route.appointments)
+    .filter(stop => stop.note_overdue)
+    .map(stop => stop.customer)
+}
+
+pub fn Monday.overdue(self) -> List<Text> { overdue_on(read_monday(@dana)) }
