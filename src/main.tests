@@ -10,16 +10,18 @@ import server/scenarios {
 }
 import server/two_worlds
 import ./appointment { Appointment }
-import ./samples { at, moment }
+import ./samples { at, clock_of, moment }
 import ./scenes/helpers/crews { TestCrew, add_crew, route_in }
 import ./scenes/helpers/inboxes { last_note_apologizes, notes_to, time_in }
 import ./scenes/helpers/mondays {
   Monday, as_planned, begin_with_di, book, booking, free_blue, new_times, overdue_on,
-  plan_early_monday, plan_monday, read_monday, set_travel, summary,
+  plan_early_monday, plan_flexible_monday, plan_monday, read_monday, set_travel, summary,
 }
 import ./scenes/helpers/relays { PlayedRelay, RelayStep, plan_with_played_relay, reject_mail_to }
-import ./scenes/helpers/screens { Screen, refuses }
-import ./scenes/helpers/service { credentials, health, is_refused, log_in, wait_until, with_server }
+import ./scenes/helpers/screens { Screen, refuses, watch_monday }
+import ./scenes/helpers/service {
+  credentials, health, is_refused, log_in, server_time, wait_until, with_server,
+}
 import ./swaps { Journey, Offer }
 import ./views { RouteView, StopView }
 
@@ -135,7 +137,7 @@ test "a refusal names the earliest date, and sends no note that's waiting" {
     monday = plan_monday()
     _ = book(monday.dana, monday.red, "di", at("09:00") + 48h)
     set_peer("smtp", :down)
-    set_travel(monday.dana, "ann's house", "bo's house", 20)
+    monday.set_travel("ann", "bo", 20)
     wait(1s)
     kill()
     wait(2m)
@@ -199,7 +201,7 @@ test "a late finish pushes the rest of the day, and flags what misses its window
     expect monday.board(red) == "ann 09:00, bo 10:55!, cy 12:10"
 
     own = red.phone.get("/my/days/2027-03-01")
-    expect summary(json.decode<RouteView>(own.body)) == monday.board(red)
+    expect summary(route_in(own)) == monday.board(red)
     expect own.text_at("appointments.0.finished_at") == "2027-03-01T10:40:00.000Z"
 
     // A quick job wins the time back, but only as far as the plan.
@@ -248,7 +250,7 @@ test "a crew taps only its own jobs, in order, on their day" {
     monday = plan_monday()
     red = monday.red
     expect monday.blue.tap("start", monday.ann).status() == 404
-    expect monday.blue.phone.get("/my/days/2027-03-01").int_at("appointments.size") == 0
+    expect monday.blue.own_day().appointments.is_empty()
     expect is_refused(red.tap("start", monday.bo), 409, "earlier_job_unfinished")
     expect is_refused(red.tap("finish", monday.ann), 409, "not_started")
 
@@ -312,7 +314,7 @@ test "a day is over at midnight, even if its crew isn't due anywhere until later
     expect monday.board(monday.blue) == "ann 23:30!, bo 00:45!"
 
     wait(45m)
-    set_travel(monday.dana, "ann's house", "bo's house", 20)
+    monday.set_travel("ann", "bo", 20)
     expect monday.board(monday.blue) == "ann 23:30!, bo 00:45!"
     wait(1h)
     expect monday.board(monday.blue) == "ann 23:30!, bo 00:45!"
@@ -327,7 +329,7 @@ test "a flagged appointment is swapped to another crew" {
     // Red would now go from Ann straight to Cy.
     expect is_refused(monday.swap(monday.bo, monday.blue), 409, "unknown_travel")
     expect monday.board(monday.blue) == ""
-    set_travel(monday.dana, "ann's house", "cy's house", 85)
+    monday.set_travel("ann", "cy", 85)
     expect monday.swap(monday.bo, monday.blue).status() == 200
     expect monday.board(monday.red) == "ann 09:00, cy 12:05"
     expect monday.board(monday.blue) == "bo 10:40"
@@ -350,7 +352,7 @@ test "a customer who is called may agree to a later window or another day, or ca
     expect monday.board(monday.red) == "ann 09:00, bo 10:55, cy 12:10"
 
     tuesday = booking(monday.red.id, "cy", at("09:00") + 24h)
-    expect dana.patch("/appointments/{monday.cy}", tuesday).status() == 200
+    monday.amend(monday.cy, tuesday)
     expect monday.board(monday.red, "2027-03-02") == "cy 09:00"
 
     expect dana.delete(bo).status() == 204 and dana.delete(bo).status() == 404
@@ -389,13 +391,13 @@ test "if a job is swapped as its crew starts it, only one of those happens" {
 test "a new travel time moves the jobs that are still ahead" {
   with_server(() => {
     monday = plan_monday()
-    set_travel(monday.dana, "bo's house", "ann's house", 50)
+    monday.set_travel("bo", "ann", 50)
     expect monday.board(monday.red) == "ann 09:00, bo 10:50!, cy 12:05"
 
     monday.overrun()
     monday.red.tap_at("11:30", "start", monday.bo)
-    set_travel(monday.dana, "bo's house", "ann's house", 90)
-    set_travel(monday.dana, "bo's house", "cy's house", 5)
+    monday.set_travel("bo", "ann", 90)
+    monday.set_travel("bo", "cy", 5)
     expect monday.board(monday.red) == "ann 09:00, bo 11:30!, cy 12:35!"
   })
 }
@@ -414,7 +416,7 @@ test "a new travel time leaves every job on a long route as it was booked" {
     }
 
     before = tuesdays_bookings(dana)
-    set_travel(dana, "ann's house", "bo's house", 20)
+    monday.set_travel("ann", "bo", 20)
     expect tuesdays_bookings(dana) == before
     expect monday.board(red, "2027-03-02")
       == "ann 09:00, bo 10:20, ann 11:40, bo 13:00, ann 14:20, bo 15:40"
@@ -469,8 +471,7 @@ test "when crews tap at the same time, the screen ends up with every tap" {
   with_server(() => {
     monday = plan_monday()
     di = book(monday.dana, monday.blue, "di", at("09:00"))
-    var screen = Screen(monday.dana)
-    screen.look()
+    var screen = watch_monday(monday.dana)
     _ = simulate(only: [], () => {
       tasks.all(() => monday.red.tap("start", monday.ann), () => monday.blue.tap("start", di))
     })
@@ -529,8 +530,8 @@ test "an overrun is mailed every 15 minutes, as it leaves the window, and at the
     expect monday.red.tap("finish", monday.ann).status() == 200
     expect notes_to(since, "bo") == ["10:30", "10:45", "10:46", "11:05"]
     expect notes_to(since, "cy") == ["12:15", "12:20"]
-    expect last_as_reply(since.outgoing_calls("MAIL bo@example.com")).contains("sorry")
-    expect not last_as_reply(since.outgoing_calls("MAIL cy@example.com")).contains("sorry")
+    expect last_note_apologizes(since, "bo")
+    expect not last_note_apologizes(since, "cy")
   })
 }
 
@@ -539,9 +540,7 @@ test "after an outage, a customer is sent only the latest estimate, and only if 
     monday = plan_monday()
     monday.red.tap_at("09:00", "start", monday.ann)
     set_peer("smtp", :down)
-    for minutes in [70, 80, 90] {
-      set_travel(monday.dana, "ann's house", "bo's house", minutes)
-    }
+    for minutes in [70, 80, 90] { monday.set_travel("ann", "bo", minutes) }
 
     expect monday.dana.delete("/appointments/{monday.cy}").status() == 204
 
@@ -571,7 +570,7 @@ test "a note that an outage held up has the start that's expected when it's sent
 
     // The header is like "Mon, 01 Mar 2027 13:00:30 +0000", and Bo is 15 minutes from Ann's.
     sent_at = at(since.outgoing_calls("MAIL bo@example.com")[0].header("date")[17..22])
-    expect notes_to(since, "bo") == [(sent_at + 15m).text()[11..16]]
+    expect notes_to(since, "bo") == [clock_of(sent_at + 15m)]
   })
 }
 
@@ -608,9 +607,9 @@ test "a start that moves while its note is being sent gets another" {
     since = checkpoint()
     monday = plan_monday()
     set_peer("smtp", :slow(3s))
-    set_travel(monday.dana, "ann's house", "bo's house", 20)
+    monday.set_travel("ann", "bo", 20)
     wait(1s)
-    set_travel(monday.dana, "ann's house", "bo's house", 25)
+    monday.set_travel("ann", "bo", 25)
     wait(1m)
     expect notes_to(since, "bo") == ["10:20", "10:25"]
   })
@@ -621,7 +620,7 @@ test "a small move by a cancellation or a swap is mailed at once" {
   with_server(() => {
     monday = plan_early_monday()
     since = checkpoint()
-    set_travel(monday.dana, "ann's house", "bo's house", 20)
+    monday.set_travel("ann", "bo", 20)
     expect notes_to(since, "bo") == ["10:20"]
     if is_swapped {
       expect monday.swap(monday.ann, monday.blue).status() == 200
@@ -637,11 +636,11 @@ test "a note apologizes for a start after the window closes, and not for one as 
   with_server(() => {
     monday = plan_early_monday()
     since = checkpoint()
-    set_travel(monday.dana, "ann's house", "bo's house", 45)
+    monday.set_travel("ann", "bo", 45)
     expect monday.board(monday.red) == "ann 09:00, bo 10:45"
     expect notes_to(since, "bo") == ["10:45"] and not last_note_apologizes(since, "bo")
 
-    set_travel(monday.dana, "ann's house", "bo's house", 46)
+    monday.set_travel("ann", "bo", 46)
     expect monday.board(monday.red) == "ann 09:00, bo 10:46!"
     expect notes_to(since, "bo") == ["10:45", "10:46"] and last_note_apologizes(since, "bo")
   })
@@ -668,7 +667,7 @@ test "a customer who's rescheduled while their note is being sent gets another" 
     monday = plan_early_monday()
     since = checkpoint()
     set_peer("smtp", :slow(3s))
-    set_travel(monday.dana, "ann's house", "bo's house", 20)
+    monday.set_travel("ann", "bo", 20)
     wait(1s)
     monday.amend(monday.bo, new_times(at("09:30")))
     wait(1m)
@@ -691,10 +690,9 @@ test "a corrected email address is sent the estimate that it missed" {
   with_server(() => {
     since = checkpoint()
     monday = plan_monday()
-    set_travel(monday.dana, "ann's house", "bo's house", 20)
+    monday.set_travel("ann", "bo", 20)
     expect notes_to(since, "bo") == ["10:20"]
-    expect monday.dana.patch("/appointments/{monday.bo}", `{"email":"bob@example.com"}`).status()
-      == 200
+    monday.amend(monday.bo, `{"email":"bob@example.com"}`)
     expect notes_to(since, "bob") == ["10:20"]
   })
 }
@@ -704,13 +702,13 @@ test "a corrected email address hears of a new planned start, set earlier or in 
   with_server(() => {
     since = checkpoint()
     monday = plan_monday()
-    cy = "/appointments/{monday.cy}"
     moved = booking(monday.red.id, "cy", at("14:00"))
     if not is_one_edit {
-      expect monday.dana.patch(cy, moved).status() == 200 and notes_to(since, "cy") == ["14:00"]
+      monday.amend(monday.cy, moved)
+      expect notes_to(since, "cy") == ["14:00"]
     }
 
-    expect monday.dana.patch(cy, moved.replace("cy@", "cyrus@")).status() == 200
+    monday.amend(monday.cy, moved.replace("cy@", "cyrus@"))
     expect notes_to(since, "cyrus") == ["14:00"]
   })
 }
@@ -721,7 +719,7 @@ test "an address that's corrected while the relay is rejecting the old one is st
     since = checkpoint()
     set_peer_behavior("smtp", scenarios.Behavior { response: :status(550), path: "bo@example.com" })
     corrected = simulate(only: [], () => {
-      set_travel(monday.dana, "ann's house", "bo's house", 20)
+      monday.set_travel("ann", "bo", 20)
       monday.dana.patch("/appointments/{monday.bo}", `{"email":"bob@example.com"}`)
     })
 
@@ -734,7 +732,7 @@ test "a note that the relay rejects is logged, and isn't tried again" {
     monday = plan_monday()
     since = checkpoint()
     set_peer("smtp", :status(550))
-    set_travel(monday.dana, "ann's house", "bo's house", 20)
+    monday.set_travel("ann", "bo", 20)
     wait(5s)
     expect since.was_logged("the relay rejected the note for")
 
@@ -749,7 +747,7 @@ test "a note that the relay rejects is logged, and isn't tried again" {
 fn reject_bos_note() -> Monday {
   monday = plan_early_monday()
   reject_mail_to("bo")
-  set_travel(monday.dana, "ann's house", "bo's house", 20)
+  monday.set_travel("ann", "bo", 20)
   wait(5s)
   monday
 }
@@ -780,8 +778,7 @@ test "a mark outlasts an outage and a swap, and goes when a note is accepted" {
     expect monday.board(monday.blue) == "bo 10:15" and monday.marked() == ["bo"]
 
     since = checkpoint()
-    var screen = Screen(monday.dana)
-    screen.look()
+    var screen = watch_monday(monday.dana)
     set_peer("smtp", :ok)
     wait(2m)
     expect notes_to(since, "bo") == ["10:15"]
@@ -793,9 +790,8 @@ test "the screen is told of a rejection, which moves nothing and mails nobody" {
   with_server(() => {
     monday = plan_early_monday()
     set_peer("smtp", :down)
-    set_travel(monday.dana, "ann's house", "bo's house", 20)
-    var screen = Screen(monday.dana)
-    screen.look()
+    monday.set_travel("ann", "bo", 20)
+    var screen = watch_monday(monday.dana)
     expect monday.marked() == []
 
     since = checkpoint()
@@ -865,10 +861,9 @@ test "a corrected email address that has missed nothing isn't mailed" {
   with_server(() => {
     since = checkpoint()
     monday = plan_monday()
-    expect monday.dana.patch("/appointments/{monday.bo}", `{"email":"bob@example.com"}`).status()
-      == 200
+    monday.amend(monday.bo, `{"email":"bob@example.com"}`)
     expect notes_to(since, "bob") == []
-    set_travel(monday.dana, "ann's house", "bo's house", 20)
+    monday.set_travel("ann", "bo", 20)
     expect notes_to(since, "bob") == ["10:20"] and notes_to(since, "bo") == []
   })
 }
@@ -906,7 +901,7 @@ test "a tap that a phone sends again doesn't move a day that's over" {
     wait(10m)
     wait(8h)
     repeated = monday.red.tap("finish", monday.ann)
-    expect summary(json.decode<RouteView>(repeated.body)) == "ann 09:00, bo 00:00!, cy 01:15!"
+    expect summary(route_in(repeated)) == "ann 09:00, bo 00:00!, cy 01:15!"
     expect monday.board(monday.red) == "ann 09:00, bo 00:00!, cy 01:15!"
   })
 }
@@ -923,8 +918,7 @@ test "a job that's swapped to a free crew leaves it time to get there" {
     for _ in 0..49 { wait(1m) }
     monday.swap_at("10:35", monday.bo, monday.blue)
     expect monday.board(monday.blue) == "di 09:00, bo 11:15!"
-    expect monday.blue.phone.get("/my/days/2027-03-01").text_at("appointments.1.projected_finish")
-      == "2027-03-01T12:15:00.000Z"
+    expect monday.blue.own_day().appointments[1].projected_finish == at("12:15")
 
     // The first three are from Red's overrun.
     expect notes_to(since, "bo") == ["10:30", "10:45", "10:46", "11:15"]
@@ -943,7 +937,7 @@ test "a corrected name, a restart and the clock don't begin a journey again" {
     monday = send_blue_to_bo()
     wait_until("10:50")
     since = checkpoint()
-    expect monday.dana.patch("/appointments/{monday.bo}", `{"customer":"beau"}`).status() == 200
+    monday.amend(monday.bo, `{"customer":"beau"}`)
     kill()
     start([])
     expect monday.board(monday.blue) == "di 09:00, beau 11:15!"
@@ -959,7 +953,7 @@ test "a new travel time counts from when the crew was sent" {
     monday = send_blue_to_bo()
     wait_until("10:50")
     since = checkpoint()
-    set_travel(monday.dana, "di's house", "bo's house", 20)
+    monday.set_travel("di", "bo", 20)
     expect monday.board(monday.blue) == "di 09:00, bo 10:55!" and notes_to(since, "bo") == ["10:55"]
   })
 }
@@ -969,8 +963,7 @@ test "a crew that happens to be close is counted from its tap" {
     monday = send_blue_to_bo()
     monday.blue.tap_at("10:44", "start", monday.bo)
     expect monday.board(monday.blue) == "di 09:00, bo 10:44"
-    expect monday.blue.phone.get("/my/days/2027-03-01").text_at("appointments.1.projected_finish")
-      == "2027-03-01T11:44:00.000Z"
+    expect monday.blue.own_day().appointments[1].projected_finish == at("11:44")
   })
 }
 
@@ -1017,7 +1010,7 @@ test "a journey goes with the next address, whichever job is there" {
     wait_until("10:55")
     expect dana.delete("/appointments/{monday.bo}").status() == 204
     expect monday.board(blue) == "di 09:00, bo 11:15"
-    expect dana.patch("/appointments/{second}", `{"address":"cy's house"}`).status() == 200
+    monday.amend(second, `{"address":"cy's house"}`)
     expect monday.board(blue) == "di 09:00, bo 11:25!"
   })
 }
@@ -1102,7 +1095,7 @@ test "whatever fails, an acknowledged tap is kept and the customer hears of the 
   with_server(() => {
     since = checkpoint()
     monday = plan_monday()
-    set_travel(monday.dana, "ann's house", "bo's house", 80)
+    monday.set_travel("ann", "bo", 80)
     expect notes_to(since, "bo") == ["11:20"]
     monday.red.tap_at("09:01", "start", monday.ann)
     expect notes_to(since, "bo") == ["11:20", "11:21"]
@@ -1114,16 +1107,15 @@ test "whatever fails, an acknowledged tap is kept and the customer hears of the 
     })
 
     if finished.end is :status(200) {
-      expect monday.red.phone.get("/my/days/2027-03-01").text_at("appointments.0.status")
-        == "finished"
+      expect monday.red.own_day().appointments[0].status is :finished
     }
 
     // A crew that got no answer taps again.
     retried = monday.red.tap("finish", monday.ann)
-    route = json.decode<RouteView>(retried.body)
+    route = route_in(retried)
     expected = (route.appointments[0].finished_at else panic("it was tapped")) + 80m
     expect route.appointments[1].projected_start == expected
-    expect becomes_true(20m, () => notes_to(since, "bo").last() == expected.text()[11..16])
+    expect becomes_true(20m, () => notes_to(since, "bo").last() == clock_of(expected))
   })
 }
 
@@ -1142,7 +1134,7 @@ test "whatever fails, an older estimate never arrives after a newer one" {
       wait(1s)  // The notes are sent in this time.
     })
 
-    set_travel(monday.dana, "ann's house", "bo's house", 30)
+    monday.set_travel("ann", "bo", 30)
     wait(20m)
     notes = notes_to(since, "bo")
     expect notes.is_sorted() and notes.last() == "10:30"
@@ -1165,9 +1157,8 @@ test "whatever happens in a day, the screen and the mail follow the rules" (step
   set_time_limit(5m)
   with_server(() => {
     since = checkpoint()
-    monday = plan_monday()
+    monday = plan_flexible_monday()
     (names, ids) = (["ann", "bo", "cy"], [monday.ann, monday.bo, monday.cy])
-    set_travel(monday.dana, "ann's house", "cy's house", 15)
 
     // The time between two of the houses is kept under the third's position.
     var travel = [15, 15, 15]
@@ -1179,7 +1170,7 @@ test "whatever happens in a day, the screen and the mail follow the rules" (step
         :swap(who, to_red) =>
           expect monday.swap(ids[who], monday.crew(to_red)).status() is 200 | 409
         :replan(who, minutes) => {
-          start = Moment.from_ms(checkpoint().at).round_down(1m) + minutes * 1m
+          start = server_time().round_down(1m) + minutes * 1m
           body = booking(monday.red.id, names[who], start)
           expect monday.dana.patch("/appointments/{ids[who]}", body).status() is 200 | 409
         }
@@ -1220,7 +1211,7 @@ test "whatever happens in a day, the screen and the mail follow the rules" (step
         first_planned =
           as_planned.cut_text("{stop.customer} ").1?.first_bytes(5) else panic("it was booked")
         expect (notes_to(since, stop.customer).last() else first_planned)
-          == stop.projected_start.text()[11..16]
+          == clock_of(stop.projected_start)
       }
     }
   })
@@ -1292,7 +1283,7 @@ fn Monday.carry_out(self, event: Event, now: Moment, edit roads: Roads) {
 
 // If the crew has a job in progress, the time has to be saved, unless it's before that job's start.
 fn TestCrew.try_finishing_as_of(self, finished: Moment) {
-  stops = route_in(@phone.get("/my/days/2027-03-01")).appointments
+  stops = @own_day().appointments
   place = stops.find_where(stop => stop.status is :started) else return
   reply = @finish_as_of(stops[place].id, finished)
   if stops[place].started_at is some(started) and finished < started {
@@ -1330,7 +1321,7 @@ test "a crew has just the time that it needs to get where it's sent" (day: [(Pau
     for (pause, event) in day {
       before = next_addresses(read_monday(monday.dana))
       now += pause * 1m
-      wait(now + 5s - Moment.from_ms(checkpoint().at), jumps: 2)
+      wait(now + 5s - server_time(), jumps: 2)
       monday.carry_out(event, now, edit roads)
       wait(5s)
 
@@ -1396,8 +1387,7 @@ test "whatever holds a note up, it has the start that the board shows" (day: [(P
         :relay_down => set_peer("smtp", :down, optional: true)
         :relay_up => set_peer("smtp", :ok, optional: true)
         :tap => monday.watch_notes(() => monday.red.tap_next())
-        :set_travel(minutes) =>
-          monday.watch_notes(() => set_travel(monday.dana, "ann's house", "bo's house", minutes))
+        :set_travel(minutes) => monday.watch_notes(() => monday.set_travel("ann", "bo", minutes))
         :crash(minutes) => {
           kill()
           wait(minutes * 1m)
@@ -1419,8 +1409,8 @@ test "whatever holds a note up, it has the start that the board shows" (day: [(P
 
     for stop in read_monday(monday.dana)[0].appointments {
       if stop.status is not :waiting { continue }
-      expect (notes_to(morning, stop.customer).last() else stop.planned_start.text()[11..16])
-        == stop.projected_start.text()[11..16]
+      expect (notes_to(morning, stop.customer).last() else clock_of(stop.planned_start))
+        == clock_of(stop.projected_start)
     }
   })
 }
@@ -1454,8 +1444,7 @@ test "after any edit, a customer expects the projected start" (edits: [(Customer
   set_time_limit(5m)
   with_server(() => {
     move_clock(-1h)
-    monday = plan_monday()
-    set_travel(monday.dana, "ann's house", "cy's house", 15)
+    monday = plan_flexible_monday()
     (names, ids) = (["ann", "bo", "cy"], [monday.ann, monday.bo, monday.cy])
     var expected: List<Text> = ["09:00", "10:15", "12:00"]
     for (who, change) in edits {
@@ -1463,12 +1452,10 @@ test "after any edit, a customer expects the projected start" (edits: [(Customer
       monday.make_edit(who, change)
       for place, was in before {
         (now, notes) = (monday.stop(was.id), notes_to(since, names[place]))
-        if now.planned_start != was.planned_start {
-          expected[place] = now.planned_start.text()[11..16]
-        }
+        if now.planned_start != was.planned_start { expected[place] = clock_of(now.planned_start) }
 
         // Nobody is mailed twice, or with nothing to learn.
-        start: Text = now.projected_start.text()[11..16]
+        start = clock_of(now.projected_start)
         has_news = now.projected_start != was.projected_start or start != expected[place]
         expect notes.size <= if has_news { 1 } else { 0 }
 
@@ -1492,8 +1479,7 @@ test "the screen marks just the waiting customers whose last note was rejected" 
   set_time_limit(5m)
   with_server(() => {
     move_clock(-1h)
-    monday = plan_monday()
-    set_travel(monday.dana, "ann's house", "cy's house", 15)
+    monday = plan_flexible_monday()
     (names, ids) = (["ann", "bo", "cy"], [monday.ann, monday.bo, monday.cy])
     var mailboxes: List<Text> = ["ann", "bo", "cy"], is_rejected = [false, false, false]
     var screen = Screen(monday.dana)
@@ -1578,7 +1564,7 @@ test "no change of time zone double-books a crew, or refuses a good booking" (mo
     red = add_crew(dana, "red")
     var place = Place.utc, booked = List<Booked>()
     for move in moves {
-      now = Moment.from_ms(checkpoint().at)
+      now = server_time()
       match move {
         :book(periods) => {
           start = now.round_down(6h) + (periods + 1) * 6h
@@ -1629,7 +1615,7 @@ fn start_ann_late(eds_start: Str = "11:00", unknown: [(Str, Str)] = []) -> BusyM
   names: [Str] = ["ann", "bo", "cy", "di", "ed", "flo"]
   for place, from in names {
     for to in names[place + 1..] {
-      if not unknown.has((from, to)) { set_travel(dana, "{from}'s house", "{to}'s house", 15) }
+      if not unknown.has((from, to)) { monday.set_travel(from, to, 15) }
     }
   }
 
@@ -1655,9 +1641,9 @@ fn Monday.in_words(self, offer: Offer) -> Text {
   }
 
   if offer.trade is some(id) { words.add(" for {@stop(id).customer}") }
-  words.add(" {offer.projected_start.text()[11..16]}")
+  words.add(" {clock_of(offer.projected_start)}")
   for shift in offer.shifts {
-    words.add(", {@stop(shift.id).customer} {shift.projected_start.text()[11..16]}")
+    words.add(", {@stop(shift.id).customer} {clock_of(shift.projected_start)}")
   }
 
   "{words}, +{offer.delay_minutes}"
@@ -1689,8 +1675,7 @@ const bo_for_ed: Str = "blue for ed 10:15, cy 12:15, +5"
 test "a flagged job's offers are its safe moves and then its trades, and looking changes nothing" {
   with_server(() => {
     monday = start_ann_late().monday
-    var screen = Screen(monday.dana)
-    screen.look()
+    var screen = watch_monday(monday.dana)
     since = checkpoint()
     expect monday.offers(monday.bo) == [bo_to_green, bo_to_blue, bo_for_ed]
     expect monday.maybes(monday.bo) == []
@@ -1722,7 +1707,7 @@ test "offers and maybes are sent with the fields that the README lists" {
 test "a move that would flag the other crew's customer isn't on offer, but an edit can make it" {
   with_server(() => {
     monday = start_ann_late().monday
-    set_travel(monday.dana, "bo's house", "ed's house", 16)
+    monday.set_travel("bo", "ed", 16)
     expect monday.offers(monday.bo) == [bo_to_green, bo_for_ed]
     expect refuses(
       monday.dana,
@@ -1750,10 +1735,10 @@ test "a swap that needs a travel time is a maybe until that's entered" {
     expect refusal.text_at("from") == "ann's house" and refusal.text_at("to") == "cy's house"
 
     // Now it's only the other crew that lacks a time.
-    set_travel(monday.dana, "ann's house", "cy's house", 15)
+    monday.set_travel("ann", "cy", 15)
     expect refuses(monday.dana, 409, "unknown_travel", () => monday.take_offer(monday.bo, green.id))
 
-    set_travel(monday.dana, "flo's house", "bo's house", 46)
+    monday.set_travel("flo", "bo", 46)
     expect monday.offers(monday.bo) == [bo_to_blue, bo_for_ed] and monday.maybes(monday.bo) == []
   })
 }
@@ -1847,8 +1832,7 @@ const traded: List<Text> = ["ann 09:40!, ed 11:00, cy 12:15", "di 09:00, bo 10:1
 test "a trade is one edit, and customers are mailed only of how it ends up" {
   with_server(() => {
     BusyMonday { monday, ed, .. } = start_ann_late()
-    var screen = Screen(monday.dana)
-    screen.look()
+    var screen = watch_monday(monday.dana)
     since = checkpoint()
     expect routes_in(monday.take_offer(monday.bo, monday.blue.id, ed)) == traded
     expect screen.look() == 1 and screen.shown() == traded + ["flo 09:00"]
@@ -1991,25 +1975,16 @@ test "if a job is traded as its crew starts it, only one of those happens" {
 // spare, and every house is 15 minutes from every other.
 fn forget_finish_until(clock: Str) -> Monday {
   move_clock(-1h)
-  dana = log_in("dana")
-  (red, blue) = (add_crew(dana, "red"), add_crew(dana, "blue"))
-  for (from, to) in [("ann", "bo"), ("bo", "cy"), ("ann", "cy")] {
-    set_travel(dana, "{from}'s house", "{to}'s house", 15)
-  }
-
-  ann = book(dana, red, "ann", at("09:00"))
-  bo = book(dana, red, "bo", at("10:15"))
-  cy = book(dana, red, "cy", at("11:30"))
-  red.tap_at("09:00", "start", ann)
+  monday = plan_flexible_monday(cys_start: "11:30")
+  monday.red.tap_at("09:00", "start", monday.ann)
   wait_until(clock)
-  Monday { dana, red, blue, ann, bo, cy }
+  monday
 }
 
 test "a crew that says when it finished isn't counted as making its journey again" {
   with_server(() => {
     monday = forget_finish_until("10:20")
-    var screen = Screen(monday.dana)
-    screen.look()
+    var screen = watch_monday(monday.dana)
     expect screen.shown() == ["ann 09:00, bo 10:35, cy 11:50"]
 
     since = checkpoint()
@@ -2094,8 +2069,7 @@ test "a repeated finish keeps its time, and the other refusals come before a bad
     expect red.tap("start", bo).status() == 200
 
     wait_until("10:22")
-    var screen = Screen(monday.dana)
-    screen.look()
+    var screen = watch_monday(monday.dana)
     since = checkpoint()
     for repeat in [
       red.finish_as_of(ann, at("10:05")),
@@ -2190,7 +2164,7 @@ type Replanning =
   | rename(Job)
 
 fn Monday.replan_day(self, crew: TestCrew, change: Replanning, now: Moment) {
-  stops = route_in(crew.phone.get("/my/days/2027-03-01")).appointments
+  stops = crew.own_day().appointments
   waiting = stops.filter(stop => stop.status is :waiting).map(stop => stop.id)
   match change {
     :book(house, minutes) => _ = book(@dana, crew, houses[house], now + minutes * 1m)
@@ -2230,14 +2204,14 @@ test "a finish that's given late ends in the same day as a tap on time" (
 
     var now = at("11:00"), finished = now
     for number, (pause, change) in changes {
-      wait(now + 10s - Moment.from_ms(checkpoint().at), jumps: 2)
+      wait(now + 10s - server_time(), jumps: 2)
       if number == tapped_before {
         expect blue.tap("finish", blues_ann).status() == 200
         finished = now
       }
 
       now += pause * 1m
-      wait(now + 5s - Moment.from_ms(checkpoint().at))
+      wait(now + 5s - server_time())
       for crew in [red, blue] { monday.replan_day(crew, change, now) }
     }
 
@@ -2261,9 +2235,8 @@ test "a note that's refused for its recipient or its text is marked, and tried j
   )
   with_server(() => {
     monday = plan_with_played_relay()
-    set_travel(monday.dana, "ann's house", "bo's house", 20)
-    var screen = Screen(monday.dana)
-    screen.look()
+    monday.set_travel("ann", "bo", 20)
+    var screen = watch_monday(monday.dana)
 
     relay = PlayedRelay { step, answer }
     expect relay.answer_try(2m) is not none
@@ -2298,7 +2271,7 @@ test "whatever a relay refuses, the customer is either marked or sent the note l
   is_rejection = step is :recipient | :data | :message and code >= 500 and code != 530
   with_server(() => {
     monday = plan_with_played_relay()
-    set_travel(monday.dana, "ann's house", "bo's house", 20)
+    monday.set_travel("ann", "bo", 20)
     refusing = PlayedRelay { step, answer: "{code} {enhanced}no", pipelines }
     expect refusing.answer_try(2m) is not none
     wait(1s)
@@ -2317,7 +2290,7 @@ test "a customer whose address the relay can't carry is marked" {
   with_server(() => {
     monday = plan_with_played_relay()
     monday.amend(monday.bo, `{"email":"bø@example.com"}`)
-    set_travel(monday.dana, "ann's house", "bo's house", 20)
+    monday.set_travel("ann", "bo", 20)
 
     // It doesn't offer SMTPUTF8.
     expect PlayedRelay {}.answer_try(2m) is some(heard) and not heard.contains("RCPT")
@@ -2339,8 +2312,7 @@ test "a route that a fast clock pushed comes back when the clock is put right" {
     monday = plan_early_monday()
     since = checkpoint()
     monday.start_ann_and_jump(2h)
-    var screen = Screen(monday.dana)
-    screen.look()
+    var screen = watch_monday(monday.dana)
     expect screen.shown() == ["ann 09:00, bo 11:15!"] and notes_to(since, "bo") == ["11:15"]
 
     if is_stopped { send_sigterm() }
@@ -2373,7 +2345,7 @@ test "a day that a fast clock ended goes on when the clock is put right" {
     expect monday.board(monday.blue, "2027-03-02") == "di 08:00"
     expect notes_to(since, "di") == ["09:00", "08:00"]
 
-    set_travel(monday.dana, "ann's house", "bo's house", 20)
+    monday.set_travel("ann", "bo", 20)
     expect monday.board(monday.red) == "ann 09:00, bo 10:20" and notes_to(since, "bo") == ["10:20"]
   })
 }
@@ -2383,7 +2355,7 @@ test "a note that a fast clock dropped as too late is sent when the clock is put
     monday = plan_early_monday()
     since = checkpoint()
     set_peer("smtp", :down)
-    set_travel(monday.dana, "ann's house", "bo's house", 20)
+    monday.set_travel("ann", "bo", 20)
     monday.start_ann_and_jump(24h)
     wait(2m)
     move_clock(-24h)
@@ -2448,12 +2420,12 @@ test "however fast the clock has been, the board and the customers end up as if 
     for spell in spells {
       if spell.is_relay_down { set_peer("smtp", :down, optional: true) }
       travel = spell.travel else travel
-      if spell.is_set_before { set_travel(monday.dana, "ann's house", "bo's house", travel) }
+      if spell.is_set_before { monday.set_travel("ann", "bo", travel) }
 
       ahead = spell.hours * 1h + spell.minutes * 1m
       move_clock(ahead)
       wait(10s)
-      if not spell.is_set_before { set_travel(monday.dana, "ann's house", "bo's house", travel) }
+      if not spell.is_set_before { monday.set_travel("ann", "bo", travel) }
       wait(5s)
       if spell.is_stopped { kill() }
       move_clock(-ahead)
@@ -2465,10 +2437,10 @@ test "however fast the clock has been, the board and the customers end up as if 
         (monday.red, "2027-03-01", "bo", at("09:00")),
         (monday.blue, "2027-03-02", "di", at("08:00")),
       ] {
-        second: Text = (first + 1h + max(travel, 15) * 1m).text()[11..16]
+        second = clock_of(first + 1h + max(travel, 15) * 1m)
         flag: Str = if travel > 45 { "!" } else { "" }
-        expect monday.board(crew, date) == "ann {first.text()[11..16]}, bo {second}{flag}"
-        expect (notes_to(since, mailbox).last() else (first + 75m).text()[11..16]) == second
+        expect monday.board(crew, date) == "ann {clock_of(first)}, bo {second}{flag}"
+        expect (notes_to(since, mailbox).last() else clock_of(first + 75m)) == second
       }
     }
   })
@@ -2482,8 +2454,7 @@ test "a route that can't be pushed is shown as out of date until the disk works 
     red.tap_at("09:00", "start", monday.ann)
     wait_until("09:55")
     scenarios.set_disk_fault(fault)
-    var screen = Screen(monday.dana)
-    screen.look()
+    var screen = watch_monday(monday.dana)
     tuesday = monday.dana.stream("/days/2027-03-02/events")
 
     // The push is due at 10:01.
@@ -2509,8 +2480,7 @@ test "a route that's ahead of the clock is shown as out of date until it can be 
     monday = plan_early_monday()
     since = checkpoint()
     monday.start_ann_and_jump(2h)
-    var screen = Screen(monday.dana)
-    screen.look()
+    var screen = watch_monday(monday.dana)
     scenarios.set_disk_fault(:full)
     move_clock(-2h)
     wait_until("09:10")
@@ -2552,7 +2522,7 @@ test "whatever the disk and the clock do, the screen has the right start or a wa
       screen.look()
 
       route = screen.routes[0]
-      right = max(at("10:15"), Moment.from_ms(checkpoint().at).round_down(1m) + 15m)
+      right = max(at("10:15"), server_time().round_down(1m) + 15m)
       expect route == monday.red.own_day() and health() == if route.out_of_date { 503 } else { 200 }
       expect route.out_of_date or (route.appointments[1].projected_start - right).abs() <= 1m
       if is_disk_ok { expect not route.out_of_date }
@@ -2568,7 +2538,7 @@ test "a note that the relay defers, or won't take from us, is overdue until it's
   )
   with_server(() => {
     monday = plan_with_played_relay()
-    set_travel(monday.dana, "ann's house", "bo's house", 20)
+    monday.set_travel("ann", "bo", 20)
     while checkpoint().at < at("08:06").ms() {
       expect PlayedRelay { step, answer }.answer_try(2m) is not none
     }
@@ -2585,13 +2555,12 @@ test "a note is overdue five minutes after it was first owed, and the screen is 
     monday = plan_early_monday()
     since = checkpoint()
     set_peer("smtp", :down)
-    set_travel(monday.dana, "ann's house", "bo's house", 40)
+    monday.set_travel("ann", "bo", 40)
     wait_until("08:03")
-    set_travel(monday.dana, "ann's house", "bo's house", 41)
+    monday.set_travel("ann", "bo", 41)
     start([])
 
-    var screen = Screen(monday.dana)
-    screen.look()
+    var screen = watch_monday(monday.dana)
     tuesday = monday.dana.stream("/days/2027-03-02/events")
     wait_until("08:04")
     wait(50s)
@@ -2611,7 +2580,7 @@ test "a note is overdue five minutes after it was first owed, and the screen is 
 fn owe_bo_a_note() -> Monday {
   monday = plan_early_monday()
   set_peer("smtp", :down)
-  set_travel(monday.dana, "ann's house", "bo's house", 20)
+  monday.set_travel("ann", "bo", 20)
   monday
 }
 
@@ -2656,8 +2625,7 @@ test "an overdue note goes with its job to another day, and ends with that day" 
 test "a note is shown as overdue even if nothing can be saved" {
   with_server(() => {
     monday = owe_bo_a_note()
-    var screen = Screen(monday.dana)
-    screen.look()
+    var screen = watch_monday(monday.dana)
     scenarios.set_disk_fault(:full)
     wait(6m)
     expect screen.look() == 1 and overdue_on(screen.routes) == ["bo"]
@@ -2687,7 +2655,7 @@ test "an answer ends the minutes for a newer estimate, unless it's for an old ad
     since = checkpoint()
     set_peer("smtp", :slow(80s))
     wait(70s)
-    set_travel(monday.dana, "ann's house", "bo's house", 25)
+    monday.set_travel("ann", "bo", 25)
     if is_readdressed { monday.amend(monday.bo, `{"email":"bob@example.com"}`) }
     set_peer("smtp", :status(451))
     wait(2m)
@@ -2707,8 +2675,7 @@ test "the screen shows just the customers who have been owed a note for five min
   set_time_limit(5m)
   with_server(() => {
     move_clock(-2h)
-    monday = plan_monday()
-    set_travel(monday.dana, "ann's house", "cy's house", 15)
+    monday = plan_flexible_monday()
     ids = [monday.ann, monday.bo, monday.cy]
     var owed_for: [Duration?; 3] = [none, none, none]
     var screen = Screen(monday.dana)

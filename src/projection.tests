@@ -1,4 +1,4 @@
-import ./samples { at, hour_at }
+import ./samples { at, clock_of, hour_at }
 
 // The second job follows the first with no time to spare, and the third has 30 minutes to spare.
 fn morning(first: Progress, second: Progress = :waiting) -> List<Stop> {
@@ -13,7 +13,7 @@ fn morning(first: Progress, second: Progress = :waiting) -> List<Stop> {
 fn shown(stops: [Stop], now: Str) -> Text {
   project(stops, none, at(now))
     .map(slot => {
-      (start, finish) = (slot.start.text()[11..16], slot.finish.text()[11..16])
+      (start, finish) = (clock_of(slot.start), clock_of(slot.finish))
       "{start}-{finish}{if slot.is_flagged { "!" } else { "" }}"
     })
     .join(" ")

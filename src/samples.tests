@@ -8,6 +8,9 @@ pub fn moment(text: Str) -> Moment { time.parse(text) else panic("that isn't a t
 // A time such as "09:30" on the Monday on which every scene begins.
 pub fn at(clock: Str) -> Moment { moment("2027-03-01T{clock}:00Z") }
 
+// The time of day, such as "09:30".
+pub fn clock_of(when: Moment) -> Text { when.text()[11..16] }
+
 // An hour's job, whose window lasts for half an hour from its planned start.
 pub fn hour_at(id: Str, clock: Str) -> Appointment {
   Appointment {

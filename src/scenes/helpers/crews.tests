@@ -30,8 +30,7 @@ pub fn TestCrew.tap_at(self, clock: Str, action: Str, id: Str) {
 
 // Finishes the crew's job, or starts its next one if it has any.
 pub fn TestCrew.tap_next(self) {
-  route = json.decode<RouteView>(@phone.get("/my/days/2027-03-01").body)
-  stop = route.appointments.first_where(stop => stop.status is not :finished) else return
+  stop = @own_day().appointments.first_where(stop => stop.status is not :finished) else return
   expect @tap(if stop.status is :waiting { "start" } else { "finish" }, stop.id).status() == 200
 }
 

@@ -1,7 +1,7 @@
 // The Monday that most scenes begin with, and how its dispatcher plans, edits and reads it.
 import json
 import server/scenarios { Reply, TestClient, move_clock }
-import /src/samples { at }
+import /src/samples { at, clock_of }
 import /src/views { RouteView, StopView }
 import ./crews { TestCrew, add_crew }
 import ./service { log_in }
@@ -35,15 +35,22 @@ pub data Monday { dana: TestClient, red: TestCrew, blue: TestCrew, ann: Text, bo
 
 pub const as_planned: Str = "ann 09:00, bo 10:15, cy 12:00"
 
-pub fn plan_monday() -> Monday {
+pub fn plan_monday(cys_start: Str = "12:00") -> Monday {
   dana = log_in("dana")
   (red, blue) = (add_crew(dana, "red"), add_crew(dana, "blue"))
   set_travel(dana, "ann's house", "bo's house", 15)
   set_travel(dana, "cy's house", "bo's house", 15)
   ann = book(dana, red, "ann", at("09:00"))
   bo = book(dana, red, "bo", at("10:15"))
-  cy = book(dana, red, "cy", at("12:00"))
+  cy = book(dana, red, "cy", at(cys_start))
   Monday { dana, red, blue, ann, bo, cy }
+}
+
+// The three houses are all 15 minutes apart, so the jobs can go in any order.
+pub fn plan_flexible_monday(cys_start: Str = "12:00") -> Monday {
+  monday = plan_monday(cys_start)
+  monday.set_travel("ann", "cy", 15)
+  monday
 }
 
 // It's 08:00, so the clock moves nothing for an hour, and Red has only Ann and Bo.
@@ -56,10 +63,9 @@ pub fn plan_early_monday() -> Monday {
 
 // Both crews start at 09:00, Red at Ann's and Blue at Di's, whose id is returned too.
 pub fn begin_with_di() -> (Monday, Text) {
-  monday = plan_monday()
-  set_travel(monday.dana, "ann's house", "cy's house", 15)
-  set_travel(monday.dana, "di's house", "bo's house", 40)
-  set_travel(monday.dana, "di's house", "cy's house", 30)
+  monday = plan_flexible_monday()
+  monday.set_travel("di", "bo", 40)
+  monday.set_travel("di", "cy", 30)
   di = book(monday.dana, monday.blue, "di", at("09:00"))
   monday.red.tap_at("09:00", "start", monday.ann)
   monday.blue.tap_at("09:00", "start", di)
@@ -81,6 +87,11 @@ pub fn Monday.overrun(self) {
 
 pub fn Monday.crew(self, is_red: Bool) -> TestCrew {
   if is_red { @red } else { @blue }
+}
+
+// Sets the time between two customers' houses.
+pub fn Monday.set_travel(self, from: Str, to: Str, minutes: Int) {
+  set_travel(@dana, "{from}'s house", "{to}'s house", minutes)
 }
 
 pub fn new_times(start: Moment) -> Text {
@@ -106,7 +117,7 @@ pub fn read_monday(dispatcher: TestClient) -> List<RouteView> {
 pub fn summary(route: RouteView) -> Text {
   route.appointments
     .map(stop => {
-      "{stop.customer} {stop.projected_start.text()[11..16]}{if stop.flagged { "!" } else { "" }}"
+      "{stop.customer} {clock_of(stop.projected_start)}{if stop.flagged { "!" } else { "" }}"
     })
     .join(", ")
 }

@@ -11,6 +11,13 @@ pub fn Screen.new(dispatcher: TestClient) -> Screen {
   Screen { dispatcher, events: dispatcher.stream("/days/2027-03-01/events") }
 }
 
+// A screen that has had its first event, and shows the board as it is.
+pub fn watch_monday(dispatcher: TestClient) -> Screen {
+  var screen = Screen(dispatcher)
+  screen.look()
+  screen
+}
+
 // Returns how many events have arrived since the last look.
 pub fn Screen.look(edit self) -> ignorable Int {
   count = @events.read_for(2s).size
@@ -22,8 +29,7 @@ pub fn Screen.shown(self) -> List<Text> { @routes.map(route => summary(route)) }
 
 // The request has to leave the board as it was, tell the screen nothing and mail nobody.
 pub fn refuses(dispatcher: TestClient, status: Int, code: Str, request: fn() -> Reply) -> Bool {
-  var screen = Screen(dispatcher)
-  screen.look()
+  var screen = watch_monday(dispatcher)
   since = checkpoint()
   is_refused(request(), status, code)
     and screen.look() == 0

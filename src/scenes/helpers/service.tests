@@ -28,8 +28,10 @@ pub fn log_in(name: Str) -> TestClient {
   as_user(name).with_login(anonymous().post("/login", credentials(name)))
 }
 
+pub fn server_time() -> Moment { Moment.from_ms(checkpoint().at) }
+
 // Waits until a few seconds into that minute.
-pub fn wait_until(clock: Str) { wait(at(clock) + 5s - Moment.from_ms(checkpoint().at)) }
+pub fn wait_until(clock: Str) { wait(at(clock) + 5s - server_time()) }
 
 pub fn is_refused(reply: Reply, status: Int, code: Str) -> Bool {
   reply.status() == status and reply.text_at("error") == code
