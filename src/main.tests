@@ -12,15 +12,21 @@ import server/two_worlds
 import ./appointment { Appointment }
 import ./samples { at, clock_of, moment }
 import ./scenes/helpers/crews { TestCrew, add_crew, route_in }
+import ./scenes/helpers/edits { JobEdit }
 import ./scenes/helpers/inboxes { last_note_apologizes, notes_to, time_in }
 import ./scenes/helpers/mondays {
-  Monday, as_planned, begin_with_di, book, booking, free_blue, new_times, overdue_on,
-  plan_early_monday, plan_flexible_monday, plan_monday, read_monday, set_travel, summary,
+  Monday, as_planned, begin_with_di, book, booking, free_blue, overdue_on, plan_early_monday,
+  plan_flexible_monday, plan_monday, read_monday, set_travel, summary,
 }
-import ./scenes/helpers/relays { PlayedRelay, RelayStep, plan_with_played_relay, reject_mail_to }
+import ./scenes/helpers/relays {
+  PlayedRelay, Relay, RelayStep, plan_with_played_relay, reject_mail_to, set_relay,
+}
 import ./scenes/helpers/screens { Screen, refuses, watch_monday }
 import ./scenes/helpers/service {
   credentials, health, is_refused, log_in, server_time, wait_until, with_server,
+}
+import ./scenes/helpers/steps {
+  Edit, House, Job, Minutes, Pause, Quarters, Roads, Who, customers, pick_waiting,
 }
 import ./swaps { Journey, Offer }
 import ./views { RouteView, StopView }
@@ -178,12 +184,12 @@ test "a day whose bookings have been canceled or moved goes by the new zone" {
   with_server(() => {
     dana = log_in("dana")
     red = add_crew(dana, "red")
-    ann = "/appointments/{book(dana, red, "ann", moment("2030-03-04T17:00:00-08:00"))}"
+    ann = book(dana, red, "ann", moment("2030-03-04T17:00:00-08:00"))
     if is_moved {
-      expect dana.patch(ann, new_times(at("10:00"))).status() == 200
+      expect JobEdit.start(at("10:00")).send(dana, ann).status() == 200
       wait(48h, jumps: 2)
     } else {
-      expect dana.delete(ann).status() == 204
+      expect dana.delete("/appointments/{ann}").status() == 204
     }
 
     expect refusal_in("America/Los_Angeles") is none
@@ -327,16 +333,16 @@ test "a flagged appointment is swapped to another crew" {
     monday.overrun()
 
     // Red would now go from Ann straight to Cy.
-    expect is_refused(monday.swap(monday.bo, monday.blue), 409, "unknown_travel")
+    expect is_refused(monday.try_amend(monday.bo, :crew(monday.blue)), 409, "unknown_travel")
     expect monday.board(monday.blue) == ""
     monday.set_travel("ann", "cy", 85)
-    expect monday.swap(monday.bo, monday.blue).status() == 200
+    monday.amend(monday.bo, :crew(monday.blue))
     expect monday.board(monday.red) == "ann 09:00, cy 12:05"
     expect monday.board(monday.blue) == "bo 10:40"
 
     expect monday.red.tap("start", monday.bo).status() == 404
     expect monday.blue.tap("start", monday.bo).status() == 200
-    expect is_refused(monday.swap(monday.bo, monday.red), 409, "already_started")
+    expect is_refused(monday.try_amend(monday.bo, :crew(monday.red)), 409, "already_started")
   })
 }
 
@@ -352,11 +358,11 @@ test "a customer who is called may agree to a later window or another day, or ca
     expect monday.board(monday.red) == "ann 09:00, bo 10:55, cy 12:10"
 
     tuesday = booking(monday.red.id, "cy", at("09:00") + 24h)
-    monday.amend(monday.cy, tuesday)
+    monday.amend(monday.cy, :body(tuesday))
     expect monday.board(monday.red, "2027-03-02") == "cy 09:00"
 
     expect dana.delete(bo).status() == 204 and dana.delete(bo).status() == 404
-    expect is_refused(dana.delete("/appointments/{monday.ann}"), 409, "already_started")
+    expect is_refused(monday.try_cancel(monday.ann), 409, "already_started")
     expect monday.board(monday.red) == "ann 09:00"
   })
 }
@@ -377,7 +383,7 @@ test "if a job is swapped as its crew starts it, only one of those happens" {
     (started, swapped) = simulate(only: [], () => {
       tasks.all(
         () => monday.red.tap("start", monday.ann),
-        () => monday.swap(monday.ann, monday.blue),
+        () => monday.try_amend(monday.ann, :crew(monday.blue)),
       )
     })
 
@@ -446,9 +452,9 @@ test "the screen is told of each change to its day, and of no other" {
     wait_until("10:02")
     expect screen.look() == 2 and screen.shown() == ["ann 09:00, bo 10:17, cy 12:00"]
 
-    expect monday.swap(monday.cy, monday.blue).status() == 200
+    monday.amend(monday.cy, :crew(monday.blue))
     expect screen.look() == 1 and screen.shown() == ["ann 09:00, bo 10:17", "cy 12:00"]
-    expect monday.dana.delete("/appointments/{monday.cy}").status() == 204
+    monday.cancel(monday.cy)
     expect screen.look() == 1 and screen.shown() == ["ann 09:00, bo 10:17", ""]
   })
 }
@@ -492,8 +498,8 @@ test "only the customers whose start moves are mailed, each with their own estim
       .contains("at bo's house at about 10:18 on Monday 1 March.")
 
     // A start that moves back to the plan is news too.
-    expect monday.swap(monday.cy, monday.blue).status() == 200
-    expect monday.swap(monday.bo, monday.blue).status() == 200
+    monday.amend(monday.cy, :crew(monday.blue))
+    monday.amend(monday.bo, :crew(monday.blue))
     expect notes_to(since, "bo") == ["10:18", "10:15"] and since.outgoing_calls("MAIL").size == 2
     expect since.places_reached("bo's house") == [:mail("bo@example.com")]
   })
@@ -542,7 +548,7 @@ test "after an outage, a customer is sent only the latest estimate, and only if 
     set_peer("smtp", :down)
     for minutes in [70, 80, 90] { monday.set_travel("ann", "bo", minutes) }
 
-    expect monday.dana.delete("/appointments/{monday.cy}").status() == 204
+    monday.cancel(monday.cy)
 
     wait(2m)
     since = checkpoint()
@@ -623,9 +629,9 @@ test "a small move by a cancellation or a swap is mailed at once" {
     monday.set_travel("ann", "bo", 20)
     expect notes_to(since, "bo") == ["10:20"]
     if is_swapped {
-      expect monday.swap(monday.ann, monday.blue).status() == 200
+      monday.amend(monday.ann, :crew(monday.blue))
     } else {
-      expect monday.dana.delete("/appointments/{monday.ann}").status() == 204
+      monday.cancel(monday.ann)
     }
 
     expect notes_to(since, "bo") == ["10:20", "10:15"]
@@ -650,13 +656,13 @@ test "a customer who's rescheduled to a time that the crew can't make is mailed,
   with_server(() => {
     monday = plan_early_monday()
     since = checkpoint()
-    monday.amend(monday.bo, new_times(at("09:30")))
+    monday.amend(monday.bo, :start(at("09:30")))
     expect monday.board(monday.red) == "ann 09:00, bo 10:15!"
     expect notes_to(since, "bo") == ["10:15"] and last_note_apologizes(since, "bo")
 
-    monday.amend(monday.bo, new_times(at("09:30")))
+    monday.amend(monday.bo, :start(at("09:30")))
     expect notes_to(since, "bo") == ["10:15"]
-    monday.amend(monday.bo, new_times(at("10:15")))
+    monday.amend(monday.bo, :start(at("10:15")))
     expect monday.board(monday.red) == "ann 09:00, bo 10:15"
     expect notes_to(since, "bo") == ["10:15"] and since.outgoing_calls("MAIL").size == 1
   })
@@ -669,7 +675,7 @@ test "a customer who's rescheduled while their note is being sent gets another" 
     set_peer("smtp", :slow(3s))
     monday.set_travel("ann", "bo", 20)
     wait(1s)
-    monday.amend(monday.bo, new_times(at("09:30")))
+    monday.amend(monday.bo, :start(at("09:30")))
     wait(1m)
     expect notes_to(since, "bo") == ["10:20", "10:20"] and last_note_apologizes(since, "bo")
   })
@@ -681,7 +687,7 @@ test "a rescheduling on a day that's over mails nobody" {
     wait(24h, jumps: 2)
     wait(5s)
     since = checkpoint()
-    monday.amend(monday.bo, `{"planned_start":"2027-03-01T10:20:00Z"}`)
+    monday.amend(monday.bo, :body(`{"planned_start":"2027-03-01T10:20:00Z"}`))
     expect notes_to(since, "bo") == []
   })
 }
@@ -692,7 +698,7 @@ test "a corrected email address is sent the estimate that it missed" {
     monday = plan_monday()
     monday.set_travel("ann", "bo", 20)
     expect notes_to(since, "bo") == ["10:20"]
-    monday.amend(monday.bo, `{"email":"bob@example.com"}`)
+    monday.amend(monday.bo, :mailbox("bob"))
     expect notes_to(since, "bob") == ["10:20"]
   })
 }
@@ -704,11 +710,11 @@ test "a corrected email address hears of a new planned start, set earlier or in 
     monday = plan_monday()
     moved = booking(monday.red.id, "cy", at("14:00"))
     if not is_one_edit {
-      monday.amend(monday.cy, moved)
+      monday.amend(monday.cy, :body(moved))
       expect notes_to(since, "cy") == ["14:00"]
     }
 
-    monday.amend(monday.cy, moved.replace("cy@", "cyrus@"))
+    monday.amend(monday.cy, :body(moved.replace("cy@", "cyrus@")))
     expect notes_to(since, "cyrus") == ["14:00"]
   })
 }
@@ -720,7 +726,7 @@ test "an address that's corrected while the relay is rejecting the old one is st
     set_peer_behavior("smtp", scenarios.Behavior { response: :status(550), path: "bo@example.com" })
     corrected = simulate(only: [], () => {
       monday.set_travel("ann", "bo", 20)
-      monday.dana.patch("/appointments/{monday.bo}", `{"email":"bob@example.com"}`)
+      monday.try_amend(monday.bo, :mailbox("bob"))
     })
 
     expect corrected.status() == 200 and notes_to(since, "bob") == ["10:20"]
@@ -737,7 +743,7 @@ test "a note that the relay rejects is logged, and isn't tried again" {
     expect since.was_logged("the relay rejected the note for")
 
     later = checkpoint()
-    set_peer("smtp", :ok, optional: true)
+    set_relay(:accepting)
     wait(10m)
     expect notes_to(later, "bo") == []
   })
@@ -760,10 +766,10 @@ test "a customer whose note is rejected is marked until their email address is c
     since = checkpoint()
     start([])
     expect monday.marked() == ["bo"]
-    monday.amend(monday.bo, `{"customer":"beau"}`)
+    monday.amend(monday.bo, :customer("beau"))
     expect monday.marked() == ["beau"]
 
-    monday.amend(monday.bo, `{"email":"bob@example.com"}`)
+    monday.amend(monday.bo, :mailbox("bob"))
     expect monday.marked() == []
     expect notes_to(since, "bob") == ["10:20"] and since.outgoing_calls("MAIL").size == 1
   })
@@ -773,7 +779,7 @@ test "a mark outlasts an outage and a swap, and goes when a note is accepted" {
   with_server(() => {
     monday = reject_bos_note()
     set_peer("smtp", :down)
-    expect monday.swap(monday.bo, monday.blue).status() == 200
+    monday.amend(monday.bo, :crew(monday.blue))
     wait(1m)
     expect monday.board(monday.blue) == "bo 10:15" and monday.marked() == ["bo"]
 
@@ -810,7 +816,7 @@ test "every reply with a route has the mark, until the job begins" {
     booked = monday.dana.post("/appointments", booking(red.id, "bo", at("14:00")))
     expect booked.json_at("route.{mark}") == "true"
     expect booked.json_at("route.appointments.2.note_rejected") == "false"
-    expect monday.dana.patch("/appointments/{monday.bo}", "\{}").json_at("route.{mark}") == "true"
+    expect monday.try_amend(monday.bo, :nothing).json_at("route.{mark}") == "true"
     expect red.phone.get("/my/days/2027-03-01").json_at(mark) == "true"
     for action in ["start", "start", "finish"] {
       expect red.tap(action, monday.ann).json_at(mark) == "true"
@@ -824,11 +830,11 @@ test "a mark goes with its job to another day, and stays when a note is dropped 
   with_server(() => {
     monday = reject_bos_note()
     set_peer("smtp", :down)
-    monday.amend(monday.bo, new_times(at("10:00") + 24h))
+    monday.amend(monday.bo, :start(at("10:00") + 24h))
     wait(48h, jumps: 4)
 
     since = checkpoint()
-    set_peer("smtp", :ok, optional: true)
+    set_relay(:accepting)
     wait(5m)
     expect notes_to(since, "bo") == []
     expect monday.dana.get("/days/2027-03-02").json_at("routes.0.appointments.0.note_rejected")
@@ -842,13 +848,13 @@ test "a rejection leaves no mark if the address is changed or the job begins as 
     monday = plan_early_monday()
     reject_mail_to("ann")
     simulate(only: [], () => {
-      monday.amend(monday.ann, new_times(at("08:30")))
+      monday.amend(monday.ann, :start(at("08:30")))
       if is_begun {
         expect monday.red.tap("start", monday.ann).status() == 200
       } else {
         // The new address gets no answer, which would hide a mark that's left from the old one.
-        monday.amend(monday.ann, `{"email":"anne@example.com"}`)
-        set_peer("smtp", :down, optional: true)
+        monday.amend(monday.ann, :mailbox("anne"))
+        set_relay(:down)
       }
     })
 
@@ -861,7 +867,7 @@ test "a corrected email address that has missed nothing isn't mailed" {
   with_server(() => {
     since = checkpoint()
     monday = plan_monday()
-    monday.amend(monday.bo, `{"email":"bob@example.com"}`)
+    monday.amend(monday.bo, :mailbox("bob"))
     expect notes_to(since, "bob") == []
     monday.set_travel("ann", "bo", 20)
     expect notes_to(since, "bob") == ["10:20"] and notes_to(since, "bo") == []
@@ -906,9 +912,9 @@ test "a tap that a phone sends again doesn't move a day that's over" {
   })
 }
 
-fn Monday.swap_at(self, clock: Str, id: Str, to: TestCrew) {
+fn Monday.reassign_at(self, clock: Str, id: Str, to: TestCrew) {
   wait_until(clock)
-  expect @swap(id, to).status() == 200
+  @amend(id, :crew(to))
 }
 
 test "a job that's swapped to a free crew leaves it time to get there" {
@@ -916,7 +922,7 @@ test "a job that's swapped to a free crew leaves it time to get there" {
     since = checkpoint()
     monday = free_blue()
     for _ in 0..49 { wait(1m) }
-    monday.swap_at("10:35", monday.bo, monday.blue)
+    monday.reassign_at("10:35", monday.bo, monday.blue)
     expect monday.board(monday.blue) == "di 09:00, bo 11:15!"
     expect monday.blue.own_day().appointments[1].projected_finish == at("12:15")
 
@@ -928,7 +934,7 @@ test "a job that's swapped to a free crew leaves it time to get there" {
 // Blue is sent from Di's to Bo's at 10:35, and is due there at 11:15.
 fn send_blue_to_bo() -> Monday {
   monday = free_blue()
-  monday.swap_at("10:35", monday.bo, monday.blue)
+  monday.reassign_at("10:35", monday.bo, monday.blue)
   monday
 }
 
@@ -937,7 +943,7 @@ test "a corrected name, a restart and the clock don't begin a journey again" {
     monday = send_blue_to_bo()
     wait_until("10:50")
     since = checkpoint()
-    monday.amend(monday.bo, `{"customer":"beau"}`)
+    monday.amend(monday.bo, :customer("beau"))
     kill()
     start([])
     expect monday.board(monday.blue) == "di 09:00, beau 11:15!"
@@ -971,7 +977,7 @@ test "a swap is flagged if the journey ends after the window closes, and not as 
   (clock, shown) = each(("10:05", "di 09:00, bo 10:45"), ("10:06", "di 09:00, bo 10:46!"))
   with_server(() => {
     monday = free_blue()
-    monday.swap_at(clock, monday.bo, monday.blue)
+    monday.reassign_at(clock, monday.bo, monday.blue)
     expect monday.board(monday.blue) == shown
   })
 }
@@ -979,14 +985,14 @@ test "a swap is flagged if the journey ends after the window closes, and not as 
 test "a crew that's told during a job sets off at its finish, and again when that's canceled" {
   with_server(() => {
     (monday, di) = begin_with_di()
-    monday.swap_at("09:30", monday.bo, monday.blue)
+    monday.reassign_at("09:30", monday.bo, monday.blue)
     monday.blue.tap_at("09:45", "finish", di)
     expect monday.board(monday.blue) == "di 09:00, bo 10:25"
-    monday.swap_at("10:10", monday.cy, monday.blue)
+    monday.reassign_at("10:10", monday.cy, monday.blue)
     expect monday.board(monday.blue) == "di 09:00, bo 10:25, cy 12:00"
 
     wait_until("11:40")
-    expect monday.dana.delete("/appointments/{monday.bo}").status() == 204
+    monday.cancel(monday.bo)
     expect monday.board(monday.blue) == "di 09:00, cy 12:10"
   })
 }
@@ -995,7 +1001,7 @@ test "a job that's swapped to be a crew's first has no travel" {
   with_server(() => {
     monday = free_blue()
     green = add_crew(monday.dana, "green")
-    monday.swap_at("10:35", monday.bo, green)
+    monday.reassign_at("10:35", monday.bo, green)
     expect monday.board(green) == "bo 10:35"
   })
 }
@@ -1008,9 +1014,9 @@ test "a journey goes with the next address, whichever job is there" {
     expect monday.board(blue) == "di 09:00, bo 11:15!, bo 12:15!"
 
     wait_until("10:55")
-    expect dana.delete("/appointments/{monday.bo}").status() == 204
+    monday.cancel(monday.bo)
     expect monday.board(blue) == "di 09:00, bo 11:15"
-    monday.amend(second, `{"address":"cy's house"}`)
+    monday.amend(second, :house("cy"))
     expect monday.board(blue) == "di 09:00, bo 11:25!"
   })
 }
@@ -1068,7 +1074,7 @@ test "a crew can't tell a job that another crew has from one that doesn't exist"
     _ = worlds.secretly_either(
       owner: monday.dana,
       outsiders: [red.phone, anonymous()],
-      () => monday.swap(monday.cy, monday.blue),
+      () => monday.try_amend(monday.cy, :crew(monday.blue)),
       () => monday.dana.delete(cy),
     )
 
@@ -1130,7 +1136,7 @@ test "whatever fails, an older estimate never arrives after a newer one" {
     // only ever make Bo's start later.
     simulate(() => {
       _ = monday.dana.put("/travel", `{"from":"ann's house","to":"bo's house","minutes":20}`)
-      _ = monday.dana.patch("/appointments/{monday.bo}", `{"planned_start":"2027-03-01T10:25:00Z"}`)
+      _ = monday.try_amend(monday.bo, :body(`{"planned_start":"2027-03-01T10:25:00Z"}`))
       wait(1s)  // The notes are sent in this time.
     })
 
@@ -1141,16 +1147,12 @@ test "whatever fails, an older estimate never arrives after a newer one" {
   })
 }
 
-type Customers = Int where 0 <= it <= 2
-type Minutes = Int where 0 <= it <= 90
-
-// The Bools choose red or blue.
 type Step =
   | pass(Minutes)
   | tap(Bool)
-  | swap(Customers, Bool)
-  | replan(Customers, Minutes)
-  | set_travel(Customers, Minutes)
+  | reassign(Who, Bool)
+  | replan(Who, Minutes)
+  | set_travel(Who, Minutes)
 
 // This checks the spec's own sentences from outside, with the test's own record of travel times.
 test "whatever happens in a day, the screen and the mail follow the rules" (steps: [Step; 8]) {
@@ -1158,7 +1160,7 @@ test "whatever happens in a day, the screen and the mail follow the rules" (step
   with_server(() => {
     since = checkpoint()
     monday = plan_flexible_monday()
-    (names, ids) = (["ann", "bo", "cy"], [monday.ann, monday.bo, monday.cy])
+    ids = monday.ids()
 
     // The time between two of the houses is kept under the third's position.
     var travel = [15, 15, 15]
@@ -1167,16 +1169,15 @@ test "whatever happens in a day, the screen and the mail follow the rules" (step
       match step {
         :pass(minutes) => wait(minutes * 1m, jumps: 2)
         :tap(is_red) => monday.crew(is_red).tap_next()
-        :swap(who, to_red) =>
-          expect monday.swap(ids[who], monday.crew(to_red)).status() is 200 | 409
+        :reassign(who, to_red) =>
+          expect monday.try_amend(ids[who], :crew(monday.crew(to_red))).status() is 200 | 409
         :replan(who, minutes) => {
           start = server_time().round_down(1m) + minutes * 1m
-          body = booking(monday.red.id, names[who], start)
-          expect monday.dana.patch("/appointments/{ids[who]}", body).status() is 200 | 409
+          body = booking(monday.red.id, customers[who], start)
+          expect monday.try_amend(ids[who], :body(body)).status() is 200 | 409
         }
         :set_travel(third, minutes) => {
-          (from, to) = (names[(third + 1) % 3], names[(third + 2) % 3])
-          set_travel(monday.dana, "{from}'s house", "{to}'s house", minutes)
+          monday.set_travel(customers[(third + 1) % 3], customers[(third + 2) % 3], minutes)
           travel[third] = minutes
         }
       }
@@ -1191,8 +1192,9 @@ test "whatever happens in a day, the screen and the mail follow the rules" (step
           expect stop.flagged == (stop.projected_start > stop.window.closes)
           if stop.status is :waiting and place > 0 {
             previous = route.appointments[place - 1]
-            third = names.find_where(name => name != stop.customer and name != previous.customer)
-              else panic("there are three")
+            third = customers.find_where(
+              name => name != stop.customer and name != previous.customer
+            ) else panic("there are three")
             expect stop.projected_start >= previous.projected_finish + travel[third] * 1m
           }
         }
@@ -1201,7 +1203,7 @@ test "whatever happens in a day, the screen and the mail follow the rules" (step
 
     // A last edit of each waiting job sends whatever the clock's notes had held back.
     wait(1m - checkpoint().at % 60_000 * 1ms + 2s)
-    for id in ids { _ = monday.dana.patch("/appointments/{id}", "\{}") }
+    for id in ids { _ = monday.try_amend(id, :nothing) }
     screen.look()
 
     expect screen.routes == read_monday(monday.dana)
@@ -1217,20 +1219,14 @@ test "whatever happens in a day, the screen and the mail follow the rules" (step
   })
 }
 
-// These are positions: in `houses`, and among the jobs that are waiting.
-type House = Int where 0 <= it <= 3
-type Job = Int where 0 <= it <= 3
-
-const houses: List<Text> = ["ann", "bo", "cy", "di"]
-
-// Everything that can happen to a day. The Bools choose red or blue.
+// Everything that can happen to a day.
 type Event =
   | nothing
   | restart
   | tap(Bool)
   | finish_earlier(Bool, Minutes)
   | book(Bool, House, Minutes)
-  | swap(Job, Bool)
+  | reassign(Job, Bool)
   | cancel(Job)
   | replan(Job, Minutes)
   | postpone(Job)
@@ -1252,33 +1248,26 @@ fn next_addresses(routes: [RouteView]) -> Map<Text, Text> {
   next
 }
 
-// The test's own record of the travel times, in both directions.
-type Roads { minutes: Map<(Text, Text), Int> = Map() }
-
-fn Roads.set(edit self, dispatcher: TestClient, from: House, to: House, minutes: Int) {
-  (here, there) = ("{houses[from]}'s house", "{houses[to]}'s house")
-  set_travel(dispatcher, here, there, minutes)
-  @minutes[(here, there)] = minutes
-  @minutes[(there, here)] = minutes
-}
-
-fn Monday.carry_out(self, event: Event, now: Moment, edit roads: Roads) {
-  match event {
+fn Event.carry_out(self, monday: Monday, now: Moment, edit roads: Roads) {
+  match self {
     :nothing => {}
     :restart => start([])
-    :tap(is_red) => @crew(is_red).tap_next()
-    :finish_earlier(is_red, minutes) => @crew(is_red).try_finishing_as_of(now - minutes * 1m)
+    :tap(is_red) => monday.crew(is_red).tap_next()
+    :finish_earlier(is_red, minutes) => monday.crew(is_red).try_finishing_as_of(now - minutes * 1m)
     :book(is_red, house, minutes) =>
-      _ = book(@dana, @crew(is_red), houses[house], now + minutes * 1m)
-    :swap(job, to_red) => @edit_job(job, json.object().put("crew", @crew(to_red).id).finish())
-    :cancel(job) => if @waiting_job(job) is some(path) { expect @dana.delete(path).status() == 204 }
-    :replan(job, minutes) => @edit_job(job, new_times(now + minutes * 1m))
-    :postpone(job) => @edit_job(job, new_times(now + 24h))
-    :readdress(job, house) =>
-      @edit_job(job, json.object().put("address", "{houses[house]}'s house").finish())
-    :rename(job) => @edit_job(job, `{"customer":"Someone else"}`)
-    :set_travel(from, to, minutes) => roads.set(@dana, from, to, minutes)
+      _ = book(monday.dana, monday.crew(is_red), customers[house], now + minutes * 1m)
+    :reassign(job, to_red) => monday.amend_waiting(job, :crew(monday.crew(to_red)))
+    :cancel(job) => if pick_waiting(monday.stops(), job) is some(id) { monday.cancel(id) }
+    :replan(job, minutes) => monday.amend_waiting(job, :start(now + minutes * 1m))
+    :postpone(job) => monday.amend_waiting(job, :start(now + 24h))
+    :readdress(job, house) => monday.amend_waiting(job, :house(customers[house]))
+    :rename(job) => monday.amend_waiting(job, :customer("Someone else"))
+    :set_travel(from, to, minutes) => roads.set(monday.dana, from, to, minutes)
   }
+}
+
+fn Monday.amend_waiting(self, job: Job, change: JobEdit) {
+  if pick_waiting(@stops(), job) is some(id) { @amend(id, change) }
 }
 
 // If the crew has a job in progress, the time has to be saved, unless it's before that job's start.
@@ -1292,18 +1281,6 @@ fn TestCrew.try_finishing_as_of(self, finished: Moment) {
     expect route_in(reply).appointments[place].finished_at == finished
   }
 }
-
-fn Monday.waiting_job(self, job: Job) -> Text? {
-  stops = read_monday(@dana).flat_map(route => route.appointments)
-  waiting = stops.filter(stop => stop.status is :waiting)
-  if waiting.is_empty() { none } else { "/appointments/{waiting[job % waiting.size].id}" }
-}
-
-fn Monday.edit_job(self, job: Job, patch: Str) {
-  if @waiting_job(job) is some(path) { expect @dana.patch(path, patch).status() == 200 }
-}
-
-type Pause = Int where 1 <= it <= 45
 
 // The test notes for itself when each crew was sent, from what the dispatcher sees before and after
 // each change. It expects exact starts, so a journey that begins again for no reason fails too. A
@@ -1322,7 +1299,7 @@ test "a crew has just the time that it needs to get where it's sent" (day: [(Pau
       before = next_addresses(read_monday(monday.dana))
       now += pause * 1m
       wait(now + 5s - server_time(), jumps: 2)
-      monday.carry_out(event, now, edit roads)
+      event.carry_out(monday, now, edit roads)
       wait(5s)
 
       routes = read_monday(monday.dana)
@@ -1380,19 +1357,19 @@ test "whatever holds a note up, it has the start that the board shows" (day: [(P
     monday = plan_monday()
     morning = checkpoint()
     wait_until("09:00")
-    set_peer("smtp", :down, optional: true)
+    set_relay(:down)
     for (pause, upset) in day {
       for _ in 0..pause { monday.watch_notes(() => wait(1m - 100ms)) }
       match upset {
-        :relay_down => set_peer("smtp", :down, optional: true)
-        :relay_up => set_peer("smtp", :ok, optional: true)
+        :relay_down => set_relay(:down)
+        :relay_up => set_relay(:accepting)
         :tap => monday.watch_notes(() => monday.red.tap_next())
         :set_travel(minutes) => monday.watch_notes(() => monday.set_travel("ann", "bo", minutes))
         :crash(minutes) => {
           kill()
           wait(minutes * 1m)
           since = checkpoint()
-          set_peer("smtp", :ok, optional: true)
+          set_relay(:accepting)
           start([])
           wait(2s)
           expect_notes_from(since, [monday.board(monday.red)])
@@ -1401,11 +1378,9 @@ test "whatever holds a note up, it has the start that the board shows" (day: [(P
     }
 
     // The service knows what it has told each customer, so a last edit leaves them all right.
-    set_peer("smtp", :ok, optional: true)
+    set_relay(:accepting)
     for _ in 0..5 { monday.watch_notes(() => wait(1m - 100ms)) }
-    for id in [monday.ann, monday.bo, monday.cy] {
-      _ = monday.dana.patch("/appointments/{id}", "\{}")
-    }
+    for id in monday.ids() { _ = monday.try_amend(id, :nothing) }
 
     for stop in read_monday(monday.dana)[0].appointments {
       if stop.status is not :waiting { continue }
@@ -1415,43 +1390,20 @@ test "whatever holds a note up, it has the start that the board shows" (day: [(P
   })
 }
 
-type Quarters = Int where 0 <= it <= 8
-
-// What a dispatcher can do to a job, or to the travel from its house. The Bool chooses red or blue.
-type Edit = replan(Quarters) | widen(Quarters) | swap(Bool) | rename | set_travel(Quarters)
-
-fn Monday.make_edit(self, who: Customers, change: Edit) {
-  (names, ids) = (["ann", "bo", "cy"], [@ann, @bo, @cy])
-  match change {
-    :replan(quarters) => @amend(ids[who], new_times(at("09:00") + quarters * 15m))
-    :widen(quarters) => {
-      closes = @stop(ids[who]).planned_start + quarters * 15m
-      window = json.object().put("opens", at("09:00")).put("closes", closes)
-      @amend(ids[who], json.object().object("window", window).finish())
-    }
-    :swap(to_red) => expect @swap(ids[who], @crew(to_red)).status() == 200
-    :rename => @amend(ids[who], `{"customer":"Someone else"}`)
-    :set_travel(quarters) => {
-      (from, to) = (names[who], names[(who + 1) % 3])
-      set_travel(@dana, "{from}'s house", "{to}'s house", quarters * 15)
-    }
-  }
-}
-
 // The test keeps its own record of when each customer expects the crew. That's the planned start
 // that they last agreed to, or the start in a note that came after it.
-test "after any edit, a customer expects the projected start" (edits: [(Customers, Edit); 24]) {
+test "after any edit, a customer expects the projected start" (edits: [(Who, Edit); 24]) {
   set_time_limit(5m)
   with_server(() => {
     move_clock(-1h)
     monday = plan_flexible_monday()
-    (names, ids) = (["ann", "bo", "cy"], [monday.ann, monday.bo, monday.cy])
+    ids = monday.ids()
     var expected: List<Text> = ["09:00", "10:15", "12:00"]
     for (who, change) in edits {
       (since, before) = (checkpoint(), ids.map(id => monday.stop(id)))
-      monday.make_edit(who, change)
+      change.carry_out(monday, who)
       for place, was in before {
-        (now, notes) = (monday.stop(was.id), notes_to(since, names[place]))
+        (now, notes) = (monday.stop(was.id), notes_to(since, customers[place]))
         if now.planned_start != was.planned_start { expected[place] = clock_of(now.planned_start) }
 
         // Nobody is mailed twice, or with nothing to learn.
@@ -1466,43 +1418,37 @@ test "after any edit, a customer expects the projected start" (edits: [(Customer
   })
 }
 
-type Relay = accepting | rejecting | down
-
-// What can happen to a customer or their job. The Bools choose red or blue.
-type Turn = replan(Quarters) | swap(Bool) | set_travel(Quarters) | new_email | tap(Bool) | restart
+// What can happen to a customer or their job.
+type Turn =
+  | replan(Quarters)
+  | reassign(Bool)
+  | set_travel(Quarters)
+  | new_email
+  | tap(Bool)
+  | restart
 
 // The test keeps its own record of the relay's last answer to each customer's present address. Each
 // turn is taken with the relay down, so the screen has to be told of an answer by itself.
 test "the screen marks just the waiting customers whose last note was rejected" (
-  turns: [(Customers, Turn, Relay); 10],
+  turns: [(Who, Turn, Relay); 10],
 ) {
   set_time_limit(5m)
   with_server(() => {
     move_clock(-1h)
     monday = plan_flexible_monday()
-    (names, ids) = (["ann", "bo", "cy"], [monday.ann, monday.bo, monday.cy])
+    ids = monday.ids()
     var mailboxes: List<Text> = ["ann", "bo", "cy"], is_rejected = [false, false, false]
     var screen = Screen(monday.dana)
     for (who, turn, relay) in turns {
-      set_peer("smtp", :down, optional: true)
+      set_relay(:down)
       is_waiting = monday.stop(ids[who]).status is :waiting
       match turn {
-        :replan(quarters) => if is_waiting {
-          monday.amend(ids[who], new_times(at("09:00") + quarters * 15m))
-        }
-        :swap(to_red) => if is_waiting {
-          expect monday.swap(ids[who], monday.crew(to_red)).status() == 200
-        }
-        :set_travel(quarters) => {
-          (from, to) = (names[who], names[(who + 1) % 3])
-          set_travel(monday.dana, "{from}'s house", "{to}'s house", quarters * 15)
-        }
+        :replan(quarters) => if is_waiting { Edit.replan(quarters).carry_out(monday, who) }
+        :reassign(to_red) => if is_waiting { Edit.reassign(to_red).carry_out(monday, who) }
+        :set_travel(quarters) => Edit.set_travel(quarters).carry_out(monday, who)
         :new_email => if is_waiting {
           mailboxes[who] += "x"
-          monday.amend(
-            ids[who],
-            json.object().put("email", "{mailboxes[who]}@example.com").finish(),
-          )
+          monday.amend(ids[who], :mailbox(mailboxes[who]))
           is_rejected[who] = false
         }
         :tap(is_red) => monday.crew(is_red).tap_next()
@@ -1514,12 +1460,7 @@ test "the screen marks just the waiting customers whose last note was rejected" 
 
       screen.look()
       (since, board) = (checkpoint(), screen.shown())
-      match relay {
-        :accepting => set_peer("smtp", :ok, optional: true)
-        :rejecting => set_peer("smtp", :status(550), optional: true)
-        :down => {}
-      }
-
+      set_relay(relay)
       wait(2m)
       for place, id in ids {
         address = "{mailboxes[place]}@example.com"
@@ -1527,7 +1468,7 @@ test "the screen marks just the waiting customers whose last note was rejected" 
         if not since.outgoing_calls("MAIL {address}").is_empty() { is_rejected[place] = false }
 
         is_owed_a_call = is_rejected[place] and monday.stop(id).status is :waiting
-        expect monday.marked().has(names[place]) == is_owed_a_call
+        expect monday.marked().has(customers[place]) == is_owed_a_call
       }
 
       screen.look()
@@ -1716,7 +1657,7 @@ test "a move that would flag the other crew's customer isn't on offer, but an ed
       () => monday.take_offer(monday.bo, monday.blue.id),
     )
 
-    expect monday.swap(monday.bo, monday.blue).status() == 200
+    monday.amend(monday.bo, :crew(monday.blue))
     expect monday.board(monday.blue) == "di 09:00, bo 10:15, ed 11:31!"
   })
 }
@@ -1793,7 +1734,7 @@ test "a crew whose jobs were all canceled isn't offered, and a day that's over h
   with_server(() => {
     BusyMonday { monday, gold, .. } = start_ann_late()
     canceled = book(monday.dana, gold, "flo", at("15:00"))
-    expect monday.dana.delete("/appointments/{canceled}").status() == 204
+    monday.cancel(canceled)
     expect monday.offers(monday.bo) == [bo_to_green, bo_to_blue, bo_for_ed]
     wait(24h, jumps: 2)
     expect monday.offers(monday.bo) == []
@@ -1886,7 +1827,7 @@ test "a trade sends a crew afresh only if its next address ends up different" {
   (house, blues_day) = each(("ed", "di 09:00, bo 10:15"), ("bo", "di 09:00, bo 10:25"))
   with_server(() => {
     BusyMonday { monday, di, ed, .. } = start_ann_late()
-    monday.amend(monday.bo, json.object().put("address", "{house}'s house").finish())
+    monday.amend(monday.bo, :house(house))
 
     // Blue sets off for Ed's house as it finishes.
     monday.blue.tap_at("10:00", "finish", di)
@@ -1927,12 +1868,12 @@ test "whatever fails, a trade moves both jobs or neither, and its customers hear
     // A request whose connection is cut may still be saved, so this reads both routes at once.
     wait(5s)
     routes = read_monday(monday.dana)
-    customers = routes.map(route => route.appointments.map(stop => stop.customer).join(" "))
-    if customers == ["ann ed cy", "di bo", "flo"] {
+    names = routes.map(route => route.appointments.map(stop => stop.customer).join(" "))
+    if names == ["ann ed cy", "di bo", "flo"] {
       expect becomes_true(10m, () => notes_to(since, "bo").last() == "10:15")
       expect becomes_true(10m, () => notes_to(since, "cy").last() == "12:15")
     } else {
-      expect customers == ["ann bo cy", "di ed", "flo"] and taken.end is not :status(200)
+      expect names == ["ann bo cy", "di ed", "flo"] and taken.end is not :status(200)
       expect since.outgoing_calls("MAIL").is_empty()
     }
 
@@ -1943,7 +1884,7 @@ test "whatever fails, a trade moves both jobs or neither, and its customers hear
 test "of two offers that are safe only by themselves, one is taken" {
   with_server(() => {
     BusyMonday { monday, green, ed, .. } = start_ann_late()
-    monday.amend(ed, new_times(at("10:30")))
+    monday.amend(ed, :start(at("10:30")))
     (first, second) = simulate(only: [], () => {
       tasks.all(() => monday.take_offer(monday.bo, green.id), () => monday.take_offer(ed, green.id))
     })
@@ -2092,7 +2033,7 @@ test "a crew says when it finished yesterday's job, and can then start today's" 
   with_server(() => {
     monday = forget_finish_until("09:01")
     Monday { dana, red, ann, bo, cy, .. } = monday
-    for id in [bo, cy] { expect dana.delete("/appointments/{id}").status() == 204 }
+    for id in [bo, cy] { monday.cancel(id) }
     di = book(dana, red, "di", at("09:00") + 24h)
 
     since = checkpoint()
@@ -2108,7 +2049,7 @@ test "a crew that had finished can't have set off for an address before it was g
   (canceled, shown) = each(("09:50", "ann 09:00, cy 11:35"), ("11:30", "ann 09:00, cy 11:45"))
   with_server(() => {
     monday = forget_finish_until(canceled)
-    expect monday.dana.delete("/appointments/{monday.bo}").status() == 204
+    monday.cancel(monday.bo)
     kill()
     start([])
     wait_until("11:35")
@@ -2146,7 +2087,7 @@ test "an earlier finish and a change of the next address give one board, in eith
     (finished, canceled) = simulate(only: [], () => {
       tasks.all(
         () => monday.red.finish_as_of(monday.ann, at("10:00")),
-        () => monday.dana.delete("/appointments/{monday.bo}"),
+        () => monday.try_cancel(monday.bo),
       )
     })
 
@@ -2163,20 +2104,16 @@ type Replanning =
   | readdress(Job, House)
   | rename(Job)
 
-fn Monday.replan_day(self, crew: TestCrew, change: Replanning, now: Moment) {
+fn Replanning.carry_out(self, monday: Monday, crew: TestCrew, now: Moment) {
   stops = crew.own_day().appointments
-  waiting = stops.filter(stop => stop.status is :waiting).map(stop => stop.id)
-  match change {
-    :book(house, minutes) => _ = book(@dana, crew, houses[house], now + minutes * 1m)
-    _ if waiting.is_empty() => {}
-    :cancel(job) =>
-      expect @dana.delete("/appointments/{waiting[job % waiting.size]}").status() == 204
-    :replan(job, minutes) => @amend(waiting[job % waiting.size], new_times(now + minutes * 1m))
-    :readdress(job, house) => @amend(
-      waiting[job % waiting.size],
-      json.object().put("address", "{houses[house]}'s house").finish(),
-    )
-    :rename(job) => @amend(waiting[job % waiting.size], `{"customer":"Someone else"}`)
+  match self {
+    :book(house, minutes) => _ = book(monday.dana, crew, customers[house], now + minutes * 1m)
+    :cancel(job) => monday.cancel(pick_waiting(stops, job) else return)
+    :replan(job, minutes) =>
+      monday.amend(pick_waiting(stops, job) else return, :start(now + minutes * 1m))
+    :readdress(job, house) =>
+      monday.amend(pick_waiting(stops, job) else return, :house(customers[house]))
+    :rename(job) => monday.amend(pick_waiting(stops, job) else return, :customer("Someone else"))
   }
 }
 
@@ -2212,7 +2149,7 @@ test "a finish that's given late ends in the same day as a tap on time" (
 
       now += pause * 1m
       wait(now + 5s - server_time())
-      for crew in [red, blue] { monday.replan_day(crew, change, now) }
+      for crew in [red, blue] { change.carry_out(monday, crew, now) }
     }
 
     expect red.finish_as_of(monday.ann, finished).status() == 200
@@ -2289,7 +2226,7 @@ test "whatever a relay refuses, the customer is either marked or sent the note l
 test "a customer whose address the relay can't carry is marked" {
   with_server(() => {
     monday = plan_with_played_relay()
-    monday.amend(monday.bo, `{"email":"bø@example.com"}`)
+    monday.amend(monday.bo, :mailbox("bø"))
     monday.set_travel("ann", "bo", 20)
 
     // It doesn't offer SMTPUTF8.
@@ -2369,7 +2306,7 @@ test "a clock that's put right leaves a tap's time alone, and the sending of a c
   with_server(() => {
     monday = free_blue()
     move_clock(1h)
-    expect monday.swap(monday.bo, monday.blue).status() == 200
+    monday.amend(monday.bo, :crew(monday.blue))
     expect monday.red.tap("finish", monday.ann).status() == 200
     move_clock(-1h)
     wait(1m)
@@ -2411,14 +2348,11 @@ test "however fast the clock has been, the board and the customers end up as if 
   with_server(() => {
     monday = plan_early_monday()
     _ = book(monday.dana, monday.blue, "ann", at("08:00") + 24h)
-    monday.amend(
-      book(monday.dana, monday.blue, "bo", at("09:15") + 24h),
-      `{"email":"di@example.com"}`,
-    )
+    monday.amend(book(monday.dana, monday.blue, "bo", at("09:15") + 24h), :mailbox("di"))
     since = checkpoint()
     var travel = 15
     for spell in spells {
-      if spell.is_relay_down { set_peer("smtp", :down, optional: true) }
+      if spell.is_relay_down { set_relay(:down) }
       travel = spell.travel else travel
       if spell.is_set_before { monday.set_travel("ann", "bo", travel) }
 
@@ -2430,7 +2364,7 @@ test "however fast the clock has been, the board and the customers end up as if 
       if spell.is_stopped { kill() }
       move_clock(-ahead)
       if spell.is_stopped { start([]) }
-      set_peer("smtp", :ok, optional: true)
+      set_relay(:accepting)
       wait(3m)
 
       for (crew, date, mailbox, first) in [
@@ -2591,11 +2525,11 @@ test "every reply with a route shows an overdue note, until the job begins" {
     (red, mark) = (monday.red, "appointments.1.note_overdue")
     booked = monday.dana.post("/appointments", booking(red.id, "bo", at("14:00")))
     expect booked.json_at("route.{mark}") == "true"
-    expect monday.dana.patch("/appointments/{monday.bo}", "\{}").json_at("route.{mark}") == "true"
+    expect monday.try_amend(monday.bo, :nothing).json_at("route.{mark}") == "true"
 
     _ = book(monday.dana, monday.blue, "ann", at("09:00"))
     expect monday.take_offer(monday.bo, monday.blue.id).json_at("routes.1.{mark}") == "true"
-    expect monday.swap(monday.bo, red).json_at("route.{mark}") == "true"
+    expect monday.try_amend(monday.bo, :crew(red)).json_at("route.{mark}") == "true"
     for action in ["start", "start", "finish"] {
       expect red.tap(action, monday.ann).json_at(mark) == "true"
     }
@@ -2609,16 +2543,14 @@ test "an overdue note goes with its job to another day, and ends with that day" 
     monday = owe_bo_a_note()
     wait(6m)
     mark = "route.appointments.0.note_overdue"
-    moved = monday.dana.patch("/appointments/{monday.bo}", new_times(at("10:00") + 24h))
+    moved = monday.try_amend(monday.bo, :start(at("10:00") + 24h))
     expect moved.json_at(mark) == "true"
 
     // The next day's note is a new one.
     wait(48h, jumps: 4)
     expect monday.dana.get("/days/2027-03-02").json_at("routes.0.appointments.0.note_overdue")
       == "false"
-    expect monday.dana.patch("/appointments/{monday.bo}", new_times(at("10:00") + 72h))
-        .json_at(mark)
-      == "false"
+    expect monday.try_amend(monday.bo, :start(at("10:00") + 72h)).json_at(mark) == "false"
   })
 }
 
@@ -2656,7 +2588,7 @@ test "an answer ends the minutes for a newer estimate, unless it's for an old ad
     set_peer("smtp", :slow(80s))
     wait(70s)
     monday.set_travel("ann", "bo", 25)
-    if is_readdressed { monday.amend(monday.bo, `{"email":"bob@example.com"}`) }
+    if is_readdressed { monday.amend(monday.bo, :mailbox("bob")) }
     set_peer("smtp", :status(451))
     wait(2m)
     expect notes_to(since, "bo") == ["10:20"] and monday.overdue().has("bo") == is_readdressed
@@ -2670,20 +2602,20 @@ type Doubles = Int where 1 <= it <= 3
 // The test keeps its own record of how long each customer has had news that the relay hasn't
 // answered. The relay is down, except when a turn ends with an `answer`.
 test "the screen shows just the customers who have been owed a note for five minutes" (
-  turns: [(Customers, Edit?, Doubles, Relay?); 8],
+  turns: [(Who, Edit?, Doubles, Relay?); 8],
 ) {
   set_time_limit(5m)
   with_server(() => {
     move_clock(-2h)
     monday = plan_flexible_monday()
-    ids = [monday.ann, monday.bo, monday.cy]
+    ids = monday.ids()
     var owed_for: [Duration?; 3] = [none, none, none]
     var screen = Screen(monday.dana)
     for (who, change, doubles, answer) in turns {
-      set_peer("smtp", :down, optional: true)
+      set_relay(:down)
       before = ids.map(id => monday.stop(id))
       if change is some(made) {
-        monday.make_edit(who, made)
+        made.carry_out(monday, who)
       } else {
         start([])
         screen = Screen(monday.dana)
@@ -2701,7 +2633,7 @@ test "the screen shows just the customers who have been owed a note for five min
       }
 
       if answer is some(relay) and relay is not :down {
-        set_peer("smtp", if relay is :accepting { :ok } else { :status(550) }, optional: true)
+        set_relay(relay)
         wait(2m)
         owed_for = [none, none, none]
       }

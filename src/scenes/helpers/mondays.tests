@@ -4,6 +4,7 @@ import server/scenarios { Reply, TestClient, move_clock }
 import /src/samples { at, clock_of }
 import /src/views { RouteView, StopView }
 import ./crews { TestCrew, add_crew }
+import ./edits { JobEdit }
 import ./service { log_in }
 
 pub fn set_travel(dispatcher: TestClient, from: Str, to: Str, minutes: Int) {
@@ -57,7 +58,7 @@ pub fn plan_flexible_monday(cys_start: Str = "12:00") -> Monday {
 pub fn plan_early_monday() -> Monday {
   move_clock(-1h)
   monday = plan_monday()
-  expect monday.dana.delete("/appointments/{monday.cy}").status() == 204
+  monday.cancel(monday.cy)
   monday
 }
 
@@ -85,6 +86,8 @@ pub fn Monday.overrun(self) {
   @red.tap_at("10:40", "finish", @ann)
 }
 
+pub fn Monday.ids(self) -> List<Text> { [@ann, @bo, @cy] }
+
 pub fn Monday.crew(self, is_red: Bool) -> TestCrew {
   if is_red { @red } else { @blue }
 }
@@ -94,20 +97,15 @@ pub fn Monday.set_travel(self, from: Str, to: Str, minutes: Int) {
   set_travel(@dana, "{from}'s house", "{to}'s house", minutes)
 }
 
-pub fn new_times(start: Moment) -> Text {
-  json.object()
-    .put("planned_start", start)
-    .object("window", json.object().put("opens", start).put("closes", start + 30m))
-    .finish()
+pub fn Monday.try_amend(self, id: Str, change: JobEdit) -> Reply { change.send(@dana, id) }
+
+pub fn Monday.amend(self, id: Str, change: JobEdit) {
+  expect @try_amend(id, change).status() == 200
 }
 
-pub fn Monday.amend(self, id: Str, patch: Str) {
-  expect @dana.patch("/appointments/{id}", patch).status() == 200
-}
+pub fn Monday.try_cancel(self, id: Str) -> Reply { @dana.delete("/appointments/{id}") }
 
-pub fn Monday.swap(self, id: Str, to: TestCrew) -> Reply {
-  @dana.patch("/appointments/{id}", json.object().put("crew", to.id).finish())
-}
+pub fn Monday.cancel(self, id: Str) { expect @try_cancel(id).status() == 204 }
 
 pub fn read_monday(dispatcher: TestClient) -> List<RouteView> {
   json.decode<List<RouteView>>(dispatcher.get("/days/2027-03-01").json_at("routes"))
@@ -128,9 +126,12 @@ pub fn Monday.board(self, crew: TestCrew, date: Str = "2027-03-01") -> Text {
   summary(routes.first_where(route => route.crew == crew.id) else return "")
 }
 
+pub fn Monday.stops(self) -> List<StopView> {
+  read_monday(@dana).flat_map(route => route.appointments)
+}
+
 pub fn Monday.stop(self, id: Str) -> StopView {
-  read_monday(@dana).flat_map(route => route.appointments).first_where(stop => stop.id == id)
-    else panic("it's booked for Monday")
+  @stops().first_where(stop => stop.id == id) else panic("it's booked for Monday")
 }
 
 // The customers on Monday's board whose `note_rejected` is true.

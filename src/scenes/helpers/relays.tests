@@ -1,6 +1,17 @@
 // Mail relays that refuse a note.
-import server/scenarios { set_peer_behavior, start }
+import server/scenarios { set_peer, set_peer_behavior, start }
 import ./mondays { Monday, plan_early_monday }
+
+pub type Relay = accepting | rejecting | down
+
+// The scene needn't call the relay after this.
+pub fn set_relay(relay: Relay) {
+  match relay {
+    :accepting => set_peer("smtp", :ok, optional: true)
+    :rejecting => set_peer("smtp", :status(550), optional: true)
+    :down => set_peer("smtp", :down, optional: true)
+  }
+}
 
 // The relay goes on accepting mail to anyone else.
 pub fn reject_mail_to(customer: Str) {
