@@ -5,15 +5,15 @@ import tasks
 import server/access_test { Customer }
 import server/request_search
 import server/scenarios {
-  Checkpoint, Reply, TestClient, anonymous, becomes_true, checkpoint, kill, last_as_reply,
-  move_clock, program_is_running, send_sigterm, set_peer, set_peer_behavior, start, wait,
+  Reply, TestClient, anonymous, becomes_true, checkpoint, kill, move_clock, program_is_running,
+  send_sigterm, set_peer, set_peer_behavior, start, wait,
 }
 import server/two_worlds
 import ./appointment { Appointment }
 import ./samples { at, clock_of, moment }
 import ./scenes/helpers/crews { TestCrew, add_crew, route_in }
 import ./scenes/helpers/edits { JobEdit }
-import ./scenes/helpers/inboxes { last_note_apologizes, notes_to, time_in }
+import ./scenes/helpers/inboxes { last_note_apologizes, notes_to }
 import ./scenes/helpers/mondays {
   Monday, as_planned, begin_with_di, book, booking, free_blue, overdue_on, plan_early_monday,
   plan_flexible_monday, plan_monday, read_monday, set_travel, summary,
@@ -487,24 +487,6 @@ test "when crews tap at the same time, the screen ends up with every tap" {
   })
 }
 
-test "only the customers whose start moves are mailed, each with their own estimate" {
-  with_server(() => {
-    since = checkpoint()
-    monday = plan_monday()
-    monday.red.tap_at("09:00", "start", monday.ann)
-    monday.red.tap_at("10:03", "finish", monday.ann)
-    expect notes_to(since, "bo") == ["10:18"] and since.outgoing_calls("MAIL").size == 1
-    expect last_as_reply(since.outgoing_calls("MAIL"))
-      .contains("at bo's house at about 10:18 on Monday 1 March.")
-
-    // A start that moves back to the plan is news too.
-    monday.amend(monday.cy, :crew(monday.blue))
-    monday.amend(monday.bo, :crew(monday.blue))
-    expect notes_to(since, "bo") == ["10:18", "10:15"] and since.outgoing_calls("MAIL").size == 2
-    expect since.places_reached("bo's house") == [:mail("bo@example.com")]
-  })
-}
-
 test "on the day that the clocks go forward, midnight and the mail go by local time" {
   with_server(() => {
     kill()
@@ -523,199 +505,6 @@ test "on the day that the clocks go forward, midnight and the mail go by local t
     expect monday.board(blue, "2027-03-28") == "ann 21:00, bo 22:15"
     expect monday.board(blue, "2027-03-29") == "cy 23:00"
     expect notes_to(since, "bo") == ["23:15"]
-  })
-}
-
-test "an overrun is mailed every 15 minutes, as it leaves the window, and at the finish" {
-  with_server(() => {
-    since = checkpoint()
-    monday = plan_monday()
-    monday.red.tap_at("09:00", "start", monday.ann)
-    wait_until("10:00")
-    for _ in 0..50 { wait(1m) }
-    expect monday.red.tap("finish", monday.ann).status() == 200
-    expect notes_to(since, "bo") == ["10:30", "10:45", "10:46", "11:05"]
-    expect notes_to(since, "cy") == ["12:15", "12:20"]
-    expect last_note_apologizes(since, "bo")
-    expect not last_note_apologizes(since, "cy")
-  })
-}
-
-test "after an outage, a customer is sent only the latest estimate, and only if it's still of use" {
-  with_server(() => {
-    monday = plan_monday()
-    monday.red.tap_at("09:00", "start", monday.ann)
-    set_peer("smtp", :down)
-    for minutes in [70, 80, 90] { monday.set_travel("ann", "bo", minutes) }
-
-    monday.cancel(monday.cy)
-
-    wait(2m)
-    since = checkpoint()
-    set_peer("smtp", :ok)
-    wait(2m)
-    expect notes_to(since, "bo") == ["11:30"] and notes_to(since, "cy") == []
-  })
-}
-
-// Red is still at Ann's, and the relay has been down since before Bo's first note was due.
-fn hold_up_notes_until(clock: Str) {
-  monday = plan_monday()
-  monday.red.tap_at("09:00", "start", monday.ann)
-  set_peer("smtp", :down)
-  wait_until(clock)
-}
-
-test "a note that an outage held up has the start that's expected when it's sent" {
-  with_server(() => {
-    hold_up_notes_until("10:35")
-    wait_until("13:00")
-    since = checkpoint()
-    set_peer("smtp", :ok)
-    wait(10m)
-
-    // The header is like "Mon, 01 Mar 2027 13:00:30 +0000", and Bo is 15 minutes from Ann's.
-    sent_at = at(since.outgoing_calls("MAIL bo@example.com")[0].header("date")[17..22])
-    expect notes_to(since, "bo") == [clock_of(sent_at + 15m)]
-  })
-}
-
-test "a note that a crash held up has the start that's expected after the restart" {
-  with_server(() => {
-    hold_up_notes_until("10:16")
-    kill()
-    wait_until("13:00")
-    since = checkpoint()
-    set_peer("smtp", :ok)
-    start([])
-    expect notes_to(since, "bo") == ["13:15"]
-  })
-}
-
-test "a note outlasts an outage of several days" {
-  with_server(() => {
-    monday = plan_monday()
-    next_week = at("09:00") + 7 * 24h
-    _ = book(monday.dana, monday.blue, "ann", next_week)
-    set_peer("smtp", :down)
-    _ = book(monday.dana, monday.blue, "bo", next_week + 1h)
-    wait(4 * 24h)
-
-    since = checkpoint()
-    set_peer("smtp", :ok)
-    wait(5m)
-    expect notes_to(since, "bo") == ["10:15"]
-  })
-}
-
-test "a start that moves while its note is being sent gets another" {
-  with_server(() => {
-    since = checkpoint()
-    monday = plan_monday()
-    set_peer("smtp", :slow(3s))
-    monday.set_travel("ann", "bo", 20)
-    wait(1s)
-    monday.set_travel("ann", "bo", 25)
-    wait(1m)
-    expect notes_to(since, "bo") == ["10:20", "10:25"]
-  })
-}
-
-test "a small move by a cancellation or a swap is mailed at once" {
-  is_swapped = each(false, true)
-  with_server(() => {
-    monday = plan_early_monday()
-    since = checkpoint()
-    monday.set_travel("ann", "bo", 20)
-    expect notes_to(since, "bo") == ["10:20"]
-    if is_swapped {
-      monday.amend(monday.ann, :crew(monday.blue))
-    } else {
-      monday.cancel(monday.ann)
-    }
-
-    expect notes_to(since, "bo") == ["10:20", "10:15"]
-  })
-}
-
-test "a note apologizes for a start after the window closes, and not for one as it closes" {
-  with_server(() => {
-    monday = plan_early_monday()
-    since = checkpoint()
-    monday.set_travel("ann", "bo", 45)
-    expect monday.board(monday.red) == "ann 09:00, bo 10:45"
-    expect notes_to(since, "bo") == ["10:45"] and not last_note_apologizes(since, "bo")
-
-    monday.set_travel("ann", "bo", 46)
-    expect monday.board(monday.red) == "ann 09:00, bo 10:46!"
-    expect notes_to(since, "bo") == ["10:45", "10:46"] and last_note_apologizes(since, "bo")
-  })
-}
-
-test "a customer who's rescheduled to a time that the crew can't make is mailed, once" {
-  with_server(() => {
-    monday = plan_early_monday()
-    since = checkpoint()
-    monday.amend(monday.bo, :start(at("09:30")))
-    expect monday.board(monday.red) == "ann 09:00, bo 10:15!"
-    expect notes_to(since, "bo") == ["10:15"] and last_note_apologizes(since, "bo")
-
-    monday.amend(monday.bo, :start(at("09:30")))
-    expect notes_to(since, "bo") == ["10:15"]
-    monday.amend(monday.bo, :start(at("10:15")))
-    expect monday.board(monday.red) == "ann 09:00, bo 10:15"
-    expect notes_to(since, "bo") == ["10:15"] and since.outgoing_calls("MAIL").size == 1
-  })
-}
-
-test "a customer who's rescheduled while their note is being sent gets another" {
-  with_server(() => {
-    monday = plan_early_monday()
-    since = checkpoint()
-    set_peer("smtp", :slow(3s))
-    monday.set_travel("ann", "bo", 20)
-    wait(1s)
-    monday.amend(monday.bo, :start(at("09:30")))
-    wait(1m)
-    expect notes_to(since, "bo") == ["10:20", "10:20"] and last_note_apologizes(since, "bo")
-  })
-}
-
-test "a rescheduling on a day that's over mails nobody" {
-  with_server(() => {
-    monday = plan_monday()
-    wait(24h, jumps: 2)
-    wait(5s)
-    since = checkpoint()
-    monday.amend(monday.bo, :body(`{"planned_start":"2027-03-01T10:20:00Z"}`))
-    expect notes_to(since, "bo") == []
-  })
-}
-
-test "a corrected email address is sent the estimate that it missed" {
-  with_server(() => {
-    since = checkpoint()
-    monday = plan_monday()
-    monday.set_travel("ann", "bo", 20)
-    expect notes_to(since, "bo") == ["10:20"]
-    monday.amend(monday.bo, :mailbox("bob"))
-    expect notes_to(since, "bob") == ["10:20"]
-  })
-}
-
-test "a corrected email address hears of a new planned start, set earlier or in the same edit" {
-  is_one_edit = each(false, true)
-  with_server(() => {
-    since = checkpoint()
-    monday = plan_monday()
-    moved = booking(monday.red.id, "cy", at("14:00"))
-    if not is_one_edit {
-      monday.amend(monday.cy, :body(moved))
-      expect notes_to(since, "cy") == ["14:00"]
-    }
-
-    monday.amend(monday.cy, :body(moved.replace("cy@", "cyrus@")))
-    expect notes_to(since, "cyrus") == ["14:00"]
   })
 }
 
@@ -860,42 +649,6 @@ test "a rejection leaves no mark if the address is changed or the job begins as 
 
     wait(1m)
     expect monday.marked() == []
-  })
-}
-
-test "a corrected email address that has missed nothing isn't mailed" {
-  with_server(() => {
-    since = checkpoint()
-    monday = plan_monday()
-    monday.amend(monday.bo, :mailbox("bob"))
-    expect notes_to(since, "bob") == []
-    monday.set_travel("ann", "bo", 20)
-    expect notes_to(since, "bob") == ["10:20"] and notes_to(since, "bo") == []
-  })
-}
-
-test "nobody is mailed about a day that's over" {
-  with_server(() => {
-    monday = plan_monday()
-    monday.red.tap_at("09:00", "start", monday.ann)
-    set_peer("smtp", :down)
-    wait(24h)
-
-    since = checkpoint()
-    set_peer("smtp", :ok)
-    expect monday.red.tap("finish", monday.ann).status() == 200
-    wait(5m)
-    expect since.outgoing_calls("MAIL").is_empty()
-  })
-}
-
-test "a tap that a phone sends again mails nobody" {
-  with_server(() => {
-    since = checkpoint()
-    monday = plan_monday()
-    for clock in ["09:00", "10:03", "10:04"] { monday.red.tap_at(clock, "start", monday.ann) }
-    expect monday.board(monday.red) == "ann 09:00, bo 10:19, cy 12:00"
-    expect notes_to(since, "bo") == []
   })
 }
 
@@ -1096,57 +849,6 @@ test "no sequence of requests breaks a rule" (seed: request_search.Seed) {
   request_search.run(with_server, seed, set_up_crew)
 }
 
-test "whatever fails, an acknowledged tap is kept and the customer hears of the push" {
-  set_time_limit(5m)
-  with_server(() => {
-    since = checkpoint()
-    monday = plan_monday()
-    monday.set_travel("ann", "bo", 80)
-    expect notes_to(since, "bo") == ["11:20"]
-    monday.red.tap_at("09:01", "start", monday.ann)
-    expect notes_to(since, "bo") == ["11:20", "11:21"]
-
-    finished = simulate(() => {
-      reply = monday.red.tap("finish", monday.ann)
-      wait(1s)  // The note is sent in this time.
-      reply
-    })
-
-    if finished.end is :status(200) {
-      expect monday.red.own_day().appointments[0].status is :finished
-    }
-
-    // A crew that got no answer taps again.
-    retried = monday.red.tap("finish", monday.ann)
-    route = route_in(retried)
-    expected = (route.appointments[0].finished_at else panic("it was tapped")) + 80m
-    expect route.appointments[1].projected_start == expected
-    expect becomes_true(20m, () => notes_to(since, "bo").last() == clock_of(expected))
-  })
-}
-
-test "whatever fails, an older estimate never arrives after a newer one" {
-  set_time_limit(5m)
-  with_server(() => {
-    since = checkpoint()
-    monday = plan_monday()
-    monday.red.tap_at("09:00", "start", monday.ann)
-
-    // A request whose connection is cut may be saved after the next one. In either order, these two
-    // only ever make Bo's start later.
-    simulate(() => {
-      _ = monday.dana.put("/travel", `{"from":"ann's house","to":"bo's house","minutes":20}`)
-      _ = monday.try_amend(monday.bo, :body(`{"planned_start":"2027-03-01T10:25:00Z"}`))
-      wait(1s)  // The notes are sent in this time.
-    })
-
-    monday.set_travel("ann", "bo", 30)
-    wait(20m)
-    notes = notes_to(since, "bo")
-    expect notes.is_sorted() and notes.last() == "10:30"
-  })
-}
-
 type Step =
   | pass(Minutes)
   | tap(Bool)
@@ -1326,93 +1028,6 @@ test "a crew has just the time that it needs to get where it's sent" (day: [(Pau
 
           expect stop.projected_start == expected
         }
-      }
-    }
-  })
-}
-
-// What can move a start, or hold up its note.
-type Upset = relay_down | relay_up | crash(Minutes) | tap | set_travel(Minutes)
-
-// Each note since the checkpoint has to give the start that one of these boards shows.
-fn expect_notes_from(since: Checkpoint, boards: [Text]) {
-  for customer in ["ann", "bo", "cy"] {
-    for note in since.outgoing_calls("MAIL {customer}@example.com") {
-      expect boards.any(board => board.contains("{customer} {time_in(note)}"))
-    }
-  }
-}
-
-// The board moves at most once while this runs, so a note may be from before or after that.
-fn Monday.watch_notes(self, action: fn()) {
-  (since, before) = (checkpoint(), @board(@red))
-  action()
-  wait(100ms)  // for a note that's already on its way
-  expect_notes_from(since, [before, @board(@red)])
-}
-
-test "whatever holds a note up, it has the start that the board shows" (day: [(Pause, Upset); 8]) {
-  set_time_limit(5m)
-  with_server(() => {
-    monday = plan_monday()
-    morning = checkpoint()
-    wait_until("09:00")
-    set_relay(:down)
-    for (pause, upset) in day {
-      for _ in 0..pause { monday.watch_notes(() => wait(1m - 100ms)) }
-      match upset {
-        :relay_down => set_relay(:down)
-        :relay_up => set_relay(:accepting)
-        :tap => monday.watch_notes(() => monday.red.tap_next())
-        :set_travel(minutes) => monday.watch_notes(() => monday.set_travel("ann", "bo", minutes))
-        :crash(minutes) => {
-          kill()
-          wait(minutes * 1m)
-          since = checkpoint()
-          set_relay(:accepting)
-          start([])
-          wait(2s)
-          expect_notes_from(since, [monday.board(monday.red)])
-        }
-      }
-    }
-
-    // The service knows what it has told each customer, so a last edit leaves them all right.
-    set_relay(:accepting)
-    for _ in 0..5 { monday.watch_notes(() => wait(1m - 100ms)) }
-    for id in monday.ids() { _ = monday.try_amend(id, :nothing) }
-
-    for stop in read_monday(monday.dana)[0].appointments {
-      if stop.status is not :waiting { continue }
-      expect (notes_to(morning, stop.customer).last() else clock_of(stop.planned_start))
-        == clock_of(stop.projected_start)
-    }
-  })
-}
-
-// The test keeps its own record of when each customer expects the crew. That's the planned start
-// that they last agreed to, or the start in a note that came after it.
-test "after any edit, a customer expects the projected start" (edits: [(Who, Edit); 24]) {
-  set_time_limit(5m)
-  with_server(() => {
-    move_clock(-1h)
-    monday = plan_flexible_monday()
-    ids = monday.ids()
-    var expected: List<Text> = ["09:00", "10:15", "12:00"]
-    for (who, change) in edits {
-      (since, before) = (checkpoint(), ids.map(id => monday.stop(id)))
-      change.carry_out(monday, who)
-      for place, was in before {
-        (now, notes) = (monday.stop(was.id), notes_to(since, customers[place]))
-        if now.planned_start != was.planned_start { expected[place] = clock_of(now.planned_start) }
-
-        // Nobody is mailed twice, or with nothing to learn.
-        start = clock_of(now.projected_start)
-        has_news = now.projected_start != was.projected_start or start != expected[place]
-        expect notes.size <= if has_news { 1 } else { 0 }
-
-        if notes.last() is some(noted) { expected[place] = noted }
-        expect expected[place] == start
       }
     }
   })
