@@ -6,7 +6,7 @@ import server/access_test { Customer }
 import server/request_search
 import server/scenarios {
   Reply, TestClient, anonymous, becomes_true, checkpoint, kill, move_clock, program_is_running,
-  send_sigterm, set_peer, set_peer_behavior, start, wait,
+  send_sigterm, set_peer, start, wait,
 }
 import server/two_worlds
 import ./appointment { Appointment }
@@ -15,19 +15,15 @@ import ./scenes/helpers/crews { TestCrew, add_crew, route_in }
 import ./scenes/helpers/edits { JobEdit }
 import ./scenes/helpers/inboxes { last_note_apologizes, notes_to }
 import ./scenes/helpers/mondays {
-  Monday, as_planned, begin_with_di, book, booking, free_blue, overdue_on, plan_early_monday,
+  Monday, as_planned, begin_with_di, book, booking, free_blue, plan_early_monday,
   plan_flexible_monday, plan_monday, read_monday, set_travel, summary,
 }
-import ./scenes/helpers/relays {
-  PlayedRelay, Relay, RelayStep, plan_with_played_relay, reject_mail_to, set_relay,
-}
+import ./scenes/helpers/relays { reject_mail_to, set_relay }
 import ./scenes/helpers/screens { Screen, refuses, watch_monday }
 import ./scenes/helpers/service {
   credentials, health, is_refused, log_in, server_time, wait_until, with_server,
 }
-import ./scenes/helpers/steps {
-  Edit, House, Job, Minutes, Pause, Quarters, Roads, Who, customers, pick_waiting,
-}
+import ./scenes/helpers/steps { House, Job, Minutes, Pause, Roads, Who, customers, pick_waiting }
 import ./swaps { Journey, Offer }
 import ./views { RouteView, StopView }
 
@@ -508,150 +504,6 @@ test "on the day that the clocks go forward, midnight and the mail go by local t
   })
 }
 
-test "an address that's corrected while the relay is rejecting the old one is still mailed" {
-  with_server(() => {
-    monday = plan_monday()
-    since = checkpoint()
-    set_peer_behavior("smtp", scenarios.Behavior { response: :status(550), path: "bo@example.com" })
-    corrected = simulate(only: [], () => {
-      monday.set_travel("ann", "bo", 20)
-      monday.try_amend(monday.bo, :mailbox("bob"))
-    })
-
-    expect corrected.status() == 200 and notes_to(since, "bob") == ["10:20"]
-  })
-}
-
-test "a note that the relay rejects is logged, and isn't tried again" {
-  with_server(() => {
-    monday = plan_monday()
-    since = checkpoint()
-    set_peer("smtp", :status(550))
-    monday.set_travel("ann", "bo", 20)
-    wait(5s)
-    expect since.was_logged("the relay rejected the note for")
-
-    later = checkpoint()
-    set_relay(:accepting)
-    wait(10m)
-    expect notes_to(later, "bo") == []
-  })
-}
-
-// The relay has rejected Bo's note for 10:20.
-fn reject_bos_note() -> Monday {
-  monday = plan_early_monday()
-  reject_mail_to("bo")
-  monday.set_travel("ann", "bo", 20)
-  wait(5s)
-  monday
-}
-
-test "a customer whose note is rejected is marked until their email address is changed" {
-  with_server(() => {
-    monday = reject_bos_note()
-    expect monday.board(monday.red) == "ann 09:00, bo 10:20" and monday.marked() == ["bo"]
-
-    since = checkpoint()
-    start([])
-    expect monday.marked() == ["bo"]
-    monday.amend(monday.bo, :customer("beau"))
-    expect monday.marked() == ["beau"]
-
-    monday.amend(monday.bo, :mailbox("bob"))
-    expect monday.marked() == []
-    expect notes_to(since, "bob") == ["10:20"] and since.outgoing_calls("MAIL").size == 1
-  })
-}
-
-test "a mark outlasts an outage and a swap, and goes when a note is accepted" {
-  with_server(() => {
-    monday = reject_bos_note()
-    set_peer("smtp", :down)
-    monday.amend(monday.bo, :crew(monday.blue))
-    wait(1m)
-    expect monday.board(monday.blue) == "bo 10:15" and monday.marked() == ["bo"]
-
-    since = checkpoint()
-    var screen = watch_monday(monday.dana)
-    set_peer("smtp", :ok)
-    wait(2m)
-    expect notes_to(since, "bo") == ["10:15"]
-    expect screen.look() == 1 and monday.marked() == []
-  })
-}
-
-test "the screen is told of a rejection, which moves nothing and mails nobody" {
-  with_server(() => {
-    monday = plan_early_monday()
-    set_peer("smtp", :down)
-    monday.set_travel("ann", "bo", 20)
-    var screen = watch_monday(monday.dana)
-    expect monday.marked() == []
-
-    since = checkpoint()
-    set_peer("smtp", :status(550))
-    wait(10m)
-    expect screen.look() == 1 and screen.shown() == ["ann 09:00, bo 10:20"]
-    expect monday.marked() == ["bo"]
-    expect since.outgoing_calls("RCPT").size == 1 and since.outgoing_calls("MAIL").is_empty()
-  })
-}
-
-test "every reply with a route has the mark, until the job begins" {
-  with_server(() => {
-    monday = reject_bos_note()
-    (red, mark) = (monday.red, "appointments.1.note_rejected")
-    booked = monday.dana.post("/appointments", booking(red.id, "bo", at("14:00")))
-    expect booked.json_at("route.{mark}") == "true"
-    expect booked.json_at("route.appointments.2.note_rejected") == "false"
-    expect monday.try_amend(monday.bo, :nothing).json_at("route.{mark}") == "true"
-    expect red.phone.get("/my/days/2027-03-01").json_at(mark) == "true"
-    for action in ["start", "start", "finish"] {
-      expect red.tap(action, monday.ann).json_at(mark) == "true"
-    }
-
-    expect red.tap("start", monday.bo).json_at(mark) == "false" and monday.marked() == []
-  })
-}
-
-test "a mark goes with its job to another day, and stays when a note is dropped at midnight" {
-  with_server(() => {
-    monday = reject_bos_note()
-    set_peer("smtp", :down)
-    monday.amend(monday.bo, :start(at("10:00") + 24h))
-    wait(48h, jumps: 4)
-
-    since = checkpoint()
-    set_relay(:accepting)
-    wait(5m)
-    expect notes_to(since, "bo") == []
-    expect monday.dana.get("/days/2027-03-02").json_at("routes.0.appointments.0.note_rejected")
-      == "true"
-  })
-}
-
-test "a rejection leaves no mark if the address is changed or the job begins as it comes" {
-  is_begun = each(false, true)
-  with_server(() => {
-    monday = plan_early_monday()
-    reject_mail_to("ann")
-    simulate(only: [], () => {
-      monday.amend(monday.ann, :start(at("08:30")))
-      if is_begun {
-        expect monday.red.tap("start", monday.ann).status() == 200
-      } else {
-        // The new address gets no answer, which would hide a mark that's left from the old one.
-        monday.amend(monday.ann, :mailbox("anne"))
-        set_relay(:down)
-      }
-    })
-
-    wait(1m)
-    expect monday.marked() == []
-  })
-}
-
 test "a tap that a phone sends again doesn't move a day that's over" {
   with_server(() => {
     monday = plan_monday()
@@ -1033,65 +885,6 @@ test "a crew has just the time that it needs to get where it's sent" (day: [(Pau
   })
 }
 
-// What can happen to a customer or their job.
-type Turn =
-  | replan(Quarters)
-  | reassign(Bool)
-  | set_travel(Quarters)
-  | new_email
-  | tap(Bool)
-  | restart
-
-// The test keeps its own record of the relay's last answer to each customer's present address. Each
-// turn is taken with the relay down, so the screen has to be told of an answer by itself.
-test "the screen marks just the waiting customers whose last note was rejected" (
-  turns: [(Who, Turn, Relay); 10],
-) {
-  set_time_limit(5m)
-  with_server(() => {
-    move_clock(-1h)
-    monday = plan_flexible_monday()
-    ids = monday.ids()
-    var mailboxes: List<Text> = ["ann", "bo", "cy"], is_rejected = [false, false, false]
-    var screen = Screen(monday.dana)
-    for (who, turn, relay) in turns {
-      set_relay(:down)
-      is_waiting = monday.stop(ids[who]).status is :waiting
-      match turn {
-        :replan(quarters) => if is_waiting { Edit.replan(quarters).carry_out(monday, who) }
-        :reassign(to_red) => if is_waiting { Edit.reassign(to_red).carry_out(monday, who) }
-        :set_travel(quarters) => Edit.set_travel(quarters).carry_out(monday, who)
-        :new_email => if is_waiting {
-          mailboxes[who] += "x"
-          monday.amend(ids[who], :mailbox(mailboxes[who]))
-          is_rejected[who] = false
-        }
-        :tap(is_red) => monday.crew(is_red).tap_next()
-        :restart => {
-          start([])
-          screen = Screen(monday.dana)
-        }
-      }
-
-      screen.look()
-      (since, board) = (checkpoint(), screen.shown())
-      set_relay(relay)
-      wait(2m)
-      for place, id in ids {
-        address = "{mailboxes[place]}@example.com"
-        if not since.outgoing_calls("RCPT {address}").is_empty() { is_rejected[place] = true }
-        if not since.outgoing_calls("MAIL {address}").is_empty() { is_rejected[place] = false }
-
-        is_owed_a_call = is_rejected[place] and monday.stop(id).status is :waiting
-        expect monday.marked().has(customers[place]) == is_owed_a_call
-      }
-
-      screen.look()
-      expect screen.routes == read_monday(monday.dana) and screen.shown() == board
-    }
-  })
-}
-
 // None of these changes its clocks before 28 March.
 table Place | zone: Str        | hours_east: Int {
   utc       | "UTC"            | 0
@@ -1217,11 +1010,6 @@ fn Monday.maybes(self, id: Str) -> List<Text> {
     missing = json.decode<List<Journey>>(reply.json_at("maybes.{place}.missing"))
     "{@in_words(offer)}: {missing.map(pair => "{pair.from} to {pair.to}").join(", ")}"
   })
-}
-
-fn Monday.take_offer(self, id: Str, crew: Str, trade: Str? = none) -> Reply {
-  body = json.object().put("crew", crew).opt_text("trade", trade).finish()
-  @dana.post("/appointments/{id}/swap", body)
 }
 
 const bo_to_green: Str = "green 10:15, cy 12:00, +0"
@@ -1772,92 +1560,6 @@ test "a finish that's given late ends in the same day as a tap on time" (
   })
 }
 
-test "a note that's refused for its recipient or its text is marked, and tried just once" {
-  (step, answer): (RelayStep, Str) = each(
-    (:recipient, "550 5.4.1 access denied"),
-    (:recipient, "550 5.7.1 no"),
-    (:recipient, "554 5.7.1 no"),
-    (:recipient, "504 5.5.2 no"),
-    (:recipient, "554 no"),
-    (:message, "550 5.1.1 user unknown"),
-    (:message, "552 5.2.2 no"),
-    (:message, "554 5.7.1 no"),
-    (:message, "550 no"),
-    (:message, "554 no"),
-  )
-  with_server(() => {
-    monday = plan_with_played_relay()
-    monday.set_travel("ann", "bo", 20)
-    var screen = watch_monday(monday.dana)
-
-    relay = PlayedRelay { step, answer }
-    expect relay.answer_try(2m) is not none
-    expect screen.look() == 1 and screen.shown() == ["ann 09:00, bo 10:20"]
-    expect monday.marked() == ["bo"] and relay.answer_try(10m) is none
-    expect monday.overdue() == []
-  })
-}
-
-// Half of all refusals get one of the usual codes, which libraries tend to treat specially.
-type ReplyCode = usual(UsualCode) | other(AnyCode)
-type UsualCode = Int where 0 <= it <= 9
-type AnyCode = Int where 400 <= it <= 599
-type Digit = Int where 0 <= it <= 7
-
-const usual_codes = [421, 451, 452, 500, 530, 550, 552, 553, 554, 599]
-
-// `detail` ends an enhanced code, such as 5.1.1.
-test "whatever a relay refuses, the customer is either marked or sent the note later" (
-  refusal: ReplyCode,
-  detail: (Digit, Digit)?,
-  pipelines: Bool,
-) {
-  set_time_limit(5m)
-  step = each(RelayStep.all)
-  code: Int = match refusal {
-    :usual(place) => usual_codes[place]
-    :other(number) => number
-  }
-
-  enhanced = if detail is some((subject, kind)) { "{code / 100}.{subject}.{kind} " } else { "" }
-  is_rejection = step is :recipient | :data | :message and code >= 500 and code != 530
-  with_server(() => {
-    monday = plan_with_played_relay()
-    monday.set_travel("ann", "bo", 20)
-    refusing = PlayedRelay { step, answer: "{code} {enhanced}no", pipelines }
-    expect refusing.answer_try(2m) is not none
-    wait(1s)
-    expect monday.marked().has("bo") == is_rejection
-
-    retried = PlayedRelay {}.answer_try(2m)
-    if is_rejection {
-      expect retried is none
-    } else {
-      expect retried is some(heard) and heard.contains("expected at 10:20")
-    }
-  })
-}
-
-test "a customer whose address the relay can't carry is marked" {
-  with_server(() => {
-    monday = plan_with_played_relay()
-    monday.amend(monday.bo, :mailbox("bø"))
-    monday.set_travel("ann", "bo", 20)
-
-    // It doesn't offer SMTPUTF8.
-    expect PlayedRelay {}.answer_try(2m) is some(heard) and not heard.contains("RCPT")
-    wait(1s)
-    expect monday.marked() == ["bo"] and PlayedRelay {}.answer_try(2m) is none
-  })
-}
-
-// Red starts Ann at 09:00, and then the clock jumps this far ahead for ten seconds.
-fn Monday.start_ann_and_jump(self, by: Duration) {
-  @red.tap_at("09:00", "start", @ann)
-  move_clock(by)
-  wait(10s)
-}
-
 test "a route that a fast clock pushed comes back when the clock is put right" {
   is_stopped = each(false, true)
   with_server(() => {
@@ -2075,190 +1777,6 @@ test "whatever the disk and the clock do, the screen has the right start or a wa
       expect route == monday.red.own_day() and health() == if route.out_of_date { 503 } else { 200 }
       expect route.out_of_date or (route.appointments[1].projected_start - right).abs() <= 1m
       if is_disk_ok { expect not route.out_of_date }
-    }
-  })
-}
-
-test "a note that the relay defers, or won't take from us, is overdue until it's accepted" {
-  (step, answer): (RelayStep, Str) = each(
-    (:recipient, "451 4.3.0 later"),
-    (:recipient, "530 5.7.0 log in"),
-    (:sender, "550 5.7.1 no"),
-  )
-  with_server(() => {
-    monday = plan_with_played_relay()
-    monday.set_travel("ann", "bo", 20)
-    while checkpoint().at < at("08:06").ms() {
-      expect PlayedRelay { step, answer }.answer_try(2m) is not none
-    }
-
-    expect monday.marked() == [] and monday.overdue() == ["bo"]
-    expect PlayedRelay {}.answer_try(2m) is some(heard) and heard.contains("expected at 10:20")
-    expect PlayedRelay {}.answer_try(2m) is none
-    expect monday.marked() == [] and monday.overdue() == []
-  })
-}
-
-test "a note is overdue five minutes after it was first owed, and the screen is told" {
-  with_server(() => {
-    monday = plan_early_monday()
-    since = checkpoint()
-    set_peer("smtp", :down)
-    monday.set_travel("ann", "bo", 40)
-    wait_until("08:03")
-    monday.set_travel("ann", "bo", 41)
-    start([])
-
-    var screen = watch_monday(monday.dana)
-    tuesday = monday.dana.stream("/days/2027-03-02/events")
-    wait_until("08:04")
-    wait(50s)
-    expect screen.look() == 0 and monday.overdue() == []
-    wait_until("08:05")
-    expect screen.look() == 1 and overdue_on(screen.routes) == ["bo"]
-    expect screen.routes == [monday.red.own_day()] and tuesday.read_for(1s).size == 1
-
-    set_peer("smtp", :ok)
-    wait(2m)
-    expect notes_to(since, "bo") == ["10:41"]
-    expect screen.look() == 1 and overdue_on(screen.routes) == []
-  })
-}
-
-// The relay is down, and Bo has been owed a note since 08:00.
-fn owe_bo_a_note() -> Monday {
-  monday = plan_early_monday()
-  set_peer("smtp", :down)
-  monday.set_travel("ann", "bo", 20)
-  monday
-}
-
-test "every reply with a route shows an overdue note, until the job begins" {
-  with_server(() => {
-    monday = owe_bo_a_note()
-    wait(6m)
-    (red, mark) = (monday.red, "appointments.1.note_overdue")
-    booked = monday.dana.post("/appointments", booking(red.id, "bo", at("14:00")))
-    expect booked.json_at("route.{mark}") == "true"
-    expect monday.try_amend(monday.bo, :nothing).json_at("route.{mark}") == "true"
-
-    _ = book(monday.dana, monday.blue, "ann", at("09:00"))
-    expect monday.take_offer(monday.bo, monday.blue.id).json_at("routes.1.{mark}") == "true"
-    expect monday.try_amend(monday.bo, :crew(red)).json_at("route.{mark}") == "true"
-    for action in ["start", "start", "finish"] {
-      expect red.tap(action, monday.ann).json_at(mark) == "true"
-    }
-
-    expect red.tap("start", monday.bo).json_at(mark) == "false"
-  })
-}
-
-test "an overdue note goes with its job to another day, and ends with that day" {
-  with_server(() => {
-    monday = owe_bo_a_note()
-    wait(6m)
-    mark = "route.appointments.0.note_overdue"
-    moved = monday.try_amend(monday.bo, :start(at("10:00") + 24h))
-    expect moved.json_at(mark) == "true"
-
-    // The next day's note is a new one.
-    wait(48h, jumps: 4)
-    expect monday.dana.get("/days/2027-03-02").json_at("routes.0.appointments.0.note_overdue")
-      == "false"
-    expect monday.try_amend(monday.bo, :start(at("10:00") + 72h)).json_at(mark) == "false"
-  })
-}
-
-test "a note is shown as overdue even if nothing can be saved" {
-  with_server(() => {
-    monday = owe_bo_a_note()
-    var screen = watch_monday(monday.dana)
-    scenarios.set_disk_fault(:full)
-    wait(6m)
-    expect screen.look() == 1 and overdue_on(screen.routes) == ["bo"]
-  })
-}
-
-test "a note that's first owed while the clock is fast is still overdue five minutes later" {
-  with_server(() => {
-    monday = plan_early_monday()
-    set_peer("smtp", :down)
-    monday.start_ann_and_jump(2h)
-    move_clock(-2h)
-    wait_until("09:04")
-    expect monday.overdue() == []
-    wait_until("09:06")
-    expect monday.overdue() == ["bo"]
-  })
-}
-
-test "an answer ends the minutes for a newer estimate, unless it's for an old address" {
-  is_readdressed = each(false, true)
-  with_server(() => {
-    monday = owe_bo_a_note()
-    wait(6m)
-
-    // The relay has the note, and has yet to say so.
-    since = checkpoint()
-    set_peer("smtp", :slow(80s))
-    wait(70s)
-    monday.set_travel("ann", "bo", 25)
-    if is_readdressed { monday.amend(monday.bo, :mailbox("bob")) }
-    set_peer("smtp", :status(451))
-    wait(2m)
-    expect notes_to(since, "bo") == ["10:20"] and monday.overdue().has("bo") == is_readdressed
-    wait(5m)
-    expect monday.overdue() == ["bo"]
-  })
-}
-
-type Doubles = Int where 1 <= it <= 3
-
-// The test keeps its own record of how long each customer has had news that the relay hasn't
-// answered. The relay is down, except when a turn ends with an `answer`.
-test "the screen shows just the customers who have been owed a note for five minutes" (
-  turns: [(Who, Edit?, Doubles, Relay?); 8],
-) {
-  set_time_limit(5m)
-  with_server(() => {
-    move_clock(-2h)
-    monday = plan_flexible_monday()
-    ids = monday.ids()
-    var owed_for: [Duration?; 3] = [none, none, none]
-    var screen = Screen(monday.dana)
-    for (who, change, doubles, answer) in turns {
-      set_relay(:down)
-      before = ids.map(id => monday.stop(id))
-      if change is some(made) {
-        made.carry_out(monday, who)
-      } else {
-        start([])
-        screen = Screen(monday.dana)
-      }
-
-      screen.look()
-      wait(doubles * 2m)
-      for place, was in before {
-        now = monday.stop(was.id)
-        has_news = now.projected_start != was.projected_start
-          or (now.planned_start != was.planned_start and now.projected_start != now.planned_start)
-        if has_news or owed_for[place] is not none {
-          owed_for[place] = (owed_for[place] else 0m) + doubles * 2m
-        }
-      }
-
-      if answer is some(relay) and relay is not :down {
-        set_relay(relay)
-        wait(2m)
-        owed_for = [none, none, none]
-      }
-
-      screen.look()
-      shown = screen.routes.flat_map(route => route.appointments)
-      for place, id in ids {
-        expect shown.any(stop => stop.id == id and stop.note_overdue)
-          == ((owed_for[place] else 0m) >= 5m)
-      }
     }
   })
 }

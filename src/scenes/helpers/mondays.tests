@@ -1,6 +1,6 @@
 // The Monday that most scenes begin with, and how its dispatcher plans, edits and reads it.
 import json
-import server/scenarios { Reply, TestClient, move_clock }
+import server/scenarios { Reply, TestClient, move_clock, wait }
 import /src/samples { at, clock_of }
 import /src/views { RouteView, StopView }
 import ./crews { TestCrew, add_crew }
@@ -86,6 +86,13 @@ pub fn Monday.overrun(self) {
   @red.tap_at("10:40", "finish", @ann)
 }
 
+// Red starts Ann at 09:00, and then the clock jumps this far ahead for ten seconds.
+pub fn Monday.start_ann_and_jump(self, by: Duration) {
+  @red.tap_at("09:00", "start", @ann)
+  move_clock(by)
+  wait(10s)
+}
+
 pub fn Monday.ids(self) -> List<Text> { [@ann, @bo, @cy] }
 
 pub fn Monday.crew(self, is_red: Bool) -> TestCrew {
@@ -106,6 +113,11 @@ pub fn Monday.amend(self, id: Str, change: JobEdit) {
 pub fn Monday.try_cancel(self, id: Str) -> Reply { @dana.delete("/appointments/{id}") }
 
 pub fn Monday.cancel(self, id: Str) { expect @try_cancel(id).status() == 204 }
+
+pub fn Monday.take_offer(self, id: Str, crew: Str, trade: Str? = none) -> Reply {
+  body = json.object().put("crew", crew).opt_text("trade", trade).finish()
+  @dana.post("/appointments/{id}/swap", body)
+}
 
 pub fn read_monday(dispatcher: TestClient) -> List<RouteView> {
   json.decode<List<RouteView>>(dispatcher.get("/days/2027-03-01").json_at("routes"))
