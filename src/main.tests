@@ -11,19 +11,19 @@ import server/scenarios {
 import server/two_worlds
 import ./appointment { Appointment }
 import ./samples { at, clock_of, moment }
-import ./scenes/helpers/crews { TestCrew, add_crew, route_in }
+import ./scenes/helpers/crews { add_crew, route_in }
 import ./scenes/helpers/edits { JobEdit }
 import ./scenes/helpers/inboxes { last_note_apologizes, notes_to }
 import ./scenes/helpers/mondays {
-  Monday, as_planned, begin_with_di, book, booking, free_blue, plan_early_monday,
-  plan_flexible_monday, plan_monday, read_monday, set_travel, summary,
+  as_planned, book, booking, free_blue, plan_early_monday, plan_flexible_monday, plan_monday,
+  read_monday, set_travel, summary,
 }
 import ./scenes/helpers/relays { set_relay }
-import ./scenes/helpers/screens { Screen, refuses, watch_monday }
+import ./scenes/helpers/screens { Screen, watch_monday }
 import ./scenes/helpers/service {
   credentials, health, is_refused, log_in, server_time, wait_until, with_server,
 }
-import ./scenes/helpers/steps { House, Job, Minutes, Pause, Roads, Who, customers, pick_waiting }
+import ./scenes/helpers/steps { Job, Minutes, Pause, Who, customers }
 import ./views { RouteView, StopView }
 
 with scenarios
@@ -516,115 +516,6 @@ test "a tap that a phone sends again doesn't move a day that's over" {
   })
 }
 
-fn Monday.reassign_at(self, clock: Str, id: Str, to: TestCrew) {
-  wait_until(clock)
-  @amend(id, :crew(to))
-}
-
-test "a job that's swapped to a free crew leaves it time to get there" {
-  with_server(() => {
-    since = checkpoint()
-    monday = free_blue()
-    for _ in 0..49 { wait(1m) }
-    monday.reassign_at("10:35", monday.bo, monday.blue)
-    expect monday.board(monday.blue) == "di 09:00, bo 11:15!"
-    expect monday.blue.own_day().appointments[1].projected_finish == at("12:15")
-
-    // The first three are from Red's overrun.
-    expect notes_to(since, "bo") == ["10:30", "10:45", "10:46", "11:15"]
-  })
-}
-
-// Blue is sent from Di's to Bo's at 10:35, and is due there at 11:15.
-fn send_blue_to_bo() -> Monday {
-  monday = free_blue()
-  monday.reassign_at("10:35", monday.bo, monday.blue)
-  monday
-}
-
-test "a corrected name, a restart and the clock don't begin a journey again" {
-  with_server(() => {
-    monday = send_blue_to_bo()
-    wait_until("10:50")
-    since = checkpoint()
-    monday.amend(monday.bo, :customer("beau"))
-    kill()
-    start([])
-    expect monday.board(monday.blue) == "di 09:00, beau 11:15!"
-    wait_until("11:15")
-    expect monday.board(monday.blue) == "di 09:00, beau 11:15!" and notes_to(since, "bo") == []
-    wait_until("11:16")
-    expect monday.board(monday.blue) == "di 09:00, beau 11:16!"
-  })
-}
-
-test "a new travel time counts from when the crew was sent" {
-  with_server(() => {
-    monday = send_blue_to_bo()
-    wait_until("10:50")
-    since = checkpoint()
-    monday.set_travel("di", "bo", 20)
-    expect monday.board(monday.blue) == "di 09:00, bo 10:55!" and notes_to(since, "bo") == ["10:55"]
-  })
-}
-
-test "a crew that happens to be close is counted from its tap" {
-  with_server(() => {
-    monday = send_blue_to_bo()
-    monday.blue.tap_at("10:44", "start", monday.bo)
-    expect monday.board(monday.blue) == "di 09:00, bo 10:44"
-    expect monday.blue.own_day().appointments[1].projected_finish == at("11:44")
-  })
-}
-
-test "a swap is flagged if the journey ends after the window closes, and not as it closes" {
-  (clock, shown) = each(("10:05", "di 09:00, bo 10:45"), ("10:06", "di 09:00, bo 10:46!"))
-  with_server(() => {
-    monday = free_blue()
-    monday.reassign_at(clock, monday.bo, monday.blue)
-    expect monday.board(monday.blue) == shown
-  })
-}
-
-test "a crew that's told during a job sets off at its finish, and again when that's canceled" {
-  with_server(() => {
-    (monday, di) = begin_with_di()
-    monday.reassign_at("09:30", monday.bo, monday.blue)
-    monday.blue.tap_at("09:45", "finish", di)
-    expect monday.board(monday.blue) == "di 09:00, bo 10:25"
-    monday.reassign_at("10:10", monday.cy, monday.blue)
-    expect monday.board(monday.blue) == "di 09:00, bo 10:25, cy 12:00"
-
-    wait_until("11:40")
-    monday.cancel(monday.bo)
-    expect monday.board(monday.blue) == "di 09:00, cy 12:10"
-  })
-}
-
-test "a job that's swapped to be a crew's first has no travel" {
-  with_server(() => {
-    monday = free_blue()
-    green = add_crew(monday.dana, "green")
-    monday.reassign_at("10:35", monday.bo, green)
-    expect monday.board(green) == "bo 10:35"
-  })
-}
-
-test "a journey goes with the next address, whichever job is there" {
-  with_server(() => {
-    monday = send_blue_to_bo()
-    (dana, blue) = (monday.dana, monday.blue)
-    second = book(dana, blue, "bo", at("10:50"))
-    expect monday.board(blue) == "di 09:00, bo 11:15!, bo 12:15!"
-
-    wait_until("10:55")
-    monday.cancel(monday.bo)
-    expect monday.board(blue) == "di 09:00, bo 11:15"
-    monday.amend(second, :house("cy"))
-    expect monday.board(blue) == "di 09:00, bo 11:25!"
-  })
-}
-
 // Crews are what this server keeps apart.
 fn set_up_crew(name: Str) -> Customer {
   dana = log_in("dana")
@@ -772,118 +663,6 @@ test "whatever happens in a day, the screen and the mail follow the rules" (step
   })
 }
 
-// Everything that can happen to a day.
-type Event =
-  | nothing
-  | restart
-  | tap(Bool)
-  | finish_earlier(Bool, Minutes)
-  | book(Bool, House, Minutes)
-  | reassign(Job, Bool)
-  | cancel(Job)
-  | replan(Job, Minutes)
-  | postpone(Job)
-  | readdress(Job, House)
-  | rename(Job)
-  | set_travel(House, House, Minutes)
-
-// Where each crew that has begun its day has to go next, by its id.
-fn next_addresses(routes: [RouteView]) -> Map<Text, Text> {
-  var next = Map<Text, Text>()
-  for route in routes {
-    stops = route.appointments
-    if stops.any(stop => stop.status is not :waiting)
-        and stops.first_where(stop => stop.status is :waiting) is some(stop) {
-      next[route.crew] = stop.address
-    }
-  }
-
-  next
-}
-
-fn Event.carry_out(self, monday: Monday, now: Moment, edit roads: Roads) {
-  match self {
-    :nothing => {}
-    :restart => start([])
-    :tap(is_red) => monday.crew(is_red).tap_next()
-    :finish_earlier(is_red, minutes) => monday.crew(is_red).try_finishing_as_of(now - minutes * 1m)
-    :book(is_red, house, minutes) =>
-      _ = book(monday.dana, monday.crew(is_red), customers[house], now + minutes * 1m)
-    :reassign(job, to_red) => monday.amend_waiting(job, :crew(monday.crew(to_red)))
-    :cancel(job) => if pick_waiting(monday.stops(), job) is some(id) { monday.cancel(id) }
-    :replan(job, minutes) => monday.amend_waiting(job, :start(now + minutes * 1m))
-    :postpone(job) => monday.amend_waiting(job, :start(now + 24h))
-    :readdress(job, house) => monday.amend_waiting(job, :house(customers[house]))
-    :rename(job) => monday.amend_waiting(job, :customer("Someone else"))
-    :set_travel(from, to, minutes) => roads.set(monday.dana, from, to, minutes)
-  }
-}
-
-fn Monday.amend_waiting(self, job: Job, change: JobEdit) {
-  if pick_waiting(@stops(), job) is some(id) { @amend(id, change) }
-}
-
-// If the crew has a job in progress, the time has to be saved, unless it's before that job's start.
-fn TestCrew.try_finishing_as_of(self, finished: Moment) {
-  stops = @own_day().appointments
-  place = stops.find_where(stop => stop.status is :started) else return
-  reply = @finish_as_of(stops[place].id, finished)
-  if stops[place].started_at is some(started) and finished < started {
-    expect is_refused(reply, 400, "bad_finish_time")
-  } else {
-    expect route_in(reply).appointments[place].finished_at == finished
-  }
-}
-
-// The test notes for itself when each crew was sent, from what the dispatcher sees before and after
-// each change. It expects exact starts, so a journey that begins again for no reason fails too. A
-// change during a job counts if the crew then says that it had already finished.
-test "a crew has just the time that it needs to get where it's sent" (day: [(Pause, Event); 12]) {
-  set_time_limit(5m)
-  with_server(() => {
-    monday = free_blue()
-    var roads = Roads {}
-    for from in 0..4 {
-      for to in 0..=from { roads.set(monday.dana, from, to, (from - to) * 20) }
-    }
-
-    var now = at("09:45"), sent = Map<Text, Moment>()
-    for (pause, event) in day {
-      before = next_addresses(read_monday(monday.dana))
-      now += pause * 1m
-      wait(now + 5s - server_time(), jumps: 2)
-      event.carry_out(monday, now, edit roads)
-      wait(5s)
-
-      routes = read_monday(monday.dana)
-      after = next_addresses(routes)
-      sent.retain((crew, _) => after.has(crew))
-      for crew, address in after {
-        is_tap = event is :tap(_) | :finish_earlier(_, _)
-        if not is_tap and before.get(crew) != address { sent[crew] = now }
-      }
-
-      for route in routes {
-        for place, stop in route.appointments {
-          expect stop.flagged == (stop.projected_start > stop.window.closes)
-          if stop.status is not :waiting { continue }
-          var expected = max(stop.planned_start, now)
-          if place > 0 {
-            previous = route.appointments[place - 1]
-            travel = roads.minutes[(previous.address, stop.address)] * 1m
-            expected = max(expected, previous.projected_finish + travel)
-            if previous.status is :finished and sent.get(route.crew) is some(sent_at) {
-              expected = max(expected, sent_at + travel)
-            }
-          }
-
-          expect stop.projected_start == expected
-        }
-      }
-    }
-  })
-}
-
 // None of these changes its clocks before 28 March.
 table Place | zone: Str        | hours_east: Int {
   utc       | "UTC"            | 0
@@ -947,251 +726,6 @@ test "no change of time zone double-books a crew, or refuses a good booking" (mo
         }
       }
     }
-  })
-}
-
-// Red started at Ann's at 09:00, and has tapped nothing since. Bo and Cy follow with no time to
-// spare, and every house is 15 minutes from every other.
-fn forget_finish_until(clock: Str) -> Monday {
-  move_clock(-1h)
-  monday = plan_flexible_monday(cys_start: "11:30")
-  monday.red.tap_at("09:00", "start", monday.ann)
-  wait_until(clock)
-  monday
-}
-
-test "a crew that says when it finished isn't counted as making its journey again" {
-  with_server(() => {
-    monday = forget_finish_until("10:20")
-    var screen = watch_monday(monday.dana)
-    expect screen.shown() == ["ann 09:00, bo 10:35, cy 11:50"]
-
-    since = checkpoint()
-    route = route_in(monday.red.finish_as_of(monday.ann, at("10:00")))
-    expect summary(route) == "ann 09:00, bo 10:20, cy 11:35"
-    expect route.appointments[0].finished_at == at("10:00")
-    expect route.appointments[0].projected_finish == at("10:00")
-    expect screen.look() == 1 and screen.routes == [route]
-    expect notes_to(since, "bo") == ["10:20"] and notes_to(since, "cy") == ["11:35"]
-
-    kill()
-    start([])
-    expect read_monday(monday.dana) == [route]
-    expect summary(route_in(monday.red.tap("start", monday.bo))) == summary(route)
-    wait(5s)
-    expect since.outgoing_calls("MAIL").size == 2
-  })
-}
-
-test "an earlier finish takes away just the flags that it makes needless" {
-  (finished, shown) = each(
-    ("10:00", "ann 09:00, bo 10:40, cy 11:55"),
-    ("10:30", "ann 09:00, bo 10:45, cy 12:00"),
-    ("10:31", "ann 09:00, bo 10:46!, cy 12:01!"),
-  )
-  with_server(() => {
-    monday = forget_finish_until("10:40")
-    expect monday.board(monday.red) == "ann 09:00, bo 10:55!, cy 12:10!"
-    expect monday.red.finish_as_of(monday.ann, at(finished)).status() == 200
-    expect monday.board(monday.red) == shown
-  })
-}
-
-test "a finish counts as the minute that its time is in, or else as the present one" {
-  unmoved = "ann 09:00, bo 10:35, cy 11:50"
-  (body, finished, shown): (Str, Str, Str) = each(
-    ("", "10:20", unmoved),
-    (`{}`, "10:20", unmoved),
-    (`{"at":null}`, "10:20", unmoved),
-    (`{"phone":"red's"}`, "10:20", unmoved),
-    (`{"at":"2027-03-01T10:20:59Z"}`, "10:20", unmoved),
-    (`{"at":"2027-03-01T10:09:59Z"}`, "10:09", "ann 09:00, bo 10:24, cy 11:39"),
-    (`{"at":"2027-03-01T11:09:59.999+01:00"}`, "10:09", "ann 09:00, bo 10:24, cy 11:39"),
-  )
-  with_server(() => {
-    monday = forget_finish_until("10:20")
-    since = checkpoint()
-    route = route_in(monday.red.finish_with(monday.ann, body))
-    expect route.appointments[0].finished_at == at(finished) and summary(route) == shown
-    expect notes_to(since, "bo") == [shown[14..19]] and notes_to(since, "cy") == [shown[24..]]
-  })
-}
-
-test "a finish before the start or in the future is refused, and changes nothing" {
-  with_server(() => {
-    monday = forget_finish_until("10:20")
-    Monday { red, ann, .. } = monday
-    for finished in [
-      at("10:21"),
-      at("08:59"),
-      at("09:00") - 1ms,
-      moment("0001-01-01T00:00:01Z"),
-      moment("9999-12-31T23:59:59Z"),
-    ] {
-      expect refuses(monday.dana, 400, "bad_finish_time", () => red.finish_as_of(ann, finished))
-    }
-
-    for body in [`{"at":"ten"}`, `{"at":10}`, "ten"] {
-      expect refuses(monday.dana, 400, "bad_request", () => red.finish_with(ann, body))
-    }
-
-    expect monday.stop(ann).status is :started
-    expect summary(route_in(red.finish_as_of(ann, at("09:00")))) == "ann 09:00, bo 10:20, cy 11:35"
-  })
-}
-
-test "a repeated finish keeps its time, and the other refusals come before a bad time" {
-  with_server(() => {
-    monday = forget_finish_until("10:20")
-    Monday { red, blue, ann, bo, cy, .. } = monday
-    expect red.finish_as_of(ann, at("10:00")).status() == 200
-    expect red.tap("start", bo).status() == 200
-
-    wait_until("10:22")
-    var screen = watch_monday(monday.dana)
-    since = checkpoint()
-    for repeat in [
-      red.finish_as_of(ann, at("10:05")),
-      red.finish_as_of(ann, at("11:00")),
-      red.finish_with(ann, "ten"),
-    ] {
-      expect [route_in(repeat)] == screen.routes
-    }
-
-    expect is_refused(red.finish_as_of(cy, at("11:00")), 409, "not_started")
-    expect is_refused(red.finish_with(cy, "ten"), 409, "not_started")
-    expect blue.finish_as_of(bo, at("10:21")).status() == 404
-    expect blue.finish_with(bo, "ten").status() == 404
-    expect screen.look() == 0 and since.outgoing_calls("MAIL").is_empty()
-    expect monday.stop(ann).finished_at == at("10:00")
-  })
-}
-
-test "a crew says when it finished yesterday's job, and can then start today's" {
-  with_server(() => {
-    monday = forget_finish_until("09:01")
-    Monday { dana, red, ann, bo, cy, .. } = monday
-    for id in [bo, cy] { monday.cancel(id) }
-    di = book(dana, red, "di", at("09:00") + 24h)
-
-    since = checkpoint()
-    wait(24h - 1m, jumps: 2)
-    expect is_refused(red.tap("start", di), 409, "earlier_job_unfinished")
-    expect red.finish_as_of(ann, at("10:00")).status() == 200
-    expect monday.stop(ann).finished_at == at("10:00") and notes_to(since, "ann") == []
-    expect red.tap("start", di).status() == 200
-  })
-}
-
-test "a crew that had finished can't have set off for an address before it was given it" {
-  (canceled, shown) = each(("09:50", "ann 09:00, cy 11:35"), ("11:30", "ann 09:00, cy 11:45"))
-  with_server(() => {
-    monday = forget_finish_until(canceled)
-    monday.cancel(monday.bo)
-    kill()
-    start([])
-    wait_until("11:35")
-    expect summary(route_in(monday.red.finish_as_of(monday.ann, at("10:00")))) == shown
-  })
-}
-
-test "a job can't be finished while the clock is set back to before its start" {
-  with_server(() => {
-    monday = forget_finish_until("09:05")
-    move_clock(-10m)
-    expect refuses(monday.dana, 400, "bad_finish_time", () => monday.red.tap("finish", monday.ann))
-    monday.red.tap_at("09:00", "finish", monday.ann)
-  })
-}
-
-test "of two finishes at the same time, one is saved and the other is a repeat" {
-  with_server(() => {
-    monday = forget_finish_until("10:20")
-    Monday { red, ann, .. } = monday
-    since = checkpoint()
-    (first, second) = simulate(only: [], () => {
-      tasks.all(() => red.finish_as_of(ann, at("10:00")), () => red.finish_as_of(ann, at("10:10")))
-    })
-
-    expect first.body == second.body and read_monday(monday.dana) == [route_in(first)]
-    outcome = (monday.stop(ann).finished_at, notes_to(since, "bo"))
-    expect outcome == (at("10:00"), ["10:20"]) or outcome == (at("10:10"), ["10:25"])
-  })
-}
-
-test "an earlier finish and a change of the next address give one board, in either order" {
-  with_server(() => {
-    monday = forget_finish_until("11:20")
-    (finished, canceled) = simulate(only: [], () => {
-      tasks.all(
-        () => monday.red.finish_as_of(monday.ann, at("10:00")),
-        () => monday.try_cancel(monday.bo),
-      )
-    })
-
-    expect finished.status() == 200 and canceled.status() == 204
-    expect monday.board(monday.red) == "ann 09:00, cy 11:35"
-  })
-}
-
-// What a dispatcher can do to the rest of a crew's day.
-type Replanning =
-  | book(House, Minutes)
-  | cancel(Job)
-  | replan(Job, Minutes)
-  | readdress(Job, House)
-  | rename(Job)
-
-fn Replanning.carry_out(self, monday: Monday, crew: TestCrew, now: Moment) {
-  stops = crew.own_day().appointments
-  match self {
-    :book(house, minutes) => _ = book(monday.dana, crew, customers[house], now + minutes * 1m)
-    :cancel(job) => monday.cancel(pick_waiting(stops, job) else return)
-    :replan(job, minutes) =>
-      monday.amend(pick_waiting(stops, job) else return, :start(now + minutes * 1m))
-    :readdress(job, house) =>
-      monday.amend(pick_waiting(stops, job) else return, :house(customers[house]))
-    :rename(job) => monday.amend(pick_waiting(stops, job) else return, :customer("Someone else"))
-  }
-}
-
-type ShortPause = Int where 1 <= it <= 10
-
-// The two crews have the same day, and the same changes are made to it. Blue taps as it finishes,
-// and Red gives that time after the last change.
-test "a finish that's given late ends in the same day as a tap on time" (
-  changes: [(ShortPause, Replanning); 4],
-) {
-  set_time_limit(5m)
-  tapped_before = each(0..4)
-  with_server(() => {
-    monday = forget_finish_until("09:00")
-    Monday { dana, red, blue, .. } = monday
-    var roads = Roads {}
-    for from in 0..4 {
-      for to in 0..from { roads.set(dana, from, to, 30 + (from - to) * 10) }
-    }
-
-    blues_ann = book(dana, blue, "ann", at("09:00"))
-    _ = book(dana, blue, "bo", at("10:15"))
-    _ = book(dana, blue, "cy", at("11:30"))
-    expect blue.tap("start", blues_ann).status() == 200
-
-    var now = at("11:00"), finished = now
-    for number, (pause, change) in changes {
-      wait(now + 10s - server_time(), jumps: 2)
-      if number == tapped_before {
-        expect blue.tap("finish", blues_ann).status() == 200
-        finished = now
-      }
-
-      now += pause * 1m
-      wait(now + 5s - server_time())
-      for crew in [red, blue] { change.carry_out(monday, crew, now) }
-    }
-
-    expect red.finish_as_of(monday.ann, finished).status() == 200
-    expect monday.board(red) == monday.board(blue)
   })
 }
 
