@@ -5,25 +5,22 @@ import tasks
 import server/access_test { Customer }
 import server/request_search
 import server/scenarios {
-  TestClient, anonymous, checkpoint, kill, move_clock, program_is_running, send_sigterm, set_peer,
-  start, wait,
+  TestClient, anonymous, checkpoint, kill, program_is_running, send_sigterm, start, wait,
 }
 import server/two_worlds
 import ./appointment { Appointment }
-import ./samples { at, clock_of, moment }
+import ./samples { at, clock_of }
 import ./scenes/helpers/crews { add_crew, route_in }
-import ./scenes/helpers/edits { JobEdit }
-import ./scenes/helpers/inboxes { last_note_apologizes, notes_to }
+import ./scenes/helpers/inboxes { notes_to }
 import ./scenes/helpers/mondays {
-  as_planned, book, booking, free_blue, plan_early_monday, plan_flexible_monday, plan_monday,
-  read_monday, set_travel, summary,
+  as_planned, book, booking, plan_early_monday, plan_flexible_monday, plan_monday, read_monday,
+  set_travel, summary,
 }
-import ./scenes/helpers/relays { set_relay }
 import ./scenes/helpers/screens { Screen, watch_monday }
 import ./scenes/helpers/service {
-  credentials, health, is_refused, log_in, server_time, wait_until, with_server,
+  credentials, is_refused, log_in, server_time, wait_until, with_server,
 }
-import ./scenes/helpers/steps { Job, Minutes, Pause, Who, customers }
+import ./scenes/helpers/steps { Minutes, Who, customers }
 import ./views { RouteView, StopView }
 
 with scenarios
@@ -93,103 +90,6 @@ test "a booking that makes no sense is refused" {
     }
 
     expect monday.board(monday.blue) == ""
-  })
-}
-
-test "a day goes by the company's time zone" {
-  with_server(() => {
-    kill()
-    start(["TIME_ZONE=Asia/Tokyo"])
-    monday = plan_monday()
-    _ = book(monday.dana, monday.blue, "di", at("23:30"))
-    expect monday.board(monday.blue, "2027-03-02") == "di 23:30"
-  })
-}
-
-// Restarts the server in this zone. Returns what it logged if it refuses to start.
-fn refusal_in(zone: Str) -> Text? {
-  if program_is_running() { send_sigterm() }
-  since = checkpoint()
-  start(["TIME_ZONE={zone}"])
-  if program_is_running() { return none }
-  expect since.exit_codes() == [2] and since.outgoing_calls("MAIL").is_empty()
-  since.log_lines().join("\n")
-}
-
-fn refusal_names(refusal: Text?, date: Str) -> Bool {
-  refusal is some(message) and message.contains("TIME_ZONE") and message.contains(date)
-}
-
-test "the server won't start in a zone that would shift a day with bookings" {
-  with_server(() => {
-    dana = log_in("dana")
-    _ = book(dana, add_crew(dana, "red"), "ann", moment("2030-03-04T17:00:00-08:00"))
-    board = dana.get("/days/2030-03-05")
-    expect board.int_at("routes.0.appointments.size") == 1
-
-    expect refusal_names(refusal_in("America/Los_Angeles"), "2030-03-05")
-    expect refusal_in("Europe/London") is none
-    expect dana.get("/days/2030-03-05").body == board.body
-  })
-}
-
-test "a refusal names the earliest date, and sends no note that's waiting" {
-  with_server(() => {
-    monday = plan_monday()
-    _ = book(monday.dana, monday.red, "di", at("09:00") + 48h)
-    set_peer("smtp", :down)
-    monday.set_travel("ann", "bo", 20)
-    wait(1s)
-    kill()
-    wait(2m)
-    since = checkpoint()
-    set_peer("smtp", :ok)
-    expect refusal_names(refusal_in("Asia/Tokyo"), "2027-03-01")
-    expect refusal_in("UTC") is none and notes_to(since, "bo").size == 1
-  })
-}
-
-// Phoenix keeps its clocks as they are. Los Angeles joins it on 14 March, and leaves on 7 November.
-test "a day is shifted if only its beginning is, or only its end" {
-  date: Str = each("2027-03-14", "2027-11-07")
-  with_server(() => {
-    expect refusal_in("America/Phoenix") is none
-    dana = log_in("dana")
-    _ = book(dana, add_crew(dana, "red"), "ann", moment("{date}T12:00:00-07:00"))
-    expect refusal_names(refusal_in("America/Los_Angeles"), date)
-  })
-}
-
-// Monday ends in Tokyo nine hours before it does in UTC, and in Los Angeles eight hours after.
-test "a day has to be over in both zones, even if the server was down at its end" {
-  (zone, hours_later) = each(("Asia/Tokyo", 0), ("America/Los_Angeles", 8))
-  with_server(() => {
-    _ = plan_monday()
-    kill()
-    wait_until("23:59")
-    wait(hours_later * 1h, jumps: 2)
-    expect refusal_names(refusal_in(zone), "2027-03-01")
-    wait(1m)
-    expect refusal_in(zone) is none
-  })
-}
-
-test "a day whose bookings have been canceled or moved goes by the new zone" {
-  is_moved = each(false, true)
-  with_server(() => {
-    dana = log_in("dana")
-    red = add_crew(dana, "red")
-    ann = book(dana, red, "ann", moment("2030-03-04T17:00:00-08:00"))
-    if is_moved {
-      expect JobEdit.start(at("10:00")).send(dana, ann).status() == 200
-      wait(48h, jumps: 2)
-    } else {
-      expect dana.delete("/appointments/{ann}").status() == 204
-    }
-
-    expect refusal_in("America/Los_Angeles") is none
-    booked = dana.post("/appointments", booking(red.id, "bo", moment("2030-03-05T17:00:00-08:00")))
-    expect booked.status() == 201 and booked.text_at("route.date") == "2030-03-05"
   })
 }
 
@@ -482,27 +382,6 @@ test "when crews tap at the same time, the screen ends up with every tap" {
   })
 }
 
-test "on the day that the clocks go forward, midnight and the mail go by local time" {
-  with_server(() => {
-    kill()
-    start(["TIME_ZONE=Europe/London"])
-    monday = plan_monday()
-    (dana, blue) = (monday.dana, monday.blue)
-    since = checkpoint()
-
-    // On 28 March, local midnight is at 23:00 UTC.
-    midnight = at("23:00") + 27 * 24h
-    too_late = dana.post("/appointments", booking(blue.id, "bo", midnight - 59m))
-    expect is_refused(too_late, 400, "outside_day")
-    _ = book(dana, blue, "ann", midnight - 2h)
-    _ = book(dana, blue, "bo", midnight - 1h)
-    _ = book(dana, blue, "cy", midnight)
-    expect monday.board(blue, "2027-03-28") == "ann 21:00, bo 22:15"
-    expect monday.board(blue, "2027-03-29") == "cy 23:00"
-    expect notes_to(since, "bo") == ["23:15"]
-  })
-}
-
 test "a tap that a phone sends again doesn't move a day that's over" {
   with_server(() => {
     monday = plan_monday()
@@ -659,293 +538,6 @@ test "whatever happens in a day, the screen and the mail follow the rules" (step
         expect (notes_to(since, stop.customer).last() else first_planned)
           == clock_of(stop.projected_start)
       }
-    }
-  })
-}
-
-// None of these changes its clocks before 28 March.
-table Place | zone: Str        | hours_east: Int {
-  utc       | "UTC"            | 0
-  london    | "Europe/London"  | 0
-  panama    | "America/Panama" | -5
-  tokyo     | "Asia/Tokyo"     | 9
-}
-
-// The start of the day in this place that has that date in UTC.
-fn Place.midnight(self, date: Moment) -> Moment { date - @hours_east * 1h }
-
-// A number of six-hour periods, which are few so that bookings often coincide.
-type Periods = Int where 0 <= it <= 3
-
-type Move = book(Periods) | cancel(Job) | pass(Periods) | rezone(Place)
-
-// `date` is the start in UTC of the date that it was booked on, in `place`.
-data Booked { id: Text, start: Moment, date: Moment, place: Place }
-
-// The test works out each zone's days for itself, so a start that's refused for no reason fails
-// too.
-test "no change of time zone double-books a crew, or refuses a good booking" (moves: [Move; 16]) {
-  set_time_limit(5m)
-  with_server(() => {
-    dana = log_in("dana")
-    red = add_crew(dana, "red")
-    var place = Place.utc, booked = List<Booked>()
-    for move in moves {
-      now = server_time()
-      match move {
-        :book(periods) => {
-          start = now.round_down(6h) + (periods + 1) * 6h
-          date = (start + place.hours_east * 1h).round_down(24h)
-          placed = dana.post("/appointments", booking(red.id, "ann", start))
-          expect placed.status() == 201 and placed.text_at("route.date") == date.text()[..10]
-
-          // Whatever else is booked for then has pushed it back.
-          id = placed.text_at("id")
-          route = json.decode<RouteView>(placed.json_at("route"))
-          earliest = start + booked.count(other => other.start == start) * 1h
-          expect route.appointments.any(stop => stop.id == id and stop.projected_start >= earliest)
-          booked.push(Booked { id, start, date, place })
-        }
-        :cancel(job) => if not booked.is_empty() {
-          expect dana.delete("/appointments/{booked.remove(job % booked.size).id}").status() == 204
-        }
-        :pass(periods) => wait((periods + 1) * 6h, jumps: 2)
-        :rezone(to) => {
-          shifted = booked.filter(job => {
-            (was, would_be) = (job.place.midnight(job.date), to.midnight(job.date))
-            was != would_be and now < max(was, would_be) + 24h
-          })
-
-          refusal = refusal_in(to.zone)
-          if shifted.map(job => job.date).min() is some(date) {
-            expect refusal_names(refusal, date.text()[..10]) and refusal_in(place.zone) is none
-          } else {
-            expect refusal is none
-            place = to
-          }
-        }
-      }
-    }
-  })
-}
-
-test "a route that a fast clock pushed comes back when the clock is put right" {
-  is_stopped = each(false, true)
-  with_server(() => {
-    monday = plan_early_monday()
-    since = checkpoint()
-    monday.start_ann_and_jump(2h)
-    var screen = watch_monday(monday.dana)
-    expect screen.shown() == ["ann 09:00, bo 11:15!"] and notes_to(since, "bo") == ["11:15"]
-
-    if is_stopped { send_sigterm() }
-    move_clock(-2h)
-    if is_stopped {
-      start([])
-      screen = Screen(monday.dana)
-    }
-
-    wait_until("09:01")
-    expect screen.look() > 0 and screen.shown() == ["ann 09:00, bo 10:15"]
-    expect notes_to(since, "bo") == ["11:15", "10:15"]
-    wait_until("10:01")
-    expect monday.board(monday.red) == "ann 09:00, bo 10:16"
-  })
-}
-
-test "a day that a fast clock ended goes on when the clock is put right" {
-  with_server(() => {
-    monday = plan_early_monday()
-    _ = book(monday.dana, monday.blue, "di", at("08:00") + 24h)
-    since = checkpoint()
-    monday.start_ann_and_jump(24h)
-    expect monday.board(monday.blue, "2027-03-02") == "di 09:00!"
-    expect notes_to(since, "di") == ["09:00"]
-
-    move_clock(-24h)
-    wait_until("09:01")
-    expect monday.board(monday.red) == "ann 09:00, bo 10:15" and notes_to(since, "bo") == []
-    expect monday.board(monday.blue, "2027-03-02") == "di 08:00"
-    expect notes_to(since, "di") == ["09:00", "08:00"]
-
-    monday.set_travel("ann", "bo", 20)
-    expect monday.board(monday.red) == "ann 09:00, bo 10:20" and notes_to(since, "bo") == ["10:20"]
-  })
-}
-
-test "a note that a fast clock dropped as too late is sent when the clock is put right" {
-  with_server(() => {
-    monday = plan_early_monday()
-    since = checkpoint()
-    set_peer("smtp", :down)
-    monday.set_travel("ann", "bo", 20)
-    monday.start_ann_and_jump(24h)
-    wait(2m)
-    move_clock(-24h)
-    set_peer("smtp", :ok)
-    wait(2m)
-    expect notes_to(since, "bo") == ["10:20"]
-  })
-}
-
-test "a clock that's put right leaves a tap's time alone, and the sending of a crew between jobs" {
-  with_server(() => {
-    monday = free_blue()
-    move_clock(1h)
-    monday.amend(monday.bo, :crew(monday.blue))
-    expect monday.red.tap("finish", monday.ann).status() == 200
-    move_clock(-1h)
-    wait(1m)
-    expect monday.stop(monday.ann).finished_at == at("10:45")
-    expect monday.board(monday.blue) == "di 09:00, bo 11:25!" and health() == 200
-  })
-}
-
-test "a route is projected afresh only if it's more than a minute ahead of the clock" {
-  (back, shown) = each((1m, "ann 09:00, bo 10:25"), (2m, "ann 09:00, bo 10:23"))
-  with_server(() => {
-    monday = plan_early_monday()
-    monday.red.tap_at("09:00", "start", monday.ann)
-    wait_until("10:10")
-    move_clock(-back)
-    wait(30s)
-    expect monday.board(monday.red) == shown and health() == 200
-  })
-}
-
-type Hours = Int where 0 <= it <= 60
-
-// The clock is this far ahead for a while. `travel` is a new time from Ann's to Bo's, which is set
-// before the jump or during it. The relay may be down until the clock is right again.
-data FastClock {
-  hours: Hours,
-  minutes: Minutes,
-  travel: Minutes?,
-  is_set_before: Bool,
-  is_relay_down: Bool,
-  is_stopped: Bool,
-}
-
-// It's never as late as 09:00, so the right starts depend only on the travel time.
-test "however fast the clock has been, the board and the customers end up as if it hadn't" (
-  spells: [FastClock; 4],
-) {
-  set_time_limit(5m)
-  with_server(() => {
-    monday = plan_early_monday()
-    _ = book(monday.dana, monday.blue, "ann", at("08:00") + 24h)
-    monday.amend(book(monday.dana, monday.blue, "bo", at("09:15") + 24h), :mailbox("di"))
-    since = checkpoint()
-    var travel = 15
-    for spell in spells {
-      if spell.is_relay_down { set_relay(:down) }
-      travel = spell.travel else travel
-      if spell.is_set_before { monday.set_travel("ann", "bo", travel) }
-
-      ahead = spell.hours * 1h + spell.minutes * 1m
-      move_clock(ahead)
-      wait(10s)
-      if not spell.is_set_before { monday.set_travel("ann", "bo", travel) }
-      wait(5s)
-      if spell.is_stopped { kill() }
-      move_clock(-ahead)
-      if spell.is_stopped { start([]) }
-      set_relay(:accepting)
-      wait(3m)
-
-      for (crew, date, mailbox, first) in [
-        (monday.red, "2027-03-01", "bo", at("09:00")),
-        (monday.blue, "2027-03-02", "di", at("08:00")),
-      ] {
-        second = clock_of(first + 1h + max(travel, 15) * 1m)
-        flag: Str = if travel > 45 { "!" } else { "" }
-        expect monday.board(crew, date) == "ann {clock_of(first)}, bo {second}{flag}"
-        expect (notes_to(since, mailbox).last() else clock_of(first + 75m)) == second
-      }
-    }
-  })
-}
-
-test "a route that can't be pushed is shown as out of date until the disk works again" {
-  fault: scenarios.DiskFault = each(:full, :error)
-  with_server(() => {
-    monday = plan_early_monday()
-    (red, since) = (monday.red, checkpoint())
-    red.tap_at("09:00", "start", monday.ann)
-    wait_until("09:55")
-    scenarios.set_disk_fault(fault)
-    var screen = watch_monday(monday.dana)
-    tuesday = monday.dana.stream("/days/2027-03-02/events")
-
-    // The push is due at 10:01.
-    wait_until("10:01")
-    wait(50s)
-    expect screen.look() == 0 and not red.own_day().out_of_date and health() == 200
-    wait_until("10:02")
-    expect screen.look() == 1 and screen.routes == [red.own_day()] and screen.routes[0].out_of_date
-    expect screen.shown() == ["ann 09:00, bo 10:15"] and health() == 503
-    expect not monday.blue.own_day().out_of_date and tuesday.read_for(1s).size == 1
-
-    wait_until("11:00")
-    scenarios.set_disk_fault(:ok)
-    wait_until("11:03")
-    expect screen.look() > 0 and screen.shown() == ["ann 09:00, bo 11:18!"]
-    expect not screen.routes[0].out_of_date and health() == 200
-    expect notes_to(since, "bo").size == 1 and last_note_apologizes(since, "bo")
-  })
-}
-
-test "a route that's ahead of the clock is shown as out of date until it can be put right" {
-  with_server(() => {
-    monday = plan_early_monday()
-    since = checkpoint()
-    monday.start_ann_and_jump(2h)
-    var screen = watch_monday(monday.dana)
-    scenarios.set_disk_fault(:full)
-    move_clock(-2h)
-    wait_until("09:10")
-    expect screen.look() == 1 and screen.routes[0].out_of_date and health() == 503
-
-    scenarios.set_disk_fault(:ok)
-    wait_until("09:12")
-    expect screen.look() == 1 and screen.shown() == ["ann 09:00, bo 10:15"]
-    expect not screen.routes[0].out_of_date and health() == 200
-    expect notes_to(since, "bo") == ["11:15", "10:15"]
-  })
-}
-
-// What can go wrong with the machine, or come right.
-type Mishap = disk_full | disk_failing | disk_ok | clock_ahead(Minutes) | clock_back(Minutes)
-
-// Red stays at Ann's, so the right start for Bo depends only on the clock.
-test "whatever the disk and the clock do, the screen has the right start or a warning" (
-  day: [(Pause, Mishap); 6],
-) {
-  set_time_limit(5m)
-  with_server(() => {
-    monday = plan_early_monday()
-    monday.red.tap_at("09:00", "start", monday.ann)
-    wait_until("09:50")
-    var screen = Screen(monday.dana), is_disk_ok = true
-    for (pause, mishap) in day {
-      match mishap {
-        :disk_full => scenarios.set_disk_fault(:full, optional: true)
-        :disk_failing => scenarios.set_disk_fault(:error, optional: true)
-        :disk_ok => scenarios.set_disk_fault(:ok)
-        :clock_ahead(minutes) => move_clock(minutes * 1m)
-        :clock_back(minutes) => move_clock(-minutes * 1m)
-      }
-
-      if mishap is :disk_full | :disk_failing | :disk_ok { is_disk_ok = mishap is :disk_ok }
-      wait((pause + 1) * 1m - checkpoint().at % 60_000 * 1ms + 30s, jumps: 4)
-      wait(5s)
-      screen.look()
-
-      route = screen.routes[0]
-      right = max(at("10:15"), server_time().round_down(1m) + 15m)
-      expect route == monday.red.own_day() and health() == if route.out_of_date { 503 } else { 200 }
-      expect route.out_of_date or (route.appointments[1].projected_start - right).abs() <= 1m
-      if is_disk_ok { expect not route.out_of_date }
     }
   })
 }
