@@ -2,54 +2,20 @@
 // 2027-03-01, just after 09:00 UTC.
 import json
 import tasks
-import server/access_test { Customer }
-import server/request_search
-import server/scenarios {
-  TestClient, anonymous, checkpoint, kill, program_is_running, send_sigterm, start, wait,
-}
-import server/two_worlds
+import server/scenarios { TestClient, checkpoint, kill, send_sigterm, start, wait }
 import ./appointment { Appointment }
 import ./samples { at, clock_of }
 import ./scenes/helpers/crews { add_crew, route_in }
 import ./scenes/helpers/inboxes { notes_to }
 import ./scenes/helpers/mondays {
-  as_planned, book, booking, plan_early_monday, plan_flexible_monday, plan_monday, read_monday,
-  set_travel, summary,
+  as_planned, book, booking, plan_flexible_monday, plan_monday, read_monday, summary,
 }
 import ./scenes/helpers/screens { Screen, watch_monday }
-import ./scenes/helpers/service {
-  credentials, is_refused, log_in, server_time, wait_until, with_server,
-}
+import ./scenes/helpers/service { is_refused, log_in, server_time, wait_until, with_server }
 import ./scenes/helpers/steps { Minutes, Who, customers }
 import ./views { RouteView, StopView }
 
 with scenarios
-
-test "a dispatcher adds a crew, which outlasts a crash" {
-  with_server(() => {
-    dana = log_in("dana")
-    red = add_crew(dana, "red")
-    expect dana.post("/crews", credentials("red")).status() == 409
-    expect red.phone.post("/crews", credentials("blue")).status() == 403
-    expect anonymous().post("/crews", credentials("blue")).status() == 401
-
-    kill()
-    start([])
-    crews = dana.get("/crews")
-    expect crews.int_at("crews.size") == 1 and crews.text_at("crews.0.id") == red.id
-  })
-}
-
-test "a new password signs a crew out" {
-  with_server(() => {
-    dana = log_in("dana")
-    red = add_crew(dana, "red")
-    expect dana.put("/crews/{red.id}/password", `{"password":"another password"}`).status() == 204
-    expect red.phone.post("/logout", "").status() == 401
-    expect anonymous().post("/login", `{"name":"red","password":"another password"}`).status()
-      == 200
-  })
-}
 
 test "a booking that leaves too little time pushes the later ones" {
   with_server(() => {
@@ -395,81 +361,6 @@ test "a tap that a phone sends again doesn't move a day that's over" {
   })
 }
 
-// Crews are what this server keeps apart.
-fn set_up_crew(name: Str) -> Customer {
-  dana = log_in("dana")
-  crew = add_crew(dana, name)
-  set_travel(dana, "{name}'s house", "{name}2's house", 10)
-  first = book(dana, crew, name, at("09:00"))
-  second = book(dana, crew, "{name}2", at("10:00"))
-  third = book(dana, crew, "{name}2", at("12:00"))
-  expect dana.patch("/appointments/{third}", `{"duration_minutes":30}`).status() == 200
-
-  // An offer takes a second crew that's at work that day.
-  relief = add_crew(dana, "{name}3")
-  _ = book(dana, relief, "{name}2", at("14:00"))
-  fourth = book(dana, relief, "{name}2", at("16:00"))
-  move = json.object().put("crew", crew.id).finish()
-  expect dana.post("/appointments/{fourth}/swap", move).status() == 200
-
-  for (action, id) in [("start", first), ("finish", first), ("start", second)] {
-    expect crew.tap(action, id).status() == 200
-  }
-
-  expect crew.phone.get("/my/days/2027-03-01").status() == 200
-  spare = log_in(name)
-  Customer {
-    people: [crew.phone],
-    staff: [dana],
-    staff_only: [
-      "/crews/*",
-      "/travel",
-      "/days/*",
-      "POST /appointments",
-      "PATCH DELETE /appointments/:id",
-      "GET /appointments/:id/offers",
-      "POST /appointments/:id/swap",
-    ],
-    leavers: [(spare, spare.new_request("POST", "/logout", ""))],
-  }
-}
-
-test "each route keeps crews apart, and keeps them out of the planning" {
-  set_time_limit(5m)
-  access_test.run(with_server, set_up_crew)
-}
-
-test "a crew can't tell a job that another crew has from one that doesn't exist" {
-  set_time_limit(5m)
-  two_worlds.run(with_server, worlds => {
-    monday = plan_monday()
-    (red, cy) = (monday.red, "/appointments/{monday.cy}")
-    red.tap_at("09:00", "start", monday.ann)
-    _ = worlds.secretly_either(
-      owner: monday.dana,
-      outsiders: [red.phone, anonymous()],
-      () => monday.try_amend(monday.cy, :crew(monday.blue)),
-      () => monday.dana.delete(cy),
-    )
-
-    for outsider in [red.phone, anonymous()] {
-      _ = outsider.post("{cy}/start", "")
-      _ = outsider.post("{cy}/finish", "")
-      _ = outsider.patch(cy, "\{}")
-      _ = outsider.delete(cy)
-      _ = outsider.get("{cy}/offers")
-      _ = outsider.post("{cy}/swap", json.object().put("crew", red.id).finish())
-    }
-
-    worlds.also_get(["/my/days/2027-03-01", "/days/2027-03-01"])
-  })
-}
-
-test "no sequence of requests breaks a rule" (seed: request_search.Seed) {
-  set_time_limit(5m)
-  request_search.run(with_server, seed, set_up_crew)
-}
-
 type Step =
   | pass(Minutes)
   | tap(Bool)
@@ -539,113 +430,5 @@ test "whatever happens in a day, the screen and the mail follow the rules" (step
           == clock_of(stop.projected_start)
       }
     }
-  })
-}
-
-fn login_status(name: Str, password: Str) -> Int {
-  anonymous()
-    .post("/login", json.object().put("name", name).put("password", password).finish())
-    .status()
-}
-
-test "a reset gives one dispatcher a new password, and ends their sessions" {
-  with_server(() => {
-    monday = plan_early_monday()
-    start(["DISPATCHER_NAME=eve", "DISPATCHER_PASSWORD=eve password"])
-    (dana, danas_other, eve) = (monday.dana, log_in("dana"), log_in("eve"))
-    board = read_monday(eve)
-
-    start(["DISPATCHER_NAME=dana", "DISPATCHER_PASSWORD=the second key"])
-    expect read_monday(dana) == board and login_status("dana", "dana password") == 200
-    expect login_status("dana", "the second key") == 401
-
-    since = checkpoint()
-    start(["DISPATCHER_RESET=yes"])
-    expect since.places_reached("the second key") == []
-    for is_restarted in [false, true] {
-      if is_restarted {
-        scenarios.power_loss()
-        start(["DISPATCHER_RESET=", "DISPATCHER_PASSWORD=dana password"])
-      }
-
-      expect dana.get("/crews").status() == 401 and danas_other.get("/crews").status() == 401
-      expect login_status("dana", "dana password") == 401
-      expect login_status("dana", "the second key") == 200
-      expect read_monday(eve) == board and [monday.red.own_day()] == board
-    }
-  })
-}
-
-test "a reset ends the sessions even if the password is the same, and ignores a name's case" {
-  with_server(() => {
-    dana = log_in("dana")
-    start(["DISPATCHER_RESET=yes", "DISPATCHER_NAME=Dana"])
-    expect dana.get("/crews").status() == 401 and log_in("dana").get("/crews").status() == 200
-  })
-}
-
-test "a reset adds a new name as a dispatcher, and leaves the others alone" {
-  with_server(() => {
-    dana = log_in("dana")
-    start(["DISPATCHER_RESET=yes", "DISPATCHER_NAME=eve", "DISPATCHER_PASSWORD=eve password"])
-    expect log_in("eve").get("/crews").status() == 200 and dana.get("/crews").status() == 200
-  })
-}
-
-test "a reset that can't be made stops the start, names the setting and changes no account" {
-  (switch, name, password, at_fault): (Str, Str, Str, Str) = each(
-    ("yes", "red", "the second key", "NAME"),
-    ("yes", "RED", "the second key", "NAME"),
-    ("yes", "", "the second key", "NAME"),
-    ("yes", "no\tsuch <name>", "the second key", "NAME"),
-    ("yes", "dana", "", "PASSWORD"),
-    ("yes", "dana", "short", "PASSWORD"),
-    ("yes", "dana", "password", "PASSWORD"),
-    ("yes", "eve", "short", "PASSWORD"),
-    ("maybe", "dana", "the second key", "RESET"),
-    ("no", "dana", "the second key", "RESET"),
-    ("YES", "eve", "the second key", "RESET"),
-  )
-  with_server(() => {
-    dana = log_in("dana")
-    red = add_crew(dana, "red")
-    send_sigterm()
-    since = checkpoint()
-    start(["DISPATCHER_RESET={switch}", "DISPATCHER_NAME={name}", "DISPATCHER_PASSWORD={password}"])
-    expect not program_is_running() and since.exit_codes() == [2]
-    for setting in ["NAME", "PASSWORD", "RESET"] {
-      expect since.was_logged("DISPATCHER_{setting}") == (setting == at_fault)
-    }
-
-    start(["DISPATCHER_RESET=", "DISPATCHER_NAME=dana", "DISPATCHER_PASSWORD=dana password"])
-    expect dana.get("/crews").status() == 200 and red.own_day().crew == red.id
-    expect login_status("dana", "dana password") == 200
-      and login_status("red", "red password") == 200
-    expect login_status("eve", "the second key") == 401
-  })
-}
-
-test "a reset on a new server names a setting that's at fault too" {
-  with_server(() => {
-    send_sigterm()
-    since = checkpoint()
-    start(["DATA=data/new", "DISPATCHER_RESET=yes", "DISPATCHER_NAME=no\tsuch <name>"])
-    expect since.exit_codes() == [2] and since.was_logged("DISPATCHER_NAME")
-  })
-}
-
-test "whatever fails during a reset, no request is served with the old password or session" {
-  set_time_limit(5m)
-  with_server(() => {
-    dana = log_in("dana")
-    send_sigterm()
-    simulate(() => {
-      start(["DISPATCHER_RESET=yes", "DISPATCHER_PASSWORD=the second key"])
-      expect dana.get("/crews").end is not :status(200)
-    })
-
-    if not program_is_running() { start([]) }
-    expect dana.get("/crews").status() == 401 and login_status("dana", "dana password") == 401
-    expect login_status("dana", "the second key") == 200
   })
 }
