@@ -6,8 +6,10 @@ import /src/samples { at, clock_of }
 import /src/swaps { Journey, Offer }
 import /src/views { RouteView }
 import ./helpers/crews { TestCrew, add_crew }
-import ./helpers/inboxes { notes_to }
-import ./helpers/mondays { Monday, book, booking, plan_monday, read_monday, summary }
+import ./helpers/inboxes { is_nobody_mailed, last_note_apologizes, notes_to }
+import ./helpers/mondays {
+  Monday, book, booking, plan_early_monday, plan_monday, read_monday, summary,
+}
 import ./helpers/relays { reject_mail_to }
 import ./helpers/screens { refuses, watch_monday }
 import ./helpers/service { credentials, is_refused, wait_until, with_server }
@@ -301,6 +303,61 @@ test "a trade sends a crew afresh only if its next address ends up different" {
     monday.blue.tap_at("10:00", "finish", di)
     wait_until("10:10")
     expect routes_in(monday.take_offer(monday.bo, monday.blue.id, ed))[1] == blues_day
+  })
+}
+
+// It's 08:00, and Red has Ann and Bo. Their houses, Di's and Ed's are all 15 minutes apart.
+fn plan_with_four_houses() -> Monday {
+  monday = plan_early_monday()
+  for (from, to) in [("ann", "di"), ("ann", "ed"), ("bo", "di"), ("bo", "ed"), ("di", "ed")] {
+    monday.set_travel(from, to, 15)
+  }
+
+  monday
+}
+
+test "an offer allows no travel to a crew's first job" {
+  with_server(() => {
+    monday = plan_with_four_houses()
+    _ = book(monday.dana, monday.blue, "di", at("15:00"))
+    monday.red.tap_at("09:00", "start", monday.ann)
+    wait_until("10:45")
+    expect monday.offers(monday.bo) == ["blue 10:45, +0", "blue for di 10:45, +0"]
+    wait_until("10:46")
+    expect monday.offers(monday.bo) == []
+  })
+}
+
+test "an offer assumes that an overrunning crew finishes this minute" {
+  with_server(() => {
+    monday = plan_with_four_houses()
+    monday.blue.tap_at("09:00", "start", book(monday.dana, monday.blue, "di", at("09:00")))
+    monday.red.tap_at("09:40", "start", monday.ann)
+    wait_until("10:30")
+    expect monday.offers(monday.bo) == ["blue 10:45, +0"]
+
+    since = checkpoint()
+    expect routes_in(monday.take_offer(monday.bo, monday.blue.id))[1] == "di 09:00, bo 10:45"
+    expect notes_to(since, "bo") == ["10:45"] and not last_note_apologizes(since, "bo")
+    wait_until("10:31")
+    expect monday.board(monday.blue) == "di 09:00, bo 10:46!"
+    expect notes_to(since, "bo") == ["10:45", "10:46"] and last_note_apologizes(since, "bo")
+  })
+}
+
+test "a trade is judged with the job's present crew, even if it has moved since it was offered" {
+  with_server(() => {
+    monday = plan_with_four_houses()
+    green = add_crew(monday.dana, "green")
+    ed = book(monday.dana, monday.blue, "ed", at("11:00"))
+    _ = book(monday.dana, green, "di", at("09:00"))
+    expect monday.offers(monday.bo).has("blue for ed 10:15, +0")
+
+    since = checkpoint()
+    expect monday.take_offer(monday.bo, green.id).status() == 200
+    expect monday.take_offer(monday.bo, monday.blue.id, ed).status() == 200
+    expect monday.red_and_blue() == ["ann 09:00", "bo 10:15"]
+    expect monday.board(green) == "di 09:00, ed 11:00" and is_nobody_mailed(since)
   })
 }
 

@@ -7,7 +7,7 @@ import ./helpers/mondays {
 }
 import ./helpers/relays { PlayedRelay, Relay, RelayStep, plan_with_played_relay, set_relay }
 import ./helpers/screens { Screen, watch_monday }
-import ./helpers/service { wait_until, with_server }
+import ./helpers/service { health, server_time, wait_until, with_server }
 import ./helpers/steps { Edit, Who }
 
 with scenarios
@@ -109,6 +109,23 @@ test "a note is shown as overdue even if nothing can be saved" {
     scenarios.set_disk_fault(:full)
     wait(6m)
     expect screen.look() == 1 and overdue_on(screen.routes) == ["bo"]
+  })
+}
+
+test "a full disk holds a note up, though the relay is back and the route is up to date" {
+  with_server(() => {
+    monday = owe_bo_a_note()
+    wait_until("08:01")
+    since = checkpoint()
+    scenarios.set_disk_fault(:full)
+    set_peer("smtp", :ok)
+    wait_until("08:31")
+    expect notes_to(since, "bo") == [] and monday.overdue() == ["bo"]
+    expect not monday.red.own_day().out_of_date and health() == 200
+
+    scenarios.set_disk_fault(:ok)
+    wait(at("08:37") - 5s - server_time())
+    expect notes_to(since, "bo") == ["10:20"] and monday.overdue() == []
   })
 }
 

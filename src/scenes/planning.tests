@@ -1,12 +1,14 @@
 // Booking, editing and canceling jobs, and setting travel times.
 import json
 import tasks
-import server/scenarios { TestClient }
+import server/scenarios { TestClient, checkpoint }
 import /src/appointment { Appointment }
 import /src/samples { at }
 import /src/views { RouteView, StopView }
 import ./helpers/crews { add_crew }
-import ./helpers/mondays { as_planned, book, booking, plan_monday }
+import ./helpers/inboxes { is_nobody_mailed, last_note_apologizes, notes_to }
+import ./helpers/mondays { as_planned, book, booking, plan_early_monday, plan_monday }
+import ./helpers/screens { refuses, watch_monday }
 import ./helpers/service { is_refused, log_in, with_server }
 
 with scenarios
@@ -53,6 +55,23 @@ test "a booking that makes no sense is refused" {
   })
 }
 
+test "a customer's name may have 200 bytes, and an address 300" {
+  with_server(() => {
+    monday = plan_early_monday()
+    for (letters, address_size, status, shown) in [
+      (101, 300, 400, ""),
+      (100, 301, 400, ""),
+      (100, 300, 201, "{"é".repeat(100)} 14:00"),
+    ] {
+      body = booking(monday.blue.id, "di", at("14:00"))
+        .replace(`"di"`, json.quote("é".repeat(letters)))
+        .replace("di's house", "x".repeat(address_size))
+      expect monday.dana.post("/appointments", body).status() == status
+      expect monday.board(monday.blue) == shown
+    }
+  })
+}
+
 test "a flagged appointment is swapped to another crew" {
   with_server(() => {
     monday = plan_monday()
@@ -90,6 +109,21 @@ test "a customer who is called may agree to a later window or another day, or ca
     expect dana.delete(bo).status() == 204 and dana.delete(bo).status() == 404
     expect is_refused(monday.try_cancel(monday.ann), 409, "already_started")
     expect monday.board(monday.red) == "ann 09:00"
+  })
+}
+
+test "a cancellation is refused until the travel time that it leaves is known" {
+  with_server(() => {
+    monday = plan_early_monday()
+    _ = book(monday.dana, monday.red, "cy", at("12:00"))
+    since = checkpoint()
+    expect refuses(monday.dana, 409, "unknown_travel", () => monday.try_cancel(monday.bo))
+    refusal = monday.try_cancel(monday.bo)
+    expect refusal.text_at("from") == "ann's house" and refusal.text_at("to") == "cy's house"
+
+    monday.set_travel("ann", "cy", 15)
+    monday.cancel(monday.bo)
+    expect monday.board(monday.red) == "ann 09:00, cy 12:00" and is_nobody_mailed(since)
   })
 }
 
@@ -160,5 +194,20 @@ test "a new travel time leaves every job on a long route as it was booked" {
     expect tuesdays_bookings(dana) == before
     expect monday.board(red, "2027-03-02")
       == "ann 09:00, bo 10:20, ann 11:40, bo 13:00, ann 14:20, bo 15:40"
+  })
+}
+
+test "a respelled address is a new one, with its own travel times" {
+  with_server(() => {
+    monday = plan_early_monday()
+    var screen = watch_monday(monday.dana)
+    since = checkpoint()
+    monday.set_travel("ann", "Bo", 50)
+    expect monday.board(monday.red) == "ann 09:00, bo 10:15"
+    expect screen.look() == 0 and is_nobody_mailed(since)
+
+    monday.amend(monday.bo, :house("Bo"))
+    expect monday.board(monday.red) == "ann 09:00, bo 10:50!"
+    expect notes_to(since, "bo") == ["10:50"] and last_note_apologizes(since, "bo")
   })
 }

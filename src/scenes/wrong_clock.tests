@@ -69,6 +69,25 @@ test "a note that a fast clock dropped as too late is sent when the clock is put
   })
 }
 
+test "a clock that's set back a day takes back a push, until it's put right" {
+  with_server(() => {
+    monday = plan_early_monday()
+    monday.red.tap_at("09:00", "start", monday.ann)
+    wait_until("10:40")
+    expect monday.board(monday.red) == "ann 09:00, bo 10:55!"
+
+    since = checkpoint()
+    move_clock(-24h)
+    wait(5s)
+    expect notes_to(since, "bo") == ["10:15"] and monday.board(monday.red) == "ann 09:00, bo 10:15"
+
+    move_clock(24h)
+    wait_until("10:41")
+    expect monday.board(monday.red) == "ann 09:00, bo 10:56!"
+    expect notes_to(since, "bo") == ["10:15", "10:55"]
+  })
+}
+
 test "a clock that's put right leaves a tap's time alone, and the sending of a crew between jobs" {
   with_server(() => {
     monday = free_blue()

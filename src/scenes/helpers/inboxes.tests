@@ -11,6 +11,11 @@ pub fn notes_to(since: Checkpoint, customer: Str) -> List<Text> {
   since.outgoing_calls("MAIL {customer}@example.com").map(time_in)
 }
 
+pub fn is_nobody_mailed(since: Checkpoint) -> Bool {
+  wait(5s)
+  since.outgoing_calls("MAIL").is_empty()
+}
+
 pub fn last_note_apologizes(since: Checkpoint, customer: Str) -> Bool {
   last_as_reply(since.outgoing_calls("MAIL {customer}@example.com")).contains("sorry")
 }
