@@ -6,7 +6,6 @@ import error
 import json
 import settings
 import system
-import zone { Zone }
 import server/auth
 import server/config
 import server/http
@@ -20,9 +19,9 @@ import ./mailer
 import ./offers
 import ./overruns
 import ./planning
-import ./schedule
 import ./state { database, dispatcher_role }
 import ./taps
+import ./zone_change
 
 fn add_routes(edit router: http.Router<Text>) {
   accounts.add_routes(edit router)
@@ -47,14 +46,6 @@ fn error_response(request: http.Request, failure: error.Error) -> http.Response 
   http.json(failure.status, body.finish())
 }
 
-fn check_saved_days(zone: Zone) {
-  date = schedule.first_shifted_date(database.state(), zone, Clock.now()) else return
-  fail settings.invalid(
-    "TIME_ZONE",
-    "{date} has appointments that were booked in a zone with other midnights",
-  )
-}
-
 fn main() {
   system.private_file_modes()  // so that this machine's other users can't read what it saves
   host = settings.host("HOST") else "127.0.0.1"
@@ -69,7 +60,7 @@ fn main() {
   with saved_state.Store = database.open(),
       settings.Given = settings.give(local_zone),
       settings.Given = settings.give(sender) {
-    check_saved_days(local_zone)
+    zone_change.check_saved_days(local_zone)
     if reset is some(asked) { asked.carry_out() } else { dispatchers.add_if_new() }
     cores.each(config.core_count(port), _ => {
       with settings.Given = settings.give(mailer.relay_from_settings()) {

@@ -7,6 +7,7 @@ import server/saved_state { Tx }
 import server/verbs { Verbs }
 import ./calendar
 import ./invariants { ids_are_unique }
+import ./refusals { refused, unknown_crew }
 import ./schedule
 import ./state { CrewDay, DayKey, State, database }
 import ./swaps { Journey, Offer, Outcome, Swap, foretells, harms_nobody, is_exchange }
@@ -124,7 +125,7 @@ fn make_swap(edit state: State, edit tx: Tx, id: Str, swap: Swap) -> Swapped {
   key = schedule.key_of(state, id)
   if swap.trade is some(back) { check_waiting(state, back) }
   check_waiting(state, id)
-  error.check(state.crews.has(swap.crew), "there's no such crew", code: "unknown_crew")
+  if not state.crews.has(swap.crew) { fail unknown_crew() }
 
   other_key: DayKey = (key.0, swap.crew)
   if other_key == key { fail not_on_offer() }
@@ -152,7 +153,7 @@ fn make_swap(edit state: State, edit tx: Tx, id: Str, swap: Swap) -> Swapped {
 fn check_waiting(state: State, id: Str) {
   (_, day) = error.found(state.days.find(it => it.appointment, id))
   if day.route.stops.any(stop => stop.appointment.id == id and stop.progress is not :waiting) {
-    fail schedule.refused(:already_started)
+    fail refused(:already_started)
   }
 }
 

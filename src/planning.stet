@@ -13,7 +13,7 @@ import ./invariants {
   are_apart, estimates_are_current, has_job, has_same_taps, ids_are_unique, is_fair_save,
   travel_is_current,
 }
-import ./projection { Stop }
+import ./refusals { refused, unknown_crew }
 import ./route { Route }
 import ./schedule
 import ./state { DayKey, State, database, has_travel_times, leg_between }
@@ -256,14 +256,14 @@ fn check_still_open(window: Window, now: Moment) {
 }
 
 fn key_for(state: State, booking: Booking) -> DayKey {
-  error.check(state.crews.has(booking.crew), "there's no such crew", code: "unknown_crew")
+  if not state.crews.has(booking.crew) { fail unknown_crew() }
   (calendar.date_of(booking.planned_start), booking.crew)
 }
 
 // Returns the appointment and the rest of its route, and saves nothing.
 fn take_out(state: State, key: DayKey, id: Str) -> (Appointment, Route) {
   var route = schedule.route_on(state, key)
-  appointment = route.remove(id) catch refusal { fail schedule.refused(refusal) }
+  appointment = route.remove(id) catch refusal { fail refused(refusal) }
   (appointment, route)
 }
 
@@ -308,7 +308,7 @@ fn place(
     }
   }
 
-  route.add(appointment) catch refusal { fail schedule.refused(refusal) }
+  route.add(appointment) catch refusal { fail refused(refusal) }
   saved = schedule.save(edit state, edit tx, key, route)
   Placed { id: appointment.id, route: route_view(key, saved, state.estimates, tx.now) }
 }

@@ -1,7 +1,7 @@
 // One crew's appointments on one day, and the ways in which they can change.
 import server/store
 import ./appointment { Address, Appointment, TravelMinutes }
-import ./projection { Slot, Stop }
+import ./projection { Stop }
 
 pub const max_stops = 50
 

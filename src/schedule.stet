@@ -1,14 +1,13 @@
 // Finds and saves the crews' days. Every change to a route is saved by `save`.
 import error
-import time { Date }
-import zone { Zone }
 import server/saved_state { Tx }
 import ./appointment { TravelMinutes }
 import ./calendar { is_minute_of }
 import ./estimates { Cause }
 import ./invariants { are_apart }
 import ./projection { Stop }
-import ./route { Refusal, Route }
+import ./refusals { refused, unknown_travel }
+import ./route { Route }
 import ./state {
   CrewDay, DayKey, State, TravelTable, has_travel_times, keeps_journey, leg_between, travel_before,
 }
@@ -23,40 +22,6 @@ pub fn key_of(state: State, id: Str) -> DayKey {
 pub fn route_on(state: State, key: DayKey) -> Route {
   if state.days.get(key) is some(saved) and not saved.route.stops.is_empty() { return saved.route }
   Route(calendar.day_of(key.0) else fail refused(:outside_day))
-}
-
-// Returns the earliest date that has appointments, and that this zone would begin or end at another
-// moment. Bookings for one moment could then be on two routes, which know nothing of each other.
-pub fn first_shifted_date(state: State, zone: Zone, now: Moment) -> Date? {
-  // If there's none, then every appointment's day is the zone's own, or is over either way.
-  claim every key: DayKey {
-    if is_shifted(state, key, zone, now) { result is some(date) and date <= key.0 }
-  }
-
-  claim if result is some(date) {
-    any crew: Text { is_shifted(state, (date, crew), zone, now) }
-  }
-
-  for row in state.days.all() {
-    (date, route) = (row.key().0, row.value().route)
-    day = calendar.day_in(zone, date) else panic("the last date can't be booked")
-    is_over_in_both = now >= max(day.ends, route.day.ends)
-    if not route.stops.is_empty() and day != route.day and not is_over_in_both {
-      prove is_shifted(state, (date, row.key().1), zone, now)
-      return date
-    }
-  }
-
-  none
-}
-
-spec fn is_shifted(state: State, key: DayKey, zone: Zone, now: Moment) -> Bool {
-  saved = state.days.row(key)?.route else return false
-  next = key.0.plus_days(1) else return false
-  (begins, ends) = (zone.start_of_day(key.0), zone.start_of_day(next))
-  saved.stops.size > 0
-    and (saved.day.begins != begins or saved.day.ends != ends)
-    and (now < saved.day.ends or now < ends)
 }
 
 // Saves the route, with the travel times that its order now calls for, and queues a note for each
@@ -149,32 +114,6 @@ pub fn known_travel(travel: TravelTable, route: Route, at: Size) -> TravelMinute
   if at == 0 { return 0 }
   (from, to) = (route.stops[at - 1].appointment.address, route.stops[at].appointment.address)
   travel.get(leg_between(from, to)) else if from == to { some(0) } else { none }
-}
-
-fn unknown_travel(from: Str, to: Str) -> error.Error {
-  error.with_sentence(
-    error.conflict(code: "unknown_travel"),
-    "set the travel time between these addresses first",
-    [("from", from), ("to", to)],
-  )
-}
-
-pub fn refused(refusal: Refusal) -> error.Error {
-  match refusal {
-    :not_on_route => error.not_found()
-    :route_full => error.conflict("that crew's day is full", code: "route_full")
-    :outside_day =>
-      error.bad_request("the job and its window have to be within one day", code: "outside_day")
-    :already_started => error.conflict("that job has been started", code: "already_started")
-    :day_not_begun => error.conflict("that job is on a later day", code: "day_not_begun")
-    :earlier_job_unfinished =>
-      error.conflict("finish the earlier jobs first", code: "earlier_job_unfinished")
-    :not_started => error.conflict("that job hasn't been started", code: "not_started")
-    :bad_finish_time => error.bad_request(
-      "a finish has to be between the job's start and now",
-      code: "bad_finish_time",
-    )
-  }
 }
 
 // Only the travel to a job that's waiting may differ.

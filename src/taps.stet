@@ -6,6 +6,7 @@ import server/http { Request, Response, SignedIn }
 import server/saved_state { Tx }
 import server/verbs { Verbs }
 import ./calendar
+import ./refusals { refused }
 import ./route { Refusal, Route }
 import ./schedule
 import ./state { DayKey, State, database }
@@ -94,9 +95,7 @@ fn tap(
   key = own_key(state, tx.user_id, id)
   saved = state.days.get(key) else panic("the job is on this day")
   var route = saved.route
-  record(edit route, calendar.minute_of(tx.now)) catch Refusal(refusal) {
-    fail schedule.refused(refusal)
-  }
+  record(edit route, calendar.minute_of(tx.now)) catch Refusal(refusal) { fail refused(refusal) }
 
   // A phone may send a tap again, which is no reason to project the day afresh or mail anyone.
   if route == saved.route {
