@@ -3,7 +3,8 @@ import ./appointment { Appointment }
 import ./estimates { are_up_to_date }
 import ./projection { Stop }
 import ./route { keeps_begun_jobs }
-import ./state { DayKey, State, has_travel_times, keeps_journey }
+import ./state { DayKey, State, keeps_journey }
+import ./travel_times { has_travel_times }
 
 // A day is never removed. If it changes, it's projected from the present minute, its crew's journey
 // and the jobs that have begun are kept, any new tap has a fair time, and the screen is told.

@@ -10,7 +10,8 @@ import ./invariants { ids_are_unique }
 import ./refusals { refused, unknown_crew }
 import ./schedule
 import ./state { CrewDay, DayKey, State, database }
-import ./swaps { Journey, Offer, Outcome, Swap, foretells, harms_nobody, is_exchange }
+import ./swaps { Offer, Outcome, Swap, foretells, harms_nobody, is_exchange }
+import ./travel_times { Journey }
 import ./views { RouteView, route_view }
 
 pub fn add_routes(edit router: http.Router<Text>) {

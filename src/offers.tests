@@ -5,8 +5,9 @@ import server/saved_state
 import ./appointment { Appointment, Window }
 import ./route { Route }
 import ./samples { at, empty_monday, hour_at }
-import ./state { Crew, dispatcher_role, leg_between }
+import ./state { Crew, dispatcher_role }
 import ./swaps { Shift }
+import ./travel_times { leg_between }
 import ./views { StopView }
 
 // The travel times that have been entered, in both directions.

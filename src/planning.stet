@@ -16,7 +16,8 @@ import ./invariants {
 import ./refusals { refused, unknown_crew }
 import ./route { Route }
 import ./schedule
-import ./state { DayKey, State, database, has_travel_times, leg_between }
+import ./state { DayKey, State, database }
+import ./travel_times { has_travel_times, leg_between }
 import ./views { RouteView, route_view, shows_day }
 
 pub fn add_routes(edit router: http.Router<Text>) {

@@ -1,16 +1,13 @@
 // Finds and saves the crews' days. Every change to a route is saved by `save`.
 import error
 import server/saved_state { Tx }
-import ./appointment { TravelMinutes }
 import ./calendar { is_minute_of }
 import ./estimates { Cause }
 import ./invariants { are_apart }
-import ./projection { Stop }
 import ./refusals { refused, unknown_travel }
 import ./route { Route }
-import ./state {
-  CrewDay, DayKey, State, TravelTable, has_travel_times, keeps_journey, leg_between, travel_before,
-}
+import ./state { CrewDay, DayKey, State, keeps_journey }
+import ./travel_times { Journey, has_travel_times, same_but_for_travel, travel_before, with_travel }
 
 // Finds the day that an appointment is on.
 pub fn key_of(state: State, id: Str) -> DayKey {
@@ -78,19 +75,12 @@ pub fn save(
       and state.revisions.differs_only_at((old state).revisions, key.0)
   }
 
-  for at in 0..route.stops.size {
-    invariant route.day == (old route).day and same_but_for_travel(given, route.stops)
-    invariant every done in 0..at {
-      if given[done].progress is :waiting {
-        travel_before(state.travel, given, done) == route.stops[done].travel_minutes
-      }
-    }
-
-    if route.stops[at].progress is :waiting { route.set_travel(at, travel_to(state, route, at)) }
-  }
+  var missing = List<Journey>()
+  timed = with_travel(state.travel, route, edit missing)
+  if missing.first() is some(journey) { fail unknown_travel(journey.from, journey.to) }
 
   before = state.days.get(key)
-  saved = CrewDay.following(before, route, calendar.minute_of(tx.now))
+  saved = CrewDay.following(before, timed, calendar.minute_of(tx.now))
 
   // What customers heard while the clock was ahead is put right in full, whoever saves the day
   // next.
@@ -100,27 +90,4 @@ pub fn save(
   state.add_revision(key.0)
   estimates.update(edit state, edit tx, saved, if was_ahead { :tap_or_edit } else { cause })
   saved
-}
-
-fn travel_to(state: State, route: Route, at: Size) -> TravelMinutes {
-  known_travel(state.travel, route, at) else fail unknown_travel(
-    route.stops[at - 1].appointment.address,
-    route.stops[at].appointment.address,
-  )
-}
-
-// Returns the travel time to a stop from the one before it, or none if nobody has entered it.
-pub fn known_travel(travel: TravelTable, route: Route, at: Size) -> TravelMinutes? {
-  if at == 0 { return 0 }
-  (from, to) = (route.stops[at - 1].appointment.address, route.stops[at].appointment.address)
-  travel.get(leg_between(from, to)) else if from == to { some(0) } else { none }
-}
-
-// Only the travel to a job that's waiting may differ.
-pub spec fn same_but_for_travel(before: [Stop], after: [Stop]) -> Bool {
-  after.size == before.size and every at in 0..before.size {
-    after[at].appointment == before[at].appointment
-      and after[at].progress == before[at].progress
-      and (before[at].progress is :waiting or after[at].travel_minutes == before[at].travel_minutes)
-  }
 }

@@ -2,10 +2,11 @@
 import time { Date }
 import server/saved_state { Tx }
 import server/store
-import ./appointment { Appointment, TravelMinutes }
+import ./appointment { Appointment }
 import ./invariants
 import ./projection { Slot, Stop, holds_until, nothing_moves_sooner, project, sending_is_moot }
 import ./route { Route }
+import ./travel_times { Leg, TravelTable, leg_between }
 
 // A crew's account has role 0.
 pub const dispatcher_role = 1
@@ -216,32 +217,6 @@ pub DayIndexes is store.Indexes<DayKey, CrewDay> {
   }
 }
 
-// Two addresses, in sorted order, since the travel takes as long in either direction.
-pub type Leg = (Text, Text)
-
-pub fn leg_between(from: Str, to: Str) -> Leg {
-  claim result.0 <= result.1 and (result == (from, to) or result == (to, from))
-
-  if from <= to { (from, to) } else { (to, from) }
-}
-
-pub type TravelTable = store.Table<Leg, TravelMinutes>
-
-// What the table says of the journey to a stop. It's none if that has yet to be entered.
-pub spec fn travel_before(travel: TravelTable, stops: [Stop], at: Size) -> TravelMinutes? {
-  if at == 0 or at >= stops.size { return 0 }
-  (from, to) = (stops[at - 1].appointment.address, stops[at].appointment.address)
-  travel.row(leg_between(from, to)) else if from == to { some(0) } else { none }
-}
-
-pub spec fn has_travel_times(travel: TravelTable, stops: [Stop]) -> Bool {
-  every at in 0..stops.size {
-    if stops[at].progress is :waiting {
-      travel_before(travel, stops, at) == stops[at].travel_minutes
-    }
-  }
-}
-
 // The start that a customer has been told, or is about to be.
 pub data Estimate {
   start: Moment,
@@ -287,7 +262,7 @@ pub type EstimateTable = store.Table<Text, Estimate, store.InMemory, EstimateInd
 
 pub type State {
   pub crews: store.Table<Text, Crew> = store.Table(),  // by the id of the crew's account
-  pub travel: store.Table<Leg, TravelMinutes> = store.Table(),
+  pub travel: TravelTable = store.Table(),
   pub days: store.Table<DayKey, CrewDay, store.InMemory, DayIndexes> = store.Table(),
   pub revisions: store.Table<Date, Int> = store.Table(),  // how often each date's routes were saved
   pub estimates: EstimateTable = store.Table(),           // by waiting appointment

@@ -4,8 +4,10 @@ import ./appointment { Appointment }
 import ./invariants { are_apart, has_job, has_same_taps }
 import ./projection { Slot, Stop, project }
 import ./route { Route }
-import ./schedule
-import ./state { CrewDay, TravelTable, has_travel_times, keeps_journey, travel_before }
+import ./state { CrewDay, keeps_journey }
+import ./travel_times {
+  Journey, TravelTable, has_assumed_times, has_travel_times, same_but_for_travel, with_travel,
+}
 
 // A job goes to `crew`. In a trade, the job whose id is `trade` comes back.
 pub data Swap is Json { crew: Text, trade: Text? }
@@ -21,9 +23,6 @@ pub data Offer {
 }
 
 pub Offer is Json { writes_null = true }
-
-// Two addresses, in the direction that a crew goes.
-pub data Journey is Json { from: Text, to: Text }
 
 // A swap that's safe if the `missing` journeys, which have no travel time yet, take none.
 // `first` and `other` are the crews' days as it would leave them.
@@ -143,38 +142,6 @@ fn exchange(take first: Route, take other: Route, id: Str, trade: Text?) -> (Rou
   (first, other)
 }
 
-// Returns the route with the travel times that it would be saved with. One that nobody has entered
-// counts as 0, and its journey is added to `missing`.
-fn with_travel(travel: TravelTable, take route: Route, edit missing: List<Journey>) -> Route {
-  spec given = (old route).stops
-  claim result.day == (old route).day and schedule.same_but_for_travel(given, result.stops)
-  claim has_assumed_times(travel, result.stops)
-  claim if missing.is_empty() {
-    (old missing).is_empty() and has_travel_times(travel, result.stops)
-  }
-
-  for at in 0..route.stops.size {
-    invariant every done in 0..at {
-      if given[done].progress is :waiting {
-        route.stops[done].travel_minutes == (travel_before(travel, given, done) else 0)
-          and (travel_before(travel, given, done) is not none or missing.size > 0)
-      }
-    }
-
-    if route.stops[at].progress is not :waiting { continue }
-    minutes = schedule.known_travel(travel, route, at)
-    route.set_travel(at, minutes else 0)
-    if minutes is none {
-      (from, to) = (route.stops[at - 1].appointment.address, route.stops[at].appointment.address)
-      if not missing.has(Journey { from: to, to: from }) {
-        missing.push_unique(Journey { from, to })
-      }
-    }
-  }
-
-  route
-}
-
 data Visit { id: Str, start: Moment, is_flagged: Bool }
 
 // This doesn't go by the day's `as_of`, since the clock's push may not have been made yet.
@@ -255,17 +222,9 @@ pub proof fn is_saved_as_judged(
   require saved.as_of == now
     and saved.route.day == judged.route.day
     and keeps_journey(before, saved)
-  require schedule.same_but_for_travel(judged.route.stops, saved.route.stops)
+  require same_but_for_travel(judged.route.stops, saved.route.stops)
   require has_travel_times(travel, saved.route.stops)
   claim saved == judged
-}
-
-spec fn has_assumed_times(travel: TravelTable, stops: [Stop]) -> Bool {
-  every at in 0..stops.size {
-    if stops[at].progress is :waiting {
-      stops[at].travel_minutes == (travel_before(travel, stops, at) else 0)
-    }
-  }
 }
 
 // Whoever is flagged on `after` was already flagged on one of the two days, and no earlier.

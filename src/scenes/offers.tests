@@ -3,7 +3,8 @@ import json
 import tasks
 import server/scenarios { Reply, becomes_true, checkpoint, kill, move_clock, set_peer, start, wait }
 import /src/samples { at, clock_of }
-import /src/swaps { Journey, Offer }
+import /src/swaps { Offer }
+import /src/travel_times { Journey }
 import /src/views { RouteView }
 import ./helpers/crews { TestCrew, add_crew }
 import ./helpers/inboxes { is_nobody_mailed, last_note_apologizes, notes_to }
