@@ -5,7 +5,9 @@ import server/http { Request, Staff }
 import server/updates
 import server/verbs { Verbs }
 import ./calendar
-import ./state { DayKey, State, database }
+import ./clock_watch { days_out_of_date }
+import ./crew_day { DayKey }
+import ./state { State, database }
 import ./views { RouteView, route_view, shows_day }
 
 pub fn add_routes(edit router: http.Router<Text>) {
@@ -66,7 +68,7 @@ data Version { revision: Int, out_of_date: List<DayKey>, overdue_notes: Int }
 fn version_of(state: State, date: Date, now: Moment) -> Version {
   Version {
     revision: state.revision(date),
-    out_of_date: state.days_out_of_date(now).filter(key => key.0 == date),
+    out_of_date: days_out_of_date(state, now).filter(key => key.0 == date),
     overdue_notes: if calendar.day_of(date) is some(day) {
       state.count_overdue(day.ends, now)
     } else {

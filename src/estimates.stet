@@ -2,8 +2,9 @@
 import server/jobs
 import server/saved_state { Tx }
 import ./appointment { Appointment }
+import ./crew_day { CrewDay, DayKey }
 import ./projection { project }
-import ./state { CrewDay, DayKey, Debt, Estimate, EstimateTable, State }
+import ./state { Debt, Estimate, EstimateTable, State }
 
 // Why a route is being saved.
 pub type Cause = tap_or_edit | clock

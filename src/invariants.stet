@@ -1,9 +1,10 @@
 // What `State.rules` has every route and job prove about the stored data. None of this runs.
 import ./appointment { Appointment }
+import ./crew_day { DayKey, keeps_journey }
 import ./estimates { are_up_to_date }
 import ./projection { Stop }
 import ./route { keeps_begun_jobs }
-import ./state { DayKey, State, keeps_journey }
+import ./state { State }
 import ./travel_times { has_travel_times }
 
 // A day is never removed. If it changes, it's projected from the present minute, its crew's journey

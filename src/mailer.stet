@@ -8,10 +8,11 @@ import server/rules
 import server/saved_state { Tx }
 import ./appointment { Appointment }
 import ./calendar
+import ./crew_day { DayKey }
 import ./estimates { Notes, queue_note }
 import ./projection { project }
 import ./schedule
-import ./state { DayKey, Debt, Estimate, State, database }
+import ./state { Debt, Estimate, State, database }
 
 pub fn relay_from_settings() -> mail.Relay {
   relay = mail.relay("SMTP")

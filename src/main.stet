@@ -14,10 +14,10 @@ import server/saved_state
 import ./accounts
 import ./board
 import ./calendar
+import ./clock_watch { days_out_of_date }
 import ./dispatchers
 import ./mailer
 import ./offers
-import ./overruns
 import ./planning
 import ./state { database, dispatcher_role }
 import ./taps
@@ -29,9 +29,9 @@ fn add_routes(edit router: http.Router<Text>) {
   offers.add_routes(edit router)
   taps.add_routes(edit router)
   board.add_routes(edit router)
-  overruns.watch(edit router)
+  clock_watch.follow_clock(edit router)
   mailer.send_notes(edit router)
-  router.health("/healthz", () => database.state().days_out_of_date(Clock.now()).is_empty())
+  router.health("/healthz", () => days_out_of_date(database.state(), Clock.now()).is_empty())
 }
 
 fn sign_in(request: http.SignInRequest) -> auth.SignIn<Text> {

@@ -6,10 +6,11 @@ import server/http { Request, Response, Staff }
 import server/saved_state { Tx }
 import server/verbs { Verbs }
 import ./calendar
+import ./crew_day { CrewDay, DayKey }
 import ./invariants { ids_are_unique }
 import ./refusals { refused, unknown_crew }
 import ./schedule
-import ./state { CrewDay, DayKey, State, database }
+import ./state { State, database }
 import ./swaps { Offer, Outcome, Swap, foretells, harms_nobody, is_exchange }
 import ./travel_times { Journey }
 import ./views { RouteView, route_view }

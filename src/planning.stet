@@ -8,6 +8,7 @@ import server/saved_state { Tx }
 import server/verbs { Verbs }
 import ./appointment { Address, Appointment, Email, JobMinutes, Name, TravelMinutes, Window }
 import ./calendar
+import ./crew_day { DayKey }
 import ./estimates { are_up_to_date }
 import ./invariants {
   are_apart, estimates_are_current, has_job, has_same_taps, ids_are_unique, is_fair_save,
@@ -16,7 +17,7 @@ import ./invariants {
 import ./refusals { refused, unknown_crew }
 import ./route { Route }
 import ./schedule
-import ./state { DayKey, State, database }
+import ./state { State, database }
 import ./travel_times { has_travel_times, leg_between }
 import ./views { RouteView, route_view, shows_day }
 

@@ -1,6 +1,7 @@
 // Times and appointments for the tests.
 import time
 import ./appointment { Appointment, Window }
+import ./crew_day { CrewDay }
 import ./route { Day, Route }
 
 pub fn moment(text: Str) -> Moment { time.parse(text) else panic("that isn't a time") }
@@ -25,3 +26,11 @@ pub fn hour_at(id: Str, clock: Str) -> Appointment {
 }
 
 pub fn empty_monday() -> Route { Route(Day { begins: at("00:00"), ends: at("00:00") + 24h }) }
+
+// A day whose only job was started at 09:00.
+pub fn begun_day(id: Str) -> CrewDay {
+  var route = empty_monday()
+  route.add(hour_at(id, "09:00"))
+  route.start(id, at("09:00"))
+  CrewDay { route, as_of: at("09:00") }
+}

@@ -2,11 +2,12 @@
 import error
 import server/saved_state { Tx }
 import ./calendar { is_minute_of }
+import ./crew_day { CrewDay, DayKey, keeps_journey }
 import ./estimates { Cause }
 import ./invariants { are_apart }
 import ./refusals { refused, unknown_travel }
 import ./route { Route }
-import ./state { CrewDay, DayKey, State, keeps_journey }
+import ./state { State }
 import ./travel_times { Journey, has_travel_times, same_but_for_travel, travel_before, with_travel }
 
 // Finds the day that an appointment is on.

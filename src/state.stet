@@ -3,180 +3,15 @@ import time { Date }
 import server/saved_state { Tx }
 import server/store
 import ./appointment { Appointment }
+import ./crew_day { CrewDay, DayKey }
 import ./invariants
-import ./projection { Slot, Stop, holds_until, nothing_moves_sooner, project, sending_is_moot }
-import ./route { Route }
-import ./travel_times { Leg, TravelTable, leg_between }
+import ./projection { Stop }
+import ./travel_times { Leg, TravelTable }
 
 // A crew's account has role 0.
 pub const dispatcher_role = 1
 
 pub data Crew { name: Text }
-
-// A date, and a crew's id.
-pub type DayKey = (Date, Text)
-
-pub data CrewDay {
-  route: Route,
-  as_of: Moment,  // the minute that the route is projected from
-  // The minute at which the route's `next_address` became what it is. It's none if there's no such
-  // address, or if an older release saved it. It's kept during a job too, since the crew may turn
-  // out to have finished before then.
-  sent_at: Moment? = none,
-}
-
-// Returns the day that follows `before` when its route is saved at the minute `now`. The journey
-// goes with the address and not the appointment, so it outlasts a change of job at the same house.
-pub fn CrewDay.following(before: CrewDay?, take route: Route, now: Moment) -> CrewDay {
-  spec stops = result.route.stops
-  claim result.route == old route and result.as_of == now
-
-  // A crew that's given a new address to go to has time to get there from now.
-  claim every at in 0..stops.size {
-    if is_next(stops, at) and not was_bound_for(before, stops[at].appointment.address) {
-      result.slots()[at].start >= now + stops[at].travel_minutes * 1m
-    }
-  }
-
-  claim keeps_journey(before, result)
-
-  // During a job, and at a finish at the present minute, when the crew was sent moves nothing.
-  claim every at in 0..stops.size {
-    if is_next(stops, at) and works_until(before, stops[at - 1], now) {
-      every i in 0..stops.size { result.slots()[i] == project(stops, none, now)[i] }
-    }
-  } by {
-    if is_next(stops, at) and works_until(before, stops[at - 1], now) {
-      sending_is_moot(stops, result.sent_at, now, at - 1, stops.size)
-    }
-  }
-
-  var sent_at: Moment? = match route.next_address() {
-    none => none
-    some(address) if before is some(day) and day.route.next_address() == address => day.sent_at
-    some(_) => now
-  }
-
-  // Only a crew that's already on its way keeps a minute that the clock has been set back past.
-  is_at_work = route.is_mid_job() or (before is some(day) and day.route.is_mid_job())
-  if is_at_work and sent_at is some(sent) and sent > now { sent_at = now }
-
-  CrewDay { route, as_of: now, sent_at }
-}
-
-// A crew that's given a new address is sent at that minute, and a journey that's under way is
-// neither forgotten nor begun again. During a job, that minute is never left in the future.
-pub spec fn keeps_journey(before: CrewDay?, after: CrewDay) -> Bool {
-  stops = after.route.stops
-  (after.sent_at is none or any at in 0..stops.size { is_next(stops, at) })
-    and every at in 0..stops.size {
-      if is_next(stops, at) {
-        if was_bound_for(before, stops[at].appointment.address) {
-          before is some(day) and match day.sent_at {
-            some(sent) if day.route.is_mid_job() or after.route.is_mid_job() =>
-              after.sent_at == min(sent, after.as_of)
-            else => after.sent_at == day.sent_at
-          }
-        } else {
-          after.sent_at == after.as_of
-        }
-      }
-    }
-}
-
-// Whether the crew has begun its day, and has this stop to go to next.
-spec fn is_next(stops: [Stop], at: Size) -> Bool {
-  0 < at < stops.size
-    and stops[at].progress is :waiting
-    and every earlier in 0..at { stops[earlier].progress is not :waiting }
-}
-
-// Whether this job is in progress, or has just been finished as of `now`.
-spec fn works_until(before: CrewDay?, stop: Stop, now: Moment) -> Bool {
-  match stop.progress {
-    :waiting => false
-    :started(_) => true
-    :finished(_, finished) => finished == now and before is some(day) and day.route.is_mid_job()
-  }
-}
-
-spec fn was_bound_for(before: CrewDay?, address: Str) -> Bool {
-  before is some(day) and any at in 0..day.route.stops.size {
-    is_next(day.route.stops, at) and day.route.stops[at].appointment.address == address
-  }
-}
-
-pub fn CrewDay.slots(self) -> List<Slot> { project(@route.stops, @sent_at, @as_of) }
-
-// By then every window has closed, so whatever hasn't been started is flagged.
-pub fn CrewDay.is_over(self) -> Bool { @as_of >= @route.day.ends }
-
-// Whether it was projected from more than a minute after `now`, so the clock has been set back.
-pub fn CrewDay.is_ahead_of(self, now: Moment) -> Bool { @as_of > now + clock_slack }
-
-// Whether the clock should have changed it a minute or more ago. Nobody knows when a clock was set
-// back, so that counts at once.
-pub fn CrewDay.is_out_of_date(self, now: Moment) -> Bool {
-  // A day that has just been saved is never called out of date.
-  claim if @as_of == now.round_down(1m) { not result }
-
-  // With no warning, it isn't from the future, and the clock had moved nothing two minutes ago.
-  claim result or @as_of - now <= 1m
-  claim every minute: Moment {
-    if not result and @as_of <= minute < @route.day.ends and now - minute >= 2m {
-      project(@route.stops, @sent_at, minute) == project(@route.stops, @sent_at, @as_of)
-    }
-  }
-
-  @is_ahead_of(now) or (@next_push() is some(due) and due <= now - clock_slack)
-}
-
-// How far a day may be from the clock, either way, before it counts as wrong.
-const clock_slack = 1m
-
-// When the clock will next move something, or end the day. A day that's over is left alone, or a
-// forgotten tap would keep it moving for ever.
-fn CrewDay.next_push(self) -> Moment? {
-  claim if @as_of >= @route.day.ends { result is none }
-  claim if result is some(due) { @as_of < due <= @route.day.ends }
-
-  // Until the next push, the saved day is what a fresh projection would give.
-  claim every minute: Moment {
-    if @as_of <= minute < @route.day.ends
-        and (if result is some(due) { due - minute >= 1m } else { true }) {
-      project(@route.stops, @sent_at, minute) == project(@route.stops, @sent_at, @as_of)
-    }
-  } by {
-    nothing_moves_sooner(@route.stops, @sent_at, @as_of, minute, @route.stops.size)
-  }
-
-  if @is_over() { return none }
-  min((try holds_until(@route.stops, @sent_at, @as_of)) + 1m, @route.day.ends)
-}
-
-// The journeys that the crew has yet to make.
-fn CrewDay.legs_ahead(self) -> Set<Leg> {
-  claim every leg: Leg { result.has(leg) == @has_leg_ahead(leg) }
-
-  var legs = Set<Leg>()
-  if @is_over() { return legs }
-  stops = @route.stops
-  for at in 1..stops.size {
-    if stops[at].progress is :waiting {
-      legs.add(leg_between(stops[at - 1].appointment.address, stops[at].appointment.address))
-    }
-  }
-
-  legs
-}
-
-pub spec fn CrewDay.has_leg_ahead(self, leg: Leg) -> Bool {
-  stops = @route.stops
-  @as_of < @route.day.ends and any at in 1..stops.size {
-    stops[at].progress is :waiting
-      and leg == leg_between(stops[at - 1].appointment.address, stops[at].appointment.address)
-  }
-}
 
 pub data DayIndexes {
   appointment: store.Index<Text>,
@@ -274,16 +109,6 @@ pub fn State.revision(self, date: Date) -> Int { @revisions.get(date) else 0 }
 
 // Tells the screens that are watching this date to read it again.
 pub fn State.add_revision(edit self, date: Date) { @revisions.put(date, @revision(date) + 1) }
-
-// The days for which `is_ahead_of` is true.
-pub fn State.days_ahead_of(self, now: Moment) -> List<DayKey> {
-  @days.all_by(it => it.as_of).after(now + clock_slack).keys()
-}
-
-// The days for which `is_out_of_date` is true.
-pub fn State.days_out_of_date(self, now: Moment) -> List<DayKey> {
-  @days_ahead_of(now) + @days.all_by(it => it.next_push.index).through(now - clock_slack).keys()
-}
 
 // Counts the estimates for which `is_overdue_at` is true, on the day that ends then.
 pub fn State.count_overdue(self, day_ends: Moment, now: Moment) -> Int {

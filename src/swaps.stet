@@ -1,10 +1,10 @@
 // Works out what giving a job to another crew would do, and whether that's safe. It saves nothing.
 import json { Json }
 import ./appointment { Appointment }
+import ./crew_day { CrewDay, keeps_journey }
 import ./invariants { are_apart, has_job, has_same_taps }
 import ./projection { Slot, Stop, project }
 import ./route { Route }
-import ./state { CrewDay, keeps_journey }
 import ./travel_times {
   Journey, TravelTable, has_assumed_times, has_travel_times, same_but_for_travel, with_travel,
 }

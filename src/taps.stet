@@ -6,10 +6,11 @@ import server/http { Request, Response, SignedIn }
 import server/saved_state { Tx }
 import server/verbs { Verbs }
 import ./calendar
+import ./crew_day { DayKey }
 import ./refusals { refused }
 import ./route { Refusal, Route }
 import ./schedule
-import ./state { DayKey, State, database }
+import ./state { State, database }
 import ./views { RouteView, route_view, shows_day }
 
 pub fn add_routes(edit router: http.Router<Text>) {

@@ -2,8 +2,9 @@
 import json { Json }
 import time { Date }
 import ./appointment { Appointment, Window }
+import ./crew_day { CrewDay, DayKey }
 import ./projection { Progress, Slot, Stop, project }
-import ./state { CrewDay, DayKey, EstimateTable }
+import ./state { EstimateTable }
 
 pub type Status = waiting | started | finished
 

@@ -3,7 +3,8 @@ import settings
 import time { Date }
 import zone { Zone }
 import ./calendar
-import ./state { DayKey, State, database }
+import ./crew_day { DayKey }
+import ./state { State, database }
 
 pub fn check_saved_days(zone: Zone) {
   date = first_shifted_date(database.state(), zone, Clock.now()) else return

@@ -5,10 +5,11 @@ import server/http
 import server/jobs
 import server/rules
 import server/saved_state { Tx }
+import ./crew_day { DayKey, clock_slack }
 import ./schedule
-import ./state { DayKey, State, database }
+import ./state { State, database }
 
-pub fn watch(edit router: http.Router<Text>) {
+pub fn follow_clock(edit router: http.Router<Text>) {
   router.background(
     () => jobs.when_due(database, state => state.days.times(it => it.next_push), push)
   )
@@ -23,10 +24,21 @@ fn push(edit state: State, edit tx: Tx, key: DayKey) {
 // A day that's ahead of the clock has no push that's due, and none at all if it seemed to be over.
 fn follow_clock_back() {
   loop {
-    for key in database.state().days_ahead_of(Clock.now()) {
+    for key in days_ahead_of(database.state(), Clock.now()) {
       database.change(rules.no_caller(), (state, tx) => push(edit state, edit tx, key))
     }
 
     if tasks.sleep(1s) is not :woke { return }
   }
+}
+
+// The days for which `is_ahead_of` is true.
+pub fn days_ahead_of(state: State, now: Moment) -> List<DayKey> {
+  state.days.all_by(it => it.as_of).after(now + clock_slack).keys()
+}
+
+// The days for which `is_out_of_date` is true.
+pub fn days_out_of_date(state: State, now: Moment) -> List<DayKey> {
+  days_ahead_of(state, now)
+    + state.days.all_by(it => it.next_push.index).through(now - clock_slack).keys()
 }
