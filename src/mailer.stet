@@ -12,7 +12,7 @@ import ./crew_day { DayKey }
 import ./estimates { Notes, queue_note }
 import ./projection { project }
 import ./schedule
-import ./state { Debt, Estimate, State, database }
+import ./state { Debt, Estimate, FoundJob, State, database }
 
 pub fn relay_from_settings() -> mail.Relay {
   relay = mail.relay("SMTP")
@@ -99,7 +99,7 @@ fn draft(edit state: State, edit tx: Tx, id: Str) -> Draft? {
   }
 
   if not state.estimates.has(id) { return none }
-  (key, saved) = state.days.find(it => it.appointment, id) else panic("an estimate has a job")
+  FoundJob { key, day: saved, at } = state.find_job(id) else panic("an estimate has a job")
   now = calendar.minute_of(tx.now)
   is_day_over = now >= saved.route.day.ends
 
@@ -110,7 +110,6 @@ fn draft(edit state: State, edit tx: Tx, id: Str) -> Draft? {
     saved
   }
 
-  at = day.route.stops.find_where(stop => stop.appointment.id == id) else panic("it was indexed")
   var estimate = state.estimates.get(id) else panic("saving a day keeps a waiting job's estimate")
   if not is_day_over {
     estimate.start = day.slots()[at].start
@@ -191,8 +190,8 @@ fn follow_up(edit state: State, edit tx: Tx, id: Str, attempt: Attempt?) {
   // This doesn't save the day, which would project it afresh.
   if latest.is_rejected != saved.is_rejected
       or latest.is_overdue_at(tx.now) != saved.is_overdue_at(tx.now) {
-    (key, _) = state.days.find(it => it.appointment, id) else panic("an estimate has a job")
-    state.add_revision(key.0)
+    job = state.find_job(id) else panic("an estimate has a job")
+    state.add_revision(job.key.0)
   }
 
   // A note that was too late is owed again if the clock has been set back since.

@@ -10,7 +10,7 @@ import ./crew_day { CrewDay, DayKey }
 import ./invariants { ids_are_unique }
 import ./refusals { refused, unknown_crew }
 import ./schedule
-import ./state { State, database }
+import ./state { FoundJob, State, database }
 import ./swaps { Offer, Outcome, Swap, foretells, harms_nobody, is_exchange }
 import ./travel_times { Journey }
 import ./views { RouteView, route_view }
@@ -36,9 +36,9 @@ fn offers_for(state: State, id: Str, now: Moment) -> Offers {
     every offer in result.offers { is_on_offer(state, id, offer, now) }
   }
 
-  key = schedule.key_of(state, id)
-  check_waiting(state, id)
-  first = state.days.get(key) else panic("the job is on this day")
+  job = error.found(state.find_job(id))
+  check_waiting(job)
+  FoundJob { key, day: first, .. } = job
 
   var offers = List<Outcome>(), maybes = List<Outcome>()
   for other_key in others_by_name(state, key) {
@@ -124,14 +124,14 @@ fn make_swap(edit state: State, edit tx: Tx, id: Str, swap: Swap) -> Swapped {
   }
 
   // A job that doesn't exist is refused before one that has begun.
-  key = schedule.key_of(state, id)
-  if swap.trade is some(back) { check_waiting(state, back) }
-  check_waiting(state, id)
+  job = error.found(state.find_job(id))
+  if swap.trade is some(back) { check_waiting(error.found(state.find_job(back))) }
+  check_waiting(job)
   if not state.crews.has(swap.crew) { fail unknown_crew() }
 
+  FoundJob { key, day: first, .. } = job
   other_key: DayKey = (key.0, swap.crew)
   if other_key == key { fail not_on_offer() }
-  first = state.days.get(key) else panic("the job is on this day")
   other = state.days.get(other_key) else fail not_on_offer()
   outcome = swaps.judge(state.travel, first, other, id, swap, calendar.minute_of(tx.now))
     else fail not_on_offer()
@@ -151,12 +151,8 @@ fn make_swap(edit state: State, edit tx: Tx, id: Str, swap: Swap) -> Swapped {
   }
 }
 
-// Fails unless there's such a job, and it hasn't begun.
-fn check_waiting(state: State, id: Str) {
-  (_, day) = error.found(state.days.find(it => it.appointment, id))
-  if day.route.stops.any(stop => stop.appointment.id == id and stop.progress is not :waiting) {
-    fail refused(:already_started)
-  }
+fn check_waiting(job: FoundJob) {
+  if job.stop().progress is not :waiting { fail refused(:already_started) }
 }
 
 fn not_on_offer() -> error.Error {

@@ -17,7 +17,7 @@ import ./invariants {
 import ./refusals { refused, unknown_crew }
 import ./route { Route }
 import ./schedule
-import ./state { State, database }
+import ./state { FoundJob, State, database }
 import ./travel_times { has_travel_times, leg_between }
 import ./views { RouteView, route_view, shows_day }
 
@@ -192,8 +192,8 @@ fn amend(edit state: State, edit tx: Tx, id: Str, patch: http.Patch<Booking>) ->
     estimates_are_current(state)
   }
 
-  old_key = schedule.key_of(state, id)
-  (was, rest) = take_out(state, old_key, id)
+  FoundJob { key: old_key, day: old_day, .. } = error.found(state.find_job(id))
+  (was, rest) = take_out(old_day.route, id)
 
   // Saying this first keeps the proof quick.
   prove has_same_taps(state.days.row(old_key)?.route.stops else [], rest.stops)
@@ -244,8 +244,8 @@ fn remove_booking(edit state: State, edit tx: Tx, id: Str) {
     }
   }
 
-  key = schedule.key_of(state, id)
-  (_, rest) = take_out(state, key, id)
+  FoundJob { key, day, .. } = error.found(state.find_job(id))
+  (_, rest) = take_out(day.route, id)
   _ = schedule.save(edit state, edit tx, key, rest)
   state.estimates.remove(id)
 }
@@ -263,8 +263,7 @@ fn key_for(state: State, booking: Booking) -> DayKey {
 }
 
 // Returns the appointment and the rest of its route, and saves nothing.
-fn take_out(state: State, key: DayKey, id: Str) -> (Appointment, Route) {
-  var route = schedule.route_on(state, key)
+fn take_out(take route: Route, id: Str) -> (Appointment, Route) {
   appointment = route.remove(id) catch refusal { fail refused(refusal) }
   (appointment, route)
 }

@@ -1,5 +1,4 @@
-// Finds and saves the crews' days. Every change to a route is saved by `save`.
-import error
+// Saves the crews' days. Every change to a route is saved by `save`.
 import server/saved_state { Tx }
 import ./calendar { is_minute_of }
 import ./crew_day { CrewDay, DayKey, keeps_journey }
@@ -9,11 +8,6 @@ import ./refusals { refused, unknown_travel }
 import ./route { Route }
 import ./state { State }
 import ./travel_times { Journey, has_travel_times, same_but_for_travel, travel_before, with_travel }
-
-// Finds the day that an appointment is on.
-pub fn key_of(state: State, id: Str) -> DayKey {
-  error.found(state.days.find(it => it.appointment, id)).0
-}
 
 // Returns the crew's route on that date, which is empty if nothing is booked. An empty one goes by
 // the present time zone, even if it was saved in another.

@@ -105,6 +105,17 @@ pub type State {
 
 pub State is store.Tables
 
+// The day that an appointment is on, and its position on that day's route.
+pub data FoundJob { key: DayKey, day: CrewDay, at: Size } where at < day.route.stops.size
+
+pub fn FoundJob.stop(self) -> read Stop { @day.route.stops[@at] }
+
+pub fn State.find_job(self, id: Str) -> FoundJob? {
+  (key, day) = try @days.find(it => it.appointment, id)
+  at = day.route.position(id) catch _ { panic("it was indexed") }
+  FoundJob { key, day, at }
+}
+
 pub fn State.revision(self, date: Date) -> Int { @revisions.get(date) else 0 }
 
 // Tells the screens that are watching this date to read it again.

@@ -6,11 +6,10 @@ import server/http { Request, Response, SignedIn }
 import server/saved_state { Tx }
 import server/verbs { Verbs }
 import ./calendar
-import ./crew_day { DayKey }
 import ./refusals { refused }
 import ./route { Refusal, Route }
 import ./schedule
-import ./state { State, database }
+import ./state { FoundJob, State, database }
 import ./views { RouteView, route_view, shows_day }
 
 pub fn add_routes(edit router: http.Router<Text>) {
@@ -43,10 +42,9 @@ fn own_day(state: State, crew: Str, date: Date, now: Moment) -> RouteView fails 
   }
 }
 
-// Finds the day that one of this crew's appointments is on.
-fn own_key(state: State, crew: Str, id: Str) -> DayKey {
+fn find_own_job(state: State, crew: Str, id: Str) -> FoundJob {
   claim if succeeds {
-    result.1 == crew and state.days.row(result) is some(day) and day.route.has(id)
+    result.key.1 == crew and state.days.row(result.key) == result.day and result.day.route.has(id)
   }
 
   // A crew always finds its own job.
@@ -57,9 +55,9 @@ fn own_key(state: State, crew: Str, id: Str) -> DayKey {
   // Another crew's is refused just as if there were none.
   claim if fails error.Error(refusal) { identical(refusal, error.not_found()) }
 
-  key = schedule.key_of(state, id)
-  if key.1 != crew { fail error.not_found() }
-  key
+  job = error.found(state.find_job(id))
+  if job.key.1 != crew { fail error.not_found() }
+  job
 }
 
 fn start(crew: SignedIn<Text>, request: Request, id: Str) -> Response {
@@ -93,8 +91,7 @@ fn tap(
   id: Str,
   record: fn(edit Route, Moment) fails Refusal | error.Error,
 ) -> Response {
-  key = own_key(state, tx.user_id, id)
-  saved = state.days.get(key) else panic("the job is on this day")
+  FoundJob { key, day: saved, .. } = find_own_job(state, tx.user_id, id)
   var route = saved.route
   record(edit route, calendar.minute_of(tx.now)) catch Refusal(refusal) { fail refused(refusal) }
 
