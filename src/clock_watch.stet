@@ -18,7 +18,7 @@ pub fn follow_clock(edit router: http.Router<Text>) {
 
 // Saving a route projects it from the present minute.
 fn push(edit state: State, edit tx: Tx, key: DayKey) {
-  _ = schedule.save(edit state, edit tx, key, schedule.route_on(state, key), :clock)
+  _ = schedule.save(edit state, edit tx, key, schedule.route_on(state, key), :clock_tick)
 }
 
 // A day that's ahead of the clock has no push that's due, and none at all if it seemed to be over.

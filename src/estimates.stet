@@ -7,7 +7,7 @@ import ./projection { project }
 import ./state { Debt, Estimate, EstimateTable, State }
 
 // Why a route is being saved.
-pub type Cause = tap_or_edit | clock
+pub type Cause = tap_or_edit | clock_tick | clock_set_back
 
 // Each job's owner and value are an appointment's id. An appointment has one job at a time, which
 // sends its latest estimate, so an old note never overtakes a newer one.
@@ -36,7 +36,7 @@ const slip_between_notes = 15m
 
 fn needs_note(told: Moment, start: Moment, window_closes: Moment, cause: Cause) -> Bool {
   claim if start == told { not result }
-  claim if start != told and cause is :tap_or_edit { result }
+  claim if start != told and cause is not :clock_tick { result }
 
   // A customer who expects the crew inside their window is never left far wrong.
   claim if not result and told <= window_closes {
@@ -44,8 +44,8 @@ fn needs_note(told: Moment, start: Moment, window_closes: Moment, cause: Cause) 
   }
 
   match cause {
-    :tap_or_edit => start != told
-    :clock => told <= window_closes
+    :tap_or_edit | :clock_set_back => start != told
+    :clock_tick => told <= window_closes
       and (start > window_closes or (start - told).abs() >= slip_between_notes)
   }
 }
@@ -236,11 +236,11 @@ pub spec fn are_up_to_date(estimates: EstimateTable, day: CrewDay, cause: Cause)
   }
 }
 
-// Only the clock may leave an estimate behind: by less than 15 minutes inside the window, or once
-// the customer has been told that it will be missed.
+// Only a tick of the clock may leave an estimate behind: by less than 15 minutes inside the window,
+// or once the customer has been told that it will be missed.
 spec fn is_good_enough(told: Moment, start: Moment, job: Appointment, cause: Cause) -> Bool {
   told == start
-    or (cause is :clock
+    or (cause is :clock_tick
       and (told > job.window.closes or (start <= job.window.closes and (start - told).abs() < 15m)))
 }
 

@@ -105,7 +105,7 @@ fn draft(edit state: State, edit tx: Tx, id: Str) -> Draft? {
 
   // Just after a restart, the day's push may not have been made yet.
   day = if not is_day_over and saved.slots() != project(saved.route.stops, saved.sent_at, now) {
-    schedule.save(edit state, edit tx, key, saved.route, :clock)
+    schedule.save(edit state, edit tx, key, saved.route, :clock_tick)
   } else {
     saved
   }

@@ -304,8 +304,8 @@ fn place(
         and (old state).days.row(other) is some(day)
         and are_apart((old route).stops, day.route.stops)
         and not day.route.has(appointment.id)
-        and are_up_to_date((old state).estimates, day, :clock) {
-      are_up_to_date(state.estimates, day, :clock)
+        and are_up_to_date((old state).estimates, day, :clock_tick) {
+      are_up_to_date(state.estimates, day, :clock_tick)
     }
   }
 

@@ -45,7 +45,7 @@ pub fn save(
   claim if succeeds { keeps_journey((old state).days.row(key), result) }
   claim if succeeds { estimates.are_up_to_date(state.estimates, result, cause) }
   claim if succeeds and (old state).days.row(key) is some(was) and was.as_of - tx.now > 1m {
-    estimates.are_up_to_date(state.estimates, result, :tap_or_edit)
+    estimates.are_up_to_date(state.estimates, result, :clock_set_back)
   }
 
   claim every id: Text {
@@ -60,8 +60,8 @@ pub fn save(
         and other != key
         and (old state).days.row(other) is some(day)
         and are_apart(given, day.route.stops)
-        and estimates.are_up_to_date((old state).estimates, day, :clock) {
-      estimates.are_up_to_date(state.estimates, day, :clock)
+        and estimates.are_up_to_date((old state).estimates, day, :clock_tick) {
+      estimates.are_up_to_date(state.estimates, day, :clock_tick)
     }
   }
 
@@ -77,12 +77,12 @@ pub fn save(
   before = state.days.get(key)
   saved = CrewDay.following(before, timed, calendar.minute_of(tx.now))
 
-  // What customers heard while the clock was ahead is put right in full, whoever saves the day
-  // next.
-  was_ahead = before is some(day) and day.is_ahead_of(tx.now)
+  // Whatever prompted it, the first save after the clock is set back has to put right all that
+  // customers heard while it was ahead.
+  why: Cause = if before is some(day) and day.is_ahead_of(tx.now) { :clock_set_back } else { cause }
 
   state.days.put(key, saved)
   state.add_revision(key.0)
-  estimates.update(edit state, edit tx, saved, if was_ahead { :tap_or_edit } else { cause })
+  estimates.update(edit state, edit tx, saved, why)
   saved
 }
