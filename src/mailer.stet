@@ -51,22 +51,27 @@ fn send(job: jobs.Job<Text>) -> Attempt? {
   // hide.
   relay = settings.Given<mail.Relay>.get()
   sent = mail.send(relay, note(appointment, estimate), mail.Options { command_timeout: 20s })
-  is_rejected = sent is :rejected(receipt) | :retry(receipt) and is_rejection(receipt)
-  match mail.verdict(sent) {
-    :done(_) => Attempt { estimate, outcome: :accepted }
-    :retry(reason) | :busy(reason) | :outcome_unknown(reason) | :give_up(reason, _) => {
-      if not is_rejected { fail reason }
+  Attempt { estimate, outcome: outcome_of(sent, job.value) }
+}
 
-      // Giving up the job would skip `follow_up`.
-      Log.line("the relay rejected the note for {job.value}: {reason}")
-      Attempt { estimate, outcome: :rejected }
-    }
+// Fails in an outage, so that the job is tried again. A rejection doesn't fail, since giving up the
+// job would skip `follow_up`.
+fn outcome_of(take sent: mail.SendResult, id: Str) -> Outcome {
+  is_rejected = is_rejection(sent)
+  reason = match mail.verdict(sent) {
+    :done(_) => return :accepted
+    :retry(why) | :busy(why) | :outcome_unknown(why) | :give_up(why, _) => why
   }
+
+  if not is_rejected { fail reason }
+  Log.line("the relay rejected the note for {id}: {reason}")
+  :rejected
 }
 
 // Whether it's this note that was refused. Anything else is an outage, including a 530, which asks
 // for a login. `mail.verdict` can't decide this, since it has most such refusals tried again.
-fn is_rejection(receipt: mail.Receipt) -> Bool {
+fn is_rejection(sent: mail.SendResult) -> Bool {
+  :rejected(receipt) | :retry(receipt) = sent else return false
   [recipient] = receipt.recipients else panic("a note has one recipient")
 
   // With no reply, the note couldn't be written, or its address is one that this relay can't carry.
