@@ -7,6 +7,7 @@ import server/verbs { Verbs }
 import ./calendar
 import ./clock_watch { days_out_of_date }
 import ./crew_day { DayKey }
+import ./notes
 import ./state { State, database }
 import ./views { RouteView, route_view, shows_day }
 
@@ -63,6 +64,8 @@ fn watch_day(dispatcher: Staff<Text>, edit out: http.Stream, request: Request, d
 }
 
 // What's saved, and what the clock changes by itself, which it does even if nothing can be saved.
+// A count is enough for the overdue notes. Any save that changes who's overdue adds a revision, and
+// between saves the clock only adds to them or only takes away, so it never trades one for another.
 data Version { revision: Int, out_of_date: List<DayKey>, overdue_notes: Int }
 
 fn version_of(state: State, date: Date, now: Moment) -> Version {
@@ -70,7 +73,7 @@ fn version_of(state: State, date: Date, now: Moment) -> Version {
     revision: state.revision(date),
     out_of_date: days_out_of_date(state, now).filter(key => key.0 == date),
     overdue_notes: if calendar.day_of(date) is some(day) {
-      state.count_overdue(day.ends, now)
+      notes.count_overdue(state, day.ends, now)
     } else {
       0
     },

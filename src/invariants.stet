@@ -1,7 +1,7 @@
 // What `State.rules` has every route and job prove about the stored data. None of this runs.
 import ./appointment { Appointment }
 import ./crew_day { DayKey, keeps_journey }
-import ./estimates { are_up_to_date }
+import ./notes { are_up_to_date }
 import ./projection { Stop }
 import ./route { keeps_begun_jobs }
 import ./state { State }

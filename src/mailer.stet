@@ -1,4 +1,4 @@
-// Mails customers the estimates that estimates.stet has queued.
+// Mails customers the notes that notes.stet has queued.
 import settings
 import smtp
 import server/http
@@ -9,10 +9,10 @@ import server/saved_state { Tx }
 import ./appointment { Appointment }
 import ./calendar
 import ./crew_day { DayKey }
-import ./estimates { Notes, queue_note }
+import ./notes { Attempt, Estimate, Notes, TryOutcome }
 import ./projection { project }
 import ./schedule
-import ./state { Debt, Estimate, FoundJob, State, database }
+import ./state { FoundJob, State, database }
 
 pub fn relay_from_settings() -> mail.Relay {
   relay = mail.relay("SMTP")
@@ -29,17 +29,12 @@ pub fn send_notes(edit router: http.Router<Text>) {
   // An estimate is soon out of date, so the tries stay close together. They need no limit, since
   // `send` drops a note once its day is over.
   router.background(() => {
-    Notes {}.run(database, :one_peer, send, follow_up, jobs.Options {
+    Notes {}.run(database, :one_peer, send, notes.follow_up, jobs.Options {
       waits: jobs.doubling(1s, 1m),
       give_up: :not_ever,
     })
   })
 }
-
-type Outcome = accepted | rejected | too_late
-
-// The estimate that a try has dealt with, and what became of its note.
-data Attempt { estimate: Estimate, outcome: Outcome }
 
 // Returns none if the job has been started or canceled.
 fn send(job: jobs.Job<Text>) -> Attempt? {
@@ -56,7 +51,7 @@ fn send(job: jobs.Job<Text>) -> Attempt? {
 
 // Fails in an outage, so that the job is tried again. A rejection doesn't fail, since giving up the
 // job would skip `follow_up`.
-fn outcome_of(take sent: mail.SendResult, id: Str) -> Outcome {
+fn outcome_of(take sent: mail.SendResult, id: Str) -> TryOutcome {
   is_rejected = is_rejection(sent)
   reason = match mail.verdict(sent) {
     :done(_) => return :accepted
@@ -85,7 +80,7 @@ fn is_rejection(sent: mail.SendResult) -> Bool {
 data Draft { estimate: Estimate, appointment: Appointment, is_day_over: Bool }
 
 // The clock may have moved the start while the note was held up, so this brings the estimate up to
-// the minute. It saves that, since later notes go by what the customer has heard.
+// the minute.
 fn draft(edit state: State, edit tx: Tx, id: Str) -> Draft? {
   claim if succeeds { result?.estimate == state.estimates.row(id) }
 
@@ -115,111 +110,9 @@ fn draft(edit state: State, edit tx: Tx, id: Str) -> Draft? {
     saved
   }
 
-  var estimate = state.estimates.get(id) else panic("saving a day keeps a waiting job's estimate")
-  if not is_day_over {
-    estimate.start = day.slots()[at].start
-    state.estimates.put(id, estimate)
-  }
-
+  if not is_day_over { notes.set_start(edit state, id, day.slots()[at].start) }
+  estimate = state.estimates.get(id) else panic("saving a day keeps a waiting job's estimate")
   Draft { estimate, appointment: day.route.stops[at].appointment, is_day_over }
-}
-
-// Saves the relay's answer. The start or the address may have changed while the note was being
-// sent, and then the customer needs another.
-fn follow_up(edit state: State, edit tx: Tx, id: Str, attempt: Attempt?) {
-  spec was = (old state).estimates.row(id)
-  spec is_back_in_time =
-    attempt?.outcome == :too_late and was?.owed is some(debt) and (old tx).now < debt.until
-  claim if was is none or (says_the_same(attempt?.estimate, was) and not is_back_in_time) {
-    queue_note never called
-  } else {
-    queue_note(_, id) called
-  }
-
-  // The mark is the relay's answer for the present address, or else what it was.
-  claim if state.estimates.row(id) is some(now) {
-    match attempt {
-      some(made) if made.estimate.email == now.email => match made.outcome {
-        :rejected => now.is_rejected
-        :accepted => not now.is_rejected
-        :too_late => was == now
-      }
-      else => was == now
-    }
-  }
-
-  // Only such an answer ends what's owed, or begins its minutes again.
-  claim if was?.owed is some(debt) {
-    owed = state.estimates.row(id)?.owed
-    if attempt?.outcome == :too_late or attempt?.estimate.email != was?.email {
-      owed == debt
-    } else if says_the_same(attempt?.estimate, was) {
-      owed is none
-    } else {
-      owed == Debt { ..debt, since: tx.now }
-    }
-  }
-
-  // Nothing else changes, so nothing moves.
-  claim says_the_same(state.estimates.row(id), was)
-  claim state.estimates.differs_only_at((old state).estimates, id)
-  claim identical(state.days, (old state).days)
-
-  // The screen is told.
-  claim every key: DayKey {
-    if marks(state.estimates.row(id), tx.now) != marks(was, tx.now)
-        and state.days.row(key) is some(day)
-        and day.route.has(id) {
-      state.revision(key.0) > (old state).revision(key.0)
-    }
-  }
-
-  saved = state.estimates.get(id) else return
-  is_covered = covers(attempt, saved)
-  var latest = saved
-  if attempt is some(made)
-      and made.outcome is not :too_late
-      and made.estimate.email == saved.email {
-    latest.is_rejected = made.outcome is :rejected
-
-    // If the customer needs another note, that one is owed from now.
-    latest.owed = if is_covered {
-      none
-    } else {
-      saved.owed.map(debt => Debt { ..debt, since: tx.now })
-    }
-
-    state.estimates.put(id, latest)
-  }
-
-  // This doesn't save the day, which would project it afresh.
-  if latest.is_rejected != saved.is_rejected
-      or latest.is_overdue_at(tx.now) != saved.is_overdue_at(tx.now) {
-    job = state.find_job(id) else panic("an estimate has a job")
-    state.add_revision(job.key.0)
-  }
-
-  // A note that was too late is owed again if the clock has been set back since.
-  if not is_covered or latest.is_owed_at(tx.now) { queue_note(edit tx, id) }
-}
-
-// Whether the attempt was for this estimate. The mark and what's owed are no part of a note.
-fn covers(attempt: Attempt?, estimate: Estimate) -> Bool {
-  Estimate { is_rejected, owed, .. } = estimate
-  attempt is some(made) and Estimate { ..made.estimate, is_rejected, owed } == estimate
-}
-
-// What the board shows of an estimate.
-spec fn marks(estimate: Estimate?, now: Moment) -> (Bool, Bool) {
-  told = estimate else return (false, false)
-  (told.is_rejected, told.is_overdue_at(now))
-}
-
-spec fn says_the_same(first: Estimate?, second: Estimate?) -> Bool {
-  first?.start == second?.start
-    and first?.email == second?.email
-    and first?.is_as_booked == second?.is_as_booked
-    and first?.repeats == second?.repeats
 }
 
 fn note(appointment: Appointment, estimate: Estimate) -> smtp.Mail {

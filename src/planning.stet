@@ -9,11 +9,11 @@ import server/verbs { Verbs }
 import ./appointment { Address, Appointment, Email, JobMinutes, Name, TravelMinutes, Window }
 import ./calendar
 import ./crew_day { DayKey }
-import ./estimates { are_up_to_date }
 import ./invariants {
   are_apart, estimates_are_current, has_job, has_same_taps, ids_are_unique, is_fair_save,
   travel_is_current,
 }
+import ./notes { are_up_to_date }
 import ./refusals { refused, unknown_crew }
 import ./route { Route }
 import ./schedule
@@ -222,7 +222,7 @@ fn amend(edit state: State, edit tx: Tx, id: Str, patch: http.Patch<Booking>) ->
 
   placed = place(edit state, edit tx, key, route, appointment)
   if appointment.planned_start != was.planned_start {
-    estimates.repeat_if_pushed(edit state, edit tx, key, id)
+    notes.repeat_if_pushed(edit state, edit tx, key, id)
   }
 
   placed
@@ -247,7 +247,7 @@ fn remove_booking(edit state: State, edit tx: Tx, id: Str) {
   FoundJob { key, day, .. } = error.found(state.find_job(id))
   (_, rest) = take_out(day.route, id)
   _ = schedule.save(edit state, edit tx, key, rest)
-  state.estimates.remove(id)
+  notes.forget(edit state, id)
 }
 
 // A window that's already over is a slip, such as a wrong date, and would misinform the customer.

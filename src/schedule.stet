@@ -4,6 +4,7 @@ import ./calendar { is_minute_of }
 import ./crew_day { CrewDay, DayKey, keeps_journey }
 import ./estimates { Cause }
 import ./invariants { are_apart }
+import ./notes { are_up_to_date }
 import ./refusals { refused, unknown_travel }
 import ./route { Route }
 import ./state { State }
@@ -43,9 +44,9 @@ pub fn save(
   claim if succeeds { has_travel_times(state.travel, result.route.stops) }
   claim if succeeds { is_minute_of(result.as_of, tx.now) }
   claim if succeeds { keeps_journey((old state).days.row(key), result) }
-  claim if succeeds { estimates.are_up_to_date(state.estimates, result, cause) }
+  claim if succeeds { are_up_to_date(state.estimates, result, cause) }
   claim if succeeds and (old state).days.row(key) is some(was) and was.as_of - tx.now > 1m {
-    estimates.are_up_to_date(state.estimates, result, :clock_set_back)
+    are_up_to_date(state.estimates, result, :clock_set_back)
   }
 
   claim every id: Text {
@@ -60,8 +61,8 @@ pub fn save(
         and other != key
         and (old state).days.row(other) is some(day)
         and are_apart(given, day.route.stops)
-        and estimates.are_up_to_date((old state).estimates, day, :clock_tick) {
-      estimates.are_up_to_date(state.estimates, day, :clock_tick)
+        and are_up_to_date((old state).estimates, day, :clock_tick) {
+      are_up_to_date(state.estimates, day, :clock_tick)
     }
   }
 
@@ -83,6 +84,6 @@ pub fn save(
 
   state.days.put(key, saved)
   state.add_revision(key.0)
-  estimates.update(edit state, edit tx, saved, why)
+  notes.update(edit state, edit tx, saved, why)
   saved
 }

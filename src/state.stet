@@ -5,6 +5,7 @@ import server/store
 import ./appointment { Appointment }
 import ./crew_day { CrewDay, DayKey }
 import ./invariants
+import ./notes { Estimate }
 import ./projection { Stop }
 import ./travel_times { Leg, TravelTable }
 
@@ -52,39 +53,6 @@ pub DayIndexes is store.Indexes<DayKey, CrewDay> {
   }
 }
 
-// The start that a customer has been told, or is about to be.
-pub data Estimate {
-  start: Moment,
-  email: Text,
-  // True until the first note. It's false if an older release saved it, since nobody knows.
-  is_as_booked: Bool = false,
-  // How often a rescheduling has called for it again, so that a note from before one doesn't count.
-  repeats: Int = 0,
-  // Whether the relay's last answer to a note for this address was to reject it.
-  is_rejected: Bool = false,
-  // It's none once the relay has accepted or rejected a note, or if an older release queued it.
-  owed: Debt? = none,
-}
-
-// A note is owed `since` it was queued, and `until` its day ends. It's kept after that, in case the
-// day only seemed to be over.
-pub data Debt { since: Moment, until: Moment }
-
-const overdue_after = 5m
-
-pub fn Estimate.is_owed_at(self, now: Moment) -> Bool { @owed is some(debt) and now < debt.until }
-
-pub fn Estimate.is_overdue_at(self, now: Moment) -> Bool {
-  @owed is some(debt) and now - debt.since >= overdue_after and now < debt.until
-}
-
-// Records that a note is owed. If one already is, its minutes go on, unless the clock has been set
-// back to before they began.
-pub fn Estimate.owe(edit self, now: Moment, until: Moment) {
-  since = if @owed is some(debt) and now < debt.until { min(debt.since, now) } else { now }
-  @owed = Debt { since, until }
-}
-
 pub data EstimateIndexes { owed: store.Index<(Moment, Moment)> }
 
 pub EstimateIndexes is store.Indexes<Text, Estimate> {
@@ -120,12 +88,6 @@ pub fn State.revision(self, date: Date) -> Int { @revisions.get(date) else 0 }
 
 // Tells the screens that are watching this date to read it again.
 pub fn State.add_revision(edit self, date: Date) { @revisions.put(date, @revision(date) + 1) }
-
-// Counts the estimates for which `is_overdue_at` is true, on the day that ends then.
-pub fn State.count_overdue(self, day_ends: Moment, now: Moment) -> Int {
-  if now >= day_ends { return 0 }
-  @estimates.all_by(it => it.owed).under(day_ends).through((day_ends, now - overdue_after)).count()
-}
 
 pub const database = saved_state.Database<State>.new()
 
