@@ -28,25 +28,23 @@ fn routes_on(state: State, date: Date, now: Moment) -> List<RouteView> {
   // No crew's route is left off the screen.
   claim every crew: Text {
     if state.days.row((date, crew)) is some(day) {
-      any route in result { shows_day(route, (date, crew), day, state.estimates, now) }
+      any route in result { shows_day(route, (date, crew), day, state.notes, now) }
     }
   }
 
   // Nothing else is on it.
   claim every route in result {
     state.days.row((date, route.crew)) is some(day)
-      and shows_day(route, (date, route.crew), day, state.estimates, now)
+      and shows_day(route, (date, route.crew), day, state.notes, now)
   }
 
   rows = state.days.all().under(date).to_list()
-  routes = rows.map(((key, day)) => route_view(key, day, state.estimates, now))
+  routes = rows.map(((key, day)) => route_view(key, day, state.notes, now))
   prove every i in 0..rows.size {
     rows[i].0.0 == date and state.days.row(rows[i].0) == rows[i].1
   }
 
-  prove every i in 0..rows.size {
-    shows_day(routes[i], rows[i].0, rows[i].1, state.estimates, now)
-  }
+  prove every i in 0..rows.size { shows_day(routes[i], rows[i].0, rows[i].1, state.notes, now) }
 
   prove every i in 0..rows.size { rows[i].0 == (date, routes[i].crew) }
   routes

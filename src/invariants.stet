@@ -45,7 +45,7 @@ pub spec fn travel_is_current(state: State) -> Bool {
 // Every customer who's waiting has an estimate that's as close as the clock's rule allows.
 pub spec fn estimates_are_current(state: State) -> Bool {
   every key: DayKey {
-    if state.days.row(key) is some(day) { are_up_to_date(state.estimates, day, :clock_tick) }
+    if state.days.row(key) is some(day) { are_up_to_date(state.notes, day, :clock_tick) }
   }
 }
 

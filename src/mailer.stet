@@ -9,7 +9,8 @@ import server/saved_state { Tx }
 import ./appointment { Appointment }
 import ./calendar
 import ./crew_day { DayKey }
-import ./notes { Attempt, Estimate, Notes, TryOutcome }
+import ./estimates { Estimate }
+import ./notes { Attempt, Notes, TryOutcome }
 import ./projection { project }
 import ./schedule
 import ./state { FoundJob, State, database }
@@ -82,7 +83,7 @@ data Draft { estimate: Estimate, appointment: Appointment, is_day_over: Bool }
 // The clock may have moved the start while the note was held up, so this brings the estimate up to
 // the minute.
 fn draft(edit state: State, edit tx: Tx, id: Str) -> Draft? {
-  claim if succeeds { result?.estimate == state.estimates.row(id) }
+  claim if succeeds { result?.estimate == state.notes.row(id)?.estimate() }
 
   // Until its day is over, the note has the start that's projected at this minute.
   claim if succeeds and result is some(drafted) {
@@ -98,8 +99,8 @@ fn draft(edit state: State, edit tx: Tx, id: Str) -> Draft? {
     }
   }
 
-  if not state.estimates.has(id) { return none }
-  FoundJob { key, day: saved, at } = state.find_job(id) else panic("an estimate has a job")
+  if not state.notes.has(id) { return none }
+  FoundJob { key, day: saved, at } = state.find_job(id) else panic("a note has a job")
   now = calendar.minute_of(tx.now)
   is_day_over = now >= saved.route.day.ends
 
@@ -111,7 +112,7 @@ fn draft(edit state: State, edit tx: Tx, id: Str) -> Draft? {
   }
 
   if not is_day_over { notes.set_start(edit state, id, day.slots()[at].start) }
-  estimate = state.estimates.get(id) else panic("saving a day keeps a waiting job's estimate")
+  estimate = state.notes.get(id)?.estimate() else panic("saving a day keeps a waiting job's note")
   Draft { estimate, appointment: day.route.stops[at].appointment, is_day_over }
 }
 

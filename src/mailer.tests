@@ -11,5 +11,5 @@ test "a note's minutes are brought back if the mailer is first to find the clock
 
   var right = saved_state.fake_tx("", at("08:00"), 0)
   expect draft(edit state, edit right, "a")?.estimate.start == at("09:00")
-  expect state.estimates.get("a")?.owed?.since == at("08:00")
+  expect state.notes.get("a")?.owed?.since == at("08:00")
 }

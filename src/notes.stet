@@ -6,24 +6,38 @@
 //   or its day is over (`Debt`).
 import server/jobs
 import server/saved_state { Tx }
+import server/store
 import ./appointment { Appointment }
 import ./crew_day { CrewDay, DayKey }
-import ./estimates { Cause, is_good_enough, is_news, needs_note }
+import ./estimates { Cause, Estimate, is_good_enough, is_news }
 import ./projection { project }
-import ./state { EstimateTable, State }
+import ./state { NoteTable, State }
 
-// The start that a customer has been told, or is about to be.
-pub data Estimate {
+// What a waiting customer is to be told, and how its delivery stands. Only this module changes one.
+pub type Note {
+  // These are its `estimate`. Nesting them would change the saved rows, and then the last release
+  // couldn't open them.
   start: Moment,
   email: Text,
-  // True until the first note. It's false if an older release saved it, since nobody knows.
   is_as_booked: Bool = false,
-  // How often a rescheduling has called for it again, so that a note from before one doesn't count.
   repeats: Int = 0,
+
   // Whether the relay's last answer to a note for this address was to reject it.
-  is_rejected: Bool = false,
+  pub readonly is_rejected: Bool = false,
   // It's none once the relay has accepted or rejected a note, or if an older release queued it.
-  owed: Debt? = none,
+  pub readonly owed: Debt? = none,
+}
+
+pub Note is store.Row
+
+// A customer starts out knowing the planned start.
+pub fn Note.new(job: Appointment) -> Note {
+  Note { start: job.planned_start, email: job.email, is_as_booked: true }
+}
+
+// What the note says, with nothing about its delivery.
+pub fn Note.estimate(self) -> Estimate {
+  Estimate { start: @start, email: @email, is_as_booked: @is_as_booked, repeats: @repeats }
 }
 
 // A note is owed `since` it was queued, and `until` its day ends. It's kept after that, in case the
@@ -32,17 +46,10 @@ pub data Debt { since: Moment, until: Moment }
 
 const overdue_after = 5m
 
-pub fn Estimate.is_owed_at(self, now: Moment) -> Bool { @owed is some(debt) and now < debt.until }
+fn Note.is_owed_at(self, now: Moment) -> Bool { @owed is some(debt) and now < debt.until }
 
-pub fn Estimate.is_overdue_at(self, now: Moment) -> Bool {
+pub fn Note.is_overdue_at(self, now: Moment) -> Bool {
   @owed is some(debt) and now - debt.since >= overdue_after and now < debt.until
-}
-
-// Records that a note is owed. If one already is, its minutes go on, unless the clock has been set
-// back to before they began.
-fn Estimate.owe(edit self, now: Moment, until: Moment) {
-  since = if @owed is some(debt) and now < debt.until { min(debt.since, now) } else { now }
-  @owed = Debt { since, until }
 }
 
 // Counts the notes for which `is_overdue_at` is true, on the day that ends at `day_ends`.
@@ -52,11 +59,7 @@ pub fn count_overdue(state: State, day_ends: Moment, now: Moment) -> Int {
   // A midnight is enough to find a date's notes. Each save gives an owed note its route's midnight,
   // and zone_change.stet sees that every route with appointments has the present zone's, until its
   // day is over.
-  state.estimates
-    .all_by(it => it.owed)
-    .under(day_ends)
-    .through((day_ends, now - overdue_after))
-    .count()
+  state.notes.all_by(it => it.owed).under(day_ends).through((day_ends, now - overdue_after)).count()
 }
 
 // Each job's owner and value are an appointment's id. An appointment has one job at a time, which
@@ -81,17 +84,29 @@ fn ensure_note(edit tx: Tx, id: Str) {
   if Notes {}.count_for(tx, id) == 0 { queue_note(edit tx, id) }
 }
 
+// Whether a try has to be queued. A note that's still owed needs one even with no news, since its
+// last try may have been dropped as too late by a fast clock, which has now been put right.
+fn Note.needs_try(self, has_news: Bool, now: Moment) -> Bool { has_news or @is_owed_at(now) }
+
+// This is the only way that a note becomes owed. If it already is, its minutes go on, unless the
+// clock has been set back to before they began.
+fn Note.owe(edit self, edit tx: Tx, id: Str, day: CrewDay) {
+  since = if @owed is some(debt) and @is_owed_at(tx.now) { min(debt.since, tx.now) } else { tx.now }
+  @owed = Debt { since, until: day.route.day.ends }
+  if not day.is_over() { ensure_note(edit tx, id) }
+}
+
 // Call this in the change that saves the day, so that a crash can't lose a note.
 pub fn update(edit state: State, edit tx: Tx, day: CrewDay, cause: Cause) {
   spec stops = day.route.stops
-  claim are_up_to_date(state.estimates, day, cause)
+  claim are_up_to_date(state.notes, day, cause)
 
   // A customer whose estimate changes is sent a note.
   claim every stop in stops {
     job = stop.appointment
     if not day.is_over()
-        and state.estimates.row(job.id) is some(now)
-        and is_news((old state).estimates.row(job.id), now, job) {
+        and state.notes.row(job.id) is some(now)
+        and is_news((old state).notes.row(job.id)?.estimate(), now.estimate(), job) {
       ensure_note(id: job.id) called
     }
   }
@@ -100,16 +115,17 @@ pub fn update(edit state: State, edit tx: Tx, day: CrewDay, cause: Cause) {
   claim before ensure_note(_, id) { day.as_of < day.route.day.ends and day.route.has(id) }
   claim every stop in stops {
     job = stop.appointment
-    was = (old state).estimates.row(job.id)
+    was = (old state).notes.row(job.id)
     if ensure_note(id: job.id) called {
-      state.estimates.row(job.id) is some(now) and (is_news(was, now, job) or is_owed(was, tx.now))
+      state.notes.row(job.id) is some(now)
+        and (is_news(was?.estimate(), now.estimate(), job) or is_owed(was, tx.now))
     }
   }
 
   // Every note that's asked for is owed, and one that was already owed keeps its minutes.
   claim every stop in stops {
     if stop.progress is :waiting {
-      keeps_debt((old state).estimates, state.estimates, stop.appointment, day, tx.now)
+      keeps_debt((old state).notes, state.notes, stop.appointment, day, tx.now)
     }
   }
 
@@ -117,14 +133,14 @@ pub fn update(edit state: State, edit tx: Tx, day: CrewDay, cause: Cause) {
 
   // A mark stays until the address is changed or the job begins, and no new one is made.
   claim every stop in stops {
-    is_marked(state.estimates, stop.appointment.id)
-      == (stop.progress is :waiting and was_rejected((old state).estimates, stop.appointment))
+    is_marked(state.notes, stop.appointment.id)
+      == (stop.progress is :waiting and was_rejected((old state).notes, stop.appointment))
   }
 
   // Nobody on another route is touched.
   claim every id: Text {
     if every stop in stops { stop.appointment.id != id } {
-      state.estimates.row(id) == (old state).estimates.row(id)
+      state.notes.row(id) == (old state).notes.row(id)
     }
   }
 
@@ -132,7 +148,7 @@ pub fn update(edit state: State, edit tx: Tx, day: CrewDay, cause: Cause) {
   for at, stop in day.route.stops {
     invariant every later in at..stops.size {
       id = stops[later].appointment.id
-      not ensure_note(id: id) called and state.estimates.row(id) == (old state).estimates.row(id)
+      not ensure_note(id: id) called and state.notes.row(id) == (old state).notes.row(id)
     }
 
     if stop.progress is not :waiting {
@@ -152,16 +168,16 @@ fn revise(
   day: CrewDay,
 ) {
   spec is_day_over = day.as_of >= day.route.day.ends
-  spec was = (old state).estimates.row(job.id)
-  claim state.estimates.differs_only_at((old state).estimates, job.id)
-  claim state.estimates.row(job.id) is some(estimate)
-    and estimate.email == job.email
-    and (is_day_over or is_good_enough(estimate.start, start, job, cause))
+  spec was = (old state).notes.row(job.id)
+  claim state.notes.differs_only_at((old state).notes, job.id)
+  claim state.notes.row(job.id) is some(note)
+    and note.email == job.email
+    and (is_day_over or is_good_enough(note.start, start, job, cause))
 
   // An estimate changes with a note, and only with one, so it's what the customer has heard or
   // soon will.
-  claim state.estimates.row(job.id) is some(now)
-    and if not is_day_over and is_news(was, now, job) {
+  claim state.notes.row(job.id) is some(now)
+    and if not is_day_over and is_news(was?.estimate(), now.estimate(), job) {
       ensure_note(id: job.id) called and now.start == start and not now.is_as_booked
     } else {
       now.is_as_booked == (was?.is_as_booked else true)
@@ -173,41 +189,32 @@ fn revise(
     }
 
   claim before ensure_note(_, id) { id == job.id }
-  claim keeps_debt((old state).estimates, state.estimates, job, day, tx.now)
-  claim is_marked(state.estimates, job.id) == was_rejected((old state).estimates, job)
+  claim keeps_debt((old state).notes, state.notes, job, day, tx.now)
+  claim is_marked(state.notes, job.id) == was_rejected((old state).notes, job)
 
-  saved = state.estimates.get(job.id)
+  saved = state.notes.get(job.id)
+  var note = saved else Note(job)
+  has_news = not day.is_over() and note.estimate().needs_replacing(job, start, cause)
+  if note.email != job.email {
+    note.email = job.email
+    note.is_rejected = false
+  }
 
-  // A customer starts out knowing the planned start.
-  told = saved else Estimate { start: job.planned_start, email: job.email, is_as_booked: true }
-
-  // If their address has been corrected, the notes to the old one don't count.
-  is_corrected = told.email != job.email
-  has_missed_one = is_corrected and not told.is_as_booked
-
-  var estimate = Estimate { ..told, email: job.email }
-  if is_corrected { estimate.is_rejected = false }
-  has_news = not day.is_over()
-    and (has_missed_one or needs_note(told.start, start, job.window.closes, cause))
   if has_news {
-    estimate = Estimate { ..estimate, start, is_as_booked: false }
+    note.start = start
+    note.is_as_booked = false
   }
 
-  // A note that's still owed has no job if it was dropped while a fast clock had ended its day.
-  if has_news or told.is_owed_at(tx.now) {
-    estimate.owe(tx.now, until: day.route.day.ends)
-    if not day.is_over() { ensure_note(edit tx, job.id) }
-  }
-
-  if saved != estimate { state.estimates.put(job.id, estimate) }
+  if note.needs_try(has_news, tx.now) { note.owe(edit tx, job.id, day) }
+  if saved != note { state.notes.put(job.id, note) }
 }
 
 // Call this once a job's new planned start is saved. That's when its customer now expects the crew,
 // so if the crew can't come then, they need the estimate even if they've heard it before.
 pub fn repeat_if_pushed(edit state: State, edit tx: Tx, key: DayKey, id: Str) {
-  spec was = (old state).estimates.row(id)
-  claim state.estimates.differs_only_at((old state).estimates, id)
-  claim match state.estimates.row(id) {
+  spec was = (old state).notes.row(id)
+  claim state.notes.differs_only_at((old state).notes, id)
+  claim match state.notes.row(id) {
     none => was is none
     some(now) => was is some(told)
       and now.start == told.start
@@ -220,15 +227,15 @@ pub fn repeat_if_pushed(edit state: State, edit tx: Tx, key: DayKey, id: Str) {
       and day.as_of < day.route.day.ends
       and is_pushed(day, id) {
     ensure_note(_, id) called
-      and state.estimates.row(id)?.repeats != was?.repeats
-      and state.estimates.row(id)?.owed is some(debt)
+      and state.notes.row(id)?.repeats != was?.repeats
+      and state.notes.row(id)?.owed is some(debt)
       and debt.until == day.route.day.ends
       and debt.since == match was?.owed {
         some(earlier) if tx.now < earlier.until => min(earlier.since, tx.now)
         else => tx.now
       }
   } else {
-    ensure_note never called and state.estimates.row(id) == was
+    ensure_note never called and state.notes.row(id) == was
   }
 
   day = state.days.get(key) else panic("it was just saved")
@@ -236,19 +243,19 @@ pub fn repeat_if_pushed(edit state: State, edit tx: Tx, key: DayKey, id: Str) {
   start = day.slots()[at].start
   if day.is_over() or start == day.route.stops[at].appointment.planned_start { return }
 
-  told = state.estimates.get(id) else panic("a waiting job has an estimate")
-  var estimate = Estimate { ..told, is_as_booked: false, repeats: told.repeats + 1 }
-  estimate.owe(tx.now, until: day.route.day.ends)
-  state.estimates.put(id, estimate)
-  ensure_note(edit tx, id)
+  var note = state.notes.get(id) else panic("a waiting job has a note")
+  note.is_as_booked = false
+  note.repeats += 1
+  note.owe(edit tx, id, day)
+  state.notes.put(id, note)
 }
 
 // Records the start that a try is about to give, since later notes go by what the customer has
 // heard.
 pub fn set_start(edit state: State, id: Str, start: Moment) {
-  var estimate = state.estimates.get(id) else panic("a waiting job has a note")
-  estimate.start = start
-  state.estimates.put(id, estimate)
+  var note = state.notes.get(id) else panic("a waiting job has a note")
+  note.start = start
+  state.notes.put(id, note)
 }
 
 pub type TryOutcome = accepted | rejected | too_late
@@ -259,17 +266,18 @@ pub data Attempt { estimate: Estimate, outcome: TryOutcome }
 // Saves the relay's answer. The start or the address may have changed while the note was being
 // sent, and then the customer needs another.
 pub fn follow_up(edit state: State, edit tx: Tx, id: Str, attempt: Attempt?) {
-  spec was = (old state).estimates.row(id)
+  spec was = (old state).notes.row(id)
   spec is_back_in_time =
     attempt?.outcome == :too_late and was?.owed is some(debt) and (old tx).now < debt.until
-  claim if was is none or (says_the_same(attempt?.estimate, was) and not is_back_in_time) {
+  claim if was is none
+      or (says_the_same(attempt?.estimate, was?.estimate()) and not is_back_in_time) {
     queue_note never called
   } else {
     queue_note(_, id) called
   }
 
   // The mark is the relay's answer for the present address, or else what it was.
-  claim if state.estimates.row(id) is some(now) {
+  claim if state.notes.row(id) is some(now) {
     match attempt {
       some(made) if made.estimate.email == now.email => match made.outcome {
         :rejected => now.is_rejected
@@ -282,10 +290,10 @@ pub fn follow_up(edit state: State, edit tx: Tx, id: Str, attempt: Attempt?) {
 
   // Only such an answer ends what's owed, or begins its minutes again.
   claim if was?.owed is some(debt) {
-    owed = state.estimates.row(id)?.owed
+    owed = state.notes.row(id)?.owed
     if attempt?.outcome == :too_late or attempt?.estimate.email != was?.email {
       owed == debt
-    } else if says_the_same(attempt?.estimate, was) {
+    } else if says_the_same(attempt?.estimate, was?.estimate()) {
       owed is none
     } else {
       owed == Debt { ..debt, since: tx.now }
@@ -293,21 +301,21 @@ pub fn follow_up(edit state: State, edit tx: Tx, id: Str, attempt: Attempt?) {
   }
 
   // Nothing else changes, so nothing moves.
-  claim says_the_same(state.estimates.row(id), was)
-  claim state.estimates.differs_only_at((old state).estimates, id)
+  claim says_the_same(state.notes.row(id)?.estimate(), was?.estimate())
+  claim state.notes.differs_only_at((old state).notes, id)
   claim identical(state.days, (old state).days)
 
   // The screen is told.
   claim every key: DayKey {
-    if marks(state.estimates.row(id), tx.now) != marks(was, tx.now)
+    if marks(state.notes.row(id), tx.now) != marks(was, tx.now)
         and state.days.row(key) is some(day)
         and day.route.has(id) {
       state.revision(key.0) > (old state).revision(key.0)
     }
   }
 
-  saved = state.estimates.get(id) else return
-  is_covered = covers(attempt, saved)
+  saved = state.notes.get(id) else return
+  has_news = attempt?.estimate != saved.estimate()
   var latest = saved
   if attempt is some(made)
       and made.outcome is not :too_late
@@ -315,43 +323,36 @@ pub fn follow_up(edit state: State, edit tx: Tx, id: Str, attempt: Attempt?) {
     latest.is_rejected = made.outcome is :rejected
 
     // If the customer needs another note, that one is owed from now.
-    latest.owed = if is_covered {
-      none
-    } else {
+    latest.owed = if has_news {
       saved.owed.map(debt => Debt { ..debt, since: tx.now })
+    } else {
+      none
     }
 
-    state.estimates.put(id, latest)
+    state.notes.put(id, latest)
   }
 
   // This doesn't save the day, which would project it afresh.
   if latest.is_rejected != saved.is_rejected
       or latest.is_overdue_at(tx.now) != saved.is_overdue_at(tx.now) {
-    job = state.find_job(id) else panic("an estimate has a job")
+    job = state.find_job(id) else panic("a note has a job")
     state.add_revision(job.key.0)
   }
 
-  // A note that was too late is owed again if the clock has been set back since.
-  if not is_covered or latest.is_owed_at(tx.now) { queue_note(edit tx, id) }
+  if latest.needs_try(has_news, tx.now) { queue_note(edit tx, id) }
 }
 
 // Call this when an appointment begins or is canceled. A try that's queued then finds nothing to
 // send.
-pub fn forget(edit state: State, id: Str) { state.estimates.remove(id) }
-
-// Whether the attempt was for this estimate. The mark and what's owed are no part of a note.
-fn covers(attempt: Attempt?, estimate: Estimate) -> Bool {
-  Estimate { is_rejected, owed, .. } = estimate
-  attempt is some(made) and Estimate { ..made.estimate, is_rejected, owed } == estimate
-}
+pub fn forget(edit state: State, id: Str) { state.notes.remove(id) }
 
 // Each waiting job has an estimate that's good enough, and a job that has begun has none.
-pub spec fn are_up_to_date(estimates: EstimateTable, day: CrewDay, cause: Cause) -> Bool {
+pub spec fn are_up_to_date(notes: NoteTable, day: CrewDay, cause: Cause) -> Bool {
   stops = day.route.stops
   slots = project(stops, day.sent_at, day.as_of)
   every at in 0..stops.size {
     job = stops[at].appointment
-    match estimates.row(job.id) {
+    match notes.row(job.id)?.estimate() {
       none => stops[at].progress is not :waiting
       some(estimate) => stops[at].progress is :waiting
         and estimate.email == job.email
@@ -371,38 +372,36 @@ spec fn is_pushed(day: CrewDay, id: Str) -> Bool {
 
 // How saving the `day` at `now` changes what this job's customer is owed.
 spec fn keeps_debt(
-  before: EstimateTable,
-  after: EstimateTable,
+  before: NoteTable,
+  after: NoteTable,
   job: Appointment,
   day: CrewDay,
   now: Moment,
 ) -> Bool {
   (was, until) = (before.row(job.id), day.route.day.ends)
-  estimate = after.row(job.id) else return false
+  note = after.row(job.id) else return false
   match was?.owed {
-    some(debt) if now < debt.until => estimate.owed == Debt { since: min(debt.since, now), until }
-    _ if day.as_of < until and is_news(was, estimate, job) => estimate.owed
+    some(debt) if now < debt.until => note.owed == Debt { since: min(debt.since, now), until }
+    _ if day.as_of < until and is_news(was?.estimate(), note.estimate(), job) => note.owed
       == Debt { since: now, until }
-    else => estimate.owed == was?.owed
+    else => note.owed == was?.owed
   }
 }
 
-spec fn is_owed(estimate: Estimate?, now: Moment) -> Bool {
-  estimate?.owed is some(debt) and now < debt.until
-}
+spec fn is_owed(note: Note?, now: Moment) -> Bool { note?.owed is some(debt) and now < debt.until }
 
-spec fn is_marked(estimates: EstimateTable, id: Str) -> Bool {
-  estimates.row(id) is some(told) and told.is_rejected
+spec fn is_marked(notes: NoteTable, id: Str) -> Bool {
+  notes.row(id) is some(told) and told.is_rejected
 }
 
 // Whether there's a mark for the job's present address.
-spec fn was_rejected(estimates: EstimateTable, job: Appointment) -> Bool {
-  estimates.row(job.id) is some(told) and told.is_rejected and told.email == job.email
+spec fn was_rejected(notes: NoteTable, job: Appointment) -> Bool {
+  notes.row(job.id) is some(told) and told.is_rejected and told.email == job.email
 }
 
-// What the board shows of an estimate.
-spec fn marks(estimate: Estimate?, now: Moment) -> (Bool, Bool) {
-  told = estimate else return (false, false)
+// What the board shows of a note.
+spec fn marks(note: Note?, now: Moment) -> (Bool, Bool) {
+  told = note else return (false, false)
   (told.is_rejected, told.is_overdue_at(now))
 }
 

@@ -145,8 +145,8 @@ fn make_swap(edit state: State, edit tx: Tx, id: Str, swap: Swap) -> Swapped {
   proof swaps.is_saved_as_judged(state.travel, other, judged.other, other_saved, now)
   Swapped {
     routes: [
-      route_view(key, first_saved, state.estimates, tx.now),
-      route_view(other_key, other_saved, state.estimates, tx.now),
+      route_view(key, first_saved, state.notes, tx.now),
+      route_view(other_key, other_saved, state.notes, tx.now),
     ],
   }
 }

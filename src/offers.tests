@@ -180,7 +180,7 @@ fn Company.model(self, now: Moment) -> Model {
   crews = List.filled_by(crew_names.size, number => {
     key = key_for(number)
     day = @state.days.get(key) else CrewDay { route: empty_monday(), as_of: now }
-    shown = route_view(key, CrewDay { ..day, as_of: now }, @state.estimates, now)
+    shown = route_view(key, CrewDay { ..day, as_of: now }, @state.notes, now)
     ModelCrew {
       id: key.1,
       name: crew_names[number],

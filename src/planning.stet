@@ -237,7 +237,7 @@ fn cancel(dispatcher: Staff<Text>, request: Request, id: Str) -> Response {
 
 fn remove_booking(edit state: State, edit tx: Tx, id: Str) {
   claim if succeeds { keeps_bookings(old state, state, but: id) }
-  claim if succeeds { state.estimates.row(id) is none }
+  claim if succeeds { state.notes.row(id) is none }
   claim every key: DayKey {
     if succeeds and ids_are_unique(old state) and state.days.row(key) is some(day) {
       not day.route.has(id)
@@ -289,13 +289,13 @@ fn place(
   claim if succeeds {
     state.days.row(key) is some(day)
       and result.id == appointment.id
-      and shows_day(result.route, key, day, state.estimates, tx.now)
+      and shows_day(result.route, key, day, state.notes, tx.now)
       and has_job(day.route.stops, appointment)
       and every stop in (old route).stops { has_job(day.route.stops, stop.appointment) }
   }
 
   claim if succeeds {
-    state.days.row(key) is some(day) and are_up_to_date(state.estimates, day, :tap_or_edit)
+    state.days.row(key) is some(day) and are_up_to_date(state.notes, day, :tap_or_edit)
   }
 
   claim every other: DayKey {
@@ -304,14 +304,14 @@ fn place(
         and (old state).days.row(other) is some(day)
         and are_apart((old route).stops, day.route.stops)
         and not day.route.has(appointment.id)
-        and are_up_to_date((old state).estimates, day, :clock_tick) {
-      are_up_to_date(state.estimates, day, :clock_tick)
+        and are_up_to_date((old state).notes, day, :clock_tick) {
+      are_up_to_date(state.notes, day, :clock_tick)
     }
   }
 
   route.add(appointment) catch refusal { fail refused(refusal) }
   saved = schedule.save(edit state, edit tx, key, route)
-  Placed { id: appointment.id, route: route_view(key, saved, state.estimates, tx.now) }
+  Placed { id: appointment.id, route: route_view(key, saved, state.notes, tx.now) }
 }
 
 // Every appointment is still on its route and as it was booked, `but` the one with this id.

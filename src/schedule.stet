@@ -44,14 +44,14 @@ pub fn save(
   claim if succeeds { has_travel_times(state.travel, result.route.stops) }
   claim if succeeds { is_minute_of(result.as_of, tx.now) }
   claim if succeeds { keeps_journey((old state).days.row(key), result) }
-  claim if succeeds { are_up_to_date(state.estimates, result, cause) }
+  claim if succeeds { are_up_to_date(state.notes, result, cause) }
   claim if succeeds and (old state).days.row(key) is some(was) and was.as_of - tx.now > 1m {
-    are_up_to_date(state.estimates, result, :clock_set_back)
+    are_up_to_date(state.notes, result, :clock_set_back)
   }
 
   claim every id: Text {
     if every stop in given { stop.appointment.id != id } {
-      state.estimates.row(id) == (old state).estimates.row(id)
+      state.notes.row(id) == (old state).notes.row(id)
     }
   }
 
@@ -61,8 +61,8 @@ pub fn save(
         and other != key
         and (old state).days.row(other) is some(day)
         and are_apart(given, day.route.stops)
-        and are_up_to_date((old state).estimates, day, :clock_tick) {
-      are_up_to_date(state.estimates, day, :clock_tick)
+        and are_up_to_date((old state).notes, day, :clock_tick) {
+      are_up_to_date(state.notes, day, :clock_tick)
     }
   }
 

@@ -5,7 +5,7 @@ import server/store
 import ./appointment { Appointment }
 import ./crew_day { CrewDay, DayKey }
 import ./invariants
-import ./notes { Estimate }
+import ./notes { Note }
 import ./projection { Stop }
 import ./travel_times { Leg, TravelTable }
 
@@ -53,25 +53,25 @@ pub DayIndexes is store.Indexes<DayKey, CrewDay> {
   }
 }
 
-pub data EstimateIndexes { owed: store.Index<(Moment, Moment)> }
+pub data NoteIndexes { owed: store.Index<(Moment, Moment)> }
 
-pub EstimateIndexes is store.Indexes<Text, Estimate> {
-  fn add_keys(edit self, _id: Text, estimate: Estimate) {
-    if estimate.owed is some(debt) { @owed.add((debt.until, debt.since)) }
+pub NoteIndexes is store.Indexes<Text, Note> {
+  fn add_keys(edit self, _id: Text, note: Note) {
+    if note.owed is some(debt) { @owed.add((debt.until, debt.since)) }
   }
 }
 
-pub type EstimateTable = store.Table<Text, Estimate, store.InMemory, EstimateIndexes>
+pub type NoteTable = store.Table<Text, Note, store.InMemory, NoteIndexes>
 
 pub type State {
   pub crews: store.Table<Text, Crew> = store.Table(),  // by the id of the crew's account
   pub travel: TravelTable = store.Table(),
   pub days: store.Table<DayKey, CrewDay, store.InMemory, DayIndexes> = store.Table(),
   pub revisions: store.Table<Date, Int> = store.Table(),  // how often each date's routes were saved
-  pub estimates: EstimateTable = store.Table(),           // by waiting appointment
+  pub notes: NoteTable = store.Table(),                   // by waiting appointment
 }
 
-pub State is store.Tables
+pub State is store.Tables { notes as "estimates" }
 
 // The day that an appointment is on, and its position on that day's route.
 pub data FoundJob { key: DayKey, day: CrewDay, at: Size } where at < day.route.stops.size
@@ -99,7 +99,7 @@ pub State is saved_state.Stored {
   // saved.
   fn rules(before: State, after: State, edit tx: Tx) {
     // A new table won't compile until it's listed here.
-    State { crews, travel, days, revisions: _, estimates } = after
+    State { crews, travel, days, revisions: _, notes } = after
     is_dispatcher = tx.role >= dispatcher_role
 
     crews_kept = crews.all_changes(before.crews, (_, _, _) => is_dispatcher)
@@ -123,7 +123,7 @@ pub State is saved_state.Stored {
     is_crew = tx.user_id != "" and not is_dispatcher
     has_new_tap = not days.all_changes(before.days, (_, was, now) => taps(was) == taps(now))
     times_kept = days.all_changes(before.days, (_, _, _) => false)
-      and estimates.all_changes(before.estimates, (_, _, _) => false)
+      and notes.all_changes(before.notes, (_, _, _) => false)
     tx.guard_rule("a crew moves times only by a new tap", not is_crew or has_new_tap or times_kept)
 
     // These never run. They're proved of every route and job, including any that's added later.

@@ -68,7 +68,7 @@ test "a crew moves a day or an estimate only by a new tap" {
     if is_day_moved {
       _ = state.days.update(reds_monday(), day => { day.as_of = at("09:00") })
     } else {
-      state.estimates.put("b", Estimate { start: at("11:05"), email: "ann@example.com" })
+      state.notes.put("b", Note(hour_at("b", "11:05")))
     }
   }) == (user != "red" or has_tap)
 }

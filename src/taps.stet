@@ -29,7 +29,7 @@ fn show_own_day(crew: SignedIn<Text>, request: Request, date: Date) -> RouteView
 // The claim gives every field of the reply, so it can't depend on another crew's day.
 fn own_day(state: State, crew: Str, date: Date, now: Moment) -> RouteView fails nothing {
   claim match state.days.row((date, crew)) {
-    some(day) => shows_day(result, (date, crew), day, state.estimates, now)
+    some(day) => shows_day(result, (date, crew), day, state.notes, now)
     none => result.date == date
       and result.crew == crew
       and not result.out_of_date
@@ -37,7 +37,7 @@ fn own_day(state: State, crew: Str, date: Date, now: Moment) -> RouteView fails 
   }
 
   match state.days.get((date, crew)) {
-    some(day) => route_view((date, crew), day, state.estimates, now)
+    some(day) => route_view((date, crew), day, state.notes, now)
     none => RouteView { date, crew, out_of_date: false, appointments: [] }
   }
 }
@@ -97,7 +97,7 @@ fn tap(
 
   // A phone may send a tap again, which is no reason to project the day afresh or mail anyone.
   if route == saved.route {
-    return http.json_of(200, route_view(key, saved, state.estimates, tx.now))
+    return http.json_of(200, route_view(key, saved, state.notes, tx.now))
   }
 
   if route.is_mid_job()
@@ -111,5 +111,5 @@ fn tap(
   }
 
   tapped = schedule.save(edit state, edit tx, key, route)
-  http.json_of(200, route_view(key, tapped, state.estimates, tx.now))
+  http.json_of(200, route_view(key, tapped, state.notes, tx.now))
 }

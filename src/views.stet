@@ -4,7 +4,7 @@ import time { Date }
 import ./appointment { Appointment, Window }
 import ./crew_day { CrewDay, DayKey }
 import ./projection { Progress, Slot, Stop, project }
-import ./state { EstimateTable }
+import ./state { NoteTable }
 
 pub type Status = waiting | started | finished
 
@@ -36,9 +36,9 @@ pub data RouteView is Json {
   appointments: List<StopView>,
 }
 
-pub fn route_view(key: DayKey, day: CrewDay, estimates: EstimateTable, now: Moment) -> RouteView {
+pub fn route_view(key: DayKey, day: CrewDay, notes: NoteTable, now: Moment) -> RouteView {
   spec shown = result.appointments
-  claim shows_day(result, key, day, estimates, now)
+  claim shows_day(result, key, day, notes, now)
 
   // These are the projection's main claims again, about what's sent.
   claim every i in 1..shown.size {
@@ -59,13 +59,13 @@ pub fn route_view(key: DayKey, day: CrewDay, estimates: EstimateTable, now: Mome
 
   slots = day.slots()
   appointments =
-    List.filled_by(slots.size, at => stop_view(day.route.stops[at], slots[at], estimates, now))
+    List.filled_by(slots.size, at => stop_view(day.route.stops[at], slots[at], notes, now))
   RouteView { date: key.0, crew: key.1, out_of_date: day.is_out_of_date(now), appointments }
 }
 
-fn stop_view(stop: Stop, slot: Slot, estimates: EstimateTable, now: Moment) -> StopView {
+fn stop_view(stop: Stop, slot: Slot, notes: NoteTable, now: Moment) -> StopView {
   job = stop.appointment
-  estimate = estimates.get(job.id)  // A job that has begun has none.
+  note = notes.get(job.id)  // A job that has begun has none.
   (status, started_at, finished_at): (Status, Moment?, Moment?) = match stop.progress {
     :waiting => (:waiting, none, none)
     :started(started) => (:started, started, none)
@@ -87,8 +87,8 @@ fn stop_view(stop: Stop, slot: Slot, estimates: EstimateTable, now: Moment) -> S
     projected_start: slot.start,
     projected_finish: slot.finish,
     flagged: slot.is_flagged,
-    note_rejected: estimate?.is_rejected else false,
-    note_overdue: estimate is some(told) and told.is_overdue_at(now),
+    note_rejected: note?.is_rejected else false,
+    note_overdue: note?.is_overdue_at(now) else false,
   }
 }
 
@@ -97,7 +97,7 @@ pub spec fn shows_day(
   view: RouteView,
   key: DayKey,
   day: CrewDay,
-  estimates: EstimateTable,
+  notes: NoteTable,
   now: Moment,
 ) -> Bool {
   stops = day.route.stops
@@ -113,9 +113,9 @@ pub spec fn shows_day(
         and shown.projected_start == slots[i].start
         and shown.projected_finish == slots[i].finish
         and shown.flagged == slots[i].is_flagged
-        and shown.note_rejected == (estimates.row(shown.id) is some(told) and told.is_rejected)
+        and shown.note_rejected == (notes.row(shown.id) is some(note) and note.is_rejected)
         and shown.note_overdue
-          == (estimates.row(shown.id)?.owed is some(debt)
+          == (notes.row(shown.id)?.owed is some(debt)
             and now - debt.since >= 5m
             and now < debt.until)
     }
