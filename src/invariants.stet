@@ -1,9 +1,8 @@
 // What `State.rules` has every route and job prove about the stored data. None of this runs.
-import ./appointment { Appointment }
 import ./crew_day { DayKey, keeps_journey }
 import ./notes { are_up_to_date }
 import ./projection { Stop }
-import ./route { keeps_begun_jobs }
+import ./route { are_apart, keeps_begun_jobs }
 import ./state { State }
 import ./travel_times { has_travel_times }
 
@@ -62,26 +61,6 @@ pub spec fn ids_are_unique(state: State) -> Bool {
   }
 }
 
-pub spec fn are_apart(stops: [Stop], others: [Stop]) -> Bool {
-  every stop in stops {
-    every other in others { stop.appointment.id != other.appointment.id }
-  }
-}
-
 pub proof fn hold_on_a_new_server() {
   claim travel_is_current(State {}) and estimates_are_current(State {}) and ids_are_unique(State {})
-}
-
-pub spec fn has_job(stops: [Stop], job: Appointment) -> Bool {
-  any stop in stops { stop.appointment == job }
-}
-
-// The same jobs have begun in both, with the same taps.
-pub spec fn has_same_taps(stops: [Stop], others: [Stop]) -> Bool {
-  (every at in 0..stops.size {
-    stops[at].progress is :waiting or (at < others.size and others[at] == stops[at])
-  })
-    and every at in 0..others.size {
-      others[at].progress is :waiting or (at < stops.size and others[at] == stops[at])
-    }
 }

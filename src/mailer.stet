@@ -10,7 +10,7 @@ import ./appointment { Appointment }
 import ./calendar
 import ./crew_day { DayKey }
 import ./estimates { Estimate }
-import ./notes { Attempt, Notes, TryOutcome }
+import ./notes { Attempt, NoteQueue, TryOutcome }
 import ./projection { project }
 import ./schedule
 import ./state { FoundJob, State, database }
@@ -30,7 +30,7 @@ pub fn send_notes(edit router: http.Router<Text>) {
   // An estimate is soon out of date, so the tries stay close together. They need no limit, since
   // `send` drops a note once its day is over.
   router.background(() => {
-    Notes {}.run(database, :one_peer, send, notes.follow_up, jobs.Options {
+    NoteQueue {}.run(database, :one_peer, send, notes.follow_up, jobs.Options {
       waits: jobs.doubling(1s, 1m),
       give_up: :not_ever,
     })
@@ -46,7 +46,7 @@ fn send(job: jobs.Job<Text>) -> Attempt? {
   // Each try gets a new Message-ID, since it may have a later estimate, which a mailbox mustn't
   // hide.
   relay = settings.Given<mail.Relay>.get()
-  sent = mail.send(relay, note(appointment, estimate), mail.Options { command_timeout: 20s })
+  sent = mail.send(relay, compose(appointment, estimate), mail.Options { command_timeout: 20s })
   Attempt { estimate, outcome: outcome_of(sent, job.value) }
 }
 
@@ -116,7 +116,7 @@ fn draft(edit state: State, edit tx: Tx, id: Str) -> Draft? {
   Draft { estimate, appointment: day.route.stops[at].appointment, is_day_over }
 }
 
-fn note(appointment: Appointment, estimate: Estimate) -> smtp.Mail {
+fn compose(appointment: Appointment, estimate: Estimate) -> smtp.Mail {
   address = smtp.Address.parse_international(estimate.email) else panic("it was checked at booking")
   start = calendar.in_words(estimate.start)
   apology: Str = if estimate.start > appointment.window.closes {

@@ -64,24 +64,24 @@ pub fn count_overdue(state: State, day_ends: Moment, now: Moment) -> Int {
 
 // Each job's owner and value are an appointment's id. An appointment has one job at a time, which
 // sends its latest estimate, so an old note never overtakes a newer one.
-pub data Notes {}
-pub Notes is jobs.Queue { name = "notes" }
+pub data NoteQueue {}
+pub NoteQueue is jobs.Queue { name = "notes" }
 
 fn queue_note(edit tx: Tx, id: Str) {
   claim jobs.Queue.add(owner: id) called
 
-  Notes {}.add(edit tx, id, id)
+  NoteQueue {}.add(edit tx, id, id)
 }
 
 // A job that's already there will send the latest estimate, or be followed by one that does.
 fn ensure_note(edit tx: Tx, id: Str) {
-  claim if Notes {}.count_for(old tx, id) == 0 {
+  claim if NoteQueue {}.count_for(old tx, id) == 0 {
     queue_note(_, id) called
   } else {
     queue_note never called
   }
 
-  if Notes {}.count_for(tx, id) == 0 { queue_note(edit tx, id) }
+  if NoteQueue {}.count_for(tx, id) == 0 { queue_note(edit tx, id) }
 }
 
 // Whether a try has to be queued. A note that's still owed needs one even with no news, since its
@@ -131,9 +131,9 @@ pub fn update(edit state: State, edit tx: Tx, day: CrewDay, cause: Cause) {
 
   claim never uses queue_note except [ensure_note]
 
-  // A mark stays until the address is changed or the job begins, and no new one is made.
+  // A rejection stays until the address is changed or the job begins, and no new one is made.
   claim every stop in stops {
-    is_marked(state.notes, stop.appointment.id)
+    shows_rejection(state.notes, stop.appointment.id)
       == (stop.progress is :waiting and was_rejected((old state).notes, stop.appointment))
   }
 
@@ -190,7 +190,7 @@ fn revise(
 
   claim before ensure_note(_, id) { id == job.id }
   claim keeps_debt((old state).notes, state.notes, job, day, tx.now)
-  claim is_marked(state.notes, job.id) == was_rejected((old state).notes, job)
+  claim shows_rejection(state.notes, job.id) == was_rejected((old state).notes, job)
 
   saved = state.notes.get(job.id)
   var note = saved else Note(job)
@@ -276,7 +276,7 @@ pub fn follow_up(edit state: State, edit tx: Tx, id: Str, attempt: Attempt?) {
     queue_note(_, id) called
   }
 
-  // The mark is the relay's answer for the present address, or else what it was.
+  // `is_rejected` is the relay's answer for the present address, or else what it was.
   claim if state.notes.row(id) is some(now) {
     match attempt {
       some(made) if made.estimate.email == now.email => match made.outcome {
@@ -390,16 +390,16 @@ spec fn keeps_debt(
 
 spec fn is_owed(note: Note?, now: Moment) -> Bool { note?.owed is some(debt) and now < debt.until }
 
-spec fn is_marked(notes: NoteTable, id: Str) -> Bool {
+spec fn shows_rejection(notes: NoteTable, id: Str) -> Bool {
   notes.row(id) is some(told) and told.is_rejected
 }
 
-// Whether there's a mark for the job's present address.
+// Whether there's a rejection for the job's present address.
 spec fn was_rejected(notes: NoteTable, job: Appointment) -> Bool {
   notes.row(job.id) is some(told) and told.is_rejected and told.email == job.email
 }
 
-// What the board shows of a note.
+// The board's two marks: `note_rejected` and `note_overdue`.
 spec fn marks(note: Note?, now: Moment) -> (Bool, Bool) {
   told = note else return (false, false)
   (told.is_rejected, told.is_overdue_at(now))

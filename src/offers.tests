@@ -1,5 +1,5 @@
-// Compares looking and taking with a slow model. The model is written from the ticket's words, and
-// works on what the board shows, so it shares no code with the server.
+// Compares looking and taking with a slow model. The model follows the rules for offers in
+// README.md and NOTES.md, and works on what the board shows, so it shares no code with the server.
 import time
 import server/saved_state
 import ./appointment { Appointment, Window }

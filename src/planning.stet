@@ -9,13 +9,10 @@ import server/verbs { Verbs }
 import ./appointment { Address, Appointment, Email, JobMinutes, Name, TravelMinutes, Window }
 import ./calendar
 import ./crew_day { DayKey }
-import ./invariants {
-  are_apart, estimates_are_current, has_job, has_same_taps, ids_are_unique, is_fair_save,
-  travel_is_current,
-}
+import ./invariants { estimates_are_current, ids_are_unique, is_fair_save, travel_is_current }
 import ./notes { are_up_to_date }
 import ./refusals { refused, unknown_crew }
-import ./route { Route }
+import ./route { Route, are_apart, has_job, has_same_taps }
 import ./schedule
 import ./state { FoundJob, State, database }
 import ./travel_times { has_travel_times, leg_between }

@@ -211,3 +211,24 @@ spec fn is_within(job: Appointment, day: Day) -> Bool {
   day.begins <= job.window.opens <= job.window.closes < day.ends
     and job.planned_start + job.duration_minutes * 1m <= day.ends
 }
+
+pub spec fn has_job(stops: [Stop], job: Appointment) -> Bool {
+  any stop in stops { stop.appointment == job }
+}
+
+// No appointment is in both.
+pub spec fn are_apart(stops: [Stop], others: [Stop]) -> Bool {
+  every stop in stops {
+    every other in others { stop.appointment.id != other.appointment.id }
+  }
+}
+
+// The same jobs have begun in both, with the same taps.
+pub spec fn has_same_taps(stops: [Stop], others: [Stop]) -> Bool {
+  (every at in 0..stops.size {
+    stops[at].progress is :waiting or (at < others.size and others[at] == stops[at])
+  })
+    and every at in 0..others.size {
+      others[at].progress is :waiting or (at < stops.size and others[at] == stops[at])
+    }
+}

@@ -3,10 +3,9 @@ import server/saved_state { Tx }
 import ./calendar { is_minute_of }
 import ./crew_day { CrewDay, DayKey, keeps_journey }
 import ./estimates { Cause }
-import ./invariants { are_apart }
 import ./notes { are_up_to_date }
 import ./refusals { refused, unknown_travel }
-import ./route { Route }
+import ./route { Route, are_apart }
 import ./state { State }
 import ./travel_times { Journey, has_travel_times, same_but_for_travel, travel_before, with_travel }
 

@@ -2,9 +2,8 @@
 import json { Json }
 import ./appointment { Appointment }
 import ./crew_day { CrewDay, keeps_journey }
-import ./invariants { are_apart, has_job, has_same_taps }
 import ./projection { Slot, Stop, project }
-import ./route { Route }
+import ./route { Route, are_apart, has_job, has_same_taps }
 import ./travel_times {
   Journey, TravelTable, has_assumed_times, has_travel_times, same_but_for_travel, with_travel,
 }

@@ -362,7 +362,7 @@ test "a trade is judged with the job's present crew, even if it has moved since 
   })
 }
 
-test "a mark stays with its job in a trade, whichever way that goes" {
+test "a rejection stays with its job in a trade, whichever way that goes" {
   is_traded_back = each(false, true)
   with_server(() => {
     reject_mail_to("bo")
@@ -374,7 +374,7 @@ test "a mark stays with its job in a trade, whichever way that goes" {
       (monday.take_offer(monday.bo, monday.blue.id, ed), "routes.1.appointments.1.note_rejected")
     }
 
-    expect reply.json_at(mark) == "true" and monday.marked() == ["bo"]
+    expect reply.json_at(mark) == "true" and monday.rejected() == ["bo"]
   })
 }
 

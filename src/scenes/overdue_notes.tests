@@ -51,10 +51,10 @@ test "a note that the relay defers, or won't take from us, is overdue until it's
       expect PlayedRelay { step, answer }.answer_try(2m) is not none
     }
 
-    expect monday.marked() == [] and monday.overdue() == ["bo"]
+    expect monday.rejected() == [] and monday.overdue() == ["bo"]
     expect PlayedRelay {}.answer_try(2m) is some(heard) and heard.contains("expected at 10:20")
     expect PlayedRelay {}.answer_try(2m) is none
-    expect monday.marked() == [] and monday.overdue() == []
+    expect monday.rejected() == [] and monday.overdue() == []
   })
 }
 

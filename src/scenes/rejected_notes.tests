@@ -56,16 +56,16 @@ fn reject_bos_note() -> Monday {
 test "a customer whose note is rejected is marked until their email address is changed" {
   with_server(() => {
     monday = reject_bos_note()
-    expect monday.board(monday.red) == "ann 09:00, bo 10:20" and monday.marked() == ["bo"]
+    expect monday.board(monday.red) == "ann 09:00, bo 10:20" and monday.rejected() == ["bo"]
 
     since = checkpoint()
     start([])
-    expect monday.marked() == ["bo"]
+    expect monday.rejected() == ["bo"]
     monday.amend(monday.bo, :customer("beau"))
-    expect monday.marked() == ["beau"]
+    expect monday.rejected() == ["beau"]
 
     monday.amend(monday.bo, :mailbox("bob"))
-    expect monday.marked() == []
+    expect monday.rejected() == []
     expect notes_to(since, "bob") == ["10:20"] and since.outgoing_calls("MAIL").size == 1
   })
 }
@@ -76,14 +76,14 @@ test "a mark outlasts an outage and a swap, and goes when a note is accepted" {
     set_peer("smtp", :down)
     monday.amend(monday.bo, :crew(monday.blue))
     wait(1m)
-    expect monday.board(monday.blue) == "bo 10:15" and monday.marked() == ["bo"]
+    expect monday.board(monday.blue) == "bo 10:15" and monday.rejected() == ["bo"]
 
     since = checkpoint()
     var screen = watch_monday(monday.dana)
     set_peer("smtp", :ok)
     wait(2m)
     expect notes_to(since, "bo") == ["10:15"]
-    expect screen.look() == 1 and monday.marked() == []
+    expect screen.look() == 1 and monday.rejected() == []
   })
 }
 
@@ -93,13 +93,13 @@ test "the screen is told of a rejection, which moves nothing and mails nobody" {
     set_peer("smtp", :down)
     monday.set_travel("ann", "bo", 20)
     var screen = watch_monday(monday.dana)
-    expect monday.marked() == []
+    expect monday.rejected() == []
 
     since = checkpoint()
     set_peer("smtp", :status(550))
     wait(10m)
     expect screen.look() == 1 and screen.shown() == ["ann 09:00, bo 10:20"]
-    expect monday.marked() == ["bo"]
+    expect monday.rejected() == ["bo"]
     expect since.outgoing_calls("RCPT").size == 1 and since.outgoing_calls("MAIL").is_empty()
   })
 }
@@ -117,7 +117,7 @@ test "every reply with a route has the mark, until the job begins" {
       expect red.tap(action, monday.ann).json_at(mark) == "true"
     }
 
-    expect red.tap("start", monday.bo).json_at(mark) == "false" and monday.marked() == []
+    expect red.tap("start", monday.bo).json_at(mark) == "false" and monday.rejected() == []
   })
 }
 
@@ -154,7 +154,7 @@ test "a rejection leaves no mark if the address is changed or the job begins as 
     })
 
     wait(1m)
-    expect monday.marked() == []
+    expect monday.rejected() == []
   })
 }
 
@@ -179,7 +179,7 @@ test "a note that's refused for its recipient or its text is marked, and tried j
     relay = PlayedRelay { step, answer }
     expect relay.answer_try(2m) is not none
     expect screen.look() == 1 and screen.shown() == ["ann 09:00, bo 10:20"]
-    expect monday.marked() == ["bo"] and relay.answer_try(10m) is none
+    expect monday.rejected() == ["bo"] and relay.answer_try(10m) is none
     expect monday.overdue() == []
   })
 }
@@ -193,7 +193,7 @@ test "a customer whose address the relay can't carry is marked" {
     // It doesn't offer SMTPUTF8.
     expect PlayedRelay {}.answer_try(2m) is some(heard) and not heard.contains("RCPT")
     wait(1s)
-    expect monday.marked() == ["bo"] and PlayedRelay {}.answer_try(2m) is none
+    expect monday.rejected() == ["bo"] and PlayedRelay {}.answer_try(2m) is none
   })
 }
 
@@ -229,7 +229,7 @@ test "whatever a relay refuses, the customer is either marked or sent the note l
     refusing = PlayedRelay { step, answer: "{code} {enhanced}no", pipelines }
     expect refusing.answer_try(2m) is not none
     wait(1s)
-    expect monday.marked().has("bo") == is_rejection
+    expect monday.rejected().has("bo") == is_rejection
 
     retried = PlayedRelay {}.answer_try(2m)
     if is_rejection {
@@ -290,7 +290,7 @@ test "the screen marks just the waiting customers whose last note was rejected" 
         if not since.outgoing_calls("MAIL {address}").is_empty() { is_rejected[place] = false }
 
         is_owed_a_call = is_rejected[place] and monday.stop(id).status is :waiting
-        expect monday.marked().has(customers[place]) == is_owed_a_call
+        expect monday.rejected().has(customers[place]) == is_owed_a_call
       }
 
       screen.look()

@@ -147,16 +147,16 @@ pub fn Monday.stop(self, id: Str) -> StopView {
 }
 
 // The customers on Monday's board whose `note_rejected` is true.
-pub fn Monday.marked(self) -> List<Text> {
-  var marked = List<Text>()
+pub fn Monday.rejected(self) -> List<Text> {
+  var rejected = List<Text>()
   board = json.parse(@dana.get("/days/2027-03-01").body)
   for route in board.at("routes").items() {
     for stop in route.at("appointments").items() {
-      if stop.at("note_rejected").bool() { marked.push(stop.at("customer").text()) }
+      if stop.at("note_rejected").bool() { rejected.push(stop.at("customer").text()) }
     }
   }
 
-  marked
+  rejected
 }
 
 // The customers whose `note_overdue` is true.
