@@ -47,11 +47,3 @@ pub spec fn is_good_enough(told: Moment, start: Moment, job: Appointment, cause:
     or (cause is :clock_tick
       and (told > job.window.closes or (start <= job.window.closes and (start - told).abs() < 15m)))
 }
-
-// Whether this differs from what's been sent to that address, or else from the booking.
-pub spec fn is_news(was: Estimate?, now: Estimate, job: Appointment) -> Bool {
-  match was {
-    none => now.start != job.planned_start
-    some(told) => now.start != told.start or (now.email != told.email and not told.is_as_booked)
-  }
-}

@@ -9,7 +9,7 @@ import server/saved_state { Tx }
 import server/store
 import ./appointment { Appointment }
 import ./crew_day { CrewDay, DayKey }
-import ./estimates { Cause, Estimate, is_good_enough, is_news }
+import ./estimates { Cause, Estimate, is_good_enough }
 import ./projection { project }
 import ./state { NoteTable, State }
 
@@ -37,6 +37,8 @@ pub fn Note.new(job: Appointment) -> Note {
 
 // What the note says, with nothing about its delivery.
 pub fn Note.estimate(self) -> Estimate {
+  claim says(self, result)
+
   Estimate { start: @start, email: @email, is_as_booked: @is_as_booked, repeats: @repeats }
 }
 
@@ -106,7 +108,7 @@ pub fn update(edit state: State, edit tx: Tx, day: CrewDay, cause: Cause) {
     job = stop.appointment
     if not day.is_over()
         and state.notes.row(job.id) is some(now)
-        and is_news((old state).notes.row(job.id)?.estimate(), now.estimate(), job) {
+        and is_news((old state).notes.row(job.id), now, job) {
       ensure_note(id: job.id) called
     }
   }
@@ -117,15 +119,15 @@ pub fn update(edit state: State, edit tx: Tx, day: CrewDay, cause: Cause) {
     job = stop.appointment
     was = (old state).notes.row(job.id)
     if ensure_note(id: job.id) called {
-      state.notes.row(job.id) is some(now)
-        and (is_news(was?.estimate(), now.estimate(), job) or is_owed(was, tx.now))
+      state.notes.row(job.id) is some(now) and (is_news(was, now, job) or is_owed(was, tx.now))
     }
   }
 
   // Every note that's asked for is owed, and one that was already owed keeps its minutes.
   claim every stop in stops {
+    job = stop.appointment
     if stop.progress is :waiting {
-      keeps_debt((old state).notes, state.notes, stop.appointment, day, tx.now)
+      keeps_debt((old state).notes.row(job.id), state.notes.row(job.id), job, day, tx.now)
     }
   }
 
@@ -149,6 +151,19 @@ pub fn update(edit state: State, edit tx: Tx, day: CrewDay, cause: Cause) {
     invariant every later in at..stops.size {
       id = stops[later].appointment.id
       not ensure_note(id: id) called and state.notes.row(id) == (old state).notes.row(id)
+    }
+
+    invariant every done in 0..at {
+      job = stops[done].appointment
+      if stops[done].progress is :waiting {
+        keeps_debt((old state).notes.row(job.id), state.notes.row(job.id), job, day, tx.now)
+      }
+    }
+
+    invariant every done in 0..at {
+      job = stops[done].appointment
+      shows_rejection(state.notes, job.id)
+        == (stops[done].progress is :waiting and was_rejected((old state).notes, job))
     }
 
     if stop.progress is not :waiting {
@@ -177,7 +192,7 @@ fn revise(
   // An estimate changes with a note, and only with one, so it's what the customer has heard or
   // soon will.
   claim state.notes.row(job.id) is some(now)
-    and if not is_day_over and is_news(was?.estimate(), now.estimate(), job) {
+    and if not is_day_over and is_news(was, now, job) {
       ensure_note(id: job.id) called and now.start == start and not now.is_as_booked
     } else {
       now.is_as_booked == (was?.is_as_booked else true)
@@ -189,7 +204,7 @@ fn revise(
     }
 
   claim before ensure_note(_, id) { id == job.id }
-  claim keeps_debt((old state).notes, state.notes, job, day, tx.now)
+  claim keeps_debt((old state).notes.row(job.id), state.notes.row(job.id), job, day, tx.now)
   claim shows_rejection(state.notes, job.id) == was_rejected((old state).notes, job)
 
   saved = state.notes.get(job.id)
@@ -269,8 +284,7 @@ pub fn follow_up(edit state: State, edit tx: Tx, id: Str, attempt: Attempt?) {
   spec was = (old state).notes.row(id)
   spec is_back_in_time =
     attempt?.outcome == :too_late and was?.owed is some(debt) and (old tx).now < debt.until
-  claim if was is none
-      or (says_the_same(attempt?.estimate, was?.estimate()) and not is_back_in_time) {
+  claim if was is none or (says(was, attempt?.estimate) and not is_back_in_time) {
     queue_note never called
   } else {
     queue_note(_, id) called
@@ -293,7 +307,7 @@ pub fn follow_up(edit state: State, edit tx: Tx, id: Str, attempt: Attempt?) {
     owed = state.notes.row(id)?.owed
     if attempt?.outcome == :too_late or attempt?.estimate.email != was?.email {
       owed == debt
-    } else if says_the_same(attempt?.estimate, was?.estimate()) {
+    } else if says(was, attempt?.estimate) {
       owed is none
     } else {
       owed == Debt { ..debt, since: tx.now }
@@ -301,7 +315,7 @@ pub fn follow_up(edit state: State, edit tx: Tx, id: Str, attempt: Attempt?) {
   }
 
   // Nothing else changes, so nothing moves.
-  claim says_the_same(state.notes.row(id)?.estimate(), was?.estimate())
+  claim says(state.notes.row(id), was?.estimate())
   claim state.notes.differs_only_at((old state).notes, id)
   claim identical(state.days, (old state).days)
 
@@ -352,12 +366,12 @@ pub spec fn are_up_to_date(notes: NoteTable, day: CrewDay, cause: Cause) -> Bool
   slots = project(stops, day.sent_at, day.as_of)
   every at in 0..stops.size {
     job = stops[at].appointment
-    match notes.row(job.id)?.estimate() {
+    match notes.row(job.id) {
       none => stops[at].progress is not :waiting
-      some(estimate) => stops[at].progress is :waiting
-        and estimate.email == job.email
+      some(note) => stops[at].progress is :waiting
+        and note.email == job.email
         and (day.as_of >= day.route.day.ends
-          or is_good_enough(estimate.start, slots[at].start, job, cause))
+          or is_good_enough(note.start, slots[at].start, job, cause))
     }
   }
 }
@@ -370,20 +384,22 @@ spec fn is_pushed(day: CrewDay, id: Str) -> Bool {
   }
 }
 
+// Whether this differs from what's been sent to that address, or else from the booking.
+spec fn is_news(was: Note?, now: Note, job: Appointment) -> Bool {
+  match was {
+    none => now.start != job.planned_start
+    some(told) => now.start != told.start or (now.email != told.email and not told.is_as_booked)
+  }
+}
+
 // How saving the `day` at `now` changes what this job's customer is owed.
-spec fn keeps_debt(
-  before: NoteTable,
-  after: NoteTable,
-  job: Appointment,
-  day: CrewDay,
-  now: Moment,
-) -> Bool {
-  (was, until) = (before.row(job.id), day.route.day.ends)
-  note = after.row(job.id) else return false
+spec fn keeps_debt(was: Note?, after: Note?, job: Appointment, day: CrewDay, now: Moment) -> Bool {
+  opaque  // This keeps the proof of `update` quick.
+  until = day.route.day.ends
+  note = after else return false
   match was?.owed {
     some(debt) if now < debt.until => note.owed == Debt { since: min(debt.since, now), until }
-    _ if day.as_of < until and is_news(was?.estimate(), note.estimate(), job) => note.owed
-      == Debt { since: now, until }
+    _ if day.as_of < until and is_news(was, note, job) => note.owed == Debt { since: now, until }
     else => note.owed == was?.owed
   }
 }
@@ -405,9 +421,9 @@ spec fn marks(note: Note?, now: Moment) -> (Bool, Bool) {
   (told.is_rejected, told.is_overdue_at(now))
 }
 
-spec fn says_the_same(first: Estimate?, second: Estimate?) -> Bool {
-  first?.start == second?.start
-    and first?.email == second?.email
-    and first?.is_as_booked == second?.is_as_booked
-    and first?.repeats == second?.repeats
+spec fn says(note: Note?, estimate: Estimate?) -> Bool {
+  note?.start == estimate?.start
+    and note?.email == estimate?.email
+    and note?.is_as_booked == estimate?.is_as_booked
+    and note?.repeats == estimate?.repeats
 }

@@ -7,8 +7,9 @@ import server/saved_state { Tx }
 import server/verbs { Verbs }
 import ./calendar
 import ./crew_day { CrewDay, DayKey }
-import ./invariants { ids_are_unique }
+import ./invariants { estimates_are_current, ids_are_unique }
 import ./refusals { refused, unknown_crew }
+import ./route { are_apart }
 import ./schedule
 import ./state { FoundJob, State, database }
 import ./swaps { Offer, Outcome, Swap, foretells, harms_nobody, is_exchange }
@@ -123,6 +124,10 @@ fn make_swap(edit state: State, edit tx: Tx, id: Str, swap: Swap) -> Swapped {
     }
   }
 
+  claim if succeeds and ids_are_unique(old state) and estimates_are_current(old state) {
+    estimates_are_current(state)
+  }
+
   // A job that doesn't exist is refused before one that has begun.
   job = error.found(state.find_job(id))
   if swap.trade is some(back) { check_waiting(error.found(state.find_job(back))) }
@@ -136,6 +141,20 @@ fn make_swap(edit state: State, edit tx: Tx, id: Str, swap: Swap) -> Swapped {
   outcome = swaps.judge(state.travel, first, other, id, swap, calendar.minute_of(tx.now))
     else fail not_on_offer()
   spec judged = outcome
+  prove if ids_are_unique(state) { are_apart(first.route.stops, other.route.stops) }
+  prove if ids_are_unique(state) {
+    are_apart(judged.other.route.stops, judged.first.route.stops)
+  }
+
+  prove every rest: DayKey {
+    if ids_are_unique(state)
+        and rest != key
+        and rest != other_key
+        and state.days.row(rest) is some(day) {
+      are_apart(judged.first.route.stops, day.route.stops)
+        and are_apart(judged.other.route.stops, day.route.stops)
+    }
+  }
 
   // Each route is saved once, as it ends up, so nobody is mailed or sent anywhere in between. A
   // maybe is refused here, at its first missing pair.

@@ -73,8 +73,8 @@ pub fn judge(
   var missing = List<Journey>()
   first_after = CrewDay.following(first, with_travel(travel, first_route, edit missing), now)
   other_after = CrewDay.following(other, with_travel(travel, other_route, edit missing), now)
-  before = visits(first, now) + visits(other, now)
-  after = visits(first_after, now) + visits(other_after, now)
+  before = visits_of_both(first, other, now)
+  after = visits_of_both(first_after, other_after, now)
   offer = try offer_if_safe(before, after, id, swap)
   Outcome { offer, missing, first: first_after, other: other_after }
 }
@@ -143,6 +143,13 @@ fn exchange(take first: Route, take other: Route, id: Str, trade: Text?) -> (Rou
 
 data Visit { id: Str, start: Moment, is_flagged: Bool }
 
+fn visits_of_both(first: CrewDay, other: CrewDay, now: Moment) -> List<Visit> {
+  claim has_visits(result, first, now) and has_visits(result, other, now)
+  claim every visit in result { starts_at(first, other, visit.id, visit.start, now) }
+
+  visits(first, now) + visits(other, now)
+}
+
 // This doesn't go by the day's `as_of`, since the clock's push may not have been made yet.
 fn visits(day: CrewDay, now: Moment) -> List<Visit> {
   claim result.size == day.route.stops.size
@@ -165,6 +172,15 @@ fn visits(day: CrewDay, now: Moment) -> List<Visit> {
 
 fn find(all: [Visit], id: Str) -> Visit {
   all.first_where(visit => visit.id == id) else panic("a swap neither adds nor loses a job")
+}
+
+spec fn has_visits(all: [Visit], day: CrewDay, now: Moment) -> Bool {
+  every at in 0..day.route.stops.size {
+    (job, slot) = (day.route.stops[at].appointment, slots_at(day, now)[at])
+    any visit in all {
+      visit.id == job.id and visit.start == slot.start and visit.is_flagged == slot.is_flagged
+    }
+  }
 }
 
 // The job and any trade have changed places. Every other job stays with its crew, and each is as it
