@@ -211,6 +211,12 @@ fn amend(edit state: State, edit tx: Tx, id: Str, patch: http.Patch<Booking>) ->
   }
 
   route = if key == old_key { rest } else { schedule.route_on(state, key) }
+
+  // Its jobs were all on this day already, which is why they're on no other.
+  prove every stop in route.stops {
+    (old state).days.row(key) is some(day) and day.route.has(stop.appointment.id)
+  }
+
   prove every other: DayKey {
     if ids_are_unique(old state) and other != key and state.days.row(other) is some(day) {
       are_apart(route.stops, day.route.stops)

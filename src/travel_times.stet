@@ -34,10 +34,6 @@ pub fn with_travel(travel: TravelTable, take route: Route, edit missing: List<Jo
   }
 
   for at in 0..route.stops.size {
-    invariant if every done in 0..at { is_travel_known(travel, given, done) } {
-      missing == old missing
-    }
-
     invariant every done in 0..at {
       if given[done].progress is :waiting {
         route.stops[done].travel_minutes == (travel_before(travel, given, done) else 0)
