@@ -29,6 +29,7 @@ None.
 16. After a reset, neither a replaced password nor an earlier session works.
 
 ## Other rules
+README.md gives the main rules, and explains words such as *sent*, *estimate* and *owed*.
 
 ### Bookings and travel
 - There can be 200 crews, each with 50 appointments a day. A customer's name may have 200 bytes, an
@@ -41,23 +42,19 @@ None.
   job that has begun.
 - The dispatcher enters a travel time for each pair of addresses, and it's the same both ways. An
   edit that needs one that's missing is refused.
-- Addresses match only if they're spelled the same. Two jobs at one address need no travel time, and
-  a day's first job has none.
+- Two jobs at one address need no travel time.
 - A changed travel time applies to the jobs that haven't begun, on every day that isn't over.
 - A day that's over keeps its midnights after a change of time zone. An edit of one of its jobs goes
   by the new zone, so it may move the job to another date, or be refused as `outside_day`.
 
 ### Taps and the clock
-- A job that's still going after its expected finish pushes the rest each minute, and so does a crew
-  that hasn't started a job that's due.
-- An early finish brings the later jobs forward again, as far as their planned starts.
 - An early start is accepted and shown as it was tapped, but the schedule counts the job from no
   earlier than its planned start, or the last job's finish plus the travel.
 - A job that started after its window stays flagged.
 - A crew can't start a job before that job's day, or while it has one in progress on another day.
 - A repeated tap keeps the first one's time, moves nothing and mails nobody.
 - A finish's body is read only if the job is in progress, so a repeat, a 404 or a `not_started` is
-  answered as such even if the body is malformed. Fields other than `at` are ignored.
+  answered as such even if the body is malformed.
 - If the clock has been set back to before a job's `started_at`, its finish is refused as
   `bad_finish_time` until the clock has caught up, even without `at`.
 - The clock's last push of a day is at midnight, or at the next start if the server was down then. A
@@ -67,12 +64,10 @@ None.
   after a restart or a jump of the clock.
 
 ### Sending a crew
-- A crew that has started its first job is sent when any edit leaves it a different address to go to
-  next, or one where it had none. Until it taps start there, that job starts no earlier than the
-  edit's minute plus the travel time. So a sending during a job matters only if the crew then
-  finishes with an earlier `at`. Nothing else begins the journey again: not the clock, a restart, a
-  changed travel time or another job becoming next at the same address. If an older release saved
-  the route with no time of sending, the journey counts from the last finish until the crew is sent.
+- A sending counts until the crew taps start at that address. Only a different next address, or one
+  where the crew had none, begins the journey again: not the clock, a restart, a changed travel time
+  or another job becoming next at the same address. If an older release saved the route with no time
+  of sending, the journey counts from the last finish until the crew is next sent.
 
 ### Offers
 - A crew doesn't accept a swap in the service. The offer is made by phone, and the dispatcher then
@@ -85,16 +80,13 @@ None.
 - Taking an offer is one edit, so customers are mailed only of how both routes end up.
 
 ### Notes to customers
-- A move by a tap or by the dispatcher is mailed at once, however small. A start that slips by the
-  minute is mailed each time it has slipped 15 minutes, and when it leaves the window. After that
-  the customer is the dispatcher's to call, and gets the next note at the next tap or edit.
 - A booking isn't mailed unless it's pushed, since the customer knows the planned start. A customer
   whose planned start is changed is mailed if the projected start then differs from it, even if
   that's the estimate that they last heard.
 - A corrected email address is mailed the estimate if the start has ever needed a note, even for a
   rescheduling in the same edit. For a booking that an older release saved, it always is.
-- A note gives the start that's projected as it's mailed. One that's held up is tried until its day
-  is over, or dropped if its job has begun or been canceled. None is mailed for a day that's over.
+- A note that's held up is tried until its day is over, or dropped if its job has begun or been
+  canceled.
 - After a crash, a note may arrive twice. One that was dropped while a fast clock had ended its day
   is mailed once the clock is put right.
 - `note_rejected` becomes false only when the relay accepts a later note to the present address,
@@ -102,9 +94,8 @@ None.
   It moves, flags and mails nothing. It starts out false, even if an older release had a note
   rejected.
 - A note also counts as rejected if its address needs SMTPUTF8 and the relay doesn't offer that.
-- A customer is owed a note from the moment that one is queued, so a slip that's held back doesn't
-  count. Only the relay's answer for their present address ends that or sets `note_rejected`, and
-  only once it's saved.
+- A slip that's held back doesn't make a note owed, and a relay's answer counts only once it's
+  saved.
 - A newer estimate, a swap, a rescheduling, a corrected address and a restart don't begin the five
   minutes of `note_overdue` again, though a clock that's set back to before they began does. If the
   estimate changes while a note is being mailed, the next is owed from the relay's answer. A note
