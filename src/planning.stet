@@ -192,8 +192,14 @@ fn amend(edit state: State, edit tx: Tx, id: Str, patch: http.Patch<Booking>) ->
   FoundJob { key: old_key, day: old_day, .. } = error.found(state.find_job(id))
   (was, rest) = take_out(old_day.route, id)
 
-  // Saying this first keeps the proof quick.
-  prove has_same_taps(state.days.row(old_key)?.route.stops else [], rest.stops)
+  // Saying these first keeps the proof quick.
+  spec old_stops = state.days.row(old_key)?.route.stops else []
+  prove every stop in old_stops {
+    stop.appointment.id == id or has_job(rest.stops, stop.appointment)
+  }
+
+  prove every stop in rest.stops { has_job(old_stops, stop.appointment) }
+  prove has_same_taps(old_stops, rest.stops)
   booking = patch.applied_to(Booking.of(old_key.1, was))
   appointment = booking.to_appointment(id)
   if appointment.window != was.window { check_still_open(appointment.window, tx.now) }
@@ -213,8 +219,8 @@ fn amend(edit state: State, edit tx: Tx, id: Str, patch: http.Patch<Booking>) ->
   route = if key == old_key { rest } else { schedule.route_on(state, key) }
 
   // Its jobs were all on this day already, which is why they're on no other.
-  prove every stop in route.stops {
-    (old state).days.row(key) is some(day) and day.route.has(stop.appointment.id)
+  prove if key != old_key {
+    route.stops == ((old state).days.row(key)?.route.stops else [])
   }
 
   prove every other: DayKey {
